@@ -1,0 +1,16 @@
+# Notes
+
+## Open questions about the spec
+- **What if the id and the letters of a name change at once?** If "Smith" under one id comes back as "Smyth" under another, and no answer ever ties the two together, it's reported as new. Matching by sound would catch it, but would also hide twins such as John and Joan.
+- **Are namesakes one record?** The spec follows a record by name, date and place, so two John Smiths baptized in one parish on one date count as one, even if the date is only a year or is missing. The second isn't reported, but the history lists it among the repeats.
+- **Is the kind of event part of a record's identity?** The spec doesn't list it. Here it is, so an infant's burial isn't hidden by a baptism on the same day.
+- **Is "never again" for one search, or for all?** For one. Two searches may belong to two people, so each has its own history.
+- **What if nobody knows whether a notice arrived,** as after a crash or a mail server's timeout? "Never again" wins: it isn't sent again, and the log marks it as unconfirmed.
+
+## Rules that must always hold
+1. A record that I've been told about is never reported to me again under another spelling of its name.
+2. Two names that differ only in case, accents or spacing always have the same key.
+3. A query that fails or times out leaves the seen set unchanged.
+4. Every record that I'm told about satisfies every filter of my saved search.
+5. I don't miss a new match: it's reported, unless it's a repeat of one that was, and a notice that surely didn't reach me is tried again.
+6. Everything that I've been told is in the log, with the reason.
