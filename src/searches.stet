@@ -1,0 +1,114 @@
+// A saved search, and the test of a record against its filters.
+
+import time { Year }
+import unicode
+import ./names { name_key }
+import ./records { Event, Record }
+
+// Both years are included.
+pub data Years { first: Year, last: Year } where first <= last
+
+// Returns the decade that `year` is in, such as 1840 to 1849.
+pub fn decade(year: Year) -> Years {
+  claim result.first <= year <= result.last
+  claim result.first % 10 == 0 and result.last == result.first + 9
+
+  first = year / 10 * 10
+  Years { first, last: first + 9 }
+}
+
+// A record has to pass every filter that's set. It passes a list by matching any one of its items,
+// and an empty list isn't a filter. Names and places are compared by their keys.
+pub data Search {
+  name: Text,
+  surnames: List<Text> = [],
+  given_names: List<Text> = [],  // "Ann" also finds "Mary Ann".
+  born: Years? = none,
+  places: List<Text> = [],  // "Whitby" also finds "St Mary, Whitby, Yorkshire".
+  events: List<Event> = [],
+}
+
+// A filter that a record passed, with what the search asked for.
+pub type Reason = surname(Text) | given_name(Text) | born(Years) | place(Text) | event(Event)
+
+Reason is Shown {
+  fn text(self) -> Text {
+    match self {
+      :surname(surname) => "surname matches {surname}"
+      :given_name(name) => "given name matches {name}"
+      :born(years) => "born {years.first} to {years.last}"
+      :place(place) => "place matches {place}"
+      :event(event) => "event is {event.name}"
+    }
+  }
+}
+
+pub spec fn satisfies(record: Record, search: Search) -> Bool {
+  is_listed(surname_keys(record), search.surnames)
+    and is_listed(given_name_keys(record), search.given_names)
+    and is_listed(place_keys(record), search.places)
+    and (search.events.is_empty() or search.events.has(record.event))
+    and if search.born is some(years) {
+      record.year_born() is some(year) and years.first <= year <= years.last
+    }
+}
+
+spec fn is_listed(keys: [Text], wanted: [Text]) -> Bool {
+  wanted.is_empty() or any name in wanted { keys.has(name_key(name)) }
+}
+
+// Returns a reason for each of the search's filters, or none if the record fails one.
+pub fn Search.reasons_for(self, record: Record) -> List<Reason>? {
+  claim (result is not none) == satisfies(record, self)
+
+  var reasons = List<Reason>()
+  if not @surnames.is_empty() {
+    reasons.push(:surname(try first_match(@surnames, surname_keys(record))))
+  }
+
+  if not @given_names.is_empty() {
+    reasons.push(:given_name(try first_match(@given_names, given_name_keys(record))))
+  }
+
+  if @born is some(years) {
+    year = try record.year_born()
+    if year < years.first or year > years.last { return none }
+    reasons.push(:born(years))
+  }
+
+  if not @places.is_empty() {
+    reasons.push(:place(try first_match(@places, place_keys(record))))
+  }
+
+  if not @events.is_empty() {
+    if not @events.has(record.event) { return none }
+    reasons.push(:event(record.event))
+  }
+
+  reasons
+}
+
+fn first_match(wanted: [Text], keys: [Text]) -> Text? {
+  claim (result is not none) == any name in wanted { keys.has(name_key(name)) }
+  claim if result is some(name) { wanted.has(name) and keys.has(name_key(name)) }
+
+  for name in wanted {
+    if keys.has(name_key(name)) { return name }
+  }
+
+  none
+}
+
+fn surname_keys(record: Record) -> List<Text> { [name_key(record.surname)] }
+
+fn given_name_keys(record: Record) -> List<Text> {
+  var keys: List<Text> = [name_key(record.given_names)]
+  for word in unicode.words(record.given_names.replace("-", " ")) { keys.push(name_key(word)) }
+  keys
+}
+
+fn place_keys(record: Record) -> List<Text> {
+  var keys: List<Text> = [name_key(record.place)]
+  for part in record.place.split(',') { keys.push(name_key(part)) }
+  keys
+}
