@@ -1,0 +1,114 @@
+// What one saved search has reported, and the seen set that keeps it from doing so twice.
+
+import ./marks { Mark, Results, details_mark, id_mark }
+import ./records { Record }
+import ./searches { Reason, Search, satisfies }
+
+// An entry in the log. It has the record as it was spelled when it was reported.
+pub data Report { record: Record, at: Moment, reasons: List<Reason> }
+
+Report is Shown {
+  fn text(self) -> Text {
+    var text = "{@record}: not seen before"
+    for reason in @reasons { text.add(", {reason}") }
+    text
+  }
+}
+
+// A new form of a reported record, which was held back. `report` is a position in the log.
+pub data Repeat { record: Record, at: Moment, report: Size, recognized_by: Recognition }
+
+// What a repeat shares with the reported record, or with an earlier repeat of it.
+pub type Recognition = same_id | same_details
+
+pub type History {
+  pub readonly reports: List<Report> = [],
+  pub readonly repeats: List<Repeat> = [],
+  seen: Map<Mark, Size> = Map(),  // Each mark leads to the report that it belongs to.
+}
+  claim every report in @reports {
+    @seen.has(id_mark(report.record)) and @seen.has(details_mark(report.record))
+  }
+
+// Returns true if the record has the id or the details of one that was reported, or of a repeat.
+pub fn History.has_seen(self, record: Record) -> Bool {
+  @seen.has(id_mark(record)) or @seen.has(details_mark(record))
+}
+
+pub spec fn is_same_record(a: Record, b: Record) -> Bool {
+  id_mark(a) == id_mark(b) or details_mark(a) == details_mark(b)
+}
+
+pub spec fn History.remembers_all(self, earlier: History) -> Bool {
+  every mark, _ in earlier.seen { @seen.has(mark) }
+}
+
+// Learns the new ids and spellings of reported records. It looks at results that fail the filters
+// too, since a later correction may bring one of those back into the search.
+//
+// Call this before `log_new_matches`. Otherwise a corrected copy that's listed ahead of the record
+// that it corrects would look new.
+pub fn History.follow_corrections(edit self, results: Results, now: Moment) {
+  claim @reports == old @reports and @remembers_all(old self)
+
+  for mark, _ in results.positions {
+    if @seen.has(mark) { @follow(mark, results, now) }
+  }
+}
+
+// Adds each result that matches the search and hasn't been seen to the end of the log.
+pub fn History.log_new_matches(edit self, search: Search, results: Results, now: Moment) {
+  spec before = old @reports.size
+
+  claim @reports.size >= before and @reports[..before] == old @reports and @remembers_all(old self)
+  claim every at in before..@reports.size { satisfies(@reports[at].record, search) }
+  claim every at in before..@reports.size { not (old self).has_seen(@reports[at].record) }
+  claim every at in before..@reports.size {
+    every earlier in 0..at {
+      not is_same_record(@reports[earlier].record, @reports[at].record)
+    }
+  }
+
+  claim every sighting in results.sightings {
+    if satisfies(sighting.record, search) { @has_seen(sighting.record) }
+  }
+
+  for at, sighting in results.sightings {
+    invariant every done in results.sightings[..at] {
+      if satisfies(done.record, search) { @has_seen(done.record) }
+    }
+
+    if @seen.has(sighting.id) or @seen.has(sighting.details) { continue }
+    reasons = search.reasons_for(sighting.record) else continue
+
+    @seen[sighting.id] = @reports.size
+    @seen[sighting.details] = @reports.size
+    @reports.push(Report { record: sighting.record, at: now, reasons })
+    @follow(sighting.id, results, now)
+    @follow(sighting.details, results, now)
+  }
+}
+
+// Marks as seen every result that a chain of shared ids and details leads to from `start`.
+fn History.follow(edit self, start: Mark, results: Results, now: Moment) {
+  require @seen.has(start)
+
+  claim @reports == old @reports and @remembers_all(old self)
+
+  report = @seen[start]
+  var pending: List<Mark> = [start]
+  while pending.pop() is some(mark) {
+    for at in results.positions[mark] {
+      sighting = results.sightings[at]
+      (other, recognized_by) = match mark {
+        :id(_, _) => (sighting.details, Recognition.same_id)
+        :details(_) => (sighting.id, Recognition.same_details)
+      }
+
+      if @seen.has(other) { continue }
+      @seen[other] = report
+      @repeats.push(Repeat { record: sighting.record, at: now, report, recognized_by })
+      pending.push(other)
+    }
+  }
+}

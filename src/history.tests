@@ -1,0 +1,127 @@
+import ./records { Date }
+import ./samples { baptism }
+
+const anyone = Search { name: "anyone" }
+
+// Returns the ids of the records that are reported.
+fn History.take_in(edit self, records: [Record], search: Search = anyone) -> List<Text> {
+  before = @reports.size
+  results = Results(records)
+  @follow_corrections(results, Moment.epoch())
+  @log_new_matches(search, results, Moment.epoch())
+  @reports[before..].map(report => report.record.id)
+}
+
+fn having_reported(record: Record) -> History {
+  var history = History {}
+  expect history.take_in([record]) == [record.id]
+  history
+}
+
+test "the log says what was reported and why" {
+  var history = History {}
+  hales = Search { name: "Hales", surnames: ["HALE"] }
+  expect history.take_in([baptism("1", "Ann", "Hale"), baptism("2", "Ann", "Hall")], hales) == ["1"]
+  expect "{history.reports[0]}"
+    == "Ann Hale, baptism, 1843-03-12, St Mary, Whitby, Yorkshire "
+      + "(parish 1): not seen before, surname matches HALE"
+}
+
+test "a record is followed through corrections and renumberings" {
+  var history = having_reported(baptism("1", "Ann", "Smith"))
+  for (id, surname) in [("1", "Smyth"), ("2", "SMÝTH"), ("2", "Smythe"), ("3", "Smith")] {
+    expect history.take_in([baptism(id, "Ann", surname)]) == []
+  }
+
+  expect history.repeats.map(repeat => (repeat.report, repeat.recognized_by))
+    == [(0, :same_id), (0, :same_details), (0, :same_id), (0, :same_details)]
+}
+
+test "the same answer again adds nothing to the history" {
+  var history = History {}
+  answer = [baptism("1", "Ann", "Smith"), baptism("2", "Ann", "Smith")]
+  expect history.take_in(answer) == ["1"]
+  before = history
+  expect history.take_in(answer) == [] and history == before
+}
+
+test "another archive's copy isn't new, but its other records are, whatever their ids" {
+  var history = having_reported(baptism("1", "Jan van", "Dyck"))
+  duplicate = Record { ..baptism("9", "Jan", "Van Dyck"), archive: "county" }
+  brother = Record { ..baptism("1", "Piet", "Van Dyck"), archive: "county" }
+  expect history.take_in([duplicate, brother]) == ["1"]
+}
+
+test "a different name, date, place or event is a different record" {
+  var history = having_reported(baptism("1", "John", "Hale"))
+  john = baptism("2", "John", "Hale")
+  other = each(
+    Record { ..john, given_names: "Joan" },
+    Record { ..john, date: Date { year: 1843, month: 3, day: 13 } },
+    Record { ..john, place: "Leeds" },
+    Record { ..john, event: :burial },
+  )
+
+  expect history.take_in([other]) == ["2"]
+}
+
+test "a corrected copy isn't new when it's listed before the record that it corrects" {
+  var history = having_reported(baptism("1", "Ann", "Smith"))
+  expect history.take_in([baptism("2", "Ann", "Smyth"), baptism("1", "Ann", "Smyth")]) == []
+}
+
+test "a record is followed while it's outside the search" {
+  var history = having_reported(baptism("1", "Ann", "Smith"))
+  smiths = Search { name: "Smiths", surnames: ["Smith", "Smythe"] }
+  for (id, surname) in [("1", "Snith"), ("2", "Snith"), ("2", "Smythe")] {
+    expect history.take_in([baptism(id, "Ann", surname)], smiths) == []
+  }
+}
+
+test "a record that a correction brings into the search is new" {
+  var history = History {}
+  smiths = Search { name: "Smiths", surnames: ["Smith"] }
+  expect history.take_in([baptism("1", "Ann", "Snith")], smiths) == []
+  expect history.take_in([baptism("1", "Ann", "Smith")], smiths) == ["1"]
+}
+
+// With so few ids and spellings, generated records often share one.
+type Small = Int where 0 <= it <= 3
+data Sketch { is_county: Bool, id: Small, spelling: Small, is_shouted: Bool }
+
+const spellings: List<Text> = ["Smith", "Smyth", "Smythe", "Snith"]
+
+fn Sketch.record(self) -> Record {
+  surname = if @is_shouted { spellings[@spelling].upper_ascii() } else { spellings[@spelling] }
+  archive = if @is_county { "county" } else { "parish" }
+  Record { ..baptism("{@id}", "Ann", surname), archive }
+}
+
+fn Sketch.resembles(self, other: Sketch) -> Bool {
+  (@is_county, @id) == (other.is_county, other.id) or @spelling == other.spelling
+}
+
+fn add_lookalikes(edit known: List<Sketch>, answer: [Sketch]) {
+  for _ in answer {
+    for sketch in answer {
+      if known.any(other => other.resembles(sketch)) { known.push_unique(sketch) }
+    }
+  }
+}
+
+test "the log agrees with a plain list of known records" (answers: List<List<Sketch>>) {
+  search = Search { name: "all but Snith", surnames: spellings[..3] }
+  var history = History {}, known = List<Sketch>(), reported = List<Record>()
+  for answer in answers {
+    add_lookalikes(edit known, answer)
+    for sketch in answer {
+      if known.has(sketch) or sketch.spelling == 3 { continue }
+      reported.push(sketch.record())
+      known.push(sketch)
+      add_lookalikes(edit known, answer)
+    }
+
+    _ = history.take_in(answer.map(sketch => sketch.record()), search)
+    expect history.reports.map(report => report.record) == reported
+  }
+}

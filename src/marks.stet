@@ -1,0 +1,43 @@
+// The two marks by which a record is recognized when it comes back.
+
+import ./names { name_key }
+import ./records { Date, Event, Record }
+
+// An id survives a corrected spelling. The details survive a renumbering, and are the same in
+// every archive that has a copy of the record.
+pub type Mark = id(archive: Text, id: Text) | details(Details)
+
+// The event is included so that an infant's burial isn't taken for the baptism on the same day.
+pub data Details { name: Text, date: Date?, place: Text, event: Event }
+
+pub fn id_mark(record: Record) -> Mark { :id(record.archive, record.id) }
+
+pub fn details_mark(record: Record) -> Mark {
+  // Archives disagree on where given names end, as in "Jan van" and "Dyck".
+  name = name_key("{record.given_names} {record.surname}")
+  :details(Details { name, date: record.date, place: name_key(record.place), event: record.event })
+}
+
+// A record with its marks, so that they're only worked out once.
+pub type Sighting { pub readonly record: Record, pub readonly id: Mark, pub readonly details: Mark }
+  claim @id == id_mark(@record) and @details == details_mark(@record)
+
+// The records in one answer from an archive, indexed by their marks.
+pub type Results {
+  pub readonly sightings: List<Sighting>,
+  pub readonly positions: Map<Mark, List<Size>>,
+}
+
+pub fn Results.new(records: [Record]) -> Results {
+  claim result.sightings.map(sighting => sighting.record) == records
+
+  var sightings = List<Sighting>(), positions = Map<Mark, List<Size>>()
+  for at, record in records {
+    sighting = Sighting { record, id: id_mark(record), details: details_mark(record) }
+    positions.get_or_insert(sighting.id, []).push(at)
+    positions.get_or_insert(sighting.details, []).push(at)
+    sightings.push(sighting)
+  }
+
+  Results { sightings, positions }
+}
