@@ -39,7 +39,7 @@ pub spec fn is_same_record(a: Record, b: Record) -> Bool {
   id_mark(a) == id_mark(b) or details_mark(a) == details_mark(b)
 }
 
-pub spec fn History.remembers_all(self, earlier: History) -> Bool {
+internal spec fn History.remembers_all(self, earlier: History) -> Bool {
   every mark, _ in earlier.seen { @seen.has(mark) }
 }
 
@@ -48,7 +48,7 @@ pub spec fn History.remembers_all(self, earlier: History) -> Bool {
 //
 // Call this before `log_new_matches`. Otherwise a corrected copy that's listed ahead of the record
 // that it corrects would look new.
-pub fn History.follow_corrections(edit self, results: Results, now: Moment) {
+internal fn History.follow_corrections(edit self, results: Results, now: Moment) {
   claim @reports == old @reports and @remembers_all(old self)
 
   for mark, _ in results.positions {
@@ -57,7 +57,7 @@ pub fn History.follow_corrections(edit self, results: Results, now: Moment) {
 }
 
 // Adds each result that matches the search and hasn't been seen to the end of the log.
-pub fn History.log_new_matches(edit self, search: Search, results: Results, now: Moment) {
+internal fn History.log_new_matches(edit self, search: Search, results: Results, now: Moment) {
   spec before = old @reports.size
 
   claim @reports.size >= before and @reports[..before] == old @reports and @remembers_all(old self)

@@ -1,5 +1,5 @@
 import ./records { Date }
-import ./samples { baptism }
+import /genwatch { baptism }
 
 const anyone = Search { name: "anyone" }
 

@@ -1,4 +1,4 @@
-import ./samples { baptism }
+import /genwatch { baptism }
 
 test "a record is shown with as much of its date as is known" {
   ann = Record { ..baptism("7", "Ann", "Hale"), place: "Whitby" }

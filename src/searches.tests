@@ -1,4 +1,4 @@
-import ./samples { baptism }
+import /genwatch { baptism }
 
 const mary_ann = Search {
   name: "Mary Ann",
