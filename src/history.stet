@@ -1,11 +1,14 @@
 // What one saved search has reported, and the seen set that keeps it from doing so twice.
 
+import json { Json }
 import ./marks { Mark, Results, details_mark, id_mark }
 import ./records { Record }
 import ./searches { Reason, Search, satisfies }
 
 // An entry in the log. It has the record as it was spelled when it was reported.
 pub data Report { record: Record, at: Moment, reasons: List<Reason> }
+
+pub Report is Json
 
 Report is Shown {
   fn text(self) -> Text {
@@ -29,6 +32,32 @@ pub type History {
   claim every report in @reports {
     @seen.has(id_mark(report.record)) and @seen.has(details_mark(report.record))
   }
+
+// The seen set is rebuilt from the records and isn't saved, since a later version of Unicode or of
+// this package may give a name another key.
+data SavedHistory { reports: List<Report>, repeats: List<Repeat> }
+  where repeats.all(repeat => repeat.report < reports.size), "a repeat has no report"
+
+SavedHistory is Json { is_saved = true }
+
+pub fn History.to_json(self) -> Text {
+  json.encode(SavedHistory { reports: @reports, repeats: @repeats })
+}
+
+// Fails if the text is damaged. Don't carry on with an empty history then, or every record will be
+// reported again.
+pub fn History.from_json(text: [u8]) -> History fails json.Error {
+  SavedHistory { reports, repeats } = json.decode<SavedHistory>(text)
+  var seen = Map<Mark, Size>()
+  for at, report in reports { add_marks(edit seen, report.record, at) }
+  for repeat in repeats { add_marks(edit seen, repeat.record, repeat.report) }
+  History { reports, repeats, seen }
+}
+
+fn add_marks(edit seen: Map<Mark, Size>, record: Record, report: Size) {
+  _ = seen.get_or_insert(id_mark(record), report)
+  _ = seen.get_or_insert(details_mark(record), report)
+}
 
 // Returns true if the record has the id or the details of one that was reported, or of a repeat.
 pub fn History.has_seen(self, record: Record) -> Bool {

@@ -1,4 +1,5 @@
 import ./records { Date }
+import ./searches { Years }
 import /genwatch { baptism }
 
 const anyone = Search { name: "anyone" }
@@ -124,4 +125,29 @@ test "the log agrees with a plain list of known records" (answers: List<List<Ske
     _ = history.take_in(answer.map(sketch => sketch.record()), search)
     expect history.reports.map(report => report.record) == reported
   }
+}
+
+test "a history reads back with the same log and seen set" (answers: List<List<Sketch>>) {
+  search = Search {
+    name: "Smiths",
+    surnames: spellings[..3],
+    born: Years { first: 1840, last: 1849 },
+  }
+
+  var history = History {}
+  for answer in answers {
+    _ = history.take_in(answer.map(sketch => sketch.record()), search)
+  }
+
+  expect History.from_json(history.to_json()) == history
+}
+
+test "a damaged history is refused" {
+  var history = having_reported(baptism("1", "Ann", "Smith"))
+  expect history.take_in([baptism("1", "Ann", "Smyth")]) == []
+  saved = history.to_json()
+  expect History.from_json(saved).has_seen(baptism("2", "Ann", "Smyth"))
+
+  damaged = each("", "\{}", saved[..saved.size - 1], saved.replace(`"report":0`, `"report":1`))
+  expect History.from_json(damaged) fails json.Error { .. }
 }

@@ -1,5 +1,6 @@
 // What an archive says about one person at one event.
 
+import json { Json }
 import time { Day, Month, Year }
 
 // A blank id would make every record without one look like the same record.
@@ -11,6 +12,8 @@ pub type Event = birth | baptism | marriage | death | burial | census | other
 // registers also hold Julian dates such as 29 February 1700.
 pub data Date { year: Year, month: Month? = none, day: Day? = none }
   where day is none or month is not none, "a day needs a month"
+
+pub Date is Json
 
 Date is Shown {
   fn text(self) -> Text {
@@ -32,6 +35,8 @@ pub data Record {
   birth_year: Year? = none,  // Set it if the record gives one, or gives an age.
   link: Text = "",
 }
+
+pub Record is Json
 
 Record is Shown {
   fn text(self) -> Text {

@@ -1,5 +1,6 @@
 // A saved search, and the test of a record against its filters.
 
+import json { Json }
 import time { Year }
 import unicode
 import ./names { name_key }
@@ -28,8 +29,12 @@ pub data Search {
   events: List<Event> = [],
 }
 
+pub Search is Json
+
 // A filter that a record passed, with what the search asked for.
 pub type Reason = surname(Text) | given_name(Text) | born(Years) | place(Text) | event(Event)
+
+pub Reason is Json
 
 Reason is Shown {
   fn text(self) -> Text {
