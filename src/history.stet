@@ -6,7 +6,12 @@ import ./records { Record }
 import ./searches { Reason, Search, satisfies }
 
 // An entry in the log. It has the record as it was spelled when it was reported.
-pub data Report { record: Record, at: Moment, reasons: List<Reason> }
+pub data Report {
+  record: Record,
+  at: Moment,
+  reasons: List<Reason>,
+  is_confirmed: Bool = false,  // It stays false if nobody knows whether the notice arrived.
+}
 
 pub Report is Json
 
@@ -32,6 +37,8 @@ pub type History {
   claim every report in @reports {
     @seen.has(id_mark(report.record)) and @seen.has(details_mark(report.record))
   }
+
+pub fn History.new() -> History { History {} }
 
 // The seen set is rebuilt from the records and isn't saved, since a later version of Unicode or of
 // this package may give a name another key.
@@ -64,7 +71,16 @@ pub fn History.has_seen(self, record: Record) -> Bool {
   @seen.has(id_mark(record)) or @seen.has(details_mark(record))
 }
 
-pub spec fn is_same_record(a: Record, b: Record) -> Bool {
+// No report from position `first` on has the id or the details of any report before it.
+pub spec fn is_all_new(reports: [Report], first: Int) -> Bool {
+  every at, report in reports {
+    if at >= first {
+      every earlier in 0..at { not is_same_record(reports[earlier].record, report.record) }
+    }
+  }
+}
+
+spec fn is_same_record(a: Record, b: Record) -> Bool {
   id_mark(a) == id_mark(b) or details_mark(a) == details_mark(b)
 }
 
@@ -92,12 +108,7 @@ internal fn History.log_new_matches(edit self, search: Search, results: Results,
   claim @reports.size >= before and @reports[..before] == old @reports and @remembers_all(old self)
   claim every at in before..@reports.size { satisfies(@reports[at].record, search) }
   claim every at in before..@reports.size { not (old self).has_seen(@reports[at].record) }
-  claim every at in before..@reports.size {
-    every earlier in 0..at {
-      not is_same_record(@reports[earlier].record, @reports[at].record)
-    }
-  }
-
+  claim is_all_new(@reports, before)
   claim every sighting in results.sightings {
     if satisfies(sighting.record, search) { @has_seen(sighting.record) }
   }
@@ -116,6 +127,21 @@ internal fn History.log_new_matches(edit self, search: Search, results: Results,
     @follow(sighting.id, results, now)
     @follow(sighting.details, results, now)
   }
+}
+
+// Notes that the reports from position `first` on have reached the user.
+internal fn History.confirm_from(edit self, first: Size) {
+  claim @reports.size == old @reports.size and @seen == old @seen
+  claim every at, report in @reports {
+    report
+      == if at < first {
+        old @reports[at]
+      } else {
+        Report { ..old @reports[at], is_confirmed: true }
+      }
+  }
+
+  for at in first..@reports.size { @reports[at].is_confirmed = true }
 }
 
 // Marks as seen every result that a chain of shared ids and details leads to from `start`.

@@ -14,13 +14,13 @@ fn History.take_in(edit self, records: [Record], search: Search = anyone) -> Lis
 }
 
 fn having_reported(record: Record) -> History {
-  var history = History {}
+  var history = History()
   expect history.take_in([record]) == [record.id]
   history
 }
 
 test "the log says what was reported and why" {
-  var history = History {}
+  var history = History()
   hales = Search { name: "Hales", surnames: ["HALE"] }
   expect history.take_in([baptism("1", "Ann", "Hale"), baptism("2", "Ann", "Hall")], hales) == ["1"]
   expect "{history.reports[0]}"
@@ -39,7 +39,7 @@ test "a record is followed through corrections and renumberings" {
 }
 
 test "the same answer again adds nothing to the history" {
-  var history = History {}
+  var history = History()
   answer = [baptism("1", "Ann", "Smith"), baptism("2", "Ann", "Smith")]
   expect history.take_in(answer) == ["1"]
   before = history
@@ -80,7 +80,7 @@ test "a record is followed while it's outside the search" {
 }
 
 test "a record that a correction brings into the search is new" {
-  var history = History {}
+  var history = History()
   smiths = Search { name: "Smiths", surnames: ["Smith"] }
   expect history.take_in([baptism("1", "Ann", "Snith")], smiths) == []
   expect history.take_in([baptism("1", "Ann", "Smith")], smiths) == ["1"]
@@ -112,7 +112,7 @@ fn add_lookalikes(edit known: List<Sketch>, answer: [Sketch]) {
 
 test "the log agrees with a plain list of known records" (answers: List<List<Sketch>>) {
   search = Search { name: "all but Snith", surnames: spellings[..3] }
-  var history = History {}, known = List<Sketch>(), reported = List<Record>()
+  var history = History(), known = List<Sketch>(), reported = List<Record>()
   for answer in answers {
     add_lookalikes(edit known, answer)
     for sketch in answer {
@@ -134,7 +134,7 @@ test "a history reads back with the same log and seen set" (answers: List<List<S
     born: Years { first: 1840, last: 1849 },
   }
 
-  var history = History {}
+  var history = History()
   for answer in answers {
     _ = history.take_in(answer.map(sketch => sketch.record()), search)
   }
