@@ -3,10 +3,14 @@
 pub module
 
 import net { Host }
+import runs
+import tasks
 import time
 import ./src/history
 import ./src/names
 import ./src/records
+import ./src/reporting { Answer, report_news }
+import ./src/schedule { time_until_due }
 import ./src/searches
 
 pub type Record = records.Record
@@ -23,11 +27,157 @@ pub type Report = history.Report
 pub type Repeat = history.Repeat
 pub type Recognition = history.Recognition
 
+pub type Notice = reporting.Notice
+pub type Delivery = reporting.Delivery
+pub type Saving = reporting.Saving
+pub type Outcome = reporting.Outcome
+pub type QueryFailure = reporting.QueryFailure
+pub type Interval = schedule.Interval
+
 // The app provides this, and calls it from its queries, so the app chooses every host.
 pub port Archive {
   // Returns all of the archive's records that may match, old and new. It may return more, since the
   // filters are applied again. The time limit is the watch's own.
   search(host: Host, search: Search) dials host within forever -> found(List<Record>) | failed(Text)
+}
+
+// Asks one archive, usually by `search => Archive.search("archive.example", search)`.
+pub type Query = later fn(Search) -> Archive.search
+
+// A saved search, with its schedule and its actions.
+pub data Watch {
+  search: Search,
+  interval: Interval,
+  queries: List<Query>,
+  notify: later fn(Notice) -> Delivery,
+  // Keeps the history for the next `Watcher.add`. Don't return `:saved` until it's durable.
+  save: later fn(History) -> Saving,
+  timeout: Interval = 1m,  // This is for each call of an action.
+} where not queries.is_empty(), "a watch needs a query"
+
+// How one run of a search went. A failed query is identified by its position in `Watch.queries`.
+pub data Run { name: Text, outcome: Outcome, failed_queries: List<(Size, QueryFailure)> }
+
+pub data NameTaken { name: Text }
+
+NameTaken is Shown {
+  fn text(self) -> Text { "a search named {@name} is already being watched" }
+}
+
+pub type Watcher { entries: List<Entry> }
+
+type Entry {
+  watch: Watch,
+  history: History,
+  last_run: Moment?,
+  finished: Run? = none,  // This is where a task leaves its result for `run_due`.
+}
+
+// Calls `body` with an empty watcher. The actions that are added to it last until `body` returns.
+pub fn with_watcher<R: Owned, E>(body: scope fn(edit Watcher) -> R fails E) -> R fails E {
+  runs.keeping(() => {
+    var watcher = Watcher { entries: [] }
+    body(edit watcher)
+  })
+}
+
+// Pass the history that was last saved, or `History()` for a new search. A new search is due at
+// once, and an old one carries on with its schedule.
+pub fn Watcher.add(edit self, take watch: Watch, take history: History) fails NameTaken {
+  if @position(watch.search.name) is not none { fail NameTaken { name: watch.search.name } }
+  last_run = history.answered_at
+  @entries.push(Entry { watch, history, last_run })
+}
+
+// Stops watching a search, and returns its history. To edit a search, add it again with that.
+pub fn Watcher.remove(edit self, name: Str) -> History? {
+  @entries.remove(try @position(name)).history
+}
+
+pub fn Watcher.history(self, name: Str) -> read History? { @entries[try @position(name)].history }
+
+fn Watcher.position(self, name: Str) -> Int? {
+  @entries.find_where(entry => entry.watch.search.name == name)
+}
+
+// Runs each search that's due, and returns once they've all ended. `max_at_once` keeps a large
+// watcher from flooding an archive.
+//
+// After a cancel, a search that's still querying is left out of the result, and stays due.
+pub fn Watcher.run_due(edit self, max_at_once: Int = 8) -> List<Run> uses Clock, tasks {
+  require max_at_once >= 1
+
+  now = Clock.now()
+  tasks.each(edit @entries, max_at_once, (_, edit entry) => {
+    if entry.time_until_due(now) == 0s { entry.finished = entry.run() }
+  })
+
+  var finished = List<Run>()
+  for edit entry in @entries {
+    if entry.finished.take() is some(run) { finished.push(run) }
+  }
+
+  finished
+}
+
+// Runs the searches on their schedules until the task is canceled or reaches its deadline.
+// `on_run` is where an app logs failures.
+pub fn Watcher.run<E>(edit self, max_at_once: Int = 8, on_run: fn(Run) fails E) fails E
+    uses Clock, tasks {
+  require max_at_once >= 1
+
+  loop {
+    for run in @run_due(max_at_once) { on_run(run) }
+
+    // A sleep doesn't notice the clock being set or the machine being suspended, so it's kept
+    // short.
+    now = Clock.now()
+    var pause = 1m
+    for entry in @entries { pause = min(pause, entry.time_until_due(now)) }
+    if tasks.sleep(pause) is not :woke { return }
+  }
+}
+
+fn Entry.time_until_due(self, now: Moment) -> Duration {
+  time_until_due(@last_run, @watch.interval, now)
+}
+
+// Returns none if it's canceled before the queries have ended.
+fn Entry.run(edit self) -> Run? {
+  now = Clock.now()
+  answers = tasks.map(@watch.queries, query => ask(query, @watch.search, @watch.timeout))
+  if tasks.is_canceled() { return none }
+
+  // A shutdown between saving a notice and sending it would lose it, so these get time to finish.
+  @last_run = now
+  outcome = as_cleanup(
+    () => report_news(
+      edit @history,
+      @watch.search,
+      answers,
+      now,
+      history => tasks.limit_waits(@watch.timeout, () => @watch.save(history)),
+      notice => tasks.limit_waits(@watch.timeout, () => @watch.notify(notice)),
+    )
+  )
+
+  var failed_queries = List<(Size, QueryFailure)>()
+  for at, answer in answers {
+    if answer is :lost(failure) { failed_queries.push((at, failure)) }
+  }
+
+  Run { name: @watch.search.name, outcome, failed_queries }
+}
+
+fn ask(query: Query, search: Search, timeout: Duration) -> Answer {
+  // A query that ran out of time may return some records all the same, and those don't count.
+  :whole(result) = tasks.within(timeout, () => query(search)) else return :lost(:timed_out)
+  match result {
+    :found(found) => :found(found)
+    :failed(why) => :lost(:failed(why))
+    :malformed => :lost(:failed("the archive's answer was malformed"))
+    :timed_out | :canceled => :lost(:timed_out)
+  }
 }
 
 // Returns the decade that `year` is in, such as 1840 to 1849.

@@ -1,9 +1,59 @@
-import tasks
-
 const hales = Search { name: "Hales", surnames: ["Hale", "Hail"], born: decade(1840) }
 const ann = baptism("1", "Ann", "Hale")
+const tom = baptism("2", "Tom", "Hale")
 
-test "each fake archive follows its script, and repeats the last step" with genwatch {
+port Mail {
+  send(notice: Notice) within forever -> sent
+}
+
+port Shelf {
+  put(history: History) within forever -> stored
+}
+
+shared type FakeMail { inbox: List<Text> = [], delay_ms: Int = 0 }
+
+FakeMail is Mail {
+  fn send(edit self, notice: Notice) -> Mail.send {
+    if @delay_ms > 0 { Sim.delay(@delay_ms) }
+    for report in notice.reports {
+      @inbox.push("{notice.search.name}: {report.record.given_names}")
+    }
+
+    :sent
+  }
+}
+
+shared type FakeShelf { saved: Text = History().to_json() }
+
+FakeShelf is Shelf {
+  fn put(edit self, history: History) -> Shelf.put {
+    @saved = history.to_json()
+    :stored
+  }
+}
+
+with genwatch, Mail = FakeMail {}, Shelf = FakeShelf {}
+
+fn parish() -> Query { search => Archive.search("parish.example", search) }
+fn county() -> Query { search => Archive.search("county.example", search) }
+
+fn daily(name: Str, take queries: List<Query>) -> Watch {
+  Watch {
+    search: Search { ..hales, name },
+    interval: 24h,
+    queries,
+    notify: notice => if Mail.send(notice) is :sent { :delivered } else { :unknown("no reply") },
+    save: history => if Shelf.put(history) is :stored { :saved } else { :not_saved("no reply") },
+  }
+}
+
+fn Watcher.run_for(edit self, time: Duration) -> List<Run> {
+  var ended = List<Run>()
+  tasks.limit_waits(time, () => @run(on_run: run => ended.push(run)))
+  ended
+}
+
+test "each fake archive follows its script, and repeats the last step" {
   Archive.script("parish.example", [:records([ann]), :hang, :fail_with("closed")])
   Archive.script("county.example", [:records([])])
 
@@ -19,4 +69,125 @@ test "the fakes respell a record as archives do" {
   expect respelled(ann, "Hail").surname == "Hail" and respelled(ann, "Hail").id == "1"
   expect reindexed(ann, "9").surname == " HALÉ" and reindexed(ann, "9").id == "9"
   expect name_key(reindexed(ann, "9").surname) == name_key(ann.surname)
+}
+
+test "a user hears of each match once, however the archives respell it" {
+  Archive.script("parish.example", [
+    :records([ann, baptism("3", "Sam", "Hall")]),
+    :records([respelled(ann, "Hail")]),
+    :records([reindexed(respelled(ann, "Hail"), "9"), tom]),
+  ])
+  Archive.script("county.example", [:records([]), :records([Record { ..ann, archive: "county" }])])
+
+  with_watcher(watcher => {
+    watcher.add(daily("Hales", [parish(), county()]), History())
+    expect watcher.run_for(73h).map(run => run.outcome)
+      == [:reported(1), :nothing_new, :reported(1), :nothing_new]
+  })
+
+  expect Mail.inbox == ["Hales: Ann", "Hales: Tom"]
+}
+
+test "each search has its own schedule and its own seen set" {
+  Archive.script("parish.example", [:records([ann])])
+  with_watcher(watcher => {
+    watcher.add(daily("daily", [parish()]), History())
+    watcher.add(Watch { ..daily("often", [parish()]), interval: 10h }, History())
+    expect watcher.run_for(31h).map(run => run.name)
+      == ["daily", "often", "often", "often", "daily", "often"]
+  })
+
+  expect Mail.inbox.sorted() == ["daily: Ann", "often: Ann"]
+}
+
+test "a query that fails or times out leaves the history unchanged" {
+  (step, failure) = each(
+    (Scripted.fail_with("closed"), QueryFailure.failed("closed")),
+    (Scripted.hang, QueryFailure.timed_out),
+  )
+
+  Archive.script("parish.example", [:records([ann]), step, :records([ann, tom])])
+  with_watcher(watcher => {
+    watcher.add(daily("Hales", [parish()]), History())
+    _ = watcher.run_for(1h)
+    before = copy watcher.history("Hales")
+    expect watcher.run_for(24h)
+      == [Run { name: "Hales", outcome: :no_answer, failed_queries: [(0, failure)] }]
+    expect watcher.history("Hales") == before
+    _ = watcher.run_for(24h)
+  })
+
+  expect Mail.inbox == ["Hales: Ann", "Hales: Tom"]
+}
+
+test "records that come after the time limit don't count, but another archive's do" {
+  Archive.script("parish.example", [:records([ann])])
+  with_watcher(watcher => {
+    late: Query = _ => {
+      _ = tasks.sleep(2m)
+      :found([tom])
+    }
+
+    watcher.add(daily("Hales", [parish(), late]), History())
+    expect watcher.run_due()
+      == [Run { name: "Hales", outcome: :reported(1), failed_queries: [(1, :timed_out)] }]
+    expect watcher.history("Hales")?.has_seen(tom) == false
+  })
+}
+
+test "a restart keeps the seen set and the schedule" {
+  Archive.script("parish.example", [:records([ann]), :records([respelled(ann, "Hail")])])
+  expected: List<List<Outcome>> = [[:reported(1)], [], [:nothing_new]]
+  for outcomes in expected {
+    with_watcher(watcher => {
+      watcher.add(daily("Hales", [parish()]), History.from_json(Shelf.saved))
+      expect watcher.run_for(10h).map(run => run.outcome) == outcomes
+    })
+  }
+}
+
+test "a search can be edited without repeating what it has reported" {
+  Archive.script("parish.example", [:records([ann, baptism("3", "Sam", "Hall")])])
+  with_watcher(watcher => {
+    watcher.add(daily("Hales", [parish()]), History())
+    expect watcher.add(daily("Hales", [county()]), History()) fails NameTaken { name: "Hales" }
+    _ = watcher.run_due()
+
+    kept = watcher.remove("Hales") else panic("it was added")
+    expect watcher.remove("Hales") is none and watcher.history("Hales") is none
+    watcher.add(Watch { ..daily("", [parish()]), search: Search { name: "anyone" } }, kept)
+    _ = watcher.run_for(25h)
+  })
+
+  expect Mail.inbox == ["Hales: Ann", "anyone: Sam"]
+}
+
+test "a search that's stopped as it queries stays due" {
+  Archive.script("parish.example", [:hang, :records([ann])])
+  with_watcher(watcher => {
+    watcher.add(daily("Hales", [parish()]), History())
+    expect watcher.run_for(10s) == []
+    expect watcher.run_due().map(run => run.outcome) == [:reported(1)]
+  })
+}
+
+test "a notice that's being sent outlasts a stop, but not its time limit" {
+  (delay_ms, time, outcome) =
+    each((3_000, 1s, Outcome.reported(1)), (90_000, 1h, Outcome.unconfirmed("no reply")))
+  Mail.delay_ms = delay_ms
+  Archive.script("parish.example", [:records([ann])])
+  with_watcher(watcher => {
+    watcher.add(daily("Hales", [parish()]), History())
+    expect watcher.run_for(time).map(run => run.outcome) == [outcome]
+  })
+}
+
+test "only so many searches run at once" {
+  Archive.script("parish.example", [:hang])
+  with_watcher(watcher => {
+    for n in 0..5 { watcher.add(daily("{n}", [parish()]), History()) }
+    start = Clock.now()
+    expect watcher.run_due(max_at_once: 2).size == 5
+    expect 3m <= Clock.now() - start < 3m + 1s
+  })
 }

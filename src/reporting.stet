@@ -29,7 +29,7 @@ pub type Outcome =
 //
 // They're saved as unconfirmed before they're sent. So a crash at any point may leave a report that
 // the user never got, which the log shows, but can't lead to a second notice.
-internal fn report_news(
+pub fn report_news(
   edit history: History,
   search: Search,
   answers: [Answer],
@@ -64,6 +64,7 @@ internal fn report_news(
   }
 
   if answers.all(answer => answer is :lost(_)) { return :no_answer }
+  history.note_answer(now)
 
   // Corrections are kept even if the notice fails, since the next answer may no longer show them.
   results = Results(answers.flat_map(records_in))

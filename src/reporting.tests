@@ -54,7 +54,7 @@ test "a run with no answer changes nothing" {
 test "a notice that wasn't delivered is sent at the next run" {
   var app = App {}
   expect app.run([:found([ann])], :not_delivered("mail is down")) == :not_delivered("mail is down")
-  expect app.history == History() and app.disk == History()
+  expect app.history.reports == [] and not app.history.has_seen(ann) and app.disk == app.history
   expect app.run([:found([ann, tom])]) == :reported(2) and app.inbox == ["Ann and Tom"]
 }
 
