@@ -50,7 +50,9 @@ pub data Watch {
   interval: Interval,
   queries: List<Query>,
   notify: later fn(Notice) -> Delivery,
-  // Keeps the history for the next `Watcher.add`. Don't return `:saved` until it's durable.
+  // Keeps the history for the next `Watcher.add`. Don't return `:saved` until it's durable. If a
+  // write that timed out can still land later, as over a network, have the store refuse one whose
+  // `revision` is lower than the one that it holds.
   save: later fn(History) -> Saving,
   timeout: Interval = 1m,  // This is for each call of an action.
 } where not queries.is_empty(), "a watch needs a query"

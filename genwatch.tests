@@ -7,7 +7,7 @@ port Mail {
 }
 
 port Shelf {
-  put(history: History) within forever -> stored
+  put(history: History) within forever -> stored | stale
 }
 
 shared type FakeMail { inbox: List<Text> = [], delay_ms: Int = 0 }
@@ -23,10 +23,12 @@ FakeMail is Mail {
   }
 }
 
-shared type FakeShelf { saved: Text = History().to_json() }
+shared type FakeShelf { saved: Text = History().to_json(), revision: Moment = Moment.epoch() }
 
 FakeShelf is Shelf {
   fn put(edit self, history: History) -> Shelf.put {
+    if history.revision < @revision { return :stale }
+    @revision = history.revision
     @saved = history.to_json()
     :stored
   }
@@ -190,4 +192,59 @@ test "only so many searches run at once" {
     expect watcher.run_due(max_at_once: 2).size == 5
     expect 3m <= Clock.now() - start < 3m + 1s
   })
+}
+
+test "nobody is told twice or misses a record unnoticed, whatever fails or crashes" {
+  // The correction comes with the old spelling, since the first answer may be lost.
+  hail = respelled(ann, "Hail")
+  Archive.script("parish.example", [
+    :records([ann]),
+    :records([reindexed(hail, "7"), hail, ann, tom]),
+  ])
+  Archive.script("county.example", [
+    :records([reindexed(ann, "8")]),
+    :records([reindexed(tom, "9")]),
+  ])
+
+  simulate(() => sim.with_crashes(() => watch_for(90s)))
+  expect_each_told_once()
+}
+
+test "a save that lands after a later one doesn't cause a repeat" {
+  Archive.script("parish.example", [:records([ann]), :records([ann, tom])])
+  Archive.script("county.example", [:records([])])
+  simulate(replay: "late_request(Shelf.put, 1, 30001ms)", () => watch_for(90s))
+  expect_each_told_once()
+}
+
+// Restarts the app with nothing failing, and compares its log with what the user got.
+fn expect_each_told_once() {
+  watch_for(3m)
+
+  log = History.from_json(Shelf.saved).reports
+  expect log.map(report => report.record.given_names).sorted() == ["Ann", "Tom"]
+  for report in log {
+    told = Mail.inbox.count(line => line == "Hales: {report.record.given_names}")
+    expect told == 1 or (told == 0 and not report.is_confirmed)
+  }
+}
+
+fn watch_for(time: Duration) {
+  with_watcher(watcher => {
+    history = History.from_json(Shelf.saved) catch _ { panic("the shelf saves whole histories") }
+    watch = Watch { ..daily("Hales", [parish(), county()]), interval: 1m }
+    watcher.add(watch, history) catch _ { panic("it's the only one") }
+    _ = watcher.run_for(time)
+  })
+}
+
+test "searches that run at the same time each report their own news once" {
+  Archive.script("parish.example", [:records([ann, tom])])
+  Archive.script("county.example", [:records([reindexed(ann, "8")])])
+  simulate(only: [], () => with_watcher(watcher => {
+    for name in ["a", "b", "c"] { watcher.add(daily(name, [parish(), county()]), History()) }
+    expect watcher.run_due().map(run => run.outcome) == [:reported(2), :reported(2), :reported(2)]
+  }))
+
+  expect Mail.inbox.sorted() == ["a: Ann", "a: Tom", "b: Ann", "b: Tom", "c: Ann", "c: Tom"]
 }

@@ -33,7 +33,10 @@ pub type History {
   pub readonly reports: List<Report> = [],
   pub readonly repeats: List<Repeat> = [],
   pub readonly answered_at: Moment? = none,  // The last run in which an archive answered.
-  seen: Map<Mark, Size> = Map(),             // Each mark leads to the report that it belongs to.
+  // This rises with each such run, even if the clock is set back. It's a time and not a count, so
+  // that it's also above that of a save which was still on its way when the app restarted.
+  pub readonly revision: Moment = Moment.epoch(),
+  seen: Map<Mark, Size> = Map(),  // Each mark leads to the report that it belongs to.
 }
   claim every report in @reports {
     @seen.has(id_mark(report.record)) and @seen.has(details_mark(report.record))
@@ -43,23 +46,32 @@ pub fn History.new() -> History { History {} }
 
 // The seen set is rebuilt from the records and isn't saved, since a later version of Unicode or of
 // this package may give a name another key.
-data SavedHistory { reports: List<Report>, repeats: List<Repeat>, answered_at: Moment? }
-  where repeats.all(repeat => repeat.report < reports.size), "a repeat has no report"
+data SavedHistory {
+  reports: List<Report>,
+  repeats: List<Repeat>,
+  answered_at: Moment?,
+  revision: Moment,
+} where repeats.all(repeat => repeat.report < reports.size), "a repeat has no report"
 
 SavedHistory is Json { is_saved = true }
 
 pub fn History.to_json(self) -> Text {
-  json.encode(SavedHistory { reports: @reports, repeats: @repeats, answered_at: @answered_at })
+  json.encode(SavedHistory {
+    reports: @reports,
+    repeats: @repeats,
+    answered_at: @answered_at,
+    revision: @revision,
+  })
 }
 
 // Fails if the text is damaged. Don't carry on with an empty history then, or every record will be
 // reported again.
 pub fn History.from_json(text: [u8]) -> History fails json.Error {
-  SavedHistory { reports, repeats, answered_at } = json.decode<SavedHistory>(text)
+  SavedHistory { reports, repeats, answered_at, revision } = json.decode<SavedHistory>(text)
   var seen = Map<Mark, Size>()
   for at, report in reports { add_marks(edit seen, report.record, at) }
   for repeat in repeats { add_marks(edit seen, repeat.record, repeat.report) }
-  History { reports, repeats, answered_at, seen }
+  History { reports, repeats, answered_at, revision, seen }
 }
 
 fn add_marks(edit seen: Map<Mark, Size>, record: Record, report: Size) {
@@ -89,7 +101,10 @@ internal spec fn History.remembers_all(self, earlier: History) -> Bool {
   every mark, _ in earlier.seen { @seen.has(mark) }
 }
 
-internal fn History.note_answer(edit self, now: Moment) { @answered_at = now }
+internal fn History.note_answer(edit self, now: Moment) {
+  @answered_at = now
+  @revision = max(@revision + 1ms, now)
+}
 
 // Learns the new ids and spellings of reported records. It looks at results that fail the filters
 // too, since a later correction may bring one of those back into the search.

@@ -151,3 +151,11 @@ test "a damaged history is refused" {
   damaged = each("", "\{}", saved[..saved.size - 1], saved.replace(`"report":0`, `"report":1`))
   expect History.from_json(damaged) fails json.Error { .. }
 }
+
+test "the revision rises even if the clock is set back, and is saved" {
+  var history = History()
+  history.note_answer(Moment.epoch() + 2h)
+  before = history.revision
+  history.note_answer(Moment.epoch() + 1h)
+  expect history.revision > before and History.from_json(history.to_json()) == history
+}
