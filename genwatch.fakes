@@ -26,8 +26,9 @@ pub FakeArchives is Archive {
       :records(found) => :found(found)
       :fail_with(why) => :failed(why)
       :hang => {
+        // Returning `:timed_out` would have this method run again, and use up the next step.
         Sim.delay(365 * 24 * 60 * 60 * 1000)
-        :timed_out
+        :failed("no answer in a year")
       }
     }
   }

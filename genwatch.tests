@@ -56,11 +56,12 @@ fn Watcher.run_for(edit self, time: Duration) -> List<Run> {
 }
 
 test "each fake archive follows its script, and repeats the last step" {
-  Archive.script("parish.example", [:records([ann]), :hang, :fail_with("closed")])
+  Archive.script("parish.example", [:records([ann]), :hang, :records([tom]), :fail_with("closed")])
   Archive.script("county.example", [:records([])])
 
   expect Archive.search("parish.example", hales) == :found([ann])
   expect tasks.limit_waits(1m, () => Archive.search("parish.example", hales)) == :timed_out
+  expect Archive.search("parish.example", hales) == :found([tom])
   for _ in 0..2 {
     expect Archive.search("parish.example", hales) == :failed("closed")
     expect Archive.search("county.example", hales) == :found([])
