@@ -60,6 +60,14 @@ pub data Watch {
 // How one run of a search went. A failed query is identified by its position in `Watch.queries`.
 pub data Run { name: Text, outcome: Outcome, failed_queries: List<(Size, QueryFailure)> }
 
+Run is Shown {
+  fn text(self) -> Text {
+    var text = "{@name}: {@outcome}"
+    for (at, failure) in @failed_queries { text.add("; query {at} {failure}") }
+    text
+  }
+}
+
 pub data NameTaken { name: Text }
 
 NameTaken is Shown {

@@ -249,3 +249,35 @@ test "searches that run at the same time each report their own news once" {
 
   expect Mail.inbox.sorted() == ["a: Ann", "a: Tom", "b: Ann", "b: Tom", "c: Ann", "c: Tom"]
 }
+
+test "a search is built from a decade, and a name that's taken is explained" {
+  expect decade(each(1840, 1845, 1849)) == Years { first: 1840, last: 1849 }
+  expect "{NameTaken { name: "Hales" }}" == "a search named Hales is already being watched"
+}
+
+test "a query's own timeout or broken answer is a failed query" {
+  with_watcher(watcher => {
+    watcher.add(daily("Hales", [_ => :timed_out, _ => :malformed]), History())
+    [run] = watcher.run_due() else panic("one search is due")
+    expect run.outcome == :no_answer
+    expect run.failed_queries
+      == [(0, :timed_out), (1, :failed("the archive's answer was malformed"))]
+  })
+}
+
+test "a store that refuses a save holds the notice back" {
+  Archive.script("parish.example", [:records([ann])])
+  Shelf.put.answer_next(:stale)
+  with_watcher(watcher => {
+    watcher.add(daily("Hales", [parish()]), History())
+    expect watcher.run_for(25h).map(run => run.outcome) == [:not_saved("no reply"), :reported(1)]
+  })
+
+  expect Mail.inbox == ["Hales: Ann"]
+}
+
+test "a run is described in one line" {
+  failed_queries: List<(Size, QueryFailure)> = [(0, :timed_out), (2, :failed("closed"))]
+  expect "{Run { name: "Hales", outcome: :reported(1), failed_queries }}"
+    == "Hales: reported 1 record; query 0 timed out; query 2 failed: closed"
+}

@@ -1,7 +1,7 @@
 // Watches for Müllers born in Whitby in the 1840s, for three seconds. The history is kept in
 // tmp/mullers.json, so a second run reports nothing.
 
-import genwatch { Archive, History, Notice, Run, Search, Watch }
+import genwatch { Archive, History, Notice, Search, Watch }
 import io
 import tasks
 import ./registers { Registers }
@@ -34,7 +34,7 @@ fn watch_mullers() {
     }
 
     watcher.add(watch, load_history())
-    watcher.run(on_run: print_run)
+    watcher.run(on_run: run => Log.line("{run}"))
   })
 }
 
@@ -53,9 +53,4 @@ fn save_history(history: History) -> genwatch.Saving {
 fn print_notice(notice: Notice) -> genwatch.Delivery {
   for report in notice.reports { Console.print("New: {report}") }
   :delivered
-}
-
-fn print_run(run: Run) {
-  for (at, failure) in run.failed_queries { Console.print("{run.name}: query {at}: {failure}") }
-  Console.print("{run.name}: {run.outcome}")
 }

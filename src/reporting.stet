@@ -8,6 +8,12 @@ import ./searches { Search, satisfies }
 pub type Answer = found(List<Record>) | lost(QueryFailure)
 pub type QueryFailure = failed(Text) | timed_out
 
+QueryFailure is Shown {
+  fn text(self) -> Text {
+    if self is :failed(why) { "failed: {why}" } else { "timed out" }
+  }
+}
+
 // What the user is told. It has at least one report.
 pub data Notice { search: Search, reports: List<Report> }
 
@@ -24,6 +30,19 @@ pub type Outcome =
   | not_delivered(Text)
   | unconfirmed(Text)  // The user may or may not have been told.
   | not_saved(Text)    // No notice is sent until it has been saved, but a later save can fail too.
+
+Outcome is Shown {
+  fn text(self) -> Text {
+    match self {
+      :reported(count) => "reported {count.with_noun("record", "records")}"
+      :nothing_new => "nothing new"
+      :no_answer => "no archive answered"
+      :not_delivered(why) => "the notice wasn't delivered: {why}"
+      :unconfirmed(why) => "the notice may not have arrived: {why}"
+      :not_saved(why) => "the history wasn't saved: {why}"
+    }
+  }
+}
 
 // Reports the new matches in `answers`.
 //
