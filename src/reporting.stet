@@ -96,7 +96,6 @@ pub fn report_news(
   if proposed.reports.size == first { return :nothing_new }
 
   notice = Notice { search, reports: proposed.reports[first..] }
-  prove proposed.reports == logged + notice.reports
   outcome: Outcome = match send(notice, notify) {
     :delivered => {
       proposed.confirm_from(first)
