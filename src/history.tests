@@ -53,12 +53,55 @@ test "another archive's copy isn't new, but its other records are, whatever thei
   expect history.take_in([duplicate, brother]) == ["1"]
 }
 
+test "a renumbered record isn't new when it's retyped, or has another link or age" {
+  var history = having_reported(baptism("1", "Ann", "Hale"))
+  ann = baptism("2", "Ann", "Hale")
+  retyped = each(
+    Record { ..ann, given_names: "ANN" },
+    Record { ..ann, given_names: " Á nn." },
+    Record { ..ann, surname: "HÄ LE" },
+    Record { ..ann, given_names: "", surname: "Ann Hale" },
+    Record { ..ann, place: "ST. MARY WHITBÝ,YORKSHIRE" },
+    Record { ..ann, link: "https://parish.example/2" },
+    Record { ..ann, birth_year: 1842 },
+  )
+
+  expect history.take_in([retyped]) == []
+}
+
+test "a record that keeps its id isn't new, whatever else is corrected" (corrected: Record) {
+  var history = having_reported(baptism("1", "Ann", "Hale"))
+  expect history.take_in([Record { ..corrected, archive: "parish", id: "1" }]) == []
+}
+
+test "ids and archives are compared exactly" {
+  var history = having_reported(Record { ..baptism("a1-23", "Ann", "Hale"), archive: "york" })
+  (archive, id) = each(
+    ("york", "a12-3"),
+    ("york", "a123"),
+    ("york", "A1-23"),
+    ("york", "a1-23 "),
+    ("York", "a1-23"),
+    ("yorka", "1-23"),
+  )
+
+  expect history.take_in([Record { ..baptism(id, "Tom", "Hale"), archive }]) == [id]
+}
+
 test "a different name, date, place or event is a different record" {
   var history = having_reported(baptism("1", "John", "Hale"))
   john = baptism("2", "John", "Hale")
   other = each(
     Record { ..john, given_names: "Joan" },
+    Record { ..john, given_names: "John Henry" },
+    Record { ..john, surname: "Hall" },
     Record { ..john, date: Date { year: 1843, month: 3, day: 13 } },
+    Record { ..john, date: Date { year: 1843, month: 4, day: 12 } },
+    Record { ..john, date: Date { year: 1844, month: 3, day: 12 } },
+    Record { ..john, date: Date { year: 1843, month: 3 } },
+    Record { ..john, date: Date { year: 1843 } },
+    Record { ..john, date: none },
+    Record { ..john, place: "St Mary, Whitby, Ontario" },
     Record { ..john, place: "Leeds" },
     Record { ..john, event: :burial },
   )

@@ -18,6 +18,23 @@ pub fn details_mark(record: Record) -> Mark {
   :details(Details { name, date: record.date, place: name_key(record.place), event: record.event })
 }
 
+// The history's claims compare marks, so this says what that means for the records themselves.
+pub proof fn marks_identify_records(a: Record, b: Record) {
+  claim (id_mark(a) == id_mark(b)) == (a.archive == b.archive and a.id == b.id)
+  claim (details_mark(a) == details_mark(b)) == has_same_details(a, b)
+  claim id_mark(a) != details_mark(b)
+}
+
+spec fn has_same_details(a: Record, b: Record) -> Bool {
+  name_key(full_name(a)) == name_key(full_name(b))
+    and name_key(a.place) == name_key(b.place)
+    and a.date == b.date
+    and a.event == b.event
+}
+
+// Only the claims use this, so that a slip in `details_mark` can't change them too.
+fn full_name(record: Record) -> Text { "{record.given_names} {record.surname}" }
+
 // A record with its marks, so that they're only worked out once.
 pub type Sighting { pub readonly record: Record, pub readonly id: Mark, pub readonly details: Mark }
   claim @id == id_mark(@record) and @details == details_mark(@record)
