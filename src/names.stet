@@ -29,23 +29,33 @@ fn add_key_of(c: Char, edit key: Text) {
 }
 
 fn is_ignored(c: Char) -> Bool {
-  c.is_space() or is_accent(c) or is_punctuation(c) or unicode.is_default_ignorable(c)
+  is_spacing(c) or is_accent(c) or is_punctuation(c) or unicode.is_default_ignorable(c)
 }
+
+// Arabic's tatweel only stretches the join between two letters.
+fn is_spacing(c: Char) -> Bool { c.is_space() or c == '\u{640}' }
 
 // Not every combining mark is an accent. In scripts such as Devanagari they're the vowels, and
 // dropping those would join different names.
 fn is_accent(c: Char) -> Bool {
   match Int(c) {
     0x300..=0x36f | 0x1ab0..=0x1aff | 0x1dc0..=0x1dff | 0xfe20..=0xfe2f => true
-    // Cyrillic's accents, and the optional vowel points of Hebrew and Arabic.
-    0x483..=0x487 | 0x591..=0x5c7 | 0x64b..=0x65f | 0x670 => true
+    // Unicode counts these as letters. They stand beside theirs, as in "Dvorˇak" from a PDF.
+    0x2c6..=0x2cf | 0xa788 => true
+    // Accents and optional vowel points that several scripts share.
+    0x485..=0x486 | 0x64b..=0x655 | 0x670 | 0x951..=0x954 | 0x20f0 | 0x102e0 => true
+    0x483.. => unicode.category(c) is :nonspacing_mark and has_optional_marks(unicode.script(c))
     else => false
   }
 }
 
+fn has_optional_marks(script: unicode.Script) -> Bool {
+  script is :cyrillic | :hebrew | :arabic | :syriac
+}
+
 // Unicode counts some apostrophes as letters.
 fn is_punctuation(c: Char) -> Bool {
-  unicode.is_punctuation_or_symbol(c) or 0x2b9 <= Int(c) <= 0x2bf
+  unicode.is_punctuation_or_symbol(c) or Int(c) is 0x2b9..=0x2bf | 0x2ee
 }
 
 // Unicode doesn't split these into a letter and an accent, or into two letters.

@@ -15,6 +15,13 @@ test name_key {
   "Οδυσσεύς"          => "οδυσσευσ"
   "Семён"             => "семен"
   "כֹּהֵן"               => "כהן"
+  "Lebœuf"            => "leboeuf"
+  "Ħabib"             => "habib"
+  "مُحَمَّد"              => "محمد"
+  "Ha\u{200b}le"      => "hale"
+  "Ha\u{ad}le"        => "hale"
+  "Griﬃth"            => "griffith"
+  "ＨＡＬＥ"          => "hale"
   "John 2nd"          => "john2nd"
   ""                  => ""
 }
@@ -22,6 +29,23 @@ test name_key {
 test "names with different letters keep different keys" {
   (one, other) = each(("John", "Joan"), ("Müller", "Miller"), ("कुमार", "कमार"), ("王", "李"))
   expect name_key(one) != name_key(other)
+}
+
+test "an accent or a stretch that Unicode counts as a letter is ignored" {
+  expect name_key("Dvorˇaˊk") == "dvorak" and name_key("Coˆteˊ") == "cote"
+  expect name_key("محـــمد") == name_key("محمد")
+}
+
+test "a letter with a stroke or a hook is a plain one, in either case" {
+  marked = "æ œ ⱥ ƀɓ ƈȼ đðɖɗ ɇ ƒ ǥɠꞡ ħɦⱨ ɨ ɉ ƙⱪꞣ łƚɫ ɲꞑꞥ ø ƥᵽ ɍɽꞧ ꞩ ŧƭʈⱦ ʉ ʋ ⱳ ƴɏ ƶȥⱬ ǿǣ"
+  plain = "ae oe a bb cc dddd e f ggg hhh i j kkk lll nnn o pp rrr s tttt u v w yy zzz oae"
+  expect name_key(each(copy marked, unicode.upper(marked))) == plain.replace(" ", "")
+}
+
+test "marks that are kept can be typed in either order" {
+  // These are Devanagari's nukta and virama.
+  expect name_key("ज\u{93c}\u{94d}") == name_key("ज\u{94d}\u{93c}")
+  expect name_key("ज\u{93c}\u{94d}") != name_key("ज")
 }
 
 fn assigned_characters() -> List<Char> {
@@ -60,6 +84,63 @@ test "every space and combining accent is ignored" {
       expect name_key("{c}An{c}n{c}") == "ann"
     }
   }
+}
+
+// Returns the characters that have a Unicode property, such as "Letter" or "scx=Hebrew".
+fn having(property: Str) -> List<Char> {
+  ranges = unicode.property_ranges(property) else panic("Unicode has that property")
+  var found = List<Char>()
+  for range in ranges.chunks(2) {
+    for code in range[0]..=range[1] {
+      if Char.of(u32(code)) is some(c) { found.push(c) }
+    }
+  }
+
+  found
+}
+
+test "every invisible character is ignored" {
+  for c in having("Default_Ignorable_Code_Point") { expect name_key("An{c}n") == "ann" }
+}
+
+test "every punctuation mark and symbol is ignored, unless it stands for letters as ™ does" {
+  for c in having("Punctuation") + having("Symbol") {
+    if unicode.nfkd("{c}") == "{c}" { expect name_key("An{c}n") == "ann" }
+  }
+
+  for c in "ʹ\u{02ba}ʻʼʽʾʿ\u{02ee}".chars { expect name_key("O{c}Neil") == "oneil" }
+}
+
+test "every accent and vowel point of the scripts in which they're optional is ignored" {
+  marks = Set.of(having("Nonspacing_Mark"))
+  script = each("Latin", "Cyrillic", "Hebrew", "Arabic", "Syriac")
+  kept = having("scx={script}").filter(c => marks.has(c) and name_key("{c}") != "")
+  expect kept == []
+}
+
+test "the accents of the later blocks are ignored" {
+  (first, last) = each((0x951, 0x954), (0x1ab0, 0x1ace), (0x1dc0, 0x1dff), (0xfe20, 0xfe2f))
+  for code in first..=last {
+    accent = Char.of(u32(code)) else panic("it isn't a surrogate")
+    expect name_key("An{accent}n") == "ann"
+  }
+}
+
+// A key that lost too much would meet all the tests above, and hide other people's records.
+test "the letters, digits and vowel signs of a name are kept" {
+  set_time_limit(120s)
+  for c in having("Lowercase_Letter") + having("Other_Letter") + having("Decimal_Number") {
+    if unicode.nfkd("{c}") != "{c}" or unicode.is_default_ignorable(c) { continue }
+    key = name_key("{c}")
+    expect key != ""
+
+    // Only a Latin letter such as ø or a variant such as ς may become another.
+    has_one_form = unicode.lower(unicode.upper("{c}")) == "{c}" == unicode.fold_full("{c}")
+    if Int(c) < 128 or (has_one_form and unicode.script(c) is not :latin) { expect key == "{c}" }
+  }
+
+  for c in "ािीुूृेैोौंः्".chars { expect name_key("क{c}") == "क{c}" }
+  expect name_key("カガ") == "カカ\u{3099}"
 }
 
 type Retyping = same | upper | lower | spaced | accented
