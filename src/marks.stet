@@ -1,6 +1,6 @@
 // The two marks by which a record is recognized when it comes back.
 
-import ./names { name_key }
+import ./names { letters_in, letters_join, name_key }
 import ./records { Date, Event, Record }
 
 // An id survives a corrected spelling. The details survive a renumbering, and are the same in
@@ -23,6 +23,20 @@ pub proof fn marks_identify_records(a: Record, b: Record) {
   claim (id_mark(a) == id_mark(b)) == (a.archive == b.archive and a.id == b.id)
   claim (details_mark(a) == details_mark(b)) == has_same_details(a, b)
   claim id_mark(a) != details_mark(b)
+}
+
+// Retyping either name of a record, or giving it another id, link or age, doesn't make it look new.
+pub proof fn retyping_keeps_details(a: Record, b: Record) {
+  require a.date == b.date, a.event == b.event
+
+  claim if letters_in(a.given_names) + letters_in(a.surname)
+        == letters_in(b.given_names) + letters_in(b.surname)
+      and letters_in(a.place) == letters_in(b.place) {
+    details_mark(a) == details_mark(b)
+  }
+
+  letters_join(full_name(a), a.given_names, " ", a.surname)
+  letters_join(full_name(b), b.given_names, " ", b.surname)
 }
 
 spec fn has_same_details(a: Record, b: Record) -> Bool {

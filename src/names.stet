@@ -5,27 +5,77 @@ import unicode
 // Returns a key that's the same for names that differ only in case, accents, spacing or
 // punctuation, such as "Ó Briain" and "O'BRIAIN". It's for comparing, and not for showing.
 pub fn name_key(name: Str) -> Text {
-  var key = ""
-  for c in name.chars { add_key_of(c, edit key) }
-
   // The marks that are kept could have been typed in either order.
-  unicode.nfd(key)
+  unicode.nfd(letters_in(name))
 }
 
-// A character's key doesn't depend on its neighbors, so a test of each one covers all names.
-fn add_key_of(c: Char, edit key: Text) {
-  // Most names are ASCII, which needs none of Unicode's tables.
-  if Int(c) < 128 {
-    if not is_ignored(c) { key.push_char(c.lower_ascii()) }
-    return
+// Retyping one part of a name keeps its key if that part keeps its letters, whatever is around it.
+// The tests try each of Unicode's characters as the part, so with this they cover every name.
+pub proof fn retyping_keeps_key(
+  name: Str,
+  retyped: Str,
+  before: Str,
+  after: Str,
+  part: Str,
+  typed: Str,
+) {
+  require name == before + part + after, retyped == before + typed + after
+
+  claim if letters_in(typed) == letters_in(part) { name_key(retyped) == name_key(name) }
+
+  letters_join(name, before, part, after)
+  letters_join(retyped, before, typed, after)
+}
+
+internal proof fn letters_join(whole: Str, first: Str, middle: Str, last: Str) {
+  require whole == first + middle + last
+
+  claim letters_of(whole) == letters_of(first) + letters_of(middle) + letters_of(last)
+
+  utf8_chars_join(first, middle)
+  utf8_chars_join(first + middle, last)
+  prove whole.chars.remaining()
+    == first.chars.remaining() + middle.chars.remaining() + last.chars.remaining()
+}
+
+// Returns what each character adds to the key, in the order that they were typed.
+internal fn letters_in(name: Str) -> Text {
+  claim result.bytes == letters_of(name)
+
+  var letters = ""
+  for c in name.chars {
+    invariant letters.bytes + letters_of(_rest) == letters_of(name)
+
+    // Most names are ASCII, which needs none of Unicode's tables.
+    if Int(c) >= 128 {
+      letters.add(folded_letters(c))
+    } else if not is_ignored(c) {
+      letters.push_char(c.lower_ascii())
+    }
   }
 
+  letters
+}
+
+internal spec fn letters_of(name: Str) -> List<u8> {
+  name.chars.remaining().flat_map(c => letters_of_char(c))
+}
+
+spec fn letters_of_char(c: Char) -> List<u8> {
+  if Int(c) >= 128 { return folded_letters(c).bytes }
+  if is_ignored(c) { [] } else { [u8(Int(c.lower_ascii()))] }
+}
+
+fn folded_letters(c: Char) -> Text {
   // Going through upper case joins the Turkish ı to i, which folding alone keeps apart.
   folded = unicode.fold_full(unicode.upper(unicode.nfkd("{c}")))
+  var letters = ""
   for part in unicode.nfkd(folded).chars {
     if is_ignored(part) { continue }
-    if plain_spelling(part) is some(plain) { key.add(plain) } else { key.push_char(part) }
+    if plain_spelling(part) is some(plain) { letters.add(plain) } else { letters.push_char(part) }
   }
+
+  letters
 }
 
 fn is_ignored(c: Char) -> Bool {

@@ -58,21 +58,22 @@ fn assigned_characters() -> List<Char> {
   assigned
 }
 
-test "every character has the key of its other cases" {
+// These three compare letters and not keys, since that's what `retyping_keeps_key` starts from.
+test "every character has the letters of its other cases" {
   set_time_limit(120s)
   for c in assigned_characters() {
     text = "{c}"
     for other in [unicode.upper(text), unicode.lower(text), "{unicode.title_char(c)}"] {
-      if other != text { expect name_key(other) == name_key(text) }
+      if other != text { expect letters_in(other) == letters_in(text) }
     }
   }
 }
 
-test "every character has the key of its decomposed form" {
+test "every character has the letters of its decomposed form" {
   set_time_limit(120s)
   for c in assigned_characters() {
     decomposed = unicode.nfd("{c}")
-    if decomposed != "{c}" { expect name_key(decomposed) == name_key("{c}") }
+    if decomposed != "{c}" { expect letters_in(decomposed) == letters_in("{c}") }
   }
 }
 
@@ -81,7 +82,7 @@ test "every space and combining accent is ignored" {
   for c in assigned_characters() {
     // U+0345 is a Greek iota that's written under a letter, and its capital is the letter Ι.
     if c.is_space() or (0x300 <= Int(c) <= 0x36f and Int(c) != 0x345) {
-      expect name_key("{c}An{c}n{c}") == "ann"
+      expect letters_in("{c}") == "" and name_key("{c}An{c}n{c}") == "ann"
     }
   }
 }
