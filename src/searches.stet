@@ -59,7 +59,11 @@ pub spec fn satisfies(record: Record, search: Search) -> Bool {
 }
 
 spec fn is_listed(keys: [Text], wanted: [Text]) -> Bool {
-  wanted.is_empty() or any name in wanted { keys.has(name_key(name)) }
+  wanted.is_empty() or any name in wanted { is_among(keys, name) }
+}
+
+spec fn is_among(keys: [Text], name: Str) -> Bool {
+  not name_key(name).is_empty() and keys.has(name_key(name))
 }
 
 // Returns a reason for each of the search's filters, or none if the record fails one.
@@ -94,11 +98,13 @@ pub fn Search.reasons_for(self, record: Record) -> List<Reason>? {
 }
 
 fn first_match(wanted: [Text], keys: [Text]) -> Text? {
-  claim (result is not none) == any name in wanted { keys.has(name_key(name)) }
-  claim if result is some(name) { wanted.has(name) and keys.has(name_key(name)) }
+  claim (result is not none) == any name in wanted { is_among(keys, name) }
+  claim if result is some(name) { wanted.has(name) and is_among(keys, name) }
 
   for name in wanted {
-    if keys.has(name_key(name)) { return name }
+    // An item such as "" or "?" would otherwise match every record that lacks the name.
+    key = name_key(name)
+    if not key.is_empty() and keys.has(key) { return name }
   }
 
   none

@@ -55,3 +55,16 @@ test "given names and places also match as a whole" {
 test "a search with no filters matches everything" (record: Record) {
   expect Search { name: "" }.reasons_for(record) == []
 }
+
+test "a record that lacks a name or a place doesn't match an item with no letters" {
+  blank = each("", " ", "?")
+  ann = baptism("1", "Ann", "Hale")
+  (search, record) = each(
+    (Search { name: "", surnames: ["Hale", blank] }, Record { ..ann, surname: "" }),
+    (Search { name: "", given_names: ["Tom", blank] }, Record { ..ann, given_names: "Ann ?" }),
+    (Search { name: "", places: ["Leeds", blank] }, Record { ..ann, place: "Whitby, , Yorkshire" }),
+    (Search { name: "", surnames: [blank] }, ann),
+  )
+
+  expect search.reasons_for(record) is none
+}
