@@ -48,6 +48,12 @@ Record is Shown {
 // Returns the year in which the person was born, if the record tells. A baptism that gives no age
 // is taken to be an infant's.
 pub fn Record.year_born(self) -> Year? {
+  claim result == match (@birth_year, @event, @date) {
+    (some(year), _, _) => year
+    (none, :birth | :baptism, some(date)) => date.year
+    else => none
+  }
+
   if @birth_year is some(year) { return year }
   if @event is :birth | :baptism { @date?.year } else { none }
 }

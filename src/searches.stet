@@ -53,9 +53,11 @@ pub spec fn satisfies(record: Record, search: Search) -> Bool {
     and is_listed(given_name_keys(record), search.given_names)
     and is_listed(place_keys(record), search.places)
     and (search.events.is_empty() or search.events.has(record.event))
-    and if search.born is some(years) {
-      record.year_born() is some(year) and years.first <= year <= years.last
-    }
+    and if search.born is some(years) { is_born_in(record, years) }
+}
+
+spec fn is_born_in(record: Record, years: Years) -> Bool {
+  record.year_born() is some(year) and years.first <= year <= years.last
 }
 
 spec fn is_listed(keys: [Text], wanted: [Text]) -> Bool {
@@ -66,9 +68,30 @@ spec fn is_among(keys: [Text], name: Str) -> Bool {
   not name_key(name).is_empty() and keys.has(name_key(name))
 }
 
+// Each reason is true of the record and was asked for, and each filter that's set has a reason.
+spec fn explains(reasons: [Reason], record: Record, search: Search) -> Bool {
+  reasons.all(reason => is_true_of(reason, record, search))
+    and (search.surnames.is_empty() or reasons.any(reason => reason is :surname(_)))
+    and (search.given_names.is_empty() or reasons.any(reason => reason is :given_name(_)))
+    and (search.born is none or reasons.any(reason => reason is :born(_)))
+    and (search.places.is_empty() or reasons.any(reason => reason is :place(_)))
+    and (search.events.is_empty() or reasons.any(reason => reason is :event(_)))
+}
+
+spec fn is_true_of(reason: Reason, record: Record, search: Search) -> Bool {
+  match reason {
+    :surname(name) => search.surnames.has(name) and is_among(surname_keys(record), name)
+    :given_name(name) => search.given_names.has(name) and is_among(given_name_keys(record), name)
+    :born(years) => search.born == years and is_born_in(record, years)
+    :place(place) => search.places.has(place) and is_among(place_keys(record), place)
+    :event(event) => search.events.has(event) and record.event == event
+  }
+}
+
 // Returns a reason for each of the search's filters, or none if the record fails one.
 pub fn Search.reasons_for(self, record: Record) -> List<Reason>? {
   claim (result is not none) == satisfies(record, self)
+  claim if result is some(reasons) { explains(reasons, record, self) }
 
   var reasons = List<Reason>()
   if not @surnames.is_empty() {
@@ -110,15 +133,30 @@ fn first_match(wanted: [Text], keys: [Text]) -> Text? {
   none
 }
 
-fn surname_keys(record: Record) -> List<Text> { [name_key(record.surname)] }
+// `satisfies` uses these three too, so each says which keys it may hold.
+fn surname_keys(record: Record) -> List<Text> {
+  claim result.size == 1 and result[0] == name_key(record.surname)
+
+  [name_key(record.surname)]
+}
 
 fn given_name_keys(record: Record) -> List<Text> {
+  spec words = unicode.words(record.given_names.replace("-", " "))
+
+  claim result.size == words.size + 1 and result[0] == name_key(record.given_names)
+  claim every at, word in words { result[at + 1] == name_key(word) }
+
   var keys: List<Text> = [name_key(record.given_names)]
   for word in unicode.words(record.given_names.replace("-", " ")) { keys.push(name_key(word)) }
   keys
 }
 
 fn place_keys(record: Record) -> List<Text> {
+  spec parts = record.place.split(',').list()
+
+  claim result.size == parts.size + 1 and result[0] == name_key(record.place)
+  claim every at, part in parts { result[at + 1] == name_key(part) }
+
   var keys: List<Text> = [name_key(record.place)]
   for part in record.place.split(',') { keys.push(name_key(part)) }
   keys
