@@ -1,7 +1,7 @@
 // What one saved search has reported, and the seen set that keeps it from doing so twice.
 
 import json { Json }
-import ./marks { Mark, Results, details_mark, id_mark }
+import ./marks { Mark, Results, Sighting, details_mark, has_mark, id_mark }
 import ./records { Record }
 import ./searches { Reason, Search, satisfies }
 
@@ -38,9 +38,22 @@ pub type History {
   pub readonly revision: Moment = Moment.epoch(),
   seen: Map<Mark, Size> = Map(),  // Each mark leads to the report that it belongs to.
 }
-  claim every report in @reports {
-    @seen.has(id_mark(report.record)) and @seen.has(details_mark(report.record))
-  }
+  claim every report in @reports { has_both_marks(@seen, report.record) }
+  claim every repeat in @repeats { has_both_marks(@seen, repeat.record) }
+  claim every repeat in @repeats { repeat.report < @reports.size }
+  // The seen set holds nothing else, so it can't hold back a record without a reason that's shown.
+  claim every mark, report in @seen { belongs_to(mark, report, @reports, @repeats) }
+
+spec fn has_both_marks(seen: Map<Mark, Size>, record: Record) -> Bool {
+  seen.has(id_mark(record)) and seen.has(details_mark(record))
+}
+
+// The mark is one of that report's, or of one of its repeats.
+spec fn belongs_to(mark: Mark, report: Int, reports: [Report], repeats: [Repeat]) -> Bool {
+  0 <= report < reports.size
+    and (has_mark(reports[report].record, mark)
+      or any repeat in repeats { repeat.report == report and has_mark(repeat.record, mark) })
+}
 
 pub fn History.new() -> History { History {} }
 
@@ -54,6 +67,15 @@ data SavedHistory {
 } where repeats.all(repeat => repeat.report < reports.size), "a repeat has no report"
 
 SavedHistory is Json { is_saved = true }
+
+// A restart loses nothing: the same records are held back, including the forms learned as repeats.
+pub proof fn history_reads_back(history: History, record: Record) {
+  spec restored = History.from_json(history.to_json())
+
+  claim restored.reports == history.reports and restored.repeats == history.repeats
+  claim restored.answered_at == history.answered_at and restored.revision == history.revision
+  claim restored.has_seen(record) == history.has_seen(record)
+}
 
 pub fn History.to_json(self) -> Text {
   json.encode(SavedHistory {
@@ -81,7 +103,15 @@ fn add_marks(edit seen: Map<Mark, Size>, record: Record, report: Size) {
 
 // Returns true if the record has the id or the details of one that was reported, or of a repeat.
 pub fn History.has_seen(self, record: Record) -> Bool {
+  claim result == (@is_listed(id_mark(record)) or @is_listed(details_mark(record)))
+
   @seen.has(id_mark(record)) or @seen.has(details_mark(record))
+}
+
+// A report or a repeat has the mark.
+spec fn History.is_listed(self, mark: Mark) -> Bool {
+  (any report in @reports { has_mark(report.record, mark) })
+    or any repeat in @repeats { has_mark(repeat.record, mark) }
 }
 
 // No report from position `first` on has the id or the details of any report before it.
@@ -132,16 +162,21 @@ internal fn History.log_new_matches(edit self, search: Search, results: Results,
   }
 
   for at, sighting in results.sightings {
+    invariant @reports.size >= before
+      and @reports[..before] == old @reports
+      and @remembers_all(old self)
+    invariant every added in before..@reports.size {
+      not (old self).has_seen(@reports[added].record)
+    }
+
     invariant every done in results.sightings[..at] {
-      if satisfies(done.record, search) { @has_seen(done.record) }
+      if satisfies(done.record, search) { @seen.has(done.id) or @seen.has(done.details) }
     }
 
     if @seen.has(sighting.id) or @seen.has(sighting.details) { continue }
     reasons = search.reasons_for(sighting.record) else continue
 
-    @seen[sighting.id] = @reports.size
-    @seen[sighting.details] = @reports.size
-    @reports.push(Report { record: sighting.record, at: now, reasons })
+    @add_report(sighting, reasons, now)
     @follow(sighting.id, results, now)
     @follow(sighting.details, results, now)
   }
@@ -168,20 +203,44 @@ fn History.follow(edit self, start: Mark, results: Results, now: Moment) {
 
   claim @reports == old @reports and @remembers_all(old self)
 
-  report = @seen[start]
   var pending: List<Mark> = [start]
   while pending.pop() is some(mark) {
     for at in results.positions[mark] {
-      sighting = results.sightings[at]
-      (other, recognized_by) = match mark {
-        :id(_, _) => (sighting.details, Recognition.same_id)
-        :details(_) => (sighting.id, Recognition.same_details)
-      }
-
-      if @seen.has(other) { continue }
-      @seen[other] = report
-      @repeats.push(Repeat { record: sighting.record, at: now, report, recognized_by })
-      pending.push(other)
+      if @add_repeat(results.sightings[at], mark, now) is some(learned) { pending.push(learned) }
     }
   }
+}
+
+fn History.add_report(edit self, sighting: Sighting, take reasons: List<Reason>, now: Moment) {
+  proved require not @seen.has(sighting.id), not @seen.has(sighting.details)
+
+  claim @reports
+    == old @reports + [Report { record: sighting.record, at: now, reasons: old reasons }]
+  claim @repeats == old @repeats
+  claim every mark: Mark {
+    @seen.has(mark) == ((old @seen).has(mark) or mark == sighting.id or mark == sighting.details)
+  }
+
+  @seen[sighting.id] = @reports.size
+  @seen[sighting.details] = @reports.size
+  @reports.push(Report { record: sighting.record, at: now, reasons })
+}
+
+// One of the sighting's marks is `known`. If the other is new, this learns it and returns it.
+fn History.add_repeat(edit self, sighting: Sighting, known: Mark, now: Moment) -> Mark? {
+  proved require @seen.has(known), known == sighting.id or known == sighting.details
+
+  claim @reports == old @reports and @seen.has(sighting.id) and @seen.has(sighting.details)
+  claim every mark: Mark { @seen.has(mark) == ((old @seen).has(mark) or result == mark) }
+
+  (other, recognized_by) = match known {
+    :id(_, _) => (sighting.details, Recognition.same_id)
+    :details(_) => (sighting.id, Recognition.same_details)
+  }
+
+  if @seen.has(other) { return none }
+  report = @seen[known]
+  @seen[other] = report
+  @repeats.push(Repeat { record: sighting.record, at: now, report, recognized_by })
+  other
 }

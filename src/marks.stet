@@ -49,14 +49,35 @@ spec fn has_same_details(a: Record, b: Record) -> Bool {
 // Only the claims use this, so that a slip in `details_mark` can't change them too.
 fn full_name(record: Record) -> Text { "{record.given_names} {record.surname}" }
 
+pub spec fn has_mark(record: Record, mark: Mark) -> Bool {
+  id_mark(record) == mark or details_mark(record) == mark
+}
+
 // A record with its marks, so that they're only worked out once.
 pub type Sighting { pub readonly record: Record, pub readonly id: Mark, pub readonly details: Mark }
   claim @id == id_mark(@record) and @details == details_mark(@record)
+  claim @id is :id(_, _) and @details is :details(_)
 
 // The records in one answer from an archive, indexed by their marks.
 pub type Results {
   pub readonly sightings: List<Sighting>,
   pub readonly positions: Map<Mark, List<Size>>,
+}
+  claim is_index_of(@positions, @sightings)
+
+// Each mark leads to all of the sightings that have it, and to no other.
+spec fn is_index_of(positions: Map<Mark, List<Size>>, sightings: [Sighting]) -> Bool {
+  (every at, sighting in sightings {
+    positions.get(sighting.id) is some(by_id)
+      and by_id.has(at)
+      and positions.get(sighting.details) is some(by_details)
+      and by_details.has(at)
+  })
+    and every mark, found in positions {
+      every at in found {
+        at < sightings.size and (sightings[at].id == mark or sightings[at].details == mark)
+      }
+    }
 }
 
 pub fn Results.new(records: [Record]) -> Results {
@@ -64,6 +85,8 @@ pub fn Results.new(records: [Record]) -> Results {
 
   var sightings = List<Sighting>(), positions = Map<Mark, List<Size>>()
   for at, record in records {
+    invariant sightings.size == at and is_index_of(positions, sightings)
+
     sighting = Sighting { record, id: id_mark(record), details: details_mark(record) }
     positions.get_or_insert(sighting.id, []).push(at)
     positions.get_or_insert(sighting.details, []).push(at)

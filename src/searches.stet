@@ -49,6 +49,7 @@ Reason is Shown {
 }
 
 pub spec fn satisfies(record: Record, search: Search) -> Bool {
+  opaque
   is_listed(surname_keys(record), search.surnames)
     and is_listed(given_name_keys(record), search.given_names)
     and is_listed(place_keys(record), search.places)
