@@ -131,6 +131,40 @@ internal spec fn History.remembers_all(self, earlier: History) -> Bool {
   every mark, _ in earlier.seen { @seen.has(mark) }
 }
 
+// The repeats are the earlier ones, followed by records from `results`.
+internal spec fn History.has_only_learned_from(self, results: Results, earlier: History) -> Bool {
+  @repeats.size >= earlier.repeats.size
+    and @repeats[..earlier.repeats.size] == earlier.repeats
+    and every at in earlier.repeats.size..@repeats.size { results.has(@repeats[at].record) }
+}
+
+// Each new repeat leads back to a report, and each earlier one that did so still does. One that was
+// read from a file may not, since another version's keys may have made it.
+internal spec fn History.keeps_traces(self, earlier: History) -> Bool {
+  every at in 0..@repeats.size {
+    if at >= earlier.repeats.size or is_traced(at, earlier.reports, earlier.repeats) {
+      is_traced(at, @reports, @repeats)
+    }
+  }
+}
+
+// The repeat at `at` shares the mark that it names with its report, or an earlier repeat of that.
+spec fn is_traced(at: Int, reports: [Report], repeats: [Repeat]) -> Bool {
+  opaque
+  repeat = repeats.get(at) else return false
+  shared = match repeat.recognized_by {
+    :same_id => id_mark(repeat.record)
+    :same_details => details_mark(repeat.record)
+  }
+
+  belongs_to(shared, repeat.report, reports, repeats[..at])
+}
+
+// No result has one mark that's been seen and another that's still to be learned.
+internal spec fn History.has_followed(self, results: Results) -> Bool {
+  every sighting in results.sightings { @seen.has(sighting.id) == @seen.has(sighting.details) }
+}
+
 internal fn History.note_answer(edit self, now: Moment) {
   @answered_at = now
   @revision = max(@revision + 1ms, now)
@@ -143,8 +177,17 @@ internal fn History.note_answer(edit self, now: Moment) {
 // that it corrects would look new.
 internal fn History.follow_corrections(edit self, results: Results, now: Moment) {
   claim @reports == old @reports and @remembers_all(old self)
+  claim @has_only_learned_from(results, old self) and @keeps_traces(old self)
+  claim @has_followed(results)
 
   for mark, _ in results.positions {
+    invariant @reports == old @reports and @remembers_all(old self)
+    invariant @has_only_learned_from(results, old self) and @keeps_traces(old self)
+    invariant every sighting in results.sightings {
+      (if @seen.has(sighting.id) { _rest.has(sighting.id) or @seen.has(sighting.details) })
+        and if @seen.has(sighting.details) { _rest.has(sighting.details) or @seen.has(sighting.id) }
+    }
+
     if @seen.has(mark) { @follow(mark, results, now) }
   }
 }
@@ -157,6 +200,8 @@ internal fn History.log_new_matches(edit self, search: Search, results: Results,
   claim every at in before..@reports.size { satisfies(@reports[at].record, search) }
   claim every at in before..@reports.size { not (old self).has_seen(@reports[at].record) }
   claim is_all_new(@reports, before)
+  claim @has_only_learned_from(results, old self) and @keeps_traces(old self)
+  claim if (old self).has_followed(results) { @has_followed(results) }
   claim every sighting in results.sightings {
     if satisfies(sighting.record, search) { @has_seen(sighting.record) }
   }
@@ -169,6 +214,8 @@ internal fn History.log_new_matches(edit self, search: Search, results: Results,
       not (old self).has_seen(@reports[added].record)
     }
 
+    invariant @has_only_learned_from(results, old self) and @keeps_traces(old self)
+    invariant if (old self).has_followed(results) { @has_followed(results) }
     invariant every done in results.sightings[..at] {
       if satisfies(done.record, search) { @seen.has(done.id) or @seen.has(done.details) }
     }
@@ -184,7 +231,7 @@ internal fn History.log_new_matches(edit self, search: Search, results: Results,
 
 // Notes that the reports from position `first` on have reached the user.
 internal fn History.confirm_from(edit self, first: Size) {
-  claim @reports.size == old @reports.size and @seen == old @seen
+  claim @reports.size == old @reports.size and @seen == old @seen and @keeps_traces(old self)
   claim every at, report in @reports {
     report
       == if at < first {
@@ -202,13 +249,51 @@ fn History.follow(edit self, start: Mark, results: Results, now: Moment) {
   require @seen.has(start)
 
   claim @reports == old @reports and @remembers_all(old self)
+  claim @has_only_learned_from(results, old self) and @keeps_traces(old self)
+  claim every sighting in results.sightings { @has_crossed(sighting, start, old self, []) }
 
   var pending: List<Mark> = [start]
   while pending.pop() is some(mark) {
-    for at in results.positions[mark] {
+    invariant @reports == old @reports and @remembers_all(old self)
+    invariant @has_only_learned_from(results, old self) and @keeps_traces(old self)
+    invariant every waiting in pending { @seen.has(waiting) }
+    invariant every sighting in results.sightings {
+      @has_crossed(sighting, start, old self, pending)
+    }
+
+    for done, at in results.positions[mark] {
+      invariant @reports == old @reports and @remembers_all(old self)
+      invariant @has_only_learned_from(results, old self) and @keeps_traces(old self)
+      invariant @seen.has(mark) and every waiting in pending { @seen.has(waiting) }
+      invariant every k, sighting in results.sightings {
+        results.positions[mark][done..].has(k) or @has_crossed(sighting, start, old self, pending)
+      }
+
       if @add_repeat(results.sightings[at], mark, now) is some(learned) { pending.push(learned) }
     }
   }
+}
+
+// If a search from `start` has reached one of the sighting's marks, the other has been seen too.
+spec fn History.has_crossed(
+  self,
+  sighting: Sighting,
+  start: Mark,
+  earlier: History,
+  pending: [Mark],
+) -> Bool {
+  (if @has_reached(sighting.id, start, earlier, pending) { @seen.has(sighting.details) })
+    and if @has_reached(sighting.details, start, earlier, pending) { @seen.has(sighting.id) }
+}
+
+spec fn History.has_reached(
+  self,
+  mark: Mark,
+  start: Mark,
+  earlier: History,
+  pending: [Mark],
+) -> Bool {
+  (mark == start or (@seen.has(mark) and not earlier.seen.has(mark))) and not pending.has(mark)
 }
 
 fn History.add_report(edit self, sighting: Sighting, take reasons: List<Reason>, now: Moment) {
@@ -216,7 +301,7 @@ fn History.add_report(edit self, sighting: Sighting, take reasons: List<Reason>,
 
   claim @reports
     == old @reports + [Report { record: sighting.record, at: now, reasons: old reasons }]
-  claim @repeats == old @repeats
+  claim @repeats == old @repeats and @keeps_traces(old self)
   claim every mark: Mark {
     @seen.has(mark) == ((old @seen).has(mark) or mark == sighting.id or mark == sighting.details)
   }
@@ -232,6 +317,14 @@ fn History.add_repeat(edit self, sighting: Sighting, known: Mark, now: Moment) -
 
   claim @reports == old @reports and @seen.has(sighting.id) and @seen.has(sighting.details)
   claim every mark: Mark { @seen.has(mark) == ((old @seen).has(mark) or result == mark) }
+  claim @keeps_traces(old self)
+  claim match result {
+    some(learned) => not (old @seen).has(learned)
+      and @repeats.size == old @repeats.size + 1
+      and @repeats[..old @repeats.size] == old @repeats
+      and @repeats[old @repeats.size].record == sighting.record
+    none => @repeats == old @repeats
+  }
 
   (other, recognized_by) = match known {
     :id(_, _) => (sighting.details, Recognition.same_id)

@@ -80,6 +80,10 @@ spec fn is_index_of(positions: Map<Mark, List<Size>>, sightings: [Sighting]) -> 
     }
 }
 
+pub spec fn Results.has(self, record: Record) -> Bool {
+  any sighting in @sightings { sighting.record == record }
+}
+
 pub fn Results.new(records: [Record]) -> Results {
   claim result.sightings.map(sighting => sighting.record) == records
 
