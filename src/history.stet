@@ -3,7 +3,7 @@
 import json { Json }
 import ./marks { Mark, Results, Sighting, details_mark, has_mark, id_mark }
 import ./records { Record }
-import ./searches { Reason, Search, satisfies }
+import ./searches { Reason, Search, explains, satisfies }
 
 // An entry in the log. It has the record as it was spelled when it was reported.
 pub data Report {
@@ -123,6 +123,11 @@ pub spec fn is_all_new(reports: [Report], first: Int) -> Bool {
   }
 }
 
+// The report has the reasons that it matched, and is as a run at `now` first logs it.
+pub spec fn is_fresh(report: Report, search: Search, now: Moment) -> Bool {
+  explains(report.reasons, report.record, search) and report.at == now and not report.is_confirmed
+}
+
 spec fn is_same_record(a: Record, b: Record) -> Bool {
   id_mark(a) == id_mark(b) or details_mark(a) == details_mark(b)
 }
@@ -160,9 +165,32 @@ spec fn is_traced(at: Int, reports: [Report], repeats: [Repeat]) -> Bool {
   belongs_to(shared, repeat.report, reports, repeats[..at])
 }
 
+internal spec fn History.knows_both_marks(self, record: Record) -> Bool {
+  has_both_marks(@seen, record)
+}
+
 // No result has one mark that's been seen and another that's still to be learned.
 internal spec fn History.has_followed(self, results: Results) -> Bool {
   every sighting in results.sightings { @seen.has(sighting.id) == @seen.has(sighting.details) }
+}
+
+// Each record has the id or the details of the one before it.
+pub spec fn is_chain(chain: [Sighting]) -> Bool {
+  every at in 1..chain.size {
+    chain[at - 1].id == chain[at].id or chain[at - 1].details == chain[at].details
+  }
+}
+
+// Once the results have been followed, a chain of them that starts at a seen record is all seen.
+internal proof fn chain_is_seen(history: History, results: Results, chain: [Sighting], at: Int) {
+  require history.has_followed(results), is_chain(chain), 0 <= at < chain.size
+  require every link in chain { results.has(link.record) }
+  require history.has_seen(chain[0].record)
+  decreases at
+
+  claim history.seen.has(chain[at].id) and history.seen.has(chain[at].details)
+
+  if at > 0 { chain_is_seen(history, results, chain, at - 1) }
 }
 
 internal fn History.note_answer(edit self, now: Moment) {
@@ -199,11 +227,14 @@ internal fn History.log_new_matches(edit self, search: Search, results: Results,
   claim @reports.size >= before and @reports[..before] == old @reports and @remembers_all(old self)
   claim every at in before..@reports.size { satisfies(@reports[at].record, search) }
   claim every at in before..@reports.size { not (old self).has_seen(@reports[at].record) }
+  claim every at in before..@reports.size { results.has(@reports[at].record) }
+  claim every at in before..@reports.size { is_fresh(@reports[at], search, now) }
   claim is_all_new(@reports, before)
+  claim if @reports.size == before { identical(self, old self) }
   claim @has_only_learned_from(results, old self) and @keeps_traces(old self)
   claim if (old self).has_followed(results) { @has_followed(results) }
   claim every sighting in results.sightings {
-    if satisfies(sighting.record, search) { @has_seen(sighting.record) }
+    if satisfies(sighting.record, search) { @seen.has(sighting.id) or @seen.has(sighting.details) }
   }
 
   for at, sighting in results.sightings {
@@ -216,6 +247,7 @@ internal fn History.log_new_matches(edit self, search: Search, results: Results,
 
     invariant @has_only_learned_from(results, old self) and @keeps_traces(old self)
     invariant if (old self).has_followed(results) { @has_followed(results) }
+    invariant if @reports.size == before { identical(self, old self) }
     invariant every done in results.sightings[..at] {
       if satisfies(done.record, search) { @seen.has(done.id) or @seen.has(done.details) }
     }
@@ -231,7 +263,8 @@ internal fn History.log_new_matches(edit self, search: Search, results: Results,
 
 // Notes that the reports from position `first` on have reached the user.
 internal fn History.confirm_from(edit self, first: Size) {
-  claim @reports.size == old @reports.size and @seen == old @seen and @keeps_traces(old self)
+  claim @reports.size == old @reports.size and @keeps_traces(old self)
+  claim identical(@seen, old @seen) and @repeats == old @repeats
   claim every at, report in @reports {
     report
       == if at < first {

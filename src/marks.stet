@@ -86,6 +86,7 @@ pub spec fn Results.has(self, record: Record) -> Bool {
 
 pub fn Results.new(records: [Record]) -> Results {
   claim result.sightings.map(sighting => sighting.record) == records
+  claim every record: Record { result.has(record) == records.has(record) }
 
   var sightings = List<Sighting>(), positions = Map<Mark, List<Size>>()
   for at, record in records {

@@ -1,7 +1,7 @@
 // Turns the answers to one run of a search into at most one notice, and a change to its history.
 
-import ./history { History, Report, is_all_new }
-import ./marks { Results }
+import ./history { History, Report, chain_is_seen, is_all_new, is_chain, is_fresh }
+import ./marks { Results, Sighting }
 import ./records { Record }
 import ./searches { Search, satisfies }
 
@@ -57,6 +57,7 @@ pub fn report_news(
   notify: fn(Notice) -> Delivery,
 ) -> Outcome {
   spec logged = old history.reports
+  spec known = old history.repeats
 
   claim if answers.all(answer => answer is :lost(_)) {
     identical(history, old history) and send never called and store never called
@@ -66,7 +67,28 @@ pub fn report_news(
     every report in notice.reports { satisfies(report.record, search) }
   }
 
+  // Nothing in a notice repeats the log, or an id or a spelling that was learned in an earlier run.
   claim before send(notice, _) { is_all_new(logged + notice.reports, logged.size) }
+  claim before send(notice, _) {
+    every report in notice.reports { not (old history).has_seen(report.record) }
+  }
+
+  // Nor do this run's answers link it to one of those, through however many corrections.
+  claim before send(notice, _) {
+    every chain: List<Sighting> {
+      if is_found_chain(chain, answers) and (old history).has_seen(chain[0].record) {
+        every report in notice.reports { report.record != chain[chain.size - 1].record }
+      }
+    }
+  }
+
+  // Each report has a record as an archive gave it, with true reasons.
+  claim before send(notice, _) {
+    notice.search == search and not notice.reports.is_empty() and every report in notice.reports {
+      was_found(report.record, answers) and is_fresh(report, search, now)
+    }
+  }
+
   claim before send(notice, _) {
     last store(stored, _) returned :saved and stored.reports == logged + notice.reports
   }
@@ -82,12 +104,68 @@ pub fn report_news(
     }
   }
 
+  // Nothing is forgotten, and a failed query adds nothing, even beside one that answers.
+  claim history.remembers_all(old history) and history.keeps_traces(old history)
+  claim history.repeats.size >= known.size and history.repeats[..known.size] == known
+  claim every at in known.size..history.repeats.size {
+    was_found(history.repeats[at].record, answers)
+  }
+
+  // A record's new id or spelling is learned, whatever becomes of the notice.
+  claim every record: Record {
+    if was_found(record, answers) and history.has_seen(record) { history.knows_both_marks(record) }
+  }
+
+  // No match is missed. A record that's been seen is in the log, or leads back to one that is.
+  claim if result is :reported(_) | :nothing_new | :unconfirmed(_) {
+    every record: Record {
+      if was_found(record, answers) and satisfies(record, search) { history.has_seen(record) }
+    }
+  }
+
+  // So a notice that wasn't delivered is made again when its records are next found.
+  claim every send(notice, _) returned delivery {
+    if delivery is :not_delivered(_) {
+      every report in notice.reports { not history.has_seen(report.record) }
+    }
+  }
+
+  // A run only gives up for the reason that it gives.
+  claim match result {
+    :reported(count) => last send(notice, _) returned :delivered and notice.reports.size == count
+    :nothing_new => send never called
+    :no_answer => answers.all(answer => answer is :lost(_))
+    :not_delivered(_) => send returned :not_delivered(_)
+    :unconfirmed(_) => send returned :unknown(_)
+    :not_saved(_) => last store returned :not_saved(_)
+  }
+
+  // Unless a save failed, a restart starts from just this history.
+  claim if result is not :no_answer | :not_saved(_) {
+    last store(stored, _) returned :saved and identical(stored, history)
+  }
+
+  // No save forgets a record, or could be taken for one from an earlier run.
+  claim before store(stored, _) {
+    stored.remembers_all(old history)
+      and stored.answered_at == now
+      and stored.revision >= max(old history.revision + 1ms, now)
+  }
+
   if answers.all(answer => answer is :lost(_)) { return :no_answer }
   history.note_answer(now)
 
   // Corrections are kept even if the notice fails, since the next answer may no longer show them.
-  results = Results(answers.flat_map(records_in))
+  results = Results(records_found(answers))
   history.follow_corrections(results, now)
+
+  prove every chain: List<Sighting> {
+    if is_found_chain(chain, answers) and (old history).has_seen(chain[0].record) {
+      history.has_seen(chain[chain.size - 1].record)
+    }
+  } by {
+    chain_is_seen(history, results, chain, chain.size - 1)
+  }
 
   first = history.reports.size
   var proposed = history
@@ -113,6 +191,20 @@ pub fn report_news(
 }
 
 spec fn confirmed(report: Report) -> Report { Report { ..report, is_confirmed: true } }
+
+spec fn was_found(record: Record, answers: [Answer]) -> Bool {
+  any answer in answers { answer is :found(records) and records.has(record) }
+}
+
+spec fn is_found_chain(chain: [Sighting], answers: [Answer]) -> Bool {
+  chain.size > 0 and is_chain(chain) and every link in chain { was_found(link.record, answers) }
+}
+
+fn records_found(answers: [Answer]) -> List<Record> {
+  claim every record: Record { result.has(record) == was_found(record, answers) }
+
+  answers.flat_map(records_in)
+}
 
 fn records_in(answer: Answer) -> List<Record> {
   match answer {

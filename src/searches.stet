@@ -70,7 +70,8 @@ spec fn is_among(keys: [Text], name: Str) -> Bool {
 }
 
 // Each reason is true of the record and was asked for, and each filter that's set has a reason.
-spec fn explains(reasons: [Reason], record: Record, search: Search) -> Bool {
+pub spec fn explains(reasons: [Reason], record: Record, search: Search) -> Bool {
+  opaque
   reasons.all(reason => is_true_of(reason, record, search))
     and (search.surnames.is_empty() or reasons.any(reason => reason is :surname(_)))
     and (search.given_names.is_empty() or reasons.any(reason => reason is :given_name(_)))
