@@ -154,6 +154,16 @@ fn Entry.time_until_due(self, now: Moment) -> Duration {
 
 // Returns none if it's canceled before the queries have ended.
 fn Entry.run(edit self) -> Run? {
+  claim before ask(_, search, timeout) {
+    search == old @watch.search and timeout == old @watch.timeout
+  }
+
+  claim before report_news(history, search, _, _, _, _) {
+    identical(history, old @history) and search == old @watch.search
+  }
+
+  claim if report_news never called { identical(@history, old @history) and result is none }
+
   now = Clock.now()
   answers = tasks.map(@watch.queries, query => ask(query, @watch.search, @watch.timeout))
   if tasks.is_canceled() { return none }
@@ -181,13 +191,24 @@ fn Entry.run(edit self) -> Run? {
 
 fn ask(query: Query, search: Search, timeout: Duration) -> Answer {
   // A query that ran out of time may return some records all the same, and those don't count.
-  :whole(result) = tasks.within(timeout, () => query(search)) else return :lost(:timed_out)
-  match result {
+  claim last run_query returned ending and match ending {
+    :whole(:found(records)) => result == :found(records)
+    :whole(:failed(_) | :malformed) => result is :lost(:failed(_))
+    else => result == :lost(:timed_out)
+  }
+
+  :whole(whole) = run_query(query, search, timeout) else return :lost(:timed_out)
+  match whole {
     :found(found) => :found(found)
     :failed(why) => :lost(:failed(why))
     :malformed => :lost(:failed("the archive's answer was malformed"))
     :timed_out | :canceled => :lost(:timed_out)
   }
+}
+
+// A claim can't name the calls of `tasks.within`, so they go through this.
+fn run_query(query: Query, search: Search, timeout: Duration) -> tasks.Within<Archive.search> {
+  tasks.within(timeout, () => query(search))
 }
 
 // Returns the decade that `year` is in, such as 1840 to 1849.
