@@ -1,3 +1,5 @@
+import clock { FakeClock }
+
 const hales = Search { name: "Hales", surnames: ["Hale", "Hail"], born: decade(1840) }
 const ann = baptism("1", "Ann", "Hale")
 const tom = baptism("2", "Tom", "Hale")
@@ -182,6 +184,131 @@ test "a notice that's being sent outlasts a stop, but not its time limit" {
   with_watcher(watcher => {
     watcher.add(daily("Hales", [parish()]), History())
     expect watcher.run_for(time).map(run => run.outcome) == [outcome]
+  })
+}
+
+test "a notice gets no more than five seconds after a stop" {
+  Mail.delay_ms = 30_000
+  Archive.script("parish.example", [:records([ann])])
+  with_watcher(watcher => {
+    watcher.add(daily("Hales", [parish()]), History())
+    start = Clock.now()
+    expect watcher.run_for(1s).map(run => run.outcome) == [:unconfirmed("no reply")]
+    expect seconds_since(start) == 6
+  })
+}
+
+fn seconds_since(start: Moment) -> Int { (Clock.now() - start).seconds() }
+
+// Returns a query that takes `time` to find the records.
+fn slow(time: Duration, take found: List<Record>) -> Query {
+  _ => if tasks.sleep(time) is :woke { :found(found) } else { :timed_out }
+}
+
+test "a save that hangs is given up at the watch's time limit" {
+  // The first save comes before the notice, and the second confirms it.
+  hangs_when_confirmed = each(false, true)
+  with_watcher(watcher => {
+    save: later fn(History) -> Saving = history => {
+      if history.reports[0].is_confirmed != hangs_when_confirmed { return :saved }
+      if tasks.sleep(1h) is :woke { :saved } else { :not_saved("too slow") }
+    }
+
+    watcher.add(Watch { ..daily("Hales", [_ => :found([ann])]), save, timeout: 20s }, History())
+    start = Clock.now()
+    expect watcher.run_due().map(run => run.outcome) == [:not_saved("too slow")]
+    expect seconds_since(start) == 20
+  })
+
+  expect Mail.inbox.size == if hangs_when_confirmed { 1 } else { 0 }
+}
+
+test "queries run together, and each call of an action gets the whole time limit" {
+  Mail.delay_ms = 170_000
+  with_watcher(watcher => {
+    watch = Watch {
+      ..daily("Hales", [slow(170s, [ann]), slow(170s, [tom]), slow(190s, [])]),
+      save: _ => if tasks.sleep(170s) is :woke { :saved } else { :not_saved("too slow") },
+      timeout: 3m,
+    }
+
+    watcher.add(watch, History())
+    start = Clock.now()
+    expect watcher.run_due()
+      == [Run { name: "Hales", outcome: :reported(2), failed_queries: [(2, :timed_out)] }]
+    expect seconds_since(start) == 180 + 3 * 170
+  })
+}
+
+test "an archive is asked for the saved search" {
+  Archive.script("parish.example", [:records([])])
+  with_watcher(watcher => {
+    watcher.add(daily("Hales", [parish()]), History())
+    _ = watcher.run_due()
+  })
+
+  expect Archive.search.calls.map(call => call.args.search) == [hales]
+}
+
+test "the next run is counted from the start of the last, even after a restart" {
+  restarts = each(false, true)
+  start = Clock.now()
+  with_watcher(watcher => {
+    watch = Watch { ..daily("Hales", [slow(50s, [ann])]), interval: 10m }
+    watcher.add(watch, History())
+    expect watcher.run_due().size == 1
+    expect Shelf.put.calls.all(call => call.args.history.reports[0].at - start < 1s)
+    if restarts {
+      _ = watcher.remove("Hales")
+      watcher.add(watch, History.from_json(Shelf.saved))
+    }
+
+    _ = tasks.sleep(start + 599s - Clock.now())
+    expect watcher.run_due() == []
+    _ = tasks.sleep(2s)
+    expect watcher.run_due().size == 1
+  })
+}
+
+test "a run with no answer is tried again after the interval, or at a restart" {
+  Archive.script("parish.example", [:fail_with("closed")])
+  with_watcher(watcher => {
+    watcher.add(daily("Hales", [parish()]), History())
+    expect watcher.run_for(23h).size == 1 and watcher.run_for(2h).size == 1
+
+    kept = watcher.remove("Hales") else panic("it was added")
+    watcher.add(daily("Hales", [parish()]), kept)
+    expect watcher.run_due().size == 1
+  })
+}
+
+test "a watcher that's asleep notices within a minute that the clock was set"
+    with Clock = FakeClock() {
+  Archive.script("parish.example", [:records([ann])])
+  with_watcher(watcher => {
+    watcher.add(daily("Hales", [parish()]), History())
+    Clock.jump_after(10s, each(240h, -240h))
+
+    // It runs once, however many runs it missed, and the store accepts its later save.
+    expect watcher.run_for(70s).map(run => run.outcome) == [:reported(1), :nothing_new]
+    expect watcher.run_for(23h) == []
+  })
+}
+
+test "eight searches run at once by default" {
+  (count, seconds) = each((8, 10), (9, 20))
+  is_looping = each(false, true)
+  with_watcher(watcher => {
+    for n in 0..count { watcher.add(daily("{n}", [slow(10s, [])]), History()) }
+    start = Clock.now()
+    var ended_after = List<Int>()
+    if is_looping {
+      tasks.limit_waits(1m, () => watcher.run(on_run: _ => ended_after.push(seconds_since(start))))
+    } else {
+      for _ in watcher.run_due() { ended_after.push(seconds_since(start)) }
+    }
+
+    expect ended_after == List.filled(count, seconds)
   })
 }
 
