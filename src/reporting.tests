@@ -85,3 +85,100 @@ test "a correction is remembered even if that run's notice fails" {
   expect app.run([:found([corrected, tom])], :not_delivered("down")) == :not_delivered("down")
   expect app.run([:found([reindexed(corrected, "9")])]) == :nothing_new
 }
+
+test "a report that was never sent stays unconfirmed if its withdrawal is lost in a restart" {
+  var app = App {}
+  expect app.run([:found([ann])], :not_delivered("down"), saves: 1) == :not_saved("disk full")
+  restarts = each(false, true)
+  if restarts { app.history = app.disk }
+  expect app.run([:found([ann])]) == if restarts { :nothing_new } else { :reported(1) }
+  expect app.disk.reports.map(report => report.is_confirmed) == [not restarts]
+}
+
+test "a long chain of corrections is followed in one run, in whatever order it's listed" {
+  var app = App {}
+  expect app.run([:found([respelled(ann, "Hale 1")])]) == :reported(1)
+
+  // Each record has the id of the one before it, or else its spelling.
+  var chain =
+    List.filled_by(20_000, at => baptism("{at / 2 + 1}", "Ann", "Hale {(at + 1) / 2 + 1}"))
+  if each(false, true) { chain.reverse() }
+  expect app.run([:found(chain)]) == :nothing_new and app.history.repeats.size == 19_999
+}
+
+// Each of three people keeps an id through respellings, and comes back in capitals under a new one.
+type Person = ann | tom | eve
+type Form = original | respelled | reindexed
+type Mailing = delivered | bounced | arrived_unconfirmed | lost_unconfirmed
+type Saves = Int where 0 <= it <= 2
+data Step { found: List<(Person, Form)>, mailing: Mailing, saves: Saves, restarts: Bool }
+
+fn listing(person: Person, form: Form) -> Record {
+  record = baptism(person.name, person.name, "Hale")
+  match form {
+    :original => record
+    :respelled => respelled(record, "Hail")
+    :reindexed => reindexed(record, "new {person.name}")
+  }
+}
+
+test "over many runs, failures and restarts, each person is told of once or shown as unconfirmed" (
+  steps: List<Step>,
+) {
+  var app = App {}, told = List<Text>(), in_doubt = Set<Text>()
+  for step in steps {
+    // Only the original ties the other two forms together, so it comes with a respelling.
+    var found = step.found.map(((person, form)) => listing(person, form))
+    for (person, form) in step.found {
+      if form is :respelled { found.push(listing(person, :original)) }
+    }
+
+    delivery: Delivery = match step.mailing {
+      :delivered => :delivered
+      :bounced => :not_delivered("bounced")
+      :arrived_unconfirmed | :lost_unconfirmed => :unknown("no reply")
+    }
+
+    _ = app.run([:lost(:timed_out), :found(found)], delivery, step.saves)
+    if app.inbox.pop() is some(notice) {
+      names = notice.split_text(" and ").map(name => copy name)
+      if step.mailing is :lost_unconfirmed { in_doubt.extend(names) } else { told.extend(names) }
+    }
+
+    if step.mailing is :bounced and step.saves == 1 {
+      in_doubt.extend(found.map(record => record.given_names))
+    }
+
+    if step.restarts { app.history = History.from_json(app.disk.to_json()) }
+  }
+
+  // At last everything works, so only a notice whose fate was lost can be missing.
+  _ = app.run([:found(Person.all.map(person => listing(person, :original)))])
+  for notice in app.inbox {
+    told.extend(notice.split_text(" and ").map(name => copy name))
+  }
+
+  for person in Person.all {
+    [report] = app.disk.reports.filter(report => report.record.given_names == person.name)
+      else panic("{person.name} isn't in the log just once")
+    times = told.count(name => name == person.name)
+    expect times == 1 or (times == 0 and in_doubt.has(person.name) and not report.is_confirmed)
+  }
+}
+
+test "each outcome is explained" {
+  outcomes: List<Outcome> = [
+    :nothing_new,
+    :no_answer,
+    :not_delivered("bounced"),
+    :unconfirmed("late"),
+    :not_saved("full"),
+  ]
+  expect outcomes.map(outcome => "{outcome}") == [
+    "nothing new",
+    "no archive answered",
+    "the notice wasn't delivered: bounced",
+    "the notice may not have arrived: late",
+    "the history wasn't saved: full",
+  ]
+}
