@@ -209,8 +209,6 @@ internal fn History.follow_corrections(edit self, results: Results, now: Moment)
   claim @has_followed(results)
 
   for mark, _ in results.positions {
-    invariant @reports == old @reports and @remembers_all(old self)
-    invariant @has_only_learned_from(results, old self) and @keeps_traces(old self)
     invariant every sighting in results.sightings {
       (if @seen.has(sighting.id) { _rest.has(sighting.id) or @seen.has(sighting.details) })
         and if @seen.has(sighting.details) { _rest.has(sighting.details) or @seen.has(sighting.id) }

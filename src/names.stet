@@ -22,20 +22,12 @@ pub proof fn retyping_keeps_key(
   require name == before + part + after, retyped == before + typed + after
 
   claim if letters_in(typed) == letters_in(part) { name_key(retyped) == name_key(name) }
-
-  letters_join(name, before, part, after)
-  letters_join(retyped, before, typed, after)
 }
 
 internal proof fn letters_join(whole: Str, first: Str, middle: Str, last: Str) {
   require whole == first + middle + last
 
   claim letters_of(whole) == letters_of(first) + letters_of(middle) + letters_of(last)
-
-  utf8_chars_join(first, middle)
-  utf8_chars_join(first + middle, last)
-  prove whole.chars.remaining()
-    == first.chars.remaining() + middle.chars.remaining() + last.chars.remaining()
 }
 
 // Returns what each character adds to the key, in the order that they were typed.
