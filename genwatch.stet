@@ -158,8 +158,10 @@ fn Entry.run(edit self) -> Run? {
     search == old @watch.search and timeout == old @watch.timeout
   }
 
-  claim before report_news(history, search, _, _, _, _) {
-    identical(history, old @history) and search == old @watch.search
+  claim before report_news(history, search, answers, _, _, _) {
+    identical(history, old @history)
+      and search == old @watch.search
+      and answers.size == old @watch.queries.size
   }
 
   claim if report_news never called { identical(@history, old @history) and result is none }

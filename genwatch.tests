@@ -167,6 +167,21 @@ test "a search can be edited without repeating what it has reported" {
   expect Mail.inbox == ["Hales: Ann", "anyone: Sam"]
 }
 
+test "removing one search returns its own history, and leaves the others'" {
+  with_watcher(watcher => {
+    watcher.add(daily("Hales", [_ => :found([ann])]), History())
+    watcher.add(daily("hales", [_ => :found([tom])]), History())
+    watcher.add(daily("none", [_ => :found([])]), History())
+    _ = watcher.run_due()
+
+    removed = watcher.remove("hales") else panic("it was added")
+    expect removed.reports.map(report => report.record) == [tom]
+    expect watcher.history("Hales")?.has_seen(ann) == true
+    expect watcher.history("none")?.has_seen(ann) == false
+    expect watcher.run_for(25h).map(run => run.name) == ["Hales", "none"]
+  })
+}
+
 test "a search that's stopped as it queries stays due" {
   Archive.script("parish.example", [:hang, :records([ann])])
   with_watcher(watcher => {

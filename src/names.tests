@@ -140,7 +140,12 @@ test "the letters, digits and vowel signs of a name are kept" {
     if Int(c) < 128 or (has_one_form and unicode.script(c) is not :latin) { expect key == "{c}" }
   }
 
-  for c in "ािीुूृेैोौंः्".chars { expect name_key("क{c}") == "क{c}" }
+  for c in having("Mark") {
+    if unicode.is_default_ignorable(c) { continue }
+    if unicode.script(c) is :inherited | :cyrillic | :hebrew | :arabic | :syriac { continue }
+    expect name_key("{c}") == unicode.nfkd("{c}")
+  }
+
   expect name_key("カガ") == "カカ\u{3099}"
 }
 
