@@ -54,16 +54,39 @@ Your app provides the `Archive` port, which asks a host for all the records that
 **A notice is sent at most once.** Its reports are saved before it's sent. If the notifier returns `:not_delivered`, they're withdrawn, and found again at the next run. If it returns `:unknown`, or the app crashes, they stay in the log with `is_confirmed` false, so show those to the user somewhere. Let only one watcher use a history at a time.
 
 ## What's proved
-These are about the step that turns a run's answers into a notice.
-- A notice never has a record with the id, or the normalized details, of one that's in the log or earlier in that notice.
-- Every record in a notice satisfies every filter of its search.
+Most of these are about the step that turns one run's answers into a notice. They hold for runs that don't panic or run out of memory, and take the claims of Stet's own libraries as given.
+
+**No repeats**
+- A notice never has a record with the id or the details of one that's in the log, was held back as a repeat, or is earlier in that notice. Nor does it have one that this run's answers link to a record from an earlier run, through a chain of any length.
+- Two records have the same id just when their archives and ids are exactly equal. They have the same details just when their events, their dates and the keys of their full names and places are equal.
+- When a known record comes back with a new id or spelling, that's learned, even if the notice fails. No run forgets one.
+- A history that's written by `to_json` is read back by `from_json` with the same log and repeats, and holds back the same records.
+
+**Names**
+- Each character adds its own letters to a key, whatever stands around it. So retyping part of a name keeps its key if that part keeps its letters, and a record keeps its details if its names and place do. Which letters each character has is only tested.
+
+**Failed queries**
+- A query's records count only if it returned them without being cut short by its time limit or a stop.
+- Every new report and repeat is a record from a query that answered, so a failed one adds nothing.
 - If every query failed or timed out, the history is unchanged, and nothing is saved or sent.
+
+**Filters and the log**
+- Every record in a notice satisfies every filter of its search. It has a reason for each filter, and each reason is true. Names and places are compared by their keys, and split into parts by Stet's libraries.
 - A notice is only sent after its reports were saved. The log then gains exactly those reports, unless the notice wasn't delivered, and never loses an entry.
+- Unless a save fails, a run with an answer ends with the same history that it last saved.
+
+**No missed matches**
+- Unless a save fails or the notice isn't delivered, every match in the answers ends up in the log, or has the id or the details of a report or a repeat. Each repeat that a run adds leads back to a report by shared ids and details. Those in a history that's read from JSON are taken on trust.
+- The records of a notice that wasn't delivered are left unseen, so the next run that finds them tries again. NOTES.md says how a restart can prevent that.
 
 ## What's only tested
-- Names that differ only in case, accents or spacing have the same key. The tests try every Unicode character's cases and decomposition, and generated names. The proofs take as given the keys, how a record's details are made from them, how places and given names are split, and the year of birth.
-- A record is followed through a chain of corrections, and every other match is reported, with its reasons. The log is compared with a plain model.
-- A late answer counts as a timeout, and a failed query adds nothing when another succeeds.
-- Schedules, time limits, saving and restarts, including a simulation of lost calls and crashes.
+- Case, accents and spacing don't change a character's letters. The tests try the cases and the decomposition of every assigned Unicode character, and every space, punctuation mark and invisible character. They also try the accents, letters such as œ and ø, and that other letters and vowel signs are kept.
+- When several forms of a new record come in one run, the first that matches is the one that's reported, and a chain of them makes one report. The log is compared with a plain model.
+- The watcher's part: that it asks each query, hands the notice and the history to your actions unchanged, and keeps each search's history apart.
+- Schedules, time limits and stopping. Only the sum that says whether a search is due is proved.
+- Many runs in a row, with bounced notices, failed saves and restarts, and a simulation of lost calls and crashes.
+- A damaged history is refused.
+
+An id that's blank, an interval that isn't positive and a watch with no query are refused at run time. Nothing here can check that your `save` is durable, or that your notifier's result is true.
 
 The time of a run grows with the size of its answers and its history. A million records take about ten seconds and a few gigabytes.
