@@ -57,7 +57,7 @@ Your app provides the `Archive` port, which asks a host for all the records that
 Most of these are about the step that turns one run's answers into a notice. They hold for runs that don't panic or run out of memory, and take the claims of Stet's own libraries as given.
 
 **No repeats**
-- A notice never has a record with the id or the details of one that's in the log, was held back as a repeat, or is earlier in that notice. Nor does it have one that this run's answers link to a record from an earlier run, through a chain of any length.
+- A notice never has a record with the id or the details of one that's in the log, was held back as a repeat, or is earlier in that notice. Nor does it have one that this run's answers link to an earlier run's report or repeat, through a chain of any length.
 - Two records have the same id just when their archives and ids are exactly equal. They have the same details just when their events, their dates and the keys of their full names and places are equal.
 - When a known record comes back with a new id or spelling, that's learned, even if the notice fails. No run forgets one.
 - A history that's written by `to_json` is read back by `from_json` with the same log and repeats, and holds back the same records.
@@ -80,7 +80,7 @@ Most of these are about the step that turns one run's answers into a notice. The
 - The records of a notice that wasn't delivered are left unseen, so the next run that finds them tries again. NOTES.md says how a restart can prevent that.
 
 ## What's only tested
-- Case, accents and spacing don't change a character's letters. The tests try the cases and the decomposition of every assigned Unicode character, and every space, punctuation mark and invisible character. They also try the accents, letters such as œ and ø, and that other letters and vowel signs are kept.
+- Case, accents and spacing don't change a character's letters. The tests try the cases and the decomposition of every assigned Unicode character, and every space and invisible character. They also try accents, punctuation, letters such as œ and ø, and that other letters and vowel signs are kept.
 - When several forms of a new record come in one run, the first that matches is the one that's reported, and a chain of them makes one report. The log is compared with a plain model.
 - The watcher's part: that it asks each query, hands the notice and the history to your actions unchanged, and keeps each search's history apart.
 - Schedules, time limits and stopping. Only the sum that says whether a search is due is proved.
