@@ -86,6 +86,14 @@ test "a correction is remembered even if that run's notice fails" {
   expect app.run([:found([reindexed(corrected, "9")])]) == :nothing_new
 }
 
+test "a record that's corrected while its notice is failing is still reported only once" {
+  var app = App {}
+  county_copy = Record { ..ann, archive: "county", id: "9" }
+  _ = app.run([:found([ann]), :found([county_copy])], :not_delivered("down"), saves: each(2, 0))
+  expect app.run([:found([respelled(ann, "Hail")]), :found([county_copy])]) == :reported(1)
+  expect app.history.reports.map(report => report.record.surname) == ["Hail"]
+}
+
 test "a report that was never sent stays unconfirmed if its withdrawal is lost in a restart" {
   var app = App {}
   expect app.run([:found([ann])], :not_delivered("down"), saves: 1) == :not_saved("disk full")
