@@ -174,6 +174,54 @@ test "over many runs, failures and restarts, each person is told of once or show
   }
 }
 
+// With so few ids and spellings, generated records often share one.
+type Small = Int where 0 <= it <= 3
+data Entry { id: Small, spelling: Small }
+type Trouble = nothing | bounced | not_saved
+data Day { found: List<Entry>, trouble: Trouble, restarts: Bool }
+
+fn Entry.record(self) -> Record { baptism("{@id}", "Ann", "Hale {@spelling}") }
+
+// Returns the entries that a chain of shared ids and spellings leads to from `start`.
+fn tied_to(start: Entry, entries: Set<Entry>) -> Set<Entry> {
+  var tied = Set.of([start])
+  for _ in entries {
+    for entry in entries {
+      if tied.any(other => other.id == entry.id or other.spelling == entry.spelling) {
+        _ = tied.add(entry)
+      }
+    }
+  }
+
+  tied
+}
+
+test "a match is reported just when no answers have tied it to a report, whatever notices failed" (
+  days: List<Day>,
+) {
+  var app = App {}, ever_found = Set<Entry>(), told = List<Entry>()
+  for day in days {
+    ever_found.extend(day.found)
+    if day.trouble is :nothing {
+      for entry in day.found {
+        if not tied_to(entry, ever_found).any(other => told.has(other)) { told.push(entry) }
+      }
+    }
+
+    _ = app.run(
+      [:found(day.found.map(entry => entry.record()))],
+      if day.trouble is :bounced { :not_delivered("bounced") } else { :delivered },
+      saves: if day.trouble is :not_saved { 0 } else { 2 },
+    )
+    expect app.history.reports.map(report => report.record) == told.map(entry => entry.record())
+
+    // A restart can't bring back what was never saved.
+    if day.restarts and day.trouble is not :not_saved {
+      app.history = History.from_json(app.disk.to_json())
+    }
+  }
+}
+
 test "each outcome is explained" {
   outcomes: List<Outcome> = [
     :nothing_new,
