@@ -1,7 +1,8 @@
 # Notes
 
 ## Open questions about the spec
-- **What if the id and the letters of a name change at once?** If "Smith" under one id comes back as "Smyth" under another, and no answer ever ties the two together, it's reported as new. Matching by sound would catch it, but would also hide twins such as John and Joan.
+- **What if the id and the letters of a name change at once?** If "Smith" under one id comes back as "Smyth" under another, and no later answer ties the two together, it's reported as new. Matching by sound would catch it, but would also hide twins such as John and Joan.
+- **Should a record be followed outside the search before it's been reported?** It isn't. Say that two archives both list one baptism as Hole, outside the search, and later one corrects it to Hale and the other to Hail. It's reported twice. To prevent that, each history would have to keep every record that an archive ever returned.
 - **Are namesakes one record?** The spec follows a record by name, date and place, so two John Smiths baptized in one parish on one date count as one, even if the date is only a year or is missing. The second isn't reported, but the history lists it among the repeats.
 - **Is the kind of event part of a record's identity?** The spec doesn't list it. Here it is, so an infant's burial isn't hidden by a baptism on the same day.
 - **Is "never again" for one search, or for all?** For one. Two searches may belong to two people, so each has its own history.

@@ -49,7 +49,7 @@ Your app provides the `Archive` port, which asks a host for all the records that
 | See what was reported and why | `watcher.history(name)`. Its `reports` are the log, and its `repeats` are the new spellings and ids that were held back |
 | Test your app | `with genwatch`, and then `Archive.script(host, [:records([ann]), :hang, :records([respelled(ann, "Hail")])])`. See genwatch.fakes and demo/main.tests |
 
-**The same record** is one with the same archive and id, or the same event, date, place and name, ignoring case, accents, spacing and punctuation. Each correction is remembered, so a record can be followed through many. NOTES.md has the cases that this can't settle.
+**The same record** is one with the same archive and id, or the same event, date, place and name, ignoring case, accents, spacing and punctuation. Once a record has been reported, each correction is remembered, so it can be followed through many. NOTES.md has the cases that this can't settle.
 
 **A notice is sent at most once.** Its reports are saved before it's sent. If the notifier returns `:not_delivered`, they're withdrawn, and found again at the next run. If it returns `:unknown`, or the app crashes, they stay in the log with `is_confirmed` false, so show those to the user somewhere. Let only one watcher use a history at a time.
 
@@ -57,17 +57,17 @@ Your app provides the `Archive` port, which asks a host for all the records that
 Most of these are about the step that turns one run's answers into a notice. They hold for runs that don't panic or run out of memory, and take the claims of Stet's own libraries as given.
 
 **No repeats**
-- A notice never has a record with the id or the details of one that's in the log, was held back as a repeat, or is earlier in that notice. Nor does it have one that this run's answers link to an earlier run's report or repeat, through a chain of any length.
+- A notice never has a record with the id or the details of one that's in the log, was held back as a repeat, or is earlier in that notice. Nor does it have one that this run's answers or the records of failed notices link to an earlier run's report or repeat, through a chain of any length.
 - Two records have the same id just when their archives and ids are exactly equal. They have the same details just when their events, their dates and the keys of their full names and places are equal.
-- When a known record comes back with a new id or spelling, that's learned, even if the notice fails. No run forgets one.
-- A history that's written by `to_json` is read back by `from_json` with the same log and repeats, and holds back the same records.
+- When a known record comes back with a new id or spelling, that's learned, even if the notice fails. So are the id and spelling of a new match whose notice fails. No run forgets one.
+- A history that's written by `to_json` is read back by `from_json` with the same log, repeats and records of failed notices, and holds back the same records.
 
 **Names**
 - Each character adds its own letters to a key, whatever stands around it. So retyping part of a name keeps its key if that part keeps its letters, and a record keeps its details if its names and place do. Which letters each character has is only tested.
 
 **Failed queries**
 - A query's records count only if it returned them without being cut short by its time limit or a stop.
-- Every new report and repeat is a record from a query that answered, so a failed one adds nothing.
+- Every new report is a record from a query that answered in that run, so a failed one adds nothing. So is every new repeat, unless it was kept from a failed notice.
 - If every query failed or timed out, the history is unchanged, and nothing is saved or sent.
 
 **Filters and the log**
@@ -81,7 +81,7 @@ Most of these are about the step that turns one run's answers into a notice. The
 
 ## What's only tested
 - Case, accents and spacing don't change a character's letters. The tests try the cases and the decomposition of every assigned Unicode character, and every space and invisible character. They also try accents, punctuation, letters such as œ and ø, and that other letters and vowel signs are kept.
-- When several forms of a new record come in one run, the first that matches is the one that's reported, and a chain of them makes one report. The log is compared with a plain model.
+- When several forms of a new record come in one run, the first that matches is the one that's reported, and a chain of them makes one report. The log is compared with a plain model, also when notices fail.
 - The watcher's part: that it asks each query, hands the notice and the history to your actions unchanged, and keeps each search's history apart.
 - Schedules, time limits and stopping. Only the sum that says whether a search is due is proved.
 - Many runs in a row, with bounced notices, failed saves and restarts, and a simulation of lost calls and crashes.

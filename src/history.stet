@@ -32,6 +32,9 @@ pub type Recognition = same_id | same_details
 pub type History {
   pub readonly reports: List<Report> = [],
   pub readonly repeats: List<Repeat> = [],
+  // The records of notices that failed. They aren't seen, and are only kept for what they tie
+  // together, since an archive may correct one before its notice is tried again.
+  internal readonly unsent: List<Sighting> = [],
   pub readonly answered_at: Moment? = none,  // The last run in which an archive answered.
   // This rises with each such run, even if the clock is set back. It's a time and not a count, so
   // that it's also above that of a save which was still on its way when the app restarted.
@@ -62,6 +65,7 @@ pub fn History.new() -> History { History {} }
 data SavedHistory {
   reports: List<Report>,
   repeats: List<Repeat>,
+  unsent: List<Record> = [],
   answered_at: Moment?,
   revision: Moment,
 } where repeats.all(repeat => repeat.report < reports.size), "a repeat has no report"
@@ -73,6 +77,7 @@ pub proof fn history_reads_back(history: History, record: Record) {
   spec restored = History.from_json(history.to_json())
 
   claim restored.reports == history.reports and restored.repeats == history.repeats
+  claim restored.unsent == history.unsent
   claim restored.answered_at == history.answered_at and restored.revision == history.revision
   claim restored.has_seen(record) == history.has_seen(record)
 }
@@ -81,6 +86,7 @@ pub fn History.to_json(self) -> Text {
   json.encode(SavedHistory {
     reports: @reports,
     repeats: @repeats,
+    unsent: @unsent.map(sighting => sighting.record),
     answered_at: @answered_at,
     revision: @revision,
   })
@@ -89,11 +95,11 @@ pub fn History.to_json(self) -> Text {
 // Fails if the text is damaged. Don't carry on with an empty history then, or every record will be
 // reported again.
 pub fn History.from_json(text: [u8]) -> History fails json.Error {
-  SavedHistory { reports, repeats, answered_at, revision } = json.decode<SavedHistory>(text)
+  SavedHistory { reports, repeats, unsent, answered_at, revision } = json.decode<SavedHistory>(text)
   var seen = Map<Mark, Size>()
   for at, report in reports { add_marks(edit seen, report.record, at) }
   for repeat in repeats { add_marks(edit seen, repeat.record, repeat.report) }
-  History { reports, repeats, answered_at, revision, seen }
+  History { reports, repeats, unsent: unsent.map(Sighting.new), answered_at, revision, seen }
 }
 
 fn add_marks(edit seen: Map<Mark, Size>, record: Record, report: Size) {
@@ -169,6 +175,15 @@ internal spec fn History.knows_both_marks(self, record: Record) -> Bool {
   has_both_marks(@seen, record)
 }
 
+// Later runs will know that the record's id and its details go together.
+internal spec fn History.remembers_tie(self, record: Record) -> Bool {
+  @knows_both_marks(record) or has_tie(@unsent, id_mark(record), details_mark(record))
+}
+
+spec fn has_tie(sightings: [Sighting], id: Mark, details: Mark) -> Bool {
+  any sighting in sightings { sighting.id == id and sighting.details == details }
+}
+
 // No result has one mark that's been seen and another that's still to be learned.
 internal spec fn History.has_followed(self, results: Results) -> Bool {
   every sighting in results.sightings { @seen.has(sighting.id) == @seen.has(sighting.details) }
@@ -206,7 +221,7 @@ internal fn History.note_answer(edit self, now: Moment) {
 internal fn History.follow_corrections(edit self, results: Results, now: Moment) {
   claim @reports == old @reports and @remembers_all(old self)
   claim @has_only_learned_from(results, old self) and @keeps_traces(old self)
-  claim @has_followed(results)
+  claim @has_followed(results) and @unsent == old @unsent
 
   for mark, _ in results.positions {
     invariant every sighting in results.sightings {
@@ -218,24 +233,24 @@ internal fn History.follow_corrections(edit self, results: Results, now: Moment)
   }
 }
 
-// Adds each result that matches the search and hasn't been seen to the end of the log.
+// Adds each record that was found, matches the search and hasn't been seen to the end of the log.
 internal fn History.log_new_matches(edit self, search: Search, results: Results, now: Moment) {
   spec before = old @reports.size
 
   claim @reports.size >= before and @reports[..before] == old @reports and @remembers_all(old self)
   claim every at in before..@reports.size { satisfies(@reports[at].record, search) }
   claim every at in before..@reports.size { not (old self).has_seen(@reports[at].record) }
-  claim every at in before..@reports.size { results.has(@reports[at].record) }
+  claim every at in before..@reports.size { results.has_found(@reports[at].record) }
   claim every at in before..@reports.size { is_fresh(@reports[at], search, now) }
-  claim is_all_new(@reports, before)
+  claim is_all_new(@reports, before) and @unsent == old @unsent
   claim if @reports.size == before { identical(self, old self) }
   claim @has_only_learned_from(results, old self) and @keeps_traces(old self)
   claim if (old self).has_followed(results) { @has_followed(results) }
-  claim every sighting in results.sightings {
+  claim every sighting in results.sightings[..results.found_count] {
     if satisfies(sighting.record, search) { @seen.has(sighting.id) or @seen.has(sighting.details) }
   }
 
-  for at, sighting in results.sightings {
+  for at, sighting in results.sightings[..results.found_count] {
     invariant @reports.size >= before
       and @reports[..before] == old @reports
       and @remembers_all(old self)
@@ -259,10 +274,46 @@ internal fn History.log_new_matches(edit self, search: Search, results: Results,
   }
 }
 
+// Keeps the results that `proposed` would have added, since its notice failed.
+internal fn History.keep_unsent(edit self, results: Results, proposed: History) {
+  claim identical(self, History { ..old self, unsent: @unsent })
+  claim every at, sighting in results.sightings {
+    if at >= results.found_count or proposed.seen.has(sighting.id) {
+      @seen.has(sighting.id) or has_tie(@unsent, sighting.id, sighting.details)
+    }
+  }
+
+  // A notice may fail every day for months, so each tie is only kept once.
+  var ties = Set<(Mark, Mark)>(), unsent = List<Sighting>()
+  for at, sighting in results.sightings {
+    invariant every tie in ties { has_tie(unsent, tie.0, tie.1) }
+    invariant every k, done in results.sightings[..at] {
+      if k >= results.found_count or proposed.seen.has(done.id) {
+        @seen.has(done.id) or ties.has((done.id, done.details))
+      }
+    }
+
+    was_in_notice = at >= results.found_count or proposed.seen.has(sighting.id)
+    if was_in_notice and not @seen.has(sighting.id) and ties.add((sighting.id, sighting.details)) {
+      unsent.push(sighting)
+    }
+  }
+
+  @unsent = unsent
+}
+
+// Drops the unsent records that a report now accounts for.
+internal fn History.tidy_unsent(edit self) {
+  claim identical(self, History { ..old self, unsent: @unsent })
+  claim every sighting in old @unsent { @seen.has(sighting.id) or @unsent.has(sighting) }
+
+  @unsent = @unsent.filter(sighting => not @seen.has(sighting.id))
+}
+
 // Notes that the reports from position `first` on have reached the user.
 internal fn History.confirm_from(edit self, first: Size) {
   claim @reports.size == old @reports.size and @keeps_traces(old self)
-  claim identical(@seen, old @seen) and @repeats == old @repeats
+  claim identical(@seen, old @seen) and @repeats == old @repeats and @unsent == old @unsent
   claim every at, report in @reports {
     report
       == if at < first {

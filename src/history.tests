@@ -7,7 +7,7 @@ const anyone = Search { name: "anyone" }
 // Returns the ids of the records that are reported.
 fn History.take_in(edit self, records: [Record], search: Search = anyone) -> List<Text> {
   before = @reports.size
-  results = Results(records)
+  results = Results(records, [])
   @follow_corrections(results, Moment.epoch())
   @log_new_matches(search, results, Moment.epoch())
   @reports[before..].map(report => report.record.id)
@@ -183,6 +183,12 @@ test "a history reads back with the same log and seen set" (answers: List<List<S
   }
 
   expect History.from_json(history.to_json()) == history
+}
+
+test "a history from before unsent records were kept is still read" {
+  history = having_reported(baptism("1", "Ann", "Smith"))
+  saved = history.to_json().replace(`"unsent":[],`, "")
+  expect not saved.contains("unsent") and History.from_json(saved) == history
 }
 
 test "a damaged history is refused" {

@@ -58,12 +58,18 @@ pub type Sighting { pub readonly record: Record, pub readonly id: Mark, pub read
   claim @id == id_mark(@record) and @details == details_mark(@record)
   claim @id is :id(_, _) and @details is :details(_)
 
-// The records in one answer from an archive, indexed by their marks.
+pub fn Sighting.new(record: Record) -> Sighting {
+  Sighting { record, id: id_mark(record), details: details_mark(record) }
+}
+
+// The records that one run compares, indexed by their marks. Those that it found come first, and
+// the rest were kept from earlier runs.
 pub type Results {
   pub readonly sightings: List<Sighting>,
+  pub readonly found_count: Size,
   pub readonly positions: Map<Mark, List<Size>>,
 }
-  claim is_index_of(@positions, @sightings)
+  claim is_index_of(@positions, @sightings) and @found_count <= @sightings.size
 
 // Each mark leads to all of the sightings that have it, and to no other.
 spec fn is_index_of(positions: Map<Mark, List<Size>>, sightings: [Sighting]) -> Bool {
@@ -84,19 +90,40 @@ pub spec fn Results.has(self, record: Record) -> Bool {
   any sighting in @sightings { sighting.record == record }
 }
 
-pub fn Results.new(records: [Record]) -> Results {
-  claim result.sightings.map(sighting => sighting.record) == records
-  claim every record: Record { result.has(record) == records.has(record) }
+pub spec fn Results.has_found(self, record: Record) -> Bool {
+  any at in 0..@found_count { @sightings[at].record == record }
+}
 
-  var sightings = List<Sighting>(), positions = Map<Mark, List<Size>>()
-  for at, record in records {
-    invariant sightings.size == at and is_index_of(positions, sightings)
-
-    sighting = Sighting { record, id: id_mark(record), details: details_mark(record) }
-    positions.get_or_insert(sighting.id, []).push(at)
-    positions.get_or_insert(sighting.details, []).push(at)
-    sightings.push(sighting)
+pub fn Results.new(found: [Record], kept: [Sighting]) -> Results {
+  claim result.found_count == found.size and result.sightings[found.size..] == kept
+  claim every at, record in found { result.sightings[at].record == record }
+  claim every record: Record { result.has_found(record) == found.has(record) }
+  claim every record: Record {
+    result.has(record) == (found.has(record) or any sighting in kept { sighting.record == record })
   }
 
-  Results { sightings, positions }
+  var sightings = List<Sighting>()
+  for at, record in found {
+    invariant sightings.size == at and every k in 0..at { sightings[k].record == found[k] }
+
+    sightings.push(Sighting(record))
+  }
+
+  sightings.extend(kept)
+  positions = index_of(sightings)
+  Results { sightings, found_count: found.size, positions }
+}
+
+fn index_of(sightings: [Sighting]) -> Map<Mark, List<Size>> {
+  claim is_index_of(result, sightings)
+
+  var positions = Map<Mark, List<Size>>()
+  for at, sighting in sightings {
+    invariant is_index_of(positions, sightings[..at])
+
+    positions.get_or_insert(sighting.id, []).push(at)
+    positions.get_or_insert(sighting.details, []).push(at)
+  }
+
+  positions
 }

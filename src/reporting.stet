@@ -58,6 +58,7 @@ pub fn report_news(
 ) -> Outcome {
   spec logged = old history.reports
   spec known = old history.repeats
+  spec unsent = old history.unsent
 
   claim if answers.all(answer => answer is :lost(_)) {
     identical(history, old history) and send never called and store never called
@@ -73,10 +74,11 @@ pub fn report_news(
     every report in notice.reports { not (old history).has_seen(report.record) }
   }
 
-  // Nor do this run's answers link it to one of those, through however many corrections.
+  // Nor is it linked to one of those by this run's answers or by the records of failed notices,
+  // through however many corrections.
   claim before send(notice, _) {
     every chain: List<Sighting> {
-      if is_found_chain(chain, answers) and (old history).has_seen(chain[0].record) {
+      if is_known_chain(chain, answers, unsent) and (old history).has_seen(chain[0].record) {
         every report in notice.reports { report.record != chain[chain.size - 1].record }
       }
     }
@@ -108,13 +110,20 @@ pub fn report_news(
   claim history.remembers_all(old history) and history.keeps_traces(old history)
   claim history.repeats.size >= known.size and history.repeats[..known.size] == known
   claim every at in known.size..history.repeats.size {
-    was_found(history.repeats[at].record, answers)
+    was_found(history.repeats[at].record, answers) or was_kept(history.repeats[at].record, unsent)
   }
 
   // A record's new id or spelling is learned, whatever becomes of the notice.
   claim every record: Record {
     if was_found(record, answers) and history.has_seen(record) { history.knows_both_marks(record) }
   }
+
+  // A match's id and spelling are remembered together, even if its notice fails again and again.
+  claim every record: Record {
+    if was_found(record, answers) and satisfies(record, search) { history.remembers_tie(record) }
+  }
+
+  claim every kept in unsent { history.remembers_tie(kept.record) }
 
   // No match is missed. A record that's been seen is in the log, or leads back to one that is.
   claim if result is :reported(_) | :nothing_new | :unconfirmed(_) {
@@ -156,11 +165,11 @@ pub fn report_news(
   history.note_answer(now)
 
   // Corrections are kept even if the notice fails, since the next answer may no longer show them.
-  results = Results(records_found(answers))
+  results = Results(records_found(answers), history.unsent)
   history.follow_corrections(results, now)
 
   prove every chain: List<Sighting> {
-    if is_found_chain(chain, answers) and (old history).has_seen(chain[0].record) {
+    if is_known_chain(chain, answers, unsent) and (old history).has_seen(chain[0].record) {
       history.has_seen(chain[chain.size - 1].record)
     }
   } by {
@@ -170,8 +179,19 @@ pub fn report_news(
   first = history.reports.size
   var proposed = history
   proposed.log_new_matches(search, results, now)
-  if store(proposed, save) is :not_saved(why) { return :not_saved(why) }
-  if proposed.reports.size == first { return :nothing_new }
+  proposed.tidy_unsent()
+  prove every at, kept in unsent { results.sightings[results.found_count + at] == kept }
+  prove every kept in unsent { proposed.remembers_tie(kept.record) }
+
+  if store(proposed, save) is :not_saved(why) {
+    history.keep_unsent(results, proposed)
+    return :not_saved(why)
+  }
+
+  if proposed.reports.size == first {
+    history = proposed
+    return :nothing_new
+  }
 
   notice = Notice { search, reports: proposed.reports[first..] }
   outcome: Outcome = match send(notice, notify) {
@@ -184,7 +204,10 @@ pub fn report_news(
       history = proposed
       return :unconfirmed(why)
     }
-    :not_delivered(why) => :not_delivered(why)
+    :not_delivered(why) => {
+      history.keep_unsent(results, proposed)
+      :not_delivered(why)
+    }
   }
 
   if store(history, save) is :not_saved(why) { :not_saved(why) } else { outcome }
@@ -196,8 +219,14 @@ spec fn was_found(record: Record, answers: [Answer]) -> Bool {
   any answer in answers { answer is :found(records) and records.has(record) }
 }
 
-spec fn is_found_chain(chain: [Sighting], answers: [Answer]) -> Bool {
-  chain.size > 0 and is_chain(chain) and every link in chain { was_found(link.record, answers) }
+spec fn was_kept(record: Record, unsent: [Sighting]) -> Bool {
+  any kept in unsent { kept.record == record }
+}
+
+spec fn is_known_chain(chain: [Sighting], answers: [Answer], unsent: [Sighting]) -> Bool {
+  chain.size > 0 and is_chain(chain) and every link in chain {
+    was_found(link.record, answers) or was_kept(link.record, unsent)
+  }
 }
 
 fn records_found(answers: [Answer]) -> List<Record> {

@@ -94,6 +94,19 @@ test "a record that's corrected while its notice is failing is still reported on
   expect app.history.reports.map(report => report.record.surname) == ["Hail"]
 }
 
+test "a failed notice's records are kept once each, until they've been reported" {
+  var app = App {}
+  for day in 0..3 {
+    found = [Record { ..ann, link: "https://parish.example/1?day={day}" }, tom]
+    _ = app.run([:found(found)], :not_delivered("down"))
+  }
+
+  expect app.disk.unsent.map(kept => kept.record.id) == ["1", "2"]
+  expect app.run([:found([])]) == :nothing_new and app.disk.unsent.size == 2
+  expect app.run([:found([ann])]) == :reported(1) and app.disk.unsent == [Sighting(tom)]
+  expect app.run([:found([tom])]) == :reported(1) and app.disk.unsent == []
+}
+
 test "a report that was never sent stays unconfirmed if its withdrawal is lost in a restart" {
   var app = App {}
   expect app.run([:found([ann])], :not_delivered("down"), saves: 1) == :not_saved("disk full")
