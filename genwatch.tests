@@ -213,6 +213,45 @@ test "a notice gets no more than five seconds after a stop" {
   })
 }
 
+test "a notice that a stop keeps from being sent is sent after a restart" {
+  Archive.script("parish.example", [:records([ann])])
+  with_watcher(watcher => {
+    notify: later fn(Notice) -> Delivery = _ => {
+      _ = tasks.sleep(1h)
+      :not_delivered("couldn't connect")
+    }
+
+    watcher.add(Watch { ..daily("Hales", [parish()]), notify }, History())
+    _ = watcher.run_for(1s)
+  })
+
+  restart_for_a_day()
+  expect Mail.inbox == ["Hales: Ann"]
+}
+
+test "a notice whose save landed but seemed to fail is sent after a restart" {
+  Archive.script("parish.example", [:records([ann])])
+  with_watcher(watcher => {
+    save: later fn(History) -> Saving = history => {
+      _ = Shelf.put(history)
+      :not_saved("the reply was lost")
+    }
+
+    watcher.add(Watch { ..daily("Hales", [parish()]), save }, History())
+    _ = watcher.run_due()
+  })
+
+  restart_for_a_day()
+  expect Mail.inbox == ["Hales: Ann"]
+}
+
+fn restart_for_a_day() {
+  with_watcher(watcher => {
+    watcher.add(daily("Hales", [parish()]), History.from_json(Shelf.saved))
+    _ = watcher.run_for(25h)
+  })
+}
+
 fn seconds_since(start: Moment) -> Int { (Clock.now() - start).seconds() }
 
 // Returns a query that takes `time` to find the records.
