@@ -9,7 +9,7 @@ port Mail {
 }
 
 port Shelf {
-  put(history: History) within forever -> stored | stale
+  put(history: History) within forever -> stored | stale | failed
 }
 
 shared type FakeMail { inbox: List<Text> = [], delay_ms: Int = 0 }
@@ -25,14 +25,24 @@ FakeMail is Mail {
   }
 }
 
-shared type FakeShelf { saved: Text = History().to_json(), revision: Moment = Moment.epoch() }
+shared type FakeShelf {
+  saved: Text = History().to_json(),
+  revision: Moment = Moment.epoch(),
+  next_save: Fate = :saved,
+  on_its_way: History? = none,
+}
+
+type Fate = saved | lost | reply_lost | lands_late
 
 FakeShelf is Shelf {
   fn put(edit self, history: History) -> Shelf.put {
+    fate = replace(edit @next_save, :saved)
+    if fate is :lands_late { @on_its_way = history }
+    if fate is :lost | :lands_late { return :failed }
     if history.revision < @revision { return :stale }
     @revision = history.revision
     @saved = history.to_json()
-    :stored
+    if fate is :reply_lost { :failed } else { :stored }
   }
 }
 
@@ -241,6 +251,44 @@ test "a notice whose save landed but seemed to fail is sent after a restart" {
     _ = watcher.run_due()
   })
 
+  restart_for_a_day()
+  expect Mail.inbox == ["Hales: Ann"]
+}
+
+type SaveMs = Int where 0 <= it <= 900
+type Seconds = Int where 0 <= it <= 12
+
+test "with a store that takes under a second, no stop or single failed save loses a notice" (
+  save_ms: SaveMs,
+  first_save: Fate,
+  connects_after: Seconds,
+  stops_after: Seconds,
+  is_deadline: Bool,
+) {
+  Archive.script("parish.example", [:records([ann])])
+  Shelf.next_save = first_save
+  with_watcher(watcher => {
+    watch = daily("Hales", [parish()])
+    save: later fn(History) -> Saving = history => {
+      is_in_time = tasks.sleep(Duration.from_ms(save_ms)) is :woke
+      if is_in_time { watch.save(history) } else { :not_saved("stopped") }
+    }
+
+    notify: later fn(Notice) -> Delivery = notice => {
+      is_in_time = tasks.sleep(1s * connects_after + 500us) is :woke
+      if is_in_time { watch.notify(notice) } else { :not_delivered("couldn't connect") }
+    }
+
+    watcher.add(Watch { ..watch, save, notify }, History())
+    stop = 1s * stops_after + 10ms
+    if is_deadline {
+      _ = watcher.run_for(stop)
+    } else {
+      tasks.cancel_when(() => watcher.run(on_run: _ => {}), () => { _ = tasks.sleep(stop) })
+    }
+  })
+
+  if Shelf.on_its_way is some(history) { _ = Shelf.put(copy history) }
   restart_for_a_day()
   expect Mail.inbox == ["Hales: Ann"]
 }

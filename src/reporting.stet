@@ -154,6 +154,17 @@ pub fn report_news(
     last store(stored, _) returned :saved and identical(stored, history)
   }
 
+  // Whatever failed, the last save that's tried has the log that the run ends with. So a report
+  // that surely wasn't sent is always withdrawn, and a save that lands late can be told from a
+  // newer one.
+  claim if result is not :no_answer {
+    last store(stored, _) returned _ and stored.reports == history.reports
+  }
+
+  claim before store(stored, _) {
+    every store(earlier, _) returned _ { earlier.revision < stored.revision }
+  }
+
   // No save forgets a record, or could be taken for one from an earlier run.
   claim before store(stored, _) {
     stored.remembers_all(old history)
