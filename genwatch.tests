@@ -9,7 +9,7 @@ port Mail {
 }
 
 port Shelf {
-  put(history: History) within forever -> stored | stale | failed
+  put(name: Str, history: History) within forever -> stored | stale | failed
 }
 
 shared type FakeMail { inbox: List<Text> = [], delay_ms: Int = 0 }
@@ -27,7 +27,7 @@ FakeMail is Mail {
 
 shared type FakeShelf {
   saved: Text = History().to_json(),
-  revision: Moment = Moment.epoch(),
+  revisions: Map<Text, Moment> = Map(),
   next_save: Fate = :saved,
   on_its_way: History? = none,
 }
@@ -35,12 +35,12 @@ shared type FakeShelf {
 type Fate = saved | lost | reply_lost | lands_late
 
 FakeShelf is Shelf {
-  fn put(edit self, history: History) -> Shelf.put {
+  fn put(edit self, name: Str, history: History) -> Shelf.put {
     fate = replace(edit @next_save, :saved)
     if fate is :lands_late { @on_its_way = history }
     if fate is :lost | :lands_late { return :failed }
-    if history.revision < @revision { return :stale }
-    @revision = history.revision
+    if @revisions.get(name) is some(held) and history.revision < held { return :stale }
+    @revisions[name] = history.revision
     @saved = history.to_json()
     if fate is :reply_lost { :failed } else { :stored }
   }
@@ -57,7 +57,11 @@ fn daily(name: Str, take queries: List<Query>) -> Watch {
     interval: 24h,
     queries,
     notify: notice => if Mail.send(notice) is :sent { :delivered } else { :unknown("no reply") },
-    save: history => if Shelf.put(history) is :stored { :saved } else { :not_saved("no reply") },
+    save: history => if Shelf.put(name, history) is :stored {
+      :saved
+    } else {
+      :not_saved("no reply")
+    },
   }
 }
 
@@ -243,7 +247,7 @@ test "a notice whose save landed but seemed to fail is sent after a restart" {
   Archive.script("parish.example", [:records([ann])])
   with_watcher(watcher => {
     save: later fn(History) -> Saving = history => {
-      _ = Shelf.put(history)
+      _ = Shelf.put("Hales", history)
       :not_saved("the reply was lost")
     }
 
@@ -288,7 +292,7 @@ test "with a store that takes under a second, no stop or single failed save lose
     }
   })
 
-  if Shelf.on_its_way is some(history) { _ = Shelf.put(copy history) }
+  if Shelf.on_its_way is some(history) { _ = Shelf.put("Hales", copy history) }
   restart_for_a_day()
   expect Mail.inbox == ["Hales: Ann"]
 }
@@ -312,7 +316,10 @@ test "a save that hangs is given up at the watch's time limit" {
   hangs_when_confirmed = each(false, true)
   with_watcher(watcher => {
     save: later fn(History) -> Saving = history => {
-      if history.reports[0].is_confirmed != hangs_when_confirmed { return :saved }
+      if not history.reports.any(report => report.is_confirmed == hangs_when_confirmed) {
+        return :saved
+      }
+
       if tasks.sleep(1h) is :woke { :saved } else { :not_saved("too slow") }
     }
 

@@ -36,7 +36,7 @@ pub type History {
   // together, since an archive may correct one before its notice is tried again.
   internal readonly unsent: List<Sighting> = [],
   pub readonly answered_at: Moment? = none,  // The last run in which an archive answered.
-  // This rises with each such run, even if the clock is set back. It's a time and not a count, so
+  // This rises with each save, even if the clock is set back. It's a time and not a count, so
   // that it's also above that of a save which was still on its way when the app restarted.
   pub readonly revision: Moment = Moment.epoch(),
   seen: Map<Mark, Size> = Map(),  // Each mark leads to the report that it belongs to.
@@ -213,6 +213,10 @@ internal fn History.note_answer(edit self, now: Moment) {
   @revision = max(@revision + 1ms, now)
 }
 
+// Marks a run's second save as newer than its first. The step is as small as it can be, so that the
+// revision doesn't get ahead of the clock.
+internal fn History.raise_revision(edit self) { @revision += 1us }
+
 // Learns the new ids and spellings of reported records. It looks at results that fail the filters
 // too, since a later correction may bring one of those back into the search.
 //
@@ -242,7 +246,7 @@ internal fn History.log_new_matches(edit self, search: Search, results: Results,
   claim every at in before..@reports.size { not (old self).has_seen(@reports[at].record) }
   claim every at in before..@reports.size { results.has_found(@reports[at].record) }
   claim every at in before..@reports.size { is_fresh(@reports[at], search, now) }
-  claim is_all_new(@reports, before) and @unsent == old @unsent
+  claim is_all_new(@reports, before) and @unsent == old @unsent and @revision == old @revision
   claim if @reports.size == before { identical(self, old self) }
   claim @has_only_learned_from(results, old self) and @keeps_traces(old self)
   claim if (old self).has_followed(results) { @has_followed(results) }

@@ -146,7 +146,7 @@ pub fn report_news(
     :no_answer => answers.all(answer => answer is :lost(_))
     :not_delivered(_) => send returned :not_delivered(_)
     :unconfirmed(_) => send returned :unknown(_)
-    :not_saved(_) => last store returned :not_saved(_)
+    :not_saved(_) => store returned :not_saved(_)
   }
 
   // Unless a save failed, a restart starts from just this history.
@@ -162,7 +162,7 @@ pub fn report_news(
   }
 
   claim before store(stored, _) {
-    every store(earlier, _) returned _ { earlier.revision < stored.revision }
+    every store(earlier, _) returned _ { stored.revision >= earlier.revision + 1us }
   }
 
   // No save forgets a record, or could be taken for one from an earlier run.
@@ -196,6 +196,13 @@ pub fn report_news(
 
   if store(proposed, save) is :not_saved(why) {
     history.keep_unsent(results, proposed)
+
+    // It may have landed all the same, and a restart would then take its reports as sent.
+    if proposed.reports.size > first {
+      history.raise_revision()
+      _ = store(history, save)
+    }
+
     return :not_saved(why)
   }
 
@@ -221,6 +228,7 @@ pub fn report_news(
     }
   }
 
+  history.raise_revision()
   if store(history, save) is :not_saved(why) { :not_saved(why) } else { outcome }
 }
 
