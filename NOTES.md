@@ -7,7 +7,7 @@
 - **Is the kind of event part of a record's identity?** The spec doesn't list it. Here it is, so an infant's burial isn't hidden by a baptism on the same day.
 - **Is "never again" for one search, or for all?** For one. Two searches may belong to two people, so each has its own history.
 - **What if nobody knows whether a notice arrived,** as after a crash or a mail server's timeout? "Never again" wins: it isn't sent again, and the log marks it as unconfirmed.
-- **What if a notice surely wasn't sent, but the saved history doesn't say so?** That happens if a save that seemed to fail had landed, or if the save that withdraws an undelivered notice fails. A watcher that keeps running tries the notice again. One that restarts first can't tell it from the case above, so it stays unconfirmed, and rule 5 gives way to rule 1.
+- **What if a notice surely wasn't sent, but the saved history doesn't say so?** That happens if the save that withdraws the notice fails, which after a stop may have only a second. A watcher that keeps running tries the notice again. One that restarts first can't tell it from the case above, so it stays unconfirmed, and rule 5 gives way to rule 1.
 
 ## Rules that must always hold
 1. A record that I've been told about is never reported to me again under another spelling of its name.
@@ -28,4 +28,4 @@
 - A time limit only ends an action's waits. A query that's late just because it was computing still counts.
 - A run that fails is tried again after the usual interval, or at a restart if no archive answered. An overdue search runs once, and so does one whose last run is in the future.
 - Eight searches run at a time by default, and those that fall due meanwhile wait until that round has ended.
-- When the watcher is stopped, a notice that's under way gets five seconds to finish.
+- When the watcher is stopped, a notice that's under way gets four seconds to finish, and a fifth is left for saving how it went.

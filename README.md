@@ -51,7 +51,7 @@ Your app provides the `Archive` port, which asks a host for all the records that
 
 **The same record** is one with the same archive and id, or the same event, date, place and name, ignoring case, accents, spacing and punctuation. Once a record has been reported, each correction is remembered, so it can be followed through many. NOTES.md has the cases that this can't settle.
 
-**A notice is sent at most once.** Its reports are saved before it's sent. If the notifier returns `:not_delivered`, they're withdrawn, and found again at the next run. If it returns `:unknown`, or the app crashes, they stay in the log with `is_confirmed` false, so show those to the user somewhere. Let only one watcher use a history at a time.
+**A notice is sent at most once.** Its reports are saved before it's sent. If that save fails or the notifier returns `:not_delivered`, they're withdrawn, and found again at the next run. If it returns `:unknown`, or the app crashes, they stay in the log with `is_confirmed` false, so show those to the user somewhere. Let only one watcher use a history at a time.
 
 ## What's proved
 Most of these are about the step that turns one run's answers into a notice. They hold for runs that don't panic or run out of memory, and take the claims of Stet's own libraries as given.
@@ -73,7 +73,7 @@ Most of these are about the step that turns one run's answers into a notice. The
 **Filters and the log**
 - Every record in a notice satisfies every filter of its search. It has a reason for each filter, and each reason is true. Names and places are compared by their keys, and split into parts by Stet's libraries.
 - A notice is only sent after its reports were saved. The log then gains exactly those reports, unless the notice wasn't delivered, and never loses an entry.
-- Unless a save fails, a run with an answer ends with the same history that it last saved.
+- Unless a save fails, a run with an answer ends with the same history that it last saved. Even if one fails, the last save that it tries has the log that it ends with, so it always tries to withdraw a notice that surely wasn't sent.
 
 **No missed matches**
 - Unless a save fails or the notice isn't delivered, every match in the answers ends up in the log, or has the id or the details of a report or a repeat. Each repeat that a run adds leads back to a report by shared ids and details. Those in a history that's read from JSON are taken on trust.

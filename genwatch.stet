@@ -179,7 +179,10 @@ fn Entry.run(edit self) -> Run? {
       answers,
       now,
       history => tasks.limit_waits(@watch.timeout, () => @watch.save(history)),
-      notice => tasks.limit_waits(@watch.timeout, () => @watch.notify(notice)),
+      notice => tasks.cancel_when(
+        () => tasks.limit_waits(@watch.timeout, () => @watch.notify(notice)),
+        wait_for_last_second,
+      ),
     )
   )
 
@@ -189,6 +192,15 @@ fn Entry.run(edit self) -> Run? {
   }
 
   Run { name: @watch.search.name, outcome, failed_queries }
+}
+
+// Cleanups only last five seconds past a stop. The notifier mustn't use them all, since the save
+// that follows is what has an undelivered notice tried again after a restart.
+fn wait_for_last_second() {
+  // A stop can come at any time, and doesn't wake a sleep in a cleanup.
+  while tasks.deadline_left() > 1s {
+    if tasks.sleep(min(tasks.deadline_left() - 1s, 1s)) is not :woke { return }
+  }
 }
 
 fn ask(query: Query, search: Search, timeout: Duration) -> Answer {

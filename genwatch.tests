@@ -216,13 +216,28 @@ test "a notice that's being sent outlasts a stop, but not its time limit" {
   })
 }
 
-test "a notice gets no more than five seconds after a stop" {
+test "a notice gets no more than four seconds after a stop" {
   Mail.delay_ms = 30_000
   Archive.script("parish.example", [:records([ann])])
   with_watcher(watcher => {
     watcher.add(daily("Hales", [parish()]), History())
     start = Clock.now()
     expect watcher.run_for(1s).map(run => run.outcome) == [:unconfirmed("no reply")]
+    expect seconds_since(start) == 5
+  })
+}
+
+test "a save gets no more than five seconds after a stop" {
+  with_watcher(watcher => {
+    save: later fn(History) -> Saving = _ => if tasks.sleep(1h) is :woke {
+      :saved
+    } else {
+      :not_saved("stopped")
+    }
+
+    watcher.add(Watch { ..daily("Hales", [_ => :found([ann])]), save }, History())
+    start = Clock.now()
+    expect watcher.run_for(1s).map(run => run.outcome) == [:not_saved("stopped")]
     expect seconds_since(start) == 6
   })
 }
