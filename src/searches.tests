@@ -47,6 +47,22 @@ test "a hyphen separates given names" {
   expect mary_ann.reasons_for(baptism("1", "Mary-Ann", "Miller")) is not none
 }
 
+test "a hyphenated given name is found among others" {
+  search = Search { name: "", given_names: ["Jean-Baptiste"] }
+  expect search.reasons_for(baptism("1", "Jean-Baptiste Joseph", "Roy")) is not none
+}
+
+test "given names are found however they're separated" {
+  given_names = each("Mary\u{2010}Ann", "Mary–Ann", "Mary,Ann", "Mary/Ann", "M.Ann")
+  expect mary_ann.reasons_for(baptism("1", given_names, "Miller")) is not none
+}
+
+test "the commas of other scripts separate a place's parts" {
+  (town, place) = each(("القاهرة", "القاهرة، مصر"), ("台山", "台山，广东"))
+  record = Record { ..baptism("1", "Ann", "Hale"), place }
+  expect Search { name: "", places: [town] }.reasons_for(record) is not none
+}
+
 test "given names and places also match as a whole" {
   search = Search { name: "", given_names: ["Maryann"], places: ["St. Mary Whitby Yorkshire"] }
   expect search.reasons_for(baptism("1", "Mary Ann", "Miller")) is not none
