@@ -63,6 +63,82 @@ test "the commas of other scripts separate a place's parts" {
   expect Search { name: "", places: [town] }.reasons_for(record) is not none
 }
 
+// Returns every character in one of Unicode's categories, such as "Pd" for dashes.
+fn category(name: Str) -> List<Text> {
+  ranges = unicode.category_ranges(name) else panic("Unicode has that category")
+  var found = List<Text>()
+  for range in ranges.chunks(2) {
+    for code in range[0]..=range[1] {
+      if Char.of(u32(code)) is some(c) { found.push("{c}") }
+    }
+  }
+
+  found
+}
+
+// These are Latin, Armenian, Arabic, Ethiopic and CJK commas, in each width that Unicode has.
+fn commas() -> List<Text> {
+  category("Po").filter(c => [",", "՝", "،", "፣", "、"].any(comma => unicode.nfkd(c) == comma))
+}
+
+type Part = ann | mary | jean | renee | darcy
+
+table spelled(part: Part) -> Str {
+  :ann   => "Ann"
+  :mary  => "Mary"
+  :jean  => "Jean"
+  :renee => "Rene\u{301}e"
+  :darcy => "D’Arcy"
+}
+
+// A given name has one part, or two that are joined.
+data GivenName { first: Part, second: Part? }
+
+fn GivenName.written(self, joint: Str) -> Text {
+  first = spelled(@first)
+  if @second is some(second) { "{first}{joint}{spelled(second)}" } else { copy first }
+}
+
+test "a given name matches just when it's one of a record's, half of one, or all of them" (
+  first: GivenName,
+  others: List<GivenName>,
+  gap: u8,
+  joint: u8,
+) {
+  gaps = category("Zs") + commas() + ["\t", "/", ", "]
+  joints = category("Pd") + ["."]
+  names = [first] + others.first_items(2)
+  written = names.map(name => name.written(joints[Int(joint) % joints.size]))
+  record = baptism("1", written.join(gaps[Int(gap) % gaps.size]), "Hale")
+
+  parts = names.flat_map(name => [some(name.first), name.second].filter_map(part => part))
+  for one in Part.all {
+    expect has_given_name(record, spelled(one)) == parts.has(one)
+    for other in Part.all {
+      wanted = GivenName { first: one, second: other }
+      expect has_given_name(record, wanted.written("-"))
+        == (names.has(wanted) or parts == [one, other])
+    }
+  }
+
+  expect not has_given_name(record, "Arcy") and not has_given_name(record, "Rene")
+}
+
+fn has_given_name(record: Record, name: Str) -> Bool {
+  Search { name: "", given_names: [name] }.reasons_for(record) is not none
+}
+
+test "a place matches just its parts between commas, whichever comma it has" {
+  for comma in commas() {
+    place = ["St. Mary", "Stoke-on-Trent", "North Riding"].join(comma)
+    record = Record { ..baptism("1", "Ann", "Hale"), place }
+    matched = ["St Mary", "Mary", "Stoke on Trent", "Stoke", "North Riding", "Riding"].filter(
+      wanted => Search { name: "", places: [wanted] }.reasons_for(record) is not none
+    )
+    expect matched.join("; ") == "St Mary; Stoke on Trent; North Riding"
+  }
+}
+
 test "given names and places also match as a whole" {
   search = Search { name: "", given_names: ["Maryann"], places: ["St. Mary Whitby Yorkshire"] }
   expect search.reasons_for(baptism("1", "Mary Ann", "Miller")) is not none
