@@ -143,23 +143,45 @@ fn surname_keys(record: Record) -> List<Text> {
 }
 
 fn given_name_keys(record: Record) -> List<Text> {
-  spec words = unicode.words(record.given_names.replace("-", " "))
+  spec parts = given_name_parts(record.given_names)
 
-  claim result.size == words.size + 1 and result[0] == name_key(record.given_names)
-  claim every at, word in words { result[at + 1] == name_key(word) }
+  claim result.size == parts.size + 1 and result[0] == name_key(record.given_names)
+  claim every at, part in parts { result[at + 1] == name_key(part) }
 
   var keys: List<Text> = [name_key(record.given_names)]
-  for word in unicode.words(record.given_names.replace("-", " ")) { keys.push(name_key(word)) }
+  for part in given_name_parts(record.given_names) { keys.push(name_key(part)) }
   keys
 }
 
 fn place_keys(record: Record) -> List<Text> {
-  spec parts = record.place.split(',').list()
+  spec parts = place_parts(record.place)
 
   claim result.size == parts.size + 1 and result[0] == name_key(record.place)
   claim every at, part in parts { result[at + 1] == name_key(part) }
 
   var keys: List<Text> = [name_key(record.place)]
-  for part in record.place.split(',') { keys.push(name_key(part)) }
+  for part in place_parts(record.place) { keys.push(name_key(part)) }
   keys
+}
+
+// Returns each name, and each half of one such as "Jean-Baptiste" or "Wm.Henry".
+fn given_name_parts(given_names: Str) -> List<Str> {
+  var parts = List<Str>()
+  for name in unicode.split_where(given_names, c => c.is_space() or is_comma(c) or c == '/') {
+    parts.push(name)
+    halves = unicode.split_where(name, c => c == '.' or unicode.category(c) is :dash_punctuation)
+    if halves.size > 1 { parts.extend(halves) }
+  }
+
+  parts
+}
+
+fn place_parts(place: Str) -> List<Str> { unicode.split_where(place, is_comma) }
+
+fn is_comma(c: Char) -> Bool {
+  match Int(c) {
+    0x2c | 0x55d | 0x60c | 0x1363 | 0x3001 => true  // Latin, Armenian, Arabic, Ethiopic and CJK
+    0xfe10 | 0xfe11 | 0xfe50 | 0xfe51 | 0xff0c | 0xff64 => true  // Their other widths
+    else => false
+  }
 }
