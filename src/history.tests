@@ -201,6 +201,17 @@ test "a damaged history is refused" {
   expect History.from_json(damaged) fails json.Error { .. }
 }
 
+test "a history is refused if any field's name is damaged, or is from a later version" {
+  var history = having_reported(Record { ..baptism("1", "Ann", "Smith"), birth_year: 1842 })
+  expect history.take_in([baptism("1", "Ann", "Smyth")]) == []
+  saved = history.to_json()
+  for at in 0..saved.size {
+    if saved[at..].starts_with(`":`) {
+      expect History.from_json("{saved[..at]}x{saved[at..]}") fails json.Error { .. }
+    }
+  }
+}
+
 test "the revision rises even if the clock is set back, and is saved" {
   var history = History()
   history.note_answer(Moment.epoch() + 2h)
