@@ -85,7 +85,7 @@ Most of these are about the step that turns one run's answers into a notice. The
 - The watcher's part: that it asks each query, hands the notice and the history to your actions unchanged, and keeps each search's history apart.
 - Schedules, time limits and stopping. Only the sum that says whether a search is due is proved.
 - Many runs in a row, with bounced notices, failed saves and restarts, and a simulation of lost calls and crashes.
-- A damaged history is refused.
+- A history is refused if it's cut short or has a field that this version doesn't know. Damage that leaves a valid history, such as a changed letter in a name, isn't noticed.
 
 An id that's blank, an interval that isn't positive and a watch with no query are refused at run time. Nothing here can check that your `save` is durable, or that your notifier's result is true.
 

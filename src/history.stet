@@ -95,7 +95,8 @@ pub fn History.to_json(self) -> Text {
 // Fails if the text is damaged. Don't carry on with an empty history then, or every record will be
 // reported again.
 pub fn History.from_json(text: [u8]) -> History fails json.Error {
-  SavedHistory { reports, repeats, unsent, answered_at, revision } = json.decode<SavedHistory>(text)
+  SavedHistory { reports, repeats, unsent, answered_at, revision } =
+    json.decode_saved<SavedHistory>(text)
   var seen = Map<Mark, Size>()
   for at, report in reports { add_marks(edit seen, report.record, at) }
   for repeat in repeats { add_marks(edit seen, repeat.record, repeat.report) }
