@@ -36,6 +36,11 @@ test "an accent or a stretch that Unicode counts as a letter is ignored" {
   expect name_key("محـــمد") == name_key("محمد")
 }
 
+test "control characters from an old export are ignored" {
+  // The second is a Windows apostrophe that was read as Latin-1.
+  expect name_key(each("O'Brien\u{0}\u{0}", "O\u{92}Brien", "O'Brien\u{1a}")) == "obrien"
+}
+
 test "a letter with a stroke or a hook is a plain one, in either case" {
   marked = "æ œ ⱥ ƀɓ ƈȼ đðɖɗ ɇ ƒ ǥɠꞡ ħɦⱨ ɨ ɉ ƙⱪꞣ łƚɫ ɲꞑꞥ ø ƥᵽ ɍɽꞧ ꞩ ŧƭʈⱦ ʉ ʋ ⱳ ƴɏ ƶȥⱬ ǿǣ"
   plain = "ae oe a bb cc dddd e f ggg hhh i j kkk lll nnn o pp rrr s tttt u v w yy zzz oae"
