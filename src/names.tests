@@ -132,6 +132,13 @@ test "the accents of the later blocks are ignored" {
   }
 }
 
+test "a key has nothing but letters, numbers and marks" {
+  set_time_limit(120s)
+  allowed = Set.of(having("Letter") + having("Number") + having("Mark"))
+  kept = assigned_characters().filter(c => name_key("{c}").chars.any(part => not allowed.has(part)))
+  expect kept.size == 0
+}
+
 // A key that lost too much would meet all the tests above, and hide other people's records.
 test "the letters, digits and vowel signs of a name are kept" {
   set_time_limit(120s)
