@@ -22,7 +22,7 @@
 - A record that lacks what a filter asks about fails that filter, and an item with no letters or digits, such as "?", matches nothing. A birth or a baptism with no `birth_year` is taken to be in the year of birth.
 - A given name matches the whole of a record's given names, any one of them, or a half of one such as Jean-Baptiste or Wm.Henry. Spaces, commas and slashes separate given names. A place matches the whole or any part between commas, including those of Arabic and Chinese. A surname only matches the whole.
 - Dates are the same only if they're equally precise, so 1843 isn't 1843-03-12.
-- Keys also treat æ as ae, œ as oe, ß as ss, and letters such as ø and ł as plain ones. They ignore invisible characters, Arabic's tatweel, and the optional vowel points of Hebrew, Arabic and Syriac. The vowel signs of scripts such as Devanagari aren't accents.
+- Keys also treat æ as ae, œ as oe, ß as ss, and letters such as ø and ł as plain ones. They ignore invisible and control characters, Arabic's tatweel, and the optional vowel points of Hebrew, Arabic and Syriac. The vowel signs of scripts such as Devanagari aren't accents.
 - Ids and archives' names are compared exactly, so "1-23" isn't "12-3", and "a1" isn't "A1".
 - The next run is counted from the start of the last one.
 - A time limit only ends an action's waits. A query that's late just because it was computing still counts.

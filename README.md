@@ -80,7 +80,7 @@ Most of these are about the step that turns one run's answers into a notice. The
 - The records of a notice that wasn't delivered are left unseen, so the next run that finds them tries again. NOTES.md says how a restart can prevent that.
 
 ## What's only tested
-- Case, accents and spacing don't change a character's letters. The tests try the cases and the decomposition of every assigned Unicode character, and every space and invisible character. They also try accents, punctuation, letters such as œ and ø, and that other letters and vowel signs are kept.
+- Case, accents and spacing don't change a character's letters. The tests try the cases and the decomposition of every assigned Unicode character, and every space, invisible character and control character. They also try accents, punctuation, letters such as œ and ø, and that other letters and vowel signs are kept.
 - When several forms of a new record come in one run, the first that matches is the one that's reported, and a chain of them makes one report. The log is compared with a plain model, also when notices fail.
 - The watcher's part: that it asks each query, hands the notice and the history to your actions unchanged, and keeps each search's history apart.
 - Schedules, time limits and stopping. Only the sum that says whether a search is due is proved.

@@ -71,7 +71,11 @@ fn folded_letters(c: Char) -> Text {
 }
 
 fn is_ignored(c: Char) -> Bool {
-  is_spacing(c) or is_accent(c) or is_punctuation(c) or unicode.is_default_ignorable(c)
+  is_spacing(c) or is_accent(c) or is_punctuation(c) or is_invisible(c)
+}
+
+fn is_invisible(c: Char) -> Bool {
+  unicode.is_default_ignorable(c) or unicode.category(c) is :control | :format
 }
 
 // Arabic's tatweel only stretches the join between two letters.
