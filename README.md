@@ -67,7 +67,7 @@ Most of these are about the step that turns one run's answers into a notice. The
 
 **Failed queries**
 - A query's records count only if it returned them without being cut short by its time limit or a stop.
-- Every new report is a record from a query that answered in that run, so a failed one adds nothing. So is every new repeat, unless it was kept from a failed notice.
+- Every new report is a record from a query that answered in that run, so a failed one adds nothing. So is every new repeat, unless it was kept from a failed notice, and those came from earlier answers.
 - If every query failed or timed out, the history is unchanged, and nothing is saved or sent.
 
 **Filters and the log**

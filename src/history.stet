@@ -282,6 +282,7 @@ internal fn History.log_new_matches(edit self, search: Search, results: Results,
 // Keeps the results that `proposed` would have added, since its notice failed.
 internal fn History.keep_unsent(edit self, results: Results, proposed: History) {
   claim identical(self, History { ..old self, unsent: @unsent })
+  claim every kept in @unsent { results.has(kept.record) }
   claim every at, sighting in results.sightings {
     if at >= results.found_count or proposed.seen.has(sighting.id) {
       @seen.has(sighting.id) or has_tie(@unsent, sighting.id, sighting.details)
@@ -291,6 +292,7 @@ internal fn History.keep_unsent(edit self, results: Results, proposed: History) 
   // A notice may fail every day for months, so each tie is only kept once.
   var ties = Set<(Mark, Mark)>(), unsent = List<Sighting>()
   for at, sighting in results.sightings {
+    invariant every kept in unsent { results.has(kept.record) }
     invariant every tie in ties { has_tie(unsent, tie.0, tie.1) }
     invariant every k, done in results.sightings[..at] {
       if k >= results.found_count or proposed.seen.has(done.id) {
@@ -310,6 +312,7 @@ internal fn History.keep_unsent(edit self, results: Results, proposed: History) 
 // Drops the unsent records that a report now accounts for.
 internal fn History.tidy_unsent(edit self) {
   claim identical(self, History { ..old self, unsent: @unsent })
+  claim every sighting in @unsent { (old @unsent).has(sighting) }
   claim every sighting in old @unsent { @seen.has(sighting.id) or @unsent.has(sighting) }
 
   @unsent = @unsent.filter(sighting => not @seen.has(sighting.id))

@@ -113,6 +113,10 @@ pub fn report_news(
     was_found(history.repeats[at].record, answers) or was_kept(history.repeats[at].record, unsent)
   }
 
+  claim every kept in history.unsent {
+    was_found(kept.record, answers) or was_kept(kept.record, unsent)
+  }
+
   // A record's new id or spelling is learned, whatever becomes of the notice.
   claim every record: Record {
     if was_found(record, answers) and history.has_seen(record) { history.knows_both_marks(record) }
