@@ -3,7 +3,10 @@
 ## Open questions about the spec
 - **What if the id and the letters of a name change at once?** If "Smith" under one id comes back as "Smyth" under another, and no later answer ties the two together, it's reported as new. Matching by sound would catch it, but would also hide twins such as John and Joan.
 - **Should a record be followed outside the search before it's been reported?** It isn't. Say that two archives both list one baptism as Hole, outside the search, and later one corrects it to Hale and the other to Hail. It's reported twice. To prevent that, each history would have to keep every record that an archive ever returned.
-- **Are namesakes one record?** The spec follows a record by name, date and place, so two John Smiths baptized in one parish on one date count as one, even if the date is only a year or is missing. The second isn't reported, but the history lists it among the repeats.
+- **Are namesakes one record?** The spec follows a record by name, date and place, so two John Smiths baptized in one parish on one date count as one, even if the date is only a year or is missing. So do two in one town's census, even if their ages differ. The second isn't reported, but the history lists it among the repeats.
+- **What if an archive gives an old id to someone else?** That's taken for a correction, so the newcomer is held back as a repeat. An app can avoid it by changing the archive's name in its records when the archive renumbers them.
+- **Should a filter match several parts in a row?** It doesn't, so "Mary Ann" misses Mary Ann Jane, and "Whitby, Yorkshire" misses "St Mary, Whitby, Yorkshire". Nor does "García" find García López. Matching those would miss fewer records, and report more that aren't wanted.
+- **Are scribes' strokes and the Greek iota subscript accents?** Here they aren't. A medieval ꝑ stands for "per", so it's kept, as is ꝁ. And ᾳ counts as αι, since its capital is ΑΙ, so Θρᾴκη isn't Θράκη.
 - **Is the kind of event part of a record's identity?** The spec doesn't list it. Here it is, so an infant's burial isn't hidden by a baptism on the same day.
 - **Is "never again" for one search, or for all?** For one. Two searches may belong to two people, so each has its own history.
 - **What if nobody knows whether a notice arrived,** as after a crash or a mail server's timeout? "Never again" wins: it isn't sent again, and the log marks it as unconfirmed.

@@ -44,7 +44,7 @@ Your app provides the `Archive` port, which asks a host for all the records that
 |-|-|
 | Search several archives | One query for each. They run together and make one notice, and one that fails doesn't hold back the others' news |
 | Filter | `surnames`, `given_names`, `born`, `places` and `events`. A record has to pass all that are set, and passes a list by matching any item. List variants such as Müller and Mueller yourself |
-| Run from your own loop or from cron | `watcher.run_due()`. Searches can be added and removed between calls |
+| Run from your own loop or from cron | `watcher.run_due()`. Searches can be added and removed between calls. Make the interval a little shorter than cron's, or a call that comes a moment early skips a run |
 | Edit a search | `watcher.remove(name)`, and add it again with the history that's returned |
 | See what was reported and why | `watcher.history(name)`. Its `reports` are the log, and its `repeats` are the new spellings and ids that were held back |
 | Test your app | `with genwatch`, and then `Archive.script(host, [:records([ann]), :hang, :records([respelled(ann, "Hail")])])`. See genwatch.fakes and demo/main.tests |
@@ -87,6 +87,6 @@ Most of these are about the step that turns one run's answers into a notice. The
 - Many runs in a row, with bounced notices, failed saves and restarts, and a simulation of lost calls and crashes.
 - A history is refused if it's cut short or has a field that this version doesn't know. Damage that leaves a valid history, such as a changed letter in a name, isn't noticed.
 
-An id that's blank, an interval that isn't positive and a watch with no query are refused at run time. Nothing here can check that your `save` is durable, or that your notifier's result is true.
+An id that's blank, an interval that isn't positive and a watch with no query cause a panic, which ends every search. So have your provider check an archive's ids with `Id.of`. Nothing here can check that your `save` is durable, or that your notifier's result is true.
 
 The time of a run grows with the size of its answers and its history. A million records take about ten seconds and a few gigabytes.
