@@ -51,7 +51,7 @@ Your app provides the `Archive` port, which asks a host for all the records that
 
 **The same record** is one with the same archive and id, or the same event, date, place and name, ignoring case, accents, spacing and punctuation. Once a record has been reported, each correction is remembered, so it can be followed through many. NOTES.md has the cases that this can't settle.
 
-**A notice is sent at most once.** Its reports are saved before it's sent. If that save fails or the notifier returns `:not_delivered`, they're withdrawn, and found again at the next run. If it returns `:unknown`, or the app crashes, they stay in the log with `is_confirmed` false, so show those to the user somewhere. Let only one watcher use a history at a time.
+**A notice is sent at most once.** Its reports are saved before it's sent. If that save fails or the notifier returns `:not_delivered`, they're withdrawn, and found again at the next run. If the notifier returns `:unknown`, or the app crashes, they stay in the log with `is_confirmed` false, so show those to the user somewhere. Let only one watcher use a history at a time.
 
 ## What's proved
 Most of these are about the step that turns one run's answers into a notice. They hold for runs that don't panic or run out of memory, and take the claims of Stet's own libraries as given.
@@ -67,7 +67,7 @@ Most of these are about the step that turns one run's answers into a notice. The
 
 **Failed queries**
 - A query's records count only if it returned them without being cut short by its time limit or a stop.
-- Every new report is a record from a query that answered in that run, so a failed one adds nothing. So is every new repeat, unless it was kept from a failed notice, and those came from earlier answers.
+- A failed query adds nothing. Every new report is a record from that run's answers, and every new repeat is from those or from the answers of a run whose notice failed.
 - If every query failed or timed out, the history is unchanged, and nothing is saved or sent.
 
 **Filters and the log**
