@@ -277,7 +277,7 @@ test "a notice whose save landed but seemed to fail is sent after a restart" {
 type SaveMs = Int where 0 <= it <= 900
 type Seconds = Int where 0 <= it <= 12
 
-test "with a store that takes under a second, no stop or single failed save loses a notice" (
+test "if saves take under a second, a notice is mailed once despite a stop or a failed save" (
   save_ms: SaveMs,
   first_save: Fate,
   connects_after: Seconds,
@@ -309,7 +309,14 @@ test "with a store that takes under a second, no stop or single failed save lose
 
   if Shelf.on_its_way is some(history) { _ = Shelf.put("Hales", copy history) }
   restart_for_a_day()
-  expect Mail.inbox == ["Hales: Ann"]
+
+  // If the stop cut the mail server's call short, nobody knows whether the notice arrived.
+  expect Mail.send.calls.size == 1
+  if Mail.send.calls[0].result == :sent {
+    expect Mail.inbox == ["Hales: Ann"]
+  } else {
+    expect History.from_json(Shelf.saved).reports.map(report => report.is_confirmed) == [false]
+  }
 }
 
 fn restart_for_a_day() {
