@@ -63,6 +63,52 @@ test "the commas of other scripts separate a place's parts" {
   expect Search { name: "", places: [town] }.reasons_for(record) is not none
 }
 
+fn has_place(place: Str, wanted: Str) -> Bool {
+  record = Record { ..baptism("1", "Ann", "Hale"), place }
+  Search { name: "", places: [wanted] }.reasons_for(record) is not none
+}
+
+test "a place is found in a fuller one" {
+  wanted = each("Whitby, Yorkshire", "whitby yorkshire")
+  for place in ["St Mary, Whitby, Yorkshire", "Whitby, North Riding, Yorkshire, England"] {
+    record = Record { ..baptism("1", "Ann", "Hale"), place }
+    reasons = Search { name: "", places: [wanted] }.reasons_for(record) else []
+    expect reasons.map(reason => "{reason}") == ["place matches {wanted}"]
+  }
+
+  for place in ["Whitby, Ontario", "Yorkshire, Whitby", "Whitby", "New Whitby, Yorkshire"] {
+    expect not has_place(place, wanted)
+  }
+}
+
+test "given names are found among more of them" {
+  wanted = each("Mary Ann", "Maryann")
+  for given_names in ["Mary Ann Jane", "Mary Jane Ann", "Jane Mary-Ann"] {
+    expect has_given_name(baptism("1", given_names, "Hale"), wanted)
+  }
+
+  for given_names in ["Ann Mary", "Mary Anne", "Rosemary Ann"] {
+    expect not has_given_name(baptism("1", given_names, "Hale"), wanted)
+  }
+}
+
+test "no given name is used twice, even as a half" {
+  expect not has_given_name(baptism("1", "Ann", "Hale"), "Ann Ann")
+  expect not has_given_name(baptism("1", "Mary-Ann", "Hale"), each("Mary Ann Ann", "Mary Mary Ann"))
+}
+
+test "a thousand given names that nearly match are ruled out quickly" {
+  set_time_limit(1s)
+  record = baptism("1", "A ".repeat(1000), "Hale")
+  expect not has_given_name(record, "A ".repeat(30) + "B")
+  expect has_given_name(record, "A ".repeat(30))
+}
+
+test "a surname only matches the whole" {
+  search = Search { name: "", surnames: ["García"] }
+  expect search.reasons_for(baptism("1", "Ana", each("García López", "García-López"))) is none
+}
+
 // Returns every character in one of Unicode's categories, such as "Pd" for dashes.
 fn category(name: Str) -> List<Text> {
   ranges = unicode.category_ranges(name) else panic("Unicode has that category")
