@@ -145,7 +145,30 @@ fn GivenName.written(self, joint: Str) -> Text {
   if @second is some(second) { "{first}{joint}{spelled(second)}" } else { copy first }
 }
 
-test "a given name matches just when it's one of a record's, half of one, or all of them" (
+// Returns every way to pick some of the parts, in their order.
+fn selections(parts: [Part]) -> List<List<Part>> {
+  var picked: List<List<Part>> = [[]]
+  for part in parts { picked += picked.map(earlier => earlier + [part]) }
+  picked
+}
+
+// Returns those, and every list of up to three parts, in any order and with any repeats.
+fn filters_to_try(parts: [Part]) -> List<List<Part>> {
+  var filters = selections(parts)
+  for a in Part.all {
+    filters.push([a])
+    for b in Part.all {
+      filters.push([a, b])
+      for c in Part.all { filters.push([a, b, c]) }
+    }
+  }
+
+  filters
+}
+
+fn joined(parts: [Part], joint: Str) -> Text { parts.map(part => spelled(part)).join(joint) }
+
+test "a given name matches just when it's some of a record's names and halves, in their order" (
   first: GivenName,
   others: List<GivenName>,
   gap: u8,
@@ -158,13 +181,9 @@ test "a given name matches just when it's one of a record's, half of one, or all
   record = baptism("1", written.join(gaps[Int(gap) % gaps.size]), "Hale")
 
   parts = names.flat_map(name => [some(name.first), name.second].filter_map(part => part))
-  for one in Part.all {
-    expect has_given_name(record, spelled(one)) == parts.has(one)
-    for other in Part.all {
-      wanted = GivenName { first: one, second: other }
-      expect has_given_name(record, wanted.written("-"))
-        == (names.has(wanted) or parts == [one, other])
-    }
+  matching = selections(parts)[1..]
+  for wanted in filters_to_try(parts) {
+    expect has_given_name(record, joined(wanted, "-")) == matching.has(wanted)
   }
 
   expect not has_given_name(record, "Arcy") and not has_given_name(record, "Rene")
@@ -183,6 +202,36 @@ test "a place matches just its parts between commas, whichever comma it has" {
     )
     expect matched.join("; ") == "St Mary; Stoke on Trent; North Riding"
   }
+}
+
+test "a place matches just when it's some of a record's parts, in their order" (drawn: List<Part>) {
+  parts = drawn.first_items(5)
+  matching = selections(parts)[1..]
+  for wanted in filters_to_try(parts) {
+    expect has_place(joined(parts, ", "), joined(wanted, " ")) == matching.has(wanted)
+  }
+}
+
+// One part may start another here, so taking the first part that fits isn't enough.
+type Syllable = a | b | ab | aa
+
+test "parts are matched however their letters overlap" (drawn: List<Syllable>, wanted: List<Bool>) {
+  parts = drawn.first_items(8).map(part => part.name)
+  var matching: List<Text> = [""]
+  for part in parts { matching += matching.map(earlier => earlier + part) }
+
+  other = wanted.first_items(5).map(is_a => if is_a { "a" } else { "b" }).join("")
+  for item in Set.of(matching + [other]) {
+    expect has_place(parts.join(","), item) == (item != "" and matching.has(item))
+  }
+}
+
+test "the whole and a hyphenated name match even if a mark has strayed past a separator" {
+  // A key puts Devanagari's nukta before its virama, so these aren't their parts' keys joined.
+  wanted = "ज\u{93c}\u{94d}"
+  given_names = each("ज\u{94d} \u{93c}", "Ann ज\u{94d}-\u{93c}")
+  expect has_given_name(baptism("1", given_names, "Hale"), wanted)
+  expect has_place("ज\u{94d},\u{93c}", wanted)
 }
 
 test "given names and places also match as a whole" {
