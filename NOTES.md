@@ -5,7 +5,6 @@
 - **Should a record be followed outside the search before it's been reported?** It isn't. Say that two archives both list one baptism as Hole, outside the search, and later one corrects it to Hale and the other to Hail. It's reported twice. To prevent that, each history would have to keep every record that an archive ever returned.
 - **Are namesakes one record?** The spec follows a record by name, date and place, so two John Smiths baptized in one parish on one date count as one, even if the date is only a year or is missing. So do two in one town's census, even if their ages differ. The second isn't reported, but the history lists it among the repeats.
 - **What if an archive gives an old id to someone else?** That's taken for a correction, so the newcomer is held back as a repeat. An app can avoid it by changing the archive's name in its records when the archive renumbers them.
-- **Should a filter match several parts in a row?** It doesn't, so "Mary Ann" misses Mary Ann Jane, and "Whitby, Yorkshire" misses "St Mary, Whitby, Yorkshire". Nor does "García" find García López. Matching those would miss fewer records, and report more that aren't wanted.
 - **Are scribes' strokes and the Greek iota subscript accents?** Here they aren't. A medieval ꝑ stands for "per", so it's kept, as is ꝁ. And ᾳ counts as αι, since its capital is ΑΙ, so Θρᾴκη isn't Θράκη.
 - **Is the kind of event part of a record's identity?** The spec doesn't list it. Here it is, so an infant's burial isn't hidden by a baptism on the same day.
 - **Is "never again" for one search, or for all?** For one. Two searches may belong to two people, so each has its own history.
@@ -19,11 +18,14 @@
 4. Every record that I'm told about satisfies every filter of my saved search.
 5. I don't miss a new match: it's reported, unless it's a repeat of one that was, and a notice that surely didn't reach me is tried again.
 6. Everything that I've been told is in the log, with the reason.
+7. Whatever matches a filter today still does after a change.
 
 ## Other rules
 - A search's first run reports everything that already matches.
 - A record that lacks what a filter asks about fails that filter, and an item with no letters or digits, such as "?", matches nothing. A birth or a baptism with no `birth_year` is taken to be in the year of birth.
-- A given name matches the whole of a record's given names, any one of them, or a half of one such as Jean-Baptiste or Wm.Henry. Spaces, commas and slashes separate given names. A place matches the whole or any part between commas, including those of Arabic and Chinese. A surname only matches the whole.
+- A given name or a place matches if its key is that of one or more of the record's parts, joined in the record's order. Parts may be skipped, but not cut or used twice. A surname only matches the whole, so "García" misses García López.
+- Spaces, commas and slashes separate given names, and each half of one such as Jean-Baptiste or Wm.Henry is a part. Only commas separate a place's parts, including those of Arabic and Chinese.
+- A combining mark that has strayed to the start of a part is only sorted among the marks before it when an item is compared with a whole hyphenated name, all the given names or the whole place.
 - Dates are the same only if they're equally precise, so 1843 isn't 1843-03-12.
 - Keys also treat æ as ae, œ as oe, ß as ss, and letters such as ø and ł as plain ones. They ignore invisible and control characters, Arabic's tatweel, and the optional vowel points of Hebrew, Arabic and Syriac. The vowel signs of scripts such as Devanagari aren't accents.
 - Ids and archives' names are compared exactly, so "1-23" isn't "12-3", and "a1" isn't "A1".

@@ -43,7 +43,7 @@ Your app provides the `Archive` port, which asks a host for all the records that
 | To | Use |
 |-|-|
 | Search several archives | One query for each. They run together and make one notice, and one that fails doesn't hold back the others' news |
-| Filter | `surnames`, `given_names`, `born`, `places` and `events`. A record has to pass all that are set, and passes a list by matching any item. List variants such as Müller and Mueller yourself |
+| Filter | `surnames`, `given_names`, `born`, `places` and `events`. A record has to pass all that are set, and passes a list by matching any item. A given name or a place may leave out some of the record's parts, so "Mary Ann" finds Mary Jane Ann, and "Whitby, Yorkshire" finds "St Mary, Whitby, Yorkshire". List variants such as Müller and Mueller yourself |
 | Run from your own loop or from cron | `watcher.run_due()`. Searches can be added and removed between calls. Make the interval a little shorter than cron's, or a call that comes a moment early skips a run |
 | Edit a search | `watcher.remove(name)`, and add it again with the history that's returned |
 | See what was reported and why | `watcher.history(name)`. Its `reports` are the log, and its `repeats` are the new spellings and ids that were held back |
@@ -71,7 +71,7 @@ Most of these are about the step that turns one run's answers into a notice. The
 - If every query failed or timed out, the history is unchanged, and nothing is saved or sent.
 
 **Filters and the log**
-- Every record in a notice satisfies every filter of its search. It has a reason for each filter, and each reason is true. Names and places are compared by their keys. Splitting them into parts is only tested.
+- Every record in a notice satisfies every filter of its search. It has a reason for each filter, and each reason is true. Names and places are compared by their keys, and a given name or a place matches if its key is made of those of some of the record's parts, in order. Splitting them into parts is only tested.
 - A notice is only sent after its reports were saved. The log then gains exactly those reports, unless the notice wasn't delivered, and never loses an entry.
 - Unless a save fails, a run with an answer ends with the same history that it last saved. Even if one fails, the last save that it tries has the log that it ends with, so it always tries to withdraw a notice that surely wasn't sent.
 

@@ -23,9 +23,9 @@ pub fn decade(year: Year) -> Years {
 pub data Search {
   name: Text,
   surnames: List<Text> = [],
-  given_names: List<Text> = [],  // "Ann" also finds "Mary Ann".
+  given_names: List<Text> = [],  // "Ann" and "Mary Ann" also find "Mary Jane Ann".
   born: Years? = none,
-  places: List<Text> = [],  // "Whitby" also finds "St Mary, Whitby, Yorkshire".
+  places: List<Text> = [],  // "Whitby, Yorkshire" also finds "St Mary, Whitby, Yorkshire".
   events: List<Event> = [],
 }
 
@@ -61,12 +61,22 @@ spec fn is_born_in(record: Record, years: Years) -> Bool {
   record.year_born() is some(year) and years.first <= year <= years.last
 }
 
-spec fn is_listed(keys: [Text], wanted: [Text]) -> Bool {
+spec fn is_listed(keys: Keys, wanted: [Text]) -> Bool {
   wanted.is_empty() or any name in wanted { is_among(keys, name) }
 }
 
-spec fn is_among(keys: [Text], name: Str) -> Bool {
-  not name_key(name).is_empty() and keys.has(name_key(name))
+spec fn is_among(keys: Keys, name: Str) -> Bool {
+  not name_key(name).is_empty()
+    and (keys.wholes.has(name_key(name)) or is_made_of(name_key(name).bytes, keys.parts))
+}
+
+// The key is some of the parts, joined in their order.
+spec fn is_made_of(key: [u8], parts: [Text]) -> Bool {
+  last = parts.last() else return key.is_empty()
+  earlier = parts[..parts.size - 1]
+  start = key.size - last.size
+  is_made_of(key, earlier)
+    or (start >= 0 and key[start..] == last.bytes and is_made_of(key[..start], earlier))
 }
 
 // Each reason is true of the record and was asked for, and each filter that's set has a reason.
@@ -122,58 +132,96 @@ pub fn Search.reasons_for(self, record: Record) -> List<Reason>? {
   reasons
 }
 
-fn first_match(wanted: [Text], keys: [Text]) -> Text? {
+// The keys of a record's name or place. A key puts its marks in a fixed order, even across a
+// separator, so the key of a whole isn't always those of its parts, joined.
+data Keys { wholes: List<Text>, parts: List<Text> }
+
+fn first_match(wanted: [Text], keys: Keys) -> Text? {
   claim (result is not none) == any name in wanted { is_among(keys, name) }
   claim if result is some(name) { wanted.has(name) and is_among(keys, name) }
 
   for name in wanted {
     // An item such as "" or "?" would otherwise match every record that lacks the name.
     key = name_key(name)
-    if not key.is_empty() and keys.has(key) { return name }
+    if not key.is_empty() and (keys.wholes.has(key) or can_join(keys.parts, key)) { return name }
   }
 
   none
 }
 
-// `satisfies` uses these three too, so each says which keys it may hold.
-fn surname_keys(record: Record) -> List<Text> {
-  claim result.size == 1 and result[0] == name_key(record.surname)
+// Trying each selection of the parts would take exponential time, so this tracks which of the key's
+// prefixes the parts so far can make.
+fn can_join(parts: [Text], key: [u8]) -> Bool {
+  claim result == is_made_of(key, parts)
 
-  [name_key(record.surname)]
-}
+  if parts.is_empty() { return key.is_empty() }
+  var is_made = List.filled(key.size + 1, false)
+  is_made[0] = true
+  for at, part in parts {
+    invariant is_made.size == key.size + 1
+    invariant every size, made in is_made { made == is_made_of(key[..size], parts[..at]) }
 
-fn given_name_keys(record: Record) -> List<Text> {
-  spec parts = given_name_parts(record.given_names)
+    // Going backward keeps a part from following itself.
+    for end in reverse part.size..key.size + 1 {
+      invariant is_made.size == key.size + 1
+      invariant every size, made in is_made {
+        made == is_made_of(key[..size], parts[..if size < end { at } else { at + 1 }])
+      }
 
-  claim result.size == parts.size + 1 and result[0] == name_key(record.given_names)
-  claim every at, part in parts { result[at + 1] == name_key(part) }
-
-  var keys: List<Text> = [name_key(record.given_names)]
-  for part in given_name_parts(record.given_names) { keys.push(name_key(part)) }
-  keys
-}
-
-fn place_keys(record: Record) -> List<Text> {
-  spec parts = place_parts(record.place)
-
-  claim result.size == parts.size + 1 and result[0] == name_key(record.place)
-  claim every at, part in parts { result[at + 1] == name_key(part) }
-
-  var keys: List<Text> = [name_key(record.place)]
-  for part in place_parts(record.place) { keys.push(name_key(part)) }
-  keys
-}
-
-// Returns each name, and each half of one such as "Jean-Baptiste" or "Wm.Henry".
-fn given_name_parts(given_names: Str) -> List<Str> {
-  var parts = List<Str>()
-  for name in unicode.split_where(given_names, c => c.is_space() or is_comma(c) or c == '/') {
-    parts.push(name)
-    halves = unicode.split_where(name, c => c == '.' or unicode.category(c) is :dash_punctuation)
-    if halves.size > 1 { parts.extend(halves) }
+      start = end - part.size
+      if is_made[start] and key[start..end] == part.bytes { is_made[end] = true }
+    }
   }
 
-  parts
+  is_made[key.size]
+}
+
+// `satisfies` uses these three too, so each says which keys it may hold.
+fn surname_keys(record: Record) -> Keys {
+  claim result.wholes == [name_key(record.surname)] and result.parts.is_empty()
+
+  Keys { wholes: [name_key(record.surname)], parts: [] }
+}
+
+fn given_name_keys(record: Record) -> Keys {
+  spec names = separate_names(record.given_names)
+
+  claim result.parts == names.flat_map(name => keys_of(halves_of(name)))
+  claim result.wholes.has(name_key(record.given_names))
+  claim every key in result.wholes {
+    key == name_key(record.given_names) or any name in names { key == name_key(name) }
+  }
+
+  var keys = Keys { wholes: [name_key(record.given_names)], parts: [] }
+  for name in separate_names(record.given_names) {
+    halves = halves_of(name)
+    if halves.size > 1 { keys.wholes.push(name_key(name)) }
+    keys.parts.append(keys_of(halves))
+  }
+
+  keys
+}
+
+fn place_keys(record: Record) -> Keys {
+  claim result.wholes == [name_key(record.place)]
+  claim result.parts == keys_of(place_parts(record.place))
+
+  Keys { wholes: [name_key(record.place)], parts: keys_of(place_parts(record.place)) }
+}
+
+fn keys_of(parts: [Str]) -> List<Text> {
+  claim result.size == parts.size and every at, part in parts { result[at] == name_key(part) }
+
+  parts.map(part => name_key(part))
+}
+
+fn separate_names(given_names: Str) -> List<Str> {
+  unicode.split_where(given_names, c => c.is_space() or is_comma(c) or c == '/')
+}
+
+// Returns the halves of a name such as "Jean-Baptiste" or "Wm.Henry", or else just the name.
+fn halves_of(name: Str) -> List<Str> {
+  unicode.split_where(name, c => c == '.' or unicode.category(c) is :dash_punctuation)
 }
 
 fn place_parts(place: Str) -> List<Str> { unicode.split_where(place, is_comma) }
