@@ -204,6 +204,22 @@ test "a place matches just its parts between commas, whichever comma it has" {
   }
 }
 
+test "an apostrophe doesn't split a given name" {
+  expect not has_given_name(baptism("1", each("D'Arcy", "D’Arcy"), "Hale"), "Arcy")
+}
+
+// The claims share the code that splits, so they can't tell if it splits too much.
+test "no character but the listed separators splits a given name or a place" {
+  set_time_limit(120s)
+  in_places = Set.of(commas())
+  spaces = category("Z") + ["\t", "\n", "\u{b}", "\u{c}", "\r", "\u{85}"]
+  in_names = Set.of(spaces + commas() + category("Pd") + ["/", "."])
+  for c in category(each("L", "M", "N", "P", "S", "Z", "Cc", "Cf")) {
+    expect has_given_name(baptism("1", "D{c}Arcy", "Hale"), "Arcy") == in_names.has(c)
+    expect has_place("D{c}Arcy", "Arcy") == in_places.has(c)
+  }
+}
+
 test "a place matches just when it's some of a record's parts, in their order" (drawn: List<Part>) {
   parts = drawn.first_items(5)
   matching = selections(parts)[1..]
