@@ -99,27 +99,139 @@ test "the date of a baptism isn't taken for a year of birth" {
 }
 
 test "a history that listed the son as a repeat still opens, and he stays one" {
-  at = `"1970-01-01T00:00:00.000Z"`
-  census = `"event":"census","given_names":"John","surname":"Hale","place":"Whitby","link":"",`
-    + `"date":{"year":1851,"month":3,"day":30}`
-  saved = `{"reports":[{"record":{"archive":"parish","id":"1","birth_year":1815,`
-    + census
-    + `},"at":`
-    + at
-    + `,"reasons":[{"surname":"Hale"}],"is_confirmed":true}],`
-    + `"repeats":[{"record":{"archive":"parish","id":"2","birth_year":1843,`
-    + census
-    + `},"at":`
-    + at
-    + `,"report":0,"recognized_by":"same_details"}],`
-    + `"unsent":[],"answered_at":`
-    + at
-    + `,"revision":`
-    + at
-    + "\}"
+  saved = """
+    \{"reports": [\{"at": "1970-01-01T00:00:00.000Z", "reasons": [\{"surname": "Hale"\}],
+      "is_confirmed": true, "record": \{"archive": "parish", "id": "1", "birth_year": 1815,
+        "event": "census", "given_names": "John", "surname": "Hale", "place": "Whitby",
+        "date": \{"year": 1851, "month": 3, "day": 30\}, "link": ""\}\}],
+    "repeats": [\{"at": "1970-01-01T00:00:00.000Z", "report": 0, "recognized_by": "same_details",
+      "record": \{"archive": "parish", "id": "2", "birth_year": 1843,
+        "event": "census", "given_names": "John", "surname": "Hale", "place": "Whitby",
+        "date": \{"year": 1851, "month": 3, "day": 30\}, "link": ""\}\}],
+    "unsent": [], "answered_at": "1970-01-01T00:00:00.000Z", "revision": "1970-01-01T00:00:00.000Z"\}
+    """
 
   var history = History.from_json(saved)
   expect history.repeats.map(repeat => (repeat.record, repeat.report)) == [(son, 0)]
   expect run(edit history, [father, son, john("county", "8", 1844)]) == []
   expect history.repeats.map(repeat => repeat.report) == [0, 0]
+}
+
+// With so few of each, generated records often share an id or a spelling, or have close years.
+type Number = Int where 0 <= it <= 5
+type Spelling = hale | hail | ward  // The search leaves out the last.
+data Entry { id: Number, spelling: Spelling, age: Number? }
+data Day { found: List<Entry>, bounces: Bool, restarts: Bool }
+
+fn Entry.record(self) -> Record {
+  john("parish", "{@id}", @age.map(age => 1851 - age), @spelling.name)
+}
+
+// The ticket's rules, applied one record at a time. Each person is a report and its repeats.
+type Model { people: List<List<Entry>> = [], unsent: List<Entry> = [] }
+
+fn Model.by_id(self, entry: Entry) -> Int? {
+  @people.find_where(person => person.any(known => known.id == entry.id))
+}
+
+fn Model.by_details(self, entry: Entry) -> Int? {
+  @people.find_where(person => {
+    ages = person.filter_map(known => known.age)
+    fits = if entry.age is some(age) {
+      ages.is_empty() or ages.any(known => age - 1 <= known <= age + 1)
+    } else {
+      true
+    }
+
+    fits and person.any(known => known.spelling == entry.spelling)
+  })
+}
+
+fn Model.add_repeats(edit self, entries: [Entry]) {
+  loop {
+    for entry in entries {
+      if @by_id(entry) is some(at) { @people[at].push_unique(entry) }
+    }
+
+    next = entries.first_where(entry => @by_id(entry) is none and @by_details(entry) is not none)
+      else return
+    @people[@by_details(next) else panic("it fits")].push(next)
+  }
+}
+
+fn Model.run(edit self, day: Day) -> List<Entry> {
+  entries = day.found + @unsent
+  @add_repeats(entries)
+
+  var proposed = copy self, told = List<Entry>()
+  for entry in day.found {
+    if entry.spelling is :ward or proposed.by_id(entry) is not none { continue }
+    told.push(entry)
+    proposed.people.push([entry])
+    proposed.add_repeats(entries)
+  }
+
+  if day.bounces {
+    @unsent = day.found.filter(entry => proposed.by_id(entry) is not none) + @unsent
+  } else {
+    @people = proposed.people
+  }
+
+  @unsent = @unsent.filter(entry => @by_id(entry) is none)
+  told
+}
+
+fn Day.run(self, edit history: History, found: [Record]) -> List<Record> {
+  told = run(edit history, found, if @bounces { :not_delivered("bounced") } else { :delivered })
+  if @restarts { restart(edit history) }
+  told
+}
+
+test "reports, repeats and the seen set agree with a plain model" (days: List<Day>, probe: Entry) {
+  var history = History(), model = Model {}
+  for day in days {
+    told = day.run(edit history, day.found.map(entry => entry.record()))
+    expect told == model.run(day).map(entry => entry.record())
+    for repeat in history.repeats {
+      expect model.people[repeat.report].any(entry => entry.record() == repeat.record)
+    }
+
+    is_seen = model.by_id(probe) is not none or model.by_details(probe) is not none
+    expect history.has_seen(probe.record()) == is_seen
+    expect History.from_json(history.to_json()) == history
+  }
+}
+
+test "without a shared id, only a chain of close years makes namesakes one record" (
+  days: List<Day>,
+) {
+  var history = History()
+  for count, day in days {
+    var found = List<Record>()
+    for at, entry in day.found { found.push(Record { ..entry.record(), id: "{count}-{at}" }) }
+    _ = day.run(edit history, found)
+  }
+
+  for at, report in history.reports {
+    repeats = history.repeats.filter(repeat => repeat.report == at).map(repeat => repeat.record)
+    years = (repeats + [report.record]).filter_map(record => record.birth_year).sorted()
+    for k in 1..years.size { expect years[k] - years[k - 1] <= 1 }
+  }
+}
+
+test "once a record is told, no copy is new under any spelling and year that it's since had" (
+  days: List<Day>,
+) {
+  var history = History(), forms = List<Record>()
+  for day in days {
+    found = day.found.map(entry => entry.record())
+    _ = day.run(edit history, found)
+    forms.append(found.filter(form => history.reports.any(report => report.record.id == form.id)))
+  }
+
+  for form in forms {
+    for other in forms.filter(other => other.id == form.id) {
+      expect history.has_seen(john("county", "9", other.birth_year, form.surname))
+    }
+  }
 }
