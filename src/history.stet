@@ -1,9 +1,11 @@
 // What one saved search has reported, and the seen set that keeps it from doing so twice.
 
 import json { Json }
+import time { Year }
 import ./marks { Mark, Results, Sighting, details_mark, has_mark, id_mark }
 import ./records { Record }
 import ./searches { Reason, Search, explains, satisfies }
+import ./seen { Learned, Seen, are_close, have_close_years }
 
 // An entry in the log. It has the record as it was spelled when it was reported.
 pub data Report {
@@ -39,16 +41,34 @@ pub type History {
   // This rises with each save, even if the clock is set back. It's a time and not a count, so
   // that it's also above that of a save which was still on its way when the app restarted.
   pub readonly revision: Moment = Moment.epoch(),
-  seen: Map<Mark, Size> = Map(),  // Each mark leads to the report that it belongs to.
+  seen: Seen = Seen(),
 }
-  claim every report in @reports { has_both_marks(@seen, report.record) }
-  claim every repeat in @repeats { has_both_marks(@seen, repeat.record) }
+  claim @seen.size() == @reports.size
+  claim every at, report in @reports { holds(@seen, at, report.record) }
+  claim every repeat in @repeats { holds(@seen, repeat.report, repeat.record) }
   claim every repeat in @repeats { repeat.report < @reports.size }
   // The seen set holds nothing else, so it can't hold back a record without a reason that's shown.
-  claim every mark, report in @seen { belongs_to(mark, report, @reports, @repeats) }
+  claim is_explained(@seen, @reports, @repeats)
 
-spec fn has_both_marks(seen: Map<Mark, Size>, record: Record) -> Bool {
-  seen.has(id_mark(record)) and seen.has(details_mark(record))
+// The record's id is known, and its details and any year of birth are known for that report.
+spec fn holds(seen: Seen, report: Int, record: Record) -> Bool {
+  seen.has_id(id_mark(record))
+    and seen.has_details(report, details_mark(record))
+    and if record.birth_year is some(year) { seen.has_year(report, year) }
+}
+
+spec fn is_explained(seen: Seen, reports: [Report], repeats: [Repeat]) -> Bool {
+  (every id: Mark {
+    if seen.report_with_id(id) is some(report) { belongs_to(id, report, reports, repeats) }
+  })
+    and every report in 0..seen.size() {
+      (every details: Mark {
+        if seen.has_details(report, details) { belongs_to(details, report, reports, repeats) }
+      })
+        and every year: Year {
+          if seen.has_year(report, year) { is_year_of(year, report, reports, repeats) }
+        }
+    }
 }
 
 // The mark is one of that report's, or of one of its repeats.
@@ -56,6 +76,23 @@ spec fn belongs_to(mark: Mark, report: Int, reports: [Report], repeats: [Repeat]
   0 <= report < reports.size
     and (has_mark(reports[report].record, mark)
       or any repeat in repeats { repeat.report == report and has_mark(repeat.record, mark) })
+}
+
+spec fn is_year_of(year: Year, report: Int, reports: [Report], repeats: [Repeat]) -> Bool {
+  0 <= report < reports.size
+    and (reports[report].record.birth_year == year
+      or any repeat in repeats { repeat.report == report and repeat.record.birth_year == year })
+}
+
+// The report has the record's details. And the record has no year of birth, or none is known for
+// the report, or it's within one of a known year.
+spec fn fits(record: Record, report: Int, reports: [Report], repeats: [Repeat]) -> Bool {
+  belongs_to(details_mark(record), report, reports, repeats)
+    and if record.birth_year is some(year) {
+      (every known: Year { not is_year_of(known, report, reports, repeats) }) or any known: Year {
+        is_year_of(known, report, reports, repeats) and are_close(year, known)
+      }
+    }
 }
 
 pub fn History.new() -> History { History {} }
@@ -97,22 +134,32 @@ pub fn History.to_json(self) -> Text {
 pub fn History.from_json(text: [u8]) -> History fails json.Error {
   SavedHistory { reports, repeats, unsent, answered_at, revision } =
     json.decode_saved<SavedHistory>(text)
-  var seen = Map<Mark, Size>()
-  for at, report in reports { add_marks(edit seen, report.record, at) }
-  for repeat in repeats { add_marks(edit seen, repeat.record, repeat.report) }
+  var seen = Seen()
+  for at, report in reports { _ = seen.add(Sighting(report.record), at) }
+  for repeat in repeats { _ = seen.add(Sighting(repeat.record), repeat.report) }
   History { reports, repeats, unsent: unsent.map(Sighting.new), answered_at, revision, seen }
 }
 
-fn add_marks(edit seen: Map<Mark, Size>, record: Record, report: Size) {
-  _ = seen.get_or_insert(id_mark(record), report)
-  _ = seen.get_or_insert(details_mark(record), report)
+// Returns true if the record has the id of one that was reported or of a repeat, or has the details
+// of one and a year of birth that doesn't tell them apart.
+pub fn History.has_seen(self, record: Record) -> Bool {
+  claim result
+    == (@is_listed(id_mark(record))
+      or any report in 0..@reports.size { fits(record, report, @reports, @repeats) })
+
+  @seen.has_id(id_mark(record))
+    or @seen.first_match(details_mark(record), record.birth_year) is not none
 }
 
-// Returns true if the record has the id or the details of one that was reported, or of a repeat.
-pub fn History.has_seen(self, record: Record) -> Bool {
-  claim result == (@is_listed(id_mark(record)) or @is_listed(details_mark(record)))
-
-  @seen.has(id_mark(record)) or @seen.has(details_mark(record))
+// The record is seen whatever is learned later. One with a year of birth that only fits a report
+// with none isn't, since that report may turn out to be a namesake's.
+internal spec fn History.is_surely_seen(self, record: Record) -> Bool {
+  @seen.has_id(id_mark(record)) or any report in 0..@reports.size {
+    @seen.has_details(report, details_mark(record))
+      and if record.birth_year is some(year) {
+        any known: Year { @seen.has_year(report, known) and are_close(year, known) }
+      }
+  }
 }
 
 // A report or a repeat has the mark.
@@ -121,7 +168,7 @@ spec fn History.is_listed(self, mark: Mark) -> Bool {
     or any repeat in @repeats { has_mark(repeat.record, mark) }
 }
 
-// No report from position `first` on has the id or the details of any report before it.
+// No report from position `first` on is plainly the same record as any report before it.
 pub spec fn is_all_new(reports: [Report], first: Int) -> Bool {
   every at, report in reports {
     if at >= first {
@@ -135,12 +182,27 @@ pub spec fn is_fresh(report: Report, search: Search, now: Moment) -> Bool {
   explains(report.reasons, report.record, search) and report.at == now and not report.is_confirmed
 }
 
-spec fn is_same_record(a: Record, b: Record) -> Bool {
-  id_mark(a) == id_mark(b) or details_mark(a) == details_mark(b)
+spec fn is_same_record(earlier: Record, later: Record) -> Bool {
+  id_mark(earlier) == id_mark(later)
+    or (details_mark(earlier) == details_mark(later)
+      and if later.birth_year is some(year) {
+        earlier.birth_year is some(known) and are_close(year, known)
+      })
+}
+
+// No report from position `first` on could be a repeat of an earlier one, by all that's known.
+internal spec fn History.tells_apart(self, first: Int) -> Bool {
+  every at, report in @reports {
+    if at >= first {
+      @seen.report_with_id(id_mark(report.record)) == at and every earlier in 0..at {
+        not @seen.matches(earlier, details_mark(report.record), report.record.birth_year)
+      }
+    }
+  }
 }
 
 internal spec fn History.remembers_all(self, earlier: History) -> Bool {
-  every mark, _ in earlier.seen { @seen.has(mark) }
+  @seen.remembers_all(earlier.seen)
 }
 
 // The repeats are the earlier ones, followed by records from `results`.
@@ -160,40 +222,69 @@ internal spec fn History.keeps_traces(self, earlier: History) -> Bool {
   }
 }
 
-// The repeat at `at` shares the mark that it names with its report, or an earlier repeat of that.
+// The repeat at `at` has the id of its report or of an earlier repeat of that, or else fitted it.
 spec fn is_traced(at: Int, reports: [Report], repeats: [Repeat]) -> Bool {
   opaque
   repeat = repeats.get(at) else return false
-  shared = match repeat.recognized_by {
-    :same_id => id_mark(repeat.record)
-    :same_details => details_mark(repeat.record)
+  match repeat.recognized_by {
+    :same_id => belongs_to(id_mark(repeat.record), repeat.report, reports, repeats[..at])
+    :same_details => fits(repeat.record, repeat.report, reports, repeats[..at])
   }
-
-  belongs_to(shared, repeat.report, reports, repeats[..at])
 }
 
-internal spec fn History.knows_both_marks(self, record: Record) -> Bool {
-  has_both_marks(@seen, record)
+// The record's details and year of birth are known for the report that its id belongs to.
+internal spec fn History.knows_all_of(self, record: Record) -> Bool {
+  @seen.report_with_id(id_mark(record)) is some(report) and holds(@seen, report, record)
 }
 
-// Later runs will know that the record's id and its details go together.
+// Later runs will know that the record's id, its details and its year of birth go together.
 internal spec fn History.remembers_tie(self, record: Record) -> Bool {
-  @knows_both_marks(record) or has_tie(@unsent, id_mark(record), details_mark(record))
+  @knows_all_of(record)
+    or has_tie(@unsent, id_mark(record), details_mark(record), record.birth_year)
 }
 
-spec fn has_tie(sightings: [Sighting], id: Mark, details: Mark) -> Bool {
-  any sighting in sightings { sighting.id == id and sighting.details == details }
+spec fn has_tie(sightings: [Sighting], id: Mark, details: Mark, born: Year?) -> Bool {
+  any sighting in sightings {
+    sighting.id == id and sighting.details == details and sighting.record.birth_year == born
+  }
 }
 
-// No result has one mark that's been seen and another that's still to be learned.
+// No result that's been seen has anything that's still to be learned.
 internal spec fn History.has_followed(self, results: Results) -> Bool {
-  every sighting in results.sightings { @seen.has(sighting.id) == @seen.has(sighting.details) }
+  @has_followed_ids(results) and every report in 0..@reports.size { @is_settled(report, results) }
 }
 
-// Each record has the id or the details of the one before it.
+spec fn History.has_followed_ids(self, results: Results) -> Bool {
+  every sighting in results.sightings {
+    if @seen.has_id(sighting.id) { @knows_all_of(sighting.record) }
+  }
+}
+
+// No result with a new id matches the report.
+spec fn History.is_settled(self, report: Int, results: Results) -> Bool {
+  every sighting in results.sightings { not @is_waiting(sighting, report) }
+}
+
+spec fn History.is_waiting(self, sighting: Sighting, report: Int) -> Bool {
+  not @seen.has_id(sighting.id)
+    and @seen.matches(report, sighting.details, sighting.record.birth_year)
+}
+
+// Each result with a new id that matches a report is pending.
+spec fn History.has_queued(self, results: Results, pending: Heap<Size>) -> Bool {
+  every at, sighting in results.sightings {
+    every report in 0..@reports.size {
+      if @is_waiting(sighting, report) { pending.items().has(at) }
+    }
+  }
+}
+
+// Each record has the id of the one before it, or its details and either no year or a close one.
 pub spec fn is_chain(chain: [Sighting]) -> Bool {
   every at in 1..chain.size {
-    chain[at - 1].id == chain[at].id or chain[at - 1].details == chain[at].details
+    chain[at - 1].id == chain[at].id
+      or (chain[at - 1].details == chain[at].details
+        and (chain[at].record.birth_year is none or have_close_years(chain[at - 1], chain[at])))
   }
 }
 
@@ -201,10 +292,10 @@ pub spec fn is_chain(chain: [Sighting]) -> Bool {
 internal proof fn chain_is_seen(history: History, results: Results, chain: [Sighting], at: Int) {
   require history.has_followed(results), is_chain(chain), 0 <= at < chain.size
   require every link in chain { results.has(link.record) }
-  require history.has_seen(chain[0].record)
+  require history.is_surely_seen(chain[0].record)
   decreases at
 
-  claim history.seen.has(chain[at].id) and history.seen.has(chain[at].details)
+  claim history.knows_all_of(chain[at].record)
 
   if at > 0 { chain_is_seen(history, results, chain, at - 1) }
 }
@@ -218,28 +309,40 @@ internal fn History.note_answer(edit self, now: Moment) {
 // revision doesn't get ahead of the clock.
 internal fn History.raise_revision(edit self) { @revision += 1us }
 
-// Learns the new ids and spellings of reported records. It looks at results that fail the filters
-// too, since a later correction may bring one of those back into the search.
+// Learns the new ids, spellings and years of reported records. It looks at results that fail the
+// filters too, since a later correction may bring one of those back into the search.
 //
 // Call this before `log_new_matches`. Otherwise a corrected copy that's listed ahead of the record
 // that it corrects would look new.
 internal fn History.follow_corrections(edit self, results: Results, now: Moment) {
-  claim @reports == old @reports and @remembers_all(old self)
-  claim @has_only_learned_from(results, old self) and @keeps_traces(old self)
-  claim @has_followed(results) and @unsent == old @unsent
+  claim @only_adds_repeats(results, old self) and @has_followed(results)
 
-  for mark, _ in results.positions {
-    invariant every sighting in results.sightings {
-      (if @seen.has(sighting.id) { _rest.has(sighting.id) or @seen.has(sighting.details) })
-        and if @seen.has(sighting.details) { _rest.has(sighting.details) or @seen.has(sighting.id) }
+  // Ids come first, since a year that one brings may tell its report from a namesake.
+  var pending = Heap<Size>()
+  for at, sighting in results.sightings {
+    if @seen.report_with_id(sighting.id) is some(report) {
+      _ = @add_repeat(sighting, report, now)
+    } else {
+      pending.push(at, is_earlier)
     }
-
-    if @seen.has(mark) { @follow(mark, results, now) }
   }
+
+  @follow(edit pending, results, now)
+}
+
+internal spec fn History.only_adds_repeats(self, results: Results, earlier: History) -> Bool {
+  @reports == earlier.reports
+    and @unsent == earlier.unsent
+    and @revision == earlier.revision
+    and @answered_at == earlier.answered_at
+    and @remembers_all(earlier)
+    and @has_only_learned_from(results, earlier)
+    and @keeps_traces(earlier)
 }
 
 // Adds each record that was found, matches the search and hasn't been seen to the end of the log.
 internal fn History.log_new_matches(edit self, search: Search, results: Results, now: Moment) {
+  proved require @has_followed(results)
   spec before = old @reports.size
 
   claim @reports.size >= before and @reports[..before] == old @reports and @remembers_all(old self)
@@ -247,35 +350,26 @@ internal fn History.log_new_matches(edit self, search: Search, results: Results,
   claim every at in before..@reports.size { not (old self).has_seen(@reports[at].record) }
   claim every at in before..@reports.size { results.has_found(@reports[at].record) }
   claim every at in before..@reports.size { is_fresh(@reports[at], search, now) }
-  claim is_all_new(@reports, before) and @unsent == old @unsent and @revision == old @revision
+  claim is_all_new(@reports, before) and @tells_apart(before)
+  claim @unsent == old @unsent and @revision == old @revision
   claim if @reports.size == before { identical(self, old self) }
   claim @has_only_learned_from(results, old self) and @keeps_traces(old self)
-  claim if (old self).has_followed(results) { @has_followed(results) }
+  claim @has_followed(results)
   claim every sighting in results.sightings[..results.found_count] {
-    if satisfies(sighting.record, search) { @seen.has(sighting.id) or @seen.has(sighting.details) }
+    if satisfies(sighting.record, search) { @knows_all_of(sighting.record) }
   }
 
-  for at, sighting in results.sightings[..results.found_count] {
-    invariant @reports.size >= before
-      and @reports[..before] == old @reports
-      and @remembers_all(old self)
-    invariant every added in before..@reports.size {
-      not (old self).has_seen(@reports[added].record)
-    }
-
-    invariant @has_only_learned_from(results, old self) and @keeps_traces(old self)
-    invariant if (old self).has_followed(results) { @has_followed(results) }
-    invariant if @reports.size == before { identical(self, old self) }
-    invariant every done in results.sightings[..at] {
-      if satisfies(done.record, search) { @seen.has(done.id) or @seen.has(done.details) }
-    }
-
-    if @seen.has(sighting.id) or @seen.has(sighting.details) { continue }
+  for sighting in results.sightings[..results.found_count] {
+    // Each result that matches a report has been followed, so its id is known.
+    if @seen.has_id(sighting.id) { continue }
     reasons = search.reasons_for(sighting.record) else continue
 
-    @add_report(sighting, reasons, now)
-    @follow(sighting.id, results, now)
-    @follow(sighting.details, results, now)
+    report = @reports.size
+    learned = @add_report(sighting, reasons, now)
+    var pending = Heap<Size>()
+    queue(edit pending, @seen.newly_matching(report, sighting, learned, results))
+    @follow_id(sighting.id, report, edit pending, results, now)
+    @follow(edit pending, results, now)
   }
 }
 
@@ -284,24 +378,26 @@ internal fn History.keep_unsent(edit self, results: Results, proposed: History) 
   claim identical(self, History { ..old self, unsent: @unsent })
   claim every kept in @unsent { results.has(kept.record) }
   claim every at, sighting in results.sightings {
-    if at >= results.found_count or proposed.seen.has(sighting.id) {
-      @seen.has(sighting.id) or has_tie(@unsent, sighting.id, sighting.details)
+    if at >= results.found_count or proposed.seen.has_id(sighting.id) {
+      @seen.has_id(sighting.id)
+        or has_tie(@unsent, sighting.id, sighting.details, sighting.record.birth_year)
     }
   }
 
   // A notice may fail every day for months, so each tie is only kept once.
-  var ties = Set<(Mark, Mark)>(), unsent = List<Sighting>()
+  var ties = Set<(Mark, Mark, Year?)>(), unsent = List<Sighting>()
   for at, sighting in results.sightings {
     invariant every kept in unsent { results.has(kept.record) }
-    invariant every tie in ties { has_tie(unsent, tie.0, tie.1) }
+    invariant every tie in ties { has_tie(unsent, tie.0, tie.1, tie.2) }
     invariant every k, done in results.sightings[..at] {
-      if k >= results.found_count or proposed.seen.has(done.id) {
-        @seen.has(done.id) or ties.has((done.id, done.details))
+      if k >= results.found_count or proposed.seen.has_id(done.id) {
+        @seen.has_id(done.id) or ties.has((done.id, done.details, done.record.birth_year))
       }
     }
 
-    was_in_notice = at >= results.found_count or proposed.seen.has(sighting.id)
-    if was_in_notice and not @seen.has(sighting.id) and ties.add((sighting.id, sighting.details)) {
+    was_in_notice = at >= results.found_count or proposed.seen.has_id(sighting.id)
+    if not was_in_notice or @seen.has_id(sighting.id) { continue }
+    if ties.add((sighting.id, sighting.details, sighting.record.birth_year)) {
       unsent.push(sighting)
     }
   }
@@ -313,9 +409,9 @@ internal fn History.keep_unsent(edit self, results: Results, proposed: History) 
 internal fn History.tidy_unsent(edit self) {
   claim identical(self, History { ..old self, unsent: @unsent })
   claim every sighting in @unsent { (old @unsent).has(sighting) }
-  claim every sighting in old @unsent { @seen.has(sighting.id) or @unsent.has(sighting) }
+  claim every sighting in old @unsent { @seen.has_id(sighting.id) or @unsent.has(sighting) }
 
-  @unsent = @unsent.filter(sighting => not @seen.has(sighting.id))
+  @unsent = @unsent.filter(sighting => not @seen.has_id(sighting.id))
 }
 
 // Notes that the reports from position `first` on have reached the user.
@@ -334,96 +430,115 @@ internal fn History.confirm_from(edit self, first: Size) {
   for at in first..@reports.size { @reports[at].is_confirmed = true }
 }
 
-// Marks as seen every result that a chain of shared ids and details leads to from `start`.
-fn History.follow(edit self, start: Mark, results: Results, now: Moment) {
-  require @seen.has(start)
+// Makes a repeat of each pending result that matches a report, and of each that this leads to. The
+// earliest goes first, since a report with no year of birth takes the first that it's offered.
+fn History.follow(edit self, edit pending: Heap<Size>, results: Results, now: Moment) {
+  proved require @has_followed_ids(results), @has_queued(results, pending)
 
-  claim @reports == old @reports and @remembers_all(old self)
-  claim @has_only_learned_from(results, old self) and @keeps_traces(old self)
-  claim every sighting in results.sightings { @has_crossed(sighting, start, old self, []) }
+  claim @only_adds_repeats(results, old self) and @has_followed(results)
+  claim every report in 0..@reports.size {
+    if (old self).is_settled(report, results) { @seen.agrees_on(report, old @seen) }
+  }
 
-  var pending: List<Mark> = [start]
-  while pending.pop() is some(mark) {
-    invariant @reports == old @reports and @remembers_all(old self)
-    invariant @has_only_learned_from(results, old self) and @keeps_traces(old self)
-    invariant every waiting in pending { @seen.has(waiting) }
-    invariant every sighting in results.sightings {
-      @has_crossed(sighting, start, old self, pending)
-    }
+  while pending.pop(is_earlier) is some(at) {
+    sighting = results.sightings[at]
+    if @seen.has_id(sighting.id) { continue }
+    report = @seen.first_match(sighting.details, sighting.record.birth_year) else continue
 
-    for done, at in results.positions[mark] {
-      invariant @reports == old @reports and @remembers_all(old self)
-      invariant @has_only_learned_from(results, old self) and @keeps_traces(old self)
-      invariant @seen.has(mark) and every waiting in pending { @seen.has(waiting) }
-      invariant every k, sighting in results.sightings {
-        results.positions[mark][done..].has(k) or @has_crossed(sighting, start, old self, pending)
-      }
-
-      if @add_repeat(results.sightings[at], mark, now) is some(learned) { pending.push(learned) }
-    }
+    @learn(sighting, report, edit pending, results, now)
+    @follow_id(sighting.id, report, edit pending, results, now)
   }
 }
 
-// If a search from `start` has reached one of the sighting's marks, the other has been seen too.
-spec fn History.has_crossed(
-  self,
+// Learns from every result with an id that has just been given to `report`.
+fn History.follow_id(
+  edit self,
+  id: Mark,
+  report: Size,
+  edit pending: Heap<Size>,
+  results: Results,
+  now: Moment,
+) {
+  proved require id is :id(_, _), @seen.report_with_id(id) == report, @has_queued(results, pending)
+
+  claim @only_adds_repeats(results, old self) and @has_queued(results, pending)
+  claim every other in 0..@reports.size { other == report or @seen.agrees_on(other, old @seen) }
+  claim every other: Mark { @seen.has_id(other) == (old @seen).has_id(other) }
+  claim every sighting in results.sightings {
+    if sighting.id == id { @knows_all_of(sighting.record) }
+  }
+
+  for at in results.positions[id] {
+    @learn(results.sightings[at], report, edit pending, results, now)
+  }
+}
+
+// Adds a repeat, and queues the results that it may lead to.
+fn History.learn(
+  edit self,
   sighting: Sighting,
-  start: Mark,
-  earlier: History,
-  pending: [Mark],
-) -> Bool {
-  (if @has_reached(sighting.id, start, earlier, pending) { @seen.has(sighting.details) })
-    and if @has_reached(sighting.details, start, earlier, pending) { @seen.has(sighting.id) }
+  report: Size,
+  edit pending: Heap<Size>,
+  results: Results,
+  now: Moment,
+) {
+  proved require @can_repeat(sighting, report), results.has(sighting.record)
+  proved require @has_queued(results, pending)
+
+  claim @only_adds_repeats(results, old self) and @has_queued(results, pending)
+  claim @seen.has_added(sighting, report, old @seen)
+
+  learned = @add_repeat(sighting, report, now)
+  queue(edit pending, @seen.newly_matching(report, sighting, learned, results))
 }
 
-spec fn History.has_reached(
-  self,
-  mark: Mark,
-  start: Mark,
-  earlier: History,
-  pending: [Mark],
-) -> Bool {
-  (mark == start or (@seen.has(mark) and not earlier.seen.has(mark))) and not pending.has(mark)
+fn queue(edit pending: Heap<Size>, positions: [Size]) {
+  claim every at in (old pending).items() + positions { pending.items().has(at) }
+
+  for at in positions { pending.push(at, is_earlier) }
 }
 
-fn History.add_report(edit self, sighting: Sighting, take reasons: List<Reason>, now: Moment) {
-  proved require not @seen.has(sighting.id), not @seen.has(sighting.details)
+fn is_earlier(at: Size, other: Size) -> Bool { at < other }
+
+fn History.add_report(
+  edit self,
+  sighting: Sighting,
+  take reasons: List<Reason>,
+  now: Moment,
+) -> Learned {
+  proved require not @seen.has_id(sighting.id)
 
   claim @reports
     == old @reports + [Report { record: sighting.record, at: now, reasons: old reasons }]
   claim @repeats == old @repeats and @keeps_traces(old self)
-  claim every mark: Mark {
-    @seen.has(mark) == ((old @seen).has(mark) or mark == sighting.id or mark == sighting.details)
-  }
+  claim @seen.has_added(sighting, old @reports.size, old @seen) and result.details
 
-  @seen[sighting.id] = @reports.size
-  @seen[sighting.details] = @reports.size
+  learned = @seen.add(sighting, @reports.size)
   @reports.push(Report { record: sighting.record, at: now, reasons })
+  learned
 }
 
-// One of the sighting's marks is `known`. If the other is new, this learns it and returns it.
-fn History.add_repeat(edit self, sighting: Sighting, known: Mark, now: Moment) -> Mark? {
-  proved require @seen.has(known), known == sighting.id or known == sighting.details
+spec fn History.can_repeat(self, sighting: Sighting, report: Int) -> Bool {
+  @seen.report_with_id(sighting.id) == report or @is_waiting(sighting, report)
+}
 
-  claim @reports == old @reports and @seen.has(sighting.id) and @seen.has(sighting.details)
-  claim every mark: Mark { @seen.has(mark) == ((old @seen).has(mark) or result == mark) }
-  claim @keeps_traces(old self)
-  claim match result {
-    some(learned) => not (old @seen).has(learned)
-      and @repeats.size == old @repeats.size + 1
+// Lists the sighting as a repeat of `report`, unless it has nothing that's new to that report.
+fn History.add_repeat(edit self, sighting: Sighting, report: Size, now: Moment) -> Learned {
+  proved require @can_repeat(sighting, report)
+
+  claim @reports == old @reports and @keeps_traces(old self)
+  claim @seen.has_added(sighting, report, old @seen)
+  claim result == (old @seen).news_in(sighting, report)
+  claim @repeats == old @repeats
+    or (@repeats.size == old @repeats.size + 1
       and @repeats[..old @repeats.size] == old @repeats
-      and @repeats[old @repeats.size].record == sighting.record
-    none => @repeats == old @repeats
+      and @repeats[old @repeats.size].record == sighting.record)
+
+  learned = @seen.add(sighting, report)
+  if learned.id or learned.details or learned.year {
+    recognized_by: Recognition = if learned.id { :same_details } else { :same_id }
+    @repeats.push(Repeat { record: sighting.record, at: now, report, recognized_by })
   }
 
-  (other, recognized_by) = match known {
-    :id(_, _) => (sighting.details, Recognition.same_id)
-    :details(_) => (sighting.id, Recognition.same_details)
-  }
-
-  if @seen.has(other) { return none }
-  report = @seen[known]
-  @seen[other] = report
-  @repeats.push(Repeat { record: sighting.record, at: now, report, recognized_by })
-  other
+  learned
 }

@@ -4,7 +4,7 @@ import ./names { letters_in, letters_join, name_key }
 import ./records { Date, Event, Record }
 
 // An id survives a corrected spelling. The details survive a renumbering, and are the same in
-// every archive that has a copy of the record.
+// every archive that has a copy of the record, but namesakes share them too.
 pub type Mark = id(archive: Text, id: Text) | details(Details)
 
 // The event is included so that an infant's burial isn't taken for the baptism on the same day.
@@ -25,7 +25,8 @@ pub proof fn marks_identify_records(a: Record, b: Record) {
   claim id_mark(a) != details_mark(b)
 }
 
-// Retyping either name of a record, or giving it another id, link or age, doesn't make it look new.
+// Retyping either name of a record, or giving it another id, link or age, doesn't change its
+// details.
 pub proof fn retyping_keeps_details(a: Record, b: Record) {
   require a.date == b.date, a.event == b.event
 

@@ -68,17 +68,21 @@ pub fn report_news(
     every report in notice.reports { satisfies(report.record, search) }
   }
 
-  // Nothing in a notice repeats the log, or an id or a spelling that was learned in an earlier run.
+  // Nothing in a notice repeats the log, or an id, a spelling or a year that's been learned.
   claim before send(notice, _) { is_all_new(logged + notice.reports, logged.size) }
   claim before send(notice, _) {
-    every report in notice.reports { not (old history).has_seen(report.record) }
+    every report in notice.reports { not (old history).is_surely_seen(report.record) }
+  }
+
+  claim before send(_, _) {
+    last store(stored, _) returned :saved and stored.tells_apart(logged.size)
   }
 
   // Nor is it linked to one of those by this run's answers or by the records of failed notices,
   // through however many corrections.
   claim before send(notice, _) {
     every chain: List<Sighting> {
-      if is_known_chain(chain, answers, unsent) and (old history).has_seen(chain[0].record) {
+      if is_known_chain(chain, answers, unsent) and (old history).is_surely_seen(chain[0].record) {
         every report in notice.reports { report.record != chain[chain.size - 1].record }
       }
     }
@@ -117,12 +121,12 @@ pub fn report_news(
     was_found(kept.record, answers) or was_kept(kept.record, unsent)
   }
 
-  // A record's new id or spelling is learned, whatever becomes of the notice.
+  // A record's new id, spelling or year is learned, whatever becomes of the notice.
   claim every record: Record {
-    if was_found(record, answers) and history.has_seen(record) { history.knows_both_marks(record) }
+    if was_found(record, answers) and history.has_seen(record) { history.knows_all_of(record) }
   }
 
-  // A match's id and spelling are remembered together, even if its notice fails again and again.
+  // A match's id, spelling and year are remembered together, however often its notice fails.
   claim every record: Record {
     if was_found(record, answers) and satisfies(record, search) { history.remembers_tie(record) }
   }
@@ -184,7 +188,7 @@ pub fn report_news(
   history.follow_corrections(results, now)
 
   prove every chain: List<Sighting> {
-    if is_known_chain(chain, answers, unsent) and (old history).has_seen(chain[0].record) {
+    if is_known_chain(chain, answers, unsent) and (old history).is_surely_seen(chain[0].record) {
       history.has_seen(chain[chain.size - 1].record)
     }
   } by {
