@@ -52,9 +52,7 @@ pub type History {
 
 // The record's id is known, and its details and any year of birth are known for that report.
 spec fn holds(seen: Seen, report: Int, record: Record) -> Bool {
-  seen.has_id(id_mark(record))
-    and seen.has_details(report, details_mark(record))
-    and if record.birth_year is some(year) { seen.has_year(report, year) }
+  seen.has_id(id_mark(record)) and seen.holds(report, details_mark(record), record.birth_year)
 }
 
 spec fn is_explained(seen: Seen, reports: [Report], repeats: [Repeat]) -> Bool {
@@ -143,12 +141,40 @@ pub fn History.from_json(text: [u8]) -> History fails json.Error {
 // Returns true if the record has the id of one that was reported or of a repeat, or has the details
 // of one and a year of birth that doesn't tell them apart.
 pub fn History.has_seen(self, record: Record) -> Bool {
+  claim result == @recognizes(record)
   claim result
     == (@is_listed(id_mark(record))
       or any report in 0..@reports.size { fits(record, report, @reports, @repeats) })
 
-  @seen.has_id(id_mark(record))
-    or @seen.first_match(details_mark(record), record.birth_year) is not none
+  prove @seen.has_id(id_mark(record)) == @is_listed(id_mark(record))
+  if @seen.has_id(id_mark(record)) { return true }
+
+  details = details_mark(record)
+  prove every report in 0..@reports.size {
+    @seen.matches(report, details, record.birth_year) == fits(record, report, @reports, @repeats)
+  } by {
+    seen_follows_log(self, report, details)
+  }
+
+  @seen.first_match(details, record.birth_year) is not none
+}
+
+// The seen set has just the details and the years that the log gives a report.
+proof fn seen_follows_log(history: History, report: Int, details: Mark) {
+  require 0 <= report < history.reports.size, details is :details(_)
+
+  claim history.seen.has_details(report, details)
+    == belongs_to(details, report, history.reports, history.repeats)
+  claim every year: Year {
+    history.seen.has_year(report, year)
+      == is_year_of(year, report, history.reports, history.repeats)
+  }
+}
+
+internal spec fn History.recognizes(self, record: Record) -> Bool {
+  @seen.has_id(id_mark(record)) or any report in 0..@reports.size {
+    @seen.matches(report, details_mark(record), record.birth_year)
+  }
 }
 
 // The record is seen whatever is learned later. One with a year of birth that only fits a report
@@ -237,6 +263,11 @@ internal spec fn History.knows_all_of(self, record: Record) -> Bool {
   @seen.report_with_id(id_mark(record)) is some(report) and holds(@seen, report, record)
 }
 
+spec fn History.has_learned(self, sighting: Sighting) -> Bool {
+  @seen.report_with_id(sighting.id) is some(report)
+    and @seen.holds(report, sighting.details, sighting.record.birth_year)
+}
+
 // Later runs will know that the record's id, its details and its year of birth go together.
 internal spec fn History.remembers_tie(self, record: Record) -> Bool {
   @knows_all_of(record)
@@ -256,7 +287,7 @@ internal spec fn History.has_followed(self, results: Results) -> Bool {
 
 spec fn History.has_followed_ids(self, results: Results) -> Bool {
   every sighting in results.sightings {
-    if @seen.has_id(sighting.id) { @knows_all_of(sighting.record) }
+    if @seen.has_id(sighting.id) { @has_learned(sighting) }
   }
 }
 
@@ -277,6 +308,24 @@ spec fn History.has_queued(self, results: Results, pending: Heap<Size>) -> Bool 
       if @is_waiting(sighting, report) { pending.items().has(at) }
     }
   }
+}
+
+// A result that has come to match a report is pending, and so is each one that was.
+spec fn History.keeps_queued(
+  self,
+  results: Results,
+  pending: Heap<Size>,
+  earlier: History,
+  was_pending: Heap<Size>,
+) -> Bool {
+  (every at in was_pending.items() { pending.items().has(at) })
+    and every at, sighting in results.sightings {
+      every report in 0..@reports.size {
+        if @is_waiting(sighting, report) {
+          earlier.is_waiting(sighting, report) or pending.items().has(at)
+        }
+      }
+    }
 }
 
 // Each record has the id of the one before it, or its details and either no year or a close one.
@@ -320,6 +369,12 @@ internal fn History.follow_corrections(edit self, results: Results, now: Moment)
   // Ids come first, since a year that one brings may tell its report from a namesake.
   var pending = Heap<Size>()
   for at, sighting in results.sightings {
+    invariant @only_adds_repeats(results, old self)
+    invariant every id: Mark { @seen.report_with_id(id) == (old @seen).report_with_id(id) }
+    invariant every k, done in results.sightings[..at] {
+      if @seen.has_id(done.id) { @has_learned(done) } else { pending.items().has(k) }
+    }
+
     if @seen.report_with_id(sighting.id) is some(report) {
       _ = @add_repeat(sighting, report, now)
     } else {
@@ -347,7 +402,7 @@ internal fn History.log_new_matches(edit self, search: Search, results: Results,
 
   claim @reports.size >= before and @reports[..before] == old @reports and @remembers_all(old self)
   claim every at in before..@reports.size { satisfies(@reports[at].record, search) }
-  claim every at in before..@reports.size { not (old self).has_seen(@reports[at].record) }
+  claim every at in before..@reports.size { not (old self).recognizes(@reports[at].record) }
   claim every at in before..@reports.size { results.has_found(@reports[at].record) }
   claim every at in before..@reports.size { is_fresh(@reports[at], search, now) }
   claim is_all_new(@reports, before) and @tells_apart(before)
@@ -359,18 +414,61 @@ internal fn History.log_new_matches(edit self, search: Search, results: Results,
     if satisfies(sighting.record, search) { @knows_all_of(sighting.record) }
   }
 
-  for sighting in results.sightings[..results.found_count] {
+  for at, sighting in results.sightings[..results.found_count] {
+    invariant @reports.size >= before
+      and @reports[..before] == old @reports
+      and @remembers_all(old self)
+    invariant every added in before..@reports.size {
+      not (old self).seen.has_id(id_mark(@reports[added].record))
+        and results.has_found(@reports[added].record)
+    }
+
+    invariant @has_only_learned_from(results, old self) and @keeps_traces(old self)
+    invariant @has_followed(results) and @tells_apart(before)
+    invariant if @reports.size == before { identical(self, old self) }
+    invariant every done in results.sightings[..at] {
+      if satisfies(done.record, search) { @seen.has_id(done.id) }
+    }
+
     // Each result that matches a report has been followed, so its id is known.
     if @seen.has_id(sighting.id) { continue }
     reasons = search.reasons_for(sighting.record) else continue
 
-    report = @reports.size
-    learned = @add_report(sighting, reasons, now)
-    var pending = Heap<Size>()
-    queue(edit pending, @seen.newly_matching(report, sighting, learned, results))
-    @follow_id(sighting.id, report, edit pending, results, now)
-    @follow(edit pending, results, now)
+    @report_match(sighting, reasons, results, now)
   }
+}
+
+// Logs a new match, and makes a repeat of each result that it leads to.
+fn History.report_match(
+  edit self,
+  sighting: Sighting,
+  take reasons: List<Reason>,
+  results: Results,
+  now: Moment,
+) {
+  proved require @has_followed(results), not @seen.has_id(sighting.id)
+  proved require results.sightings.has(sighting)
+  spec before = old @reports.size
+
+  claim @reports
+    == old @reports + [Report { record: sighting.record, at: now, reasons: old reasons }]
+  claim @seen.report_with_id(sighting.id) == before and @remembers_all(old self)
+  claim every earlier in 0..before { @seen.agrees_on(earlier, old @seen) }
+  claim @has_only_learned_from(results, old self) and @keeps_traces(old self)
+  claim @has_followed(results) and @unsent == old @unsent and @revision == old @revision
+
+  report = @reports.size
+  learned = @add_report(sighting, reasons, now)
+  var pending = Heap<Size>()
+  queue(edit pending, @seen.newly_matching(report, sighting, learned, results))
+  prove @remembers_all(old self)
+  @follow_id(sighting.id, report, edit pending, results, now)
+  prove @remembers_all(old self)
+  prove every earlier in 0..before {
+    @seen.agrees_on(earlier, old @seen) and @is_settled(earlier, results)
+  }
+
+  @follow(edit pending, results, now)
 }
 
 // Keeps the results that `proposed` would have added, since its notice failed.
@@ -441,9 +539,16 @@ fn History.follow(edit self, edit pending: Heap<Size>, results: Results, now: Mo
   }
 
   while pending.pop(is_earlier) is some(at) {
+    invariant @only_adds_repeats(results, old self)
+    invariant @has_followed_ids(results) and @has_queued(results, pending)
+    invariant every report in 0..@reports.size {
+      if (old self).is_settled(report, results) { @seen.agrees_on(report, old @seen) }
+    }
+
     sighting = results.sightings[at]
     if @seen.has_id(sighting.id) { continue }
     report = @seen.first_match(sighting.details, sighting.record.birth_year) else continue
+    prove not (old self).is_settled(report, results)
 
     @learn(sighting, report, edit pending, results, now)
     @follow_id(sighting.id, report, edit pending, results, now)
@@ -460,15 +565,26 @@ fn History.follow_id(
   now: Moment,
 ) {
   proved require id is :id(_, _), @seen.report_with_id(id) == report, @has_queued(results, pending)
+  proved require every sighting in results.sightings {
+    if sighting.id != id and @seen.has_id(sighting.id) { @has_learned(sighting) }
+  }
 
   claim @only_adds_repeats(results, old self) and @has_queued(results, pending)
   claim every other in 0..@reports.size { other == report or @seen.agrees_on(other, old @seen) }
-  claim every other: Mark { @seen.has_id(other) == (old @seen).has_id(other) }
-  claim every sighting in results.sightings {
-    if sighting.id == id { @knows_all_of(sighting.record) }
-  }
+  claim @has_followed_ids(results)
 
-  for at in results.positions[id] {
+  for count, at in results.positions[id] {
+    invariant @only_adds_repeats(results, old self) and @has_queued(results, pending)
+    invariant every other in 0..@reports.size {
+      other == report or @seen.agrees_on(other, old @seen)
+    }
+
+    invariant every other: Mark {
+      @seen.report_with_id(other) == (old @seen).report_with_id(other)
+    }
+
+    invariant every done in results.positions[id][..count] { @has_learned(results.sightings[done]) }
+
     @learn(results.sightings[at], report, edit pending, results, now)
   }
 }
@@ -483,9 +599,9 @@ fn History.learn(
   now: Moment,
 ) {
   proved require @can_repeat(sighting, report), results.has(sighting.record)
-  proved require @has_queued(results, pending)
 
-  claim @only_adds_repeats(results, old self) and @has_queued(results, pending)
+  claim @only_adds_repeats(results, old self)
+  claim @keeps_queued(results, pending, old self, old pending)
   claim @seen.has_added(sighting, report, old @seen)
 
   learned = @add_repeat(sighting, report, now)

@@ -51,7 +51,10 @@ spec fn has_same_details(a: Record, b: Record) -> Bool {
 fn full_name(record: Record) -> Text { "{record.given_names} {record.surname}" }
 
 pub spec fn has_mark(record: Record, mark: Mark) -> Bool {
-  id_mark(record) == mark or details_mark(record) == mark
+  match mark {
+    :id(_, _) => id_mark(record) == mark
+    :details(_) => details_mark(record) == mark
+  }
 }
 
 // A record with its marks, so that they're only worked out once.

@@ -199,6 +199,8 @@ pub fn report_news(
   var proposed = history
   proposed.log_new_matches(search, results, now)
   proposed.tidy_unsent()
+  spec revision = history.revision
+  prove proposed.revision == revision
   prove every at, kept in unsent { results.sightings[results.found_count + at] == kept }
   prove every kept in unsent { proposed.remembers_tie(kept.record) }
 
@@ -236,7 +238,9 @@ pub fn report_news(
     }
   }
 
+  prove history.revision == revision
   history.raise_revision()
+  prove history.revision >= revision + 1us
   if store(history, save) is :not_saved(why) { :not_saved(why) } else { outcome }
 }
 

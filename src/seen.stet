@@ -58,17 +58,28 @@ pub spec fn Seen.has_year(self, report: Int, year: Year) -> Bool {
 pub spec fn Seen.matches(self, report: Int, details: Mark, born: Year?) -> Bool {
   @has_details(report, details)
     and if born is some(year) {
-      @people[report].years.is_empty()
-        or any known in @people[report].years { are_close(year, known) }
+      (every known: Year { not @has_year(report, known) })
+        or any known: Year { @has_year(report, known) and are_close(year, known) }
     }
 }
 
+// The details and any year of birth are known for the report.
+pub spec fn Seen.holds(self, report: Int, details: Mark, born: Year?) -> Bool {
+  @has_details(report, details) and if born is some(year) { @has_year(report, year) }
+}
+
 pub spec fn Seen.remembers_all(self, earlier: Seen) -> Bool {
-  @people.size >= earlier.people.size
-    and (every id, report in earlier.by_id { @by_id.get(id) == report })
-    and every report, person in earlier.people {
-      (every details in person.details { @people[report].details.has(details) })
-        and every year in person.years { @people[report].years.has(year) }
+  @size() >= earlier.size()
+    and (every id: Mark {
+      if earlier.has_id(id) { @report_with_id(id) == earlier.report_with_id(id) }
+    })
+    and every report in 0..earlier.size() {
+      (every details: Mark {
+        if earlier.has_details(report, details) { @has_details(report, details) }
+      })
+        and every year: Year {
+          if earlier.has_year(report, year) { @has_year(report, year) }
+        }
     }
 }
 
@@ -86,15 +97,23 @@ pub fn Seen.first_match(self, details: Mark, born: Year?) -> Size? {
   claim every report in 0..(result else @size()) { not @matches(report, details, born) }
 
   for report in try @by_details.get(details) {
-    if @people[report].fits(born) { return report }
+    if @fits(report, born) { return report }
   }
 
   none
 }
 
-fn Person.fits(self, born: Year?) -> Bool {
+fn Seen.fits(self, report: Size, born: Year?) -> Bool {
+  proved require report < @size()
+
+  claim every details: Mark {
+    @matches(report, details, born) == (@has_details(report, details) and result)
+  }
+
   year = born else return true
-  @years.is_empty() or @years.any(known => are_close(year, known))
+  years = @people[report].years
+  prove if years.first() is some(first) { @has_year(report, first) }
+  years.is_empty() or years.any(known => are_close(year, known))
 }
 
 // This is `earlier` with the sighting added to `report`, and nothing else.
@@ -171,19 +190,48 @@ pub fn Seen.newly_matching(
 
   var found = List<Size>()
   person = @people[report]
-  if learned.details and results.positions.get(sighting.details) is some(positions) {
-    for at in positions {
-      other = results.sightings[at]
-      if person.fits(other.record.birth_year) and not @has_id(other.id) { found.push(at) }
-    }
+  if learned.details {
+    found = @unseen_with(sighting.details, results, other => @fits(report, other.record.birth_year))
   }
 
   if not learned.year { return found }
-  for details in person.details {
-    for at in results.positions.get(details) else continue {
-      other = results.sightings[at]
-      if have_close_years(sighting, other) and not @has_id(other.id) { found.push(at) }
+  spec with_details = found
+  for count, details in person.details {
+    invariant every at in with_details { found.has(at) }
+    invariant every at, other in results.sightings {
+      if person.details[..count].has(other.details) and not @has_id(other.id) {
+        if have_close_years(sighting, other) { found.has(at) }
+      }
     }
+
+    found.append(@unseen_with(details, results, other => have_close_years(sighting, other)))
+  }
+
+  found
+}
+
+// Returns the positions of the wanted results that have the details and a new id.
+fn Seen.unseen_with(
+  self,
+  details: Mark,
+  results: Results,
+  is_wanted: pure fn(Sighting) -> Bool,
+) -> List<Size> {
+  claim every at, other in results.sightings {
+    if other.details == details and is_wanted(other) and not @has_id(other.id) { result.has(at) }
+  }
+
+  positions = results.positions.get(details) else return []
+  var found = List<Size>()
+  for count, at in positions {
+    invariant every done in positions[..count] {
+      if is_wanted(results.sightings[done]) and not @has_id(results.sightings[done].id) {
+        found.has(done)
+      }
+    }
+
+    other = results.sightings[at]
+    if is_wanted(other) and not @has_id(other.id) { found.push(at) }
   }
 
   found
