@@ -32,7 +32,7 @@ pub data Record {
   surname: Text,
   date: Date?,
   place: Text,               // Commas separate its parts, as in "St Mary, Whitby, Yorkshire".
-  birth_year: Year? = none,  // Set it if the record gives one, or gives an age.
+  birth_year: Year? = none,  // Set it if the record gives one or an age. It tells namesakes apart.
   link: Text = "",
 }
 
@@ -41,7 +41,8 @@ pub Record is Json
 Record is Shown {
   fn text(self) -> Text {
     date = if @date is some(known) { "{known}" } else { "undated" }
-    "{@given_names} {@surname}, {@event.name}, {date}, {@place} ({@archive} {@id})"
+    born = if @birth_year is some(year) { " (born {year})" } else { "" }
+    "{@given_names} {@surname}{born}, {@event.name}, {date}, {@place} ({@archive} {@id})"
   }
 }
 
