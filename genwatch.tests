@@ -154,6 +154,16 @@ test "records that come after the time limit don't count, but another archive's 
   })
 }
 
+test "a history keeps a failed notice's records, and no others that the archive returned" {
+  with_watcher(watcher => {
+    watch = daily("Hales", [_ => :found([ann, baptism("2", "Tom", "Ward")])])
+    watcher.add(Watch { ..watch, notify: _ => :not_delivered("bounced") }, History())
+    expect watcher.run_due().map(run => run.outcome) == [:not_delivered("bounced")]
+  })
+
+  expect Shelf.saved.contains(`"Ann"`) and not Shelf.saved.contains(`"Tom"`)
+}
+
 test "a restart keeps the seen set and the schedule" {
   Archive.script("parish.example", [:records([ann]), :records([respelled(ann, "Hail")])])
   expected: List<List<Outcome>> = [[:reported(1)], [], [:nothing_new]]

@@ -188,6 +188,8 @@ internal spec fn History.is_surely_seen(self, record: Record) -> Bool {
   }
 }
 
+internal spec fn History.has_id_of(self, sighting: Sighting) -> Bool { @seen.has_id(sighting.id) }
+
 // A report or a repeat has the mark.
 spec fn History.is_listed(self, mark: Mark) -> Bool {
   (any report in @reports { has_mark(report.record, mark) })
@@ -475,6 +477,10 @@ fn History.report_match(
 internal fn History.keep_unsent(edit self, results: Results, proposed: History) {
   claim identical(self, History { ..old self, unsent: @unsent })
   claim every kept in @unsent { results.has(kept.record) }
+  claim every kept in @unsent {
+    proposed.seen.has_id(kept.id) or results.sightings[results.found_count..].has(kept)
+  }
+
   claim every at, sighting in results.sightings {
     if at >= results.found_count or proposed.seen.has_id(sighting.id) {
       @seen.has_id(sighting.id)

@@ -196,6 +196,9 @@ test "reports, repeats and the seen set agree with a plain model" (days: List<Da
       expect model.people[repeat.report].any(entry => entry.record() == repeat.record)
     }
 
+    expect Set.of(history.unsent.map(kept => kept.record))
+      == Set.of(model.unsent.map(entry => entry.record()))
+
     is_seen = model.by_id(probe) is not none or model.by_details(probe) is not none
     expect history.has_seen(probe.record()) == is_seen
     expect History.from_json(history.to_json()) == history

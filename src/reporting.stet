@@ -121,6 +121,11 @@ pub fn report_news(
     was_found(kept.record, answers) or was_kept(kept.record, unsent)
   }
 
+  // Of all that the archives returned, only what a failed notice covered is kept for later.
+  claim every kept in history.unsent {
+    was_kept(kept.record, unsent) or any store(stored, _) returned _ { stored.has_id_of(kept) }
+  }
+
   // A record's new id, spelling or year is learned, whatever becomes of the notice.
   claim every record: Record {
     if was_found(record, answers) and history.has_seen(record) { history.knows_all_of(record) }
