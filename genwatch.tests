@@ -164,6 +164,19 @@ test "a history keeps a failed notice's records, and no others that the archive 
   expect Shelf.saved.contains(`"Ann"`) and not Shelf.saved.contains(`"Tom"`)
 }
 
+test "a repeat has the time of the run that learned it" {
+  again = each(respelled(ann, "Hail"), reindexed(ann, "9"), Record { ..ann, birth_year: 1842 })
+  Archive.script("parish.example", [:records([ann]), :records([again])])
+  with_watcher(watcher => {
+    watcher.add(daily("Hales", [parish()]), History())
+    expect watcher.run_for(25h).map(run => run.outcome) == [:reported(1), :nothing_new]
+  })
+
+  history = History.from_json(Shelf.saved)
+  [repeat] = history.repeats else panic("the second run learned one repeat")
+  expect history.answered_at == repeat.at and repeat.at >= history.reports[0].at + 24h
+}
+
 test "a restart keeps the seen set and the schedule" {
   Archive.script("parish.example", [:records([ann]), :records([respelled(ann, "Hail")])])
   expected: List<List<Outcome>> = [[:reported(1)], [], [:nothing_new]]

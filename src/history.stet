@@ -233,11 +233,18 @@ internal spec fn History.remembers_all(self, earlier: History) -> Bool {
   @seen.remembers_all(earlier.seen)
 }
 
-// The repeats are the earlier ones, followed by records from `results`.
-internal spec fn History.has_only_learned_from(self, results: Results, earlier: History) -> Bool {
+// The repeats are the earlier ones, followed by records from `results` that are dated `now`.
+internal spec fn History.has_only_learned_from(
+  self,
+  results: Results,
+  earlier: History,
+  now: Moment,
+) -> Bool {
   @repeats.size >= earlier.repeats.size
     and @repeats[..earlier.repeats.size] == earlier.repeats
-    and every at in earlier.repeats.size..@repeats.size { results.has(@repeats[at].record) }
+    and every at in earlier.repeats.size..@repeats.size {
+      results.has(@repeats[at].record) and @repeats[at].at == now
+    }
 }
 
 // Each new repeat leads back to a report, and each earlier one that did so still does. One that was
@@ -366,12 +373,12 @@ internal fn History.raise_revision(edit self) { @revision += 1us }
 // Call this before `log_new_matches`. Otherwise a corrected copy that's listed ahead of the record
 // that it corrects would look new.
 internal fn History.follow_corrections(edit self, results: Results, now: Moment) {
-  claim @only_adds_repeats(results, old self) and @has_followed(results)
+  claim @only_adds_repeats(results, old self, now) and @has_followed(results)
 
   // Ids come first, since a year that one brings may tell its report from a namesake.
   var pending = Heap<Size>()
   for at, sighting in results.sightings {
-    invariant @only_adds_repeats(results, old self)
+    invariant @only_adds_repeats(results, old self, now)
     invariant every id: Mark { @seen.report_with_id(id) == (old @seen).report_with_id(id) }
     invariant every k, done in results.sightings[..at] {
       if @seen.has_id(done.id) { @has_learned(done) } else { pending.items().has(k) }
@@ -387,13 +394,18 @@ internal fn History.follow_corrections(edit self, results: Results, now: Moment)
   @follow(edit pending, results, now)
 }
 
-internal spec fn History.only_adds_repeats(self, results: Results, earlier: History) -> Bool {
+internal spec fn History.only_adds_repeats(
+  self,
+  results: Results,
+  earlier: History,
+  now: Moment,
+) -> Bool {
   @reports == earlier.reports
     and @unsent == earlier.unsent
     and @revision == earlier.revision
     and @answered_at == earlier.answered_at
     and @remembers_all(earlier)
-    and @has_only_learned_from(results, earlier)
+    and @has_only_learned_from(results, earlier, now)
     and @keeps_traces(earlier)
 }
 
@@ -410,7 +422,7 @@ internal fn History.log_new_matches(edit self, search: Search, results: Results,
   claim is_all_new(@reports, before) and @tells_apart(before)
   claim @unsent == old @unsent and @revision == old @revision
   claim if @reports.size == before { identical(self, old self) }
-  claim @has_only_learned_from(results, old self) and @keeps_traces(old self)
+  claim @has_only_learned_from(results, old self, now) and @keeps_traces(old self)
   claim @has_followed(results)
   claim every sighting in results.sightings[..results.found_count] {
     if satisfies(sighting.record, search) { @knows_all_of(sighting.record) }
@@ -425,7 +437,7 @@ internal fn History.log_new_matches(edit self, search: Search, results: Results,
         and results.has_found(@reports[added].record)
     }
 
-    invariant @has_only_learned_from(results, old self) and @keeps_traces(old self)
+    invariant @has_only_learned_from(results, old self, now) and @keeps_traces(old self)
     invariant @has_followed(results) and @tells_apart(before)
     invariant if @reports.size == before { identical(self, old self) }
     invariant every done in results.sightings[..at] {
@@ -456,7 +468,7 @@ fn History.report_match(
     == old @reports + [Report { record: sighting.record, at: now, reasons: old reasons }]
   claim @seen.report_with_id(sighting.id) == before and @remembers_all(old self)
   claim every earlier in 0..before { @seen.agrees_on(earlier, old @seen) }
-  claim @has_only_learned_from(results, old self) and @keeps_traces(old self)
+  claim @has_only_learned_from(results, old self, now) and @keeps_traces(old self)
   claim @has_followed(results) and @unsent == old @unsent and @revision == old @revision
 
   report = @reports.size
@@ -539,13 +551,13 @@ internal fn History.confirm_from(edit self, first: Size) {
 fn History.follow(edit self, edit pending: Heap<Size>, results: Results, now: Moment) {
   proved require @has_followed_ids(results), @has_queued(results, pending)
 
-  claim @only_adds_repeats(results, old self) and @has_followed(results)
+  claim @only_adds_repeats(results, old self, now) and @has_followed(results)
   claim every report in 0..@reports.size {
     if (old self).is_settled(report, results) { @seen.agrees_on(report, old @seen) }
   }
 
   while pending.pop(is_earlier) is some(at) {
-    invariant @only_adds_repeats(results, old self)
+    invariant @only_adds_repeats(results, old self, now)
     invariant @has_followed_ids(results) and @has_queued(results, pending)
     invariant every report in 0..@reports.size {
       if (old self).is_settled(report, results) { @seen.agrees_on(report, old @seen) }
@@ -575,12 +587,12 @@ fn History.follow_id(
     if sighting.id != id and @seen.has_id(sighting.id) { @has_learned(sighting) }
   }
 
-  claim @only_adds_repeats(results, old self) and @has_queued(results, pending)
+  claim @only_adds_repeats(results, old self, now) and @has_queued(results, pending)
   claim every other in 0..@reports.size { other == report or @seen.agrees_on(other, old @seen) }
   claim @has_followed_ids(results)
 
   for count, at in results.positions[id] {
-    invariant @only_adds_repeats(results, old self) and @has_queued(results, pending)
+    invariant @only_adds_repeats(results, old self, now) and @has_queued(results, pending)
     invariant every other in 0..@reports.size {
       other == report or @seen.agrees_on(other, old @seen)
     }
@@ -606,7 +618,7 @@ fn History.learn(
 ) {
   proved require @can_repeat(sighting, report), results.has(sighting.record)
 
-  claim @only_adds_repeats(results, old self)
+  claim @only_adds_repeats(results, old self, now)
   claim @keeps_queued(results, pending, old self, old pending)
   claim @seen.has_added(sighting, report, old @seen)
 
@@ -654,7 +666,8 @@ fn History.add_repeat(edit self, sighting: Sighting, report: Size, now: Moment) 
   claim @repeats == old @repeats
     or (@repeats.size == old @repeats.size + 1
       and @repeats[..old @repeats.size] == old @repeats
-      and @repeats[old @repeats.size].record == sighting.record)
+      and @repeats[old @repeats.size].record == sighting.record
+      and @repeats[old @repeats.size].at == now)
 
   learned = @seen.add(sighting, report)
   if learned.id or learned.details or learned.year {

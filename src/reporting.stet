@@ -117,6 +117,7 @@ pub fn report_news(
     was_found(history.repeats[at].record, answers) or was_kept(history.repeats[at].record, unsent)
   }
 
+  claim every at in known.size..history.repeats.size { history.repeats[at].at == now }
   claim every kept in history.unsent {
     was_found(kept.record, answers) or was_kept(kept.record, unsent)
   }
