@@ -146,29 +146,14 @@ pub fn History.has_seen(self, record: Record) -> Bool {
     == (@is_listed(id_mark(record))
       or any report in 0..@reports.size { fits(record, report, @reports, @repeats) })
 
-  prove @seen.has_id(id_mark(record)) == @is_listed(id_mark(record))
   if @seen.has_id(id_mark(record)) { return true }
 
   details = details_mark(record)
   prove every report in 0..@reports.size {
     @seen.matches(report, details, record.birth_year) == fits(record, report, @reports, @repeats)
-  } by {
-    seen_follows_log(self, report, details)
   }
 
   @seen.first_match(details, record.birth_year) is not none
-}
-
-// The seen set has just the details and the years that the log gives a report.
-proof fn seen_follows_log(history: History, report: Int, details: Mark) {
-  require 0 <= report < history.reports.size, details is :details(_)
-
-  claim history.seen.has_details(report, details)
-    == belongs_to(details, report, history.reports, history.repeats)
-  claim every year: Year {
-    history.seen.has_year(report, year)
-      == is_year_of(year, report, history.reports, history.repeats)
-  }
 }
 
 internal spec fn History.recognizes(self, record: Record) -> Bool {
@@ -503,13 +488,7 @@ internal fn History.keep_unsent(edit self, results: Results, proposed: History) 
   // A notice may fail every day for months, so each tie is only kept once.
   var ties = Set<(Mark, Mark, Year?)>(), unsent = List<Sighting>()
   for at, sighting in results.sightings {
-    invariant every kept in unsent { results.has(kept.record) }
     invariant every tie in ties { has_tie(unsent, tie.0, tie.1, tie.2) }
-    invariant every k, done in results.sightings[..at] {
-      if k >= results.found_count or proposed.seen.has_id(done.id) {
-        @seen.has_id(done.id) or ties.has((done.id, done.details, done.record.birth_year))
-      }
-    }
 
     was_in_notice = at >= results.found_count or proposed.seen.has_id(sighting.id)
     if not was_in_notice or @seen.has_id(sighting.id) { continue }

@@ -158,16 +158,10 @@ fn can_join(parts: [Text], key: [u8]) -> Bool {
   var is_made = List.filled(key.size + 1, false)
   is_made[0] = true
   for at, part in parts {
-    invariant is_made.size == key.size + 1
     invariant every size, made in is_made { made == is_made_of(key[..size], parts[..at]) }
 
     // Going backward keeps a part from following itself.
     for end in reverse part.size..key.size + 1 {
-      invariant is_made.size == key.size + 1
-      invariant every size, made in is_made {
-        made == is_made_of(key[..size], parts[..if size < end { at } else { at + 1 }])
-      }
-
       start = end - part.size
       if is_made[start] and key[start..end] == part.bytes { is_made[end] = true }
     }

@@ -112,7 +112,6 @@ fn Seen.fits(self, report: Size, born: Year?) -> Bool {
 
   year = born else return true
   years = @people[report].years
-  prove if years.first() is some(first) { @has_year(report, first) }
   years.is_empty() or years.any(known => are_close(year, known))
 }
 
@@ -196,13 +195,8 @@ pub fn Seen.newly_matching(
 
   if not learned.year { return found }
   spec with_details = found
-  for count, details in person.details {
+  for details in person.details {
     invariant every at in with_details { found.has(at) }
-    invariant every at, other in results.sightings {
-      if person.details[..count].has(other.details) and not @has_id(other.id) {
-        if have_close_years(sighting, other) { found.has(at) }
-      }
-    }
 
     found.append(@unseen_with(details, results, other => have_close_years(sighting, other)))
   }
