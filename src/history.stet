@@ -25,7 +25,8 @@ Report is Shown {
   }
 }
 
-// A new form of a reported record, which was held back. `report` is a position in the log.
+// A new id, spelling or year of a reported record, which was held back.
+// `report` is a position in the log.
 pub data Repeat { record: Record, at: Moment, report: Size, recognized_by: Recognition }
 
 // What a repeat shares with the reported record, or with an earlier repeat of it.
@@ -156,6 +157,7 @@ pub fn History.has_seen(self, record: Record) -> Bool {
   @seen.first_match(details, record.birth_year) is not none
 }
 
+// This is `has_seen`, for claims that can't suppose that it returns.
 internal spec fn History.recognizes(self, record: Record) -> Bool {
   @seen.has_id(id_mark(record)) or any report in 0..@reports.size {
     @seen.matches(report, details_mark(record), record.birth_year)

@@ -84,6 +84,19 @@ test "a chain of close years is one record, in whatever order it's listed" {
   expect run(edit history, found) == found[..1]
 }
 
+test "a long chain of close years is one record, and as many years further apart are namesakes" {
+  step = each(1, 2)
+  var history = History()
+  found = List.filled_by(1_000, at => john("parish", "{at}", (1_000 - at) % 1_000 * step))
+  expect run(edit history, found) == if step == 1 { found[..1] } else { found[..] }
+}
+
+test "a record without a year that gains one under its id brings that year to its report" {
+  var history = History()
+  expect run(edit history, [father, ageless]) == [father]
+  expect run(edit history, [son, john("index", "5", 1843)]) == []
+}
+
 test "a son who's respelled as his father is isn't reported again under that spelling" {
   var history = History()
   expect run(edit history, [father, john("parish", "2", 1843, "Hail")]).size == 2

@@ -127,6 +127,10 @@ pub fn report_news(
     was_kept(kept.record, unsent) or any store(stored, _) returned _ { stored.has_id_of(kept) }
   }
 
+  claim if result is :reported(_) | :nothing_new | :unconfirmed(_) {
+    every kept in history.unsent { was_kept(kept.record, unsent) }
+  }
+
   // A record's new id, spelling or year is learned, whatever becomes of the notice.
   claim every record: Record {
     if was_found(record, answers) and history.has_seen(record) { history.knows_all_of(record) }
