@@ -1,17 +1,20 @@
 # Notes
 
 ## Open questions about the spec
-- **What if a record without a year of birth gains one that shows it was someone else's?** Say that an index's John Hale has no year and repeats the father, born 1815, and the index then gives him 1843. A shared id makes one record, so 1843 becomes one of the father's years, and a son who hasn't been reported yet is hidden. That's so even if both forms come in one run. The alternative is to move a repeat out of its report, which could tell of one record twice.
+- **Can a later report be marked as a fuller copy of a record that I released?** A released record is "never again a likely copy", and the mark names a record that "would be a likely copy", so it isn't. The later record is reported either way.
+- **Can a record with no place be a likely copy?** Its place has to find the other "as a filter", and a blank item finds nothing, so it's reported. The alternative is to take a missing place as the vaguest one, which would hold back more.
 
 ## Rules that must always hold
 1. A record that I've been told about is never reported to me again under another spelling of its name.
 2. Two names that differ only in case, accents or spacing always have the same key.
 3. A query that fails or times out leaves the seen set unchanged.
 4. Every record that I'm told about satisfies every filter of my saved search.
-5. I don't miss a new match: it's reported, unless it's a repeat of one that was, and a notice that surely didn't reach me is tried again.
+5. I don't miss a new match: after a run that's saved and delivered, each of its matches is in the log, is a repeat, or is listed as a likely copy. A notice that surely didn't reach me is tried again.
 6. Everything that I've been told is in the log, with the reason.
 7. Whatever matches a filter today still does after a change.
 8. Two namesakes whose years of birth are more than one apart never count as one record, unless a shared id or a chain of close years links them.
+9. A guess never costs me news: a likely copy says no more than is known for a report in my log, and never holds back another record.
+10. A search with no variants and with likely copies off gets the same notices as it did before there were either.
 
 ## Other rules
 - A search's first run reports everything that already matches.
@@ -24,10 +27,19 @@
 - A record that lacks what a filter asks about fails that filter, and an item with no letters or digits, such as "?", matches nothing. For `born`, a birth or a baptism with no `birth_year` is taken to be in the year of birth.
 - A given name or a place matches if its key is that of one or more of the record's parts, joined in the record's order. Parts may be skipped, but not cut or used twice. A surname only matches the whole, so "García" misses García López.
 - Spaces, commas and slashes separate given names, and a dash or a full stop makes each half of one a part, as in Jean-Baptiste or Wm.Henry. Only commas separate a place's parts, including those of Arabic and Chinese.
+- A variant stands for a record's whole surname, or for one part of its given names or place. So with a group of Polly and Mary Ann, "Mary Ann" finds Polly, but "Polly" misses Mary Ann, which has two parts. A group may have one key twice.
 - A combining mark that has strayed to the start of a part is only sorted among the marks before it when an item is compared with a whole hyphenated name, all the given names or the whole place.
 - Dates are the same only if they're equally precise, so 1843 isn't 1843-03-12.
 - Keys also treat æ as ae, œ as oe, ß as ss, and letters such as ø and ł as plain ones. They ignore invisible and control characters, Arabic's tatweel, and the optional vowel points of Hebrew, Arabic and Syriac. The vowel signs of scripts such as Devanagari aren't accents. Nor are scribes' strokes, so ꝑ and ꝁ are kept, or the Greek iota subscript, so ᾳ counts as αι.
 - Ids and archives' names are compared exactly, so "1-23" isn't "12-3", and "a1" isn't "A1".
+- A match that's no repeat is a likely copy of the first report whose record, or one of whose repeats, it agrees with, as README.md says. Parts with no letters or digits don't count when given names are compared, or when a place's parts are counted.
+- Only new matches are taken fullest first, and a record with no date comes last. Repeats are still learned in the order of the answers. A record that was held back earlier in a run is a repeat after all if a later report of that run leads to it.
+- A listed copy that's held back again keeps its time and its place in the list, and shows the record and the report of the latest run. If a run holds back several forms of one id, it lists the fullest.
+- A listed copy stays listed while it isn't found or doesn't match, and if the notice that would have reported it fails. With likely copies turned off, the next run that finds it reports it.
+- When a notice or its save fails, that run's copies of earlier reports are still listed and counted. What it guessed about the withdrawn reports is dropped, so a copy that was already listed stays as it was.
+- The mark of a fuller copy compares just the two reported records, and not their repeats. The earlier one may be in the same notice.
+- A released record can still be a repeat, as when two copies with the same details are both released. Rule 1 comes first.
+- A release doesn't move the next run. If its save fails, the history is saved again without it, in case the first save landed, so only `revision` changes. If that fails too, a restart may find the record released.
 - If nobody knows whether a notice arrived, it isn't sent again, and the log marks it as unconfirmed. That's also what a restart makes of an unsent notice whose withdrawal wasn't saved, so there rule 5 gives way to rule 1.
 - The next run is counted from the start of the last one.
 - A time limit only ends an action's waits. A query that's late just because it was computing still counts.
