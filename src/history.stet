@@ -6,6 +6,7 @@ import ./marks { Mark, Results, Sighting, details_mark, has_mark, id_mark }
 import ./records { Record }
 import ./searches { Reason, Search, explains, satisfies }
 import ./seen { Learned, Seen, are_close, have_close_years }
+import ./variants { Variants }
 
 // An entry in the log. It has the record as it was spelled when it was reported.
 pub data Report {
@@ -415,6 +416,7 @@ internal fn History.log_new_matches(edit self, search: Search, results: Results,
     if satisfies(sighting.record, search) { @knows_all_of(sighting.record) }
   }
 
+  variants = Variants(search.variants)
   for at, sighting in results.sightings[..results.found_count] {
     invariant @reports.size >= before
       and @reports[..before] == old @reports
@@ -433,7 +435,7 @@ internal fn History.log_new_matches(edit self, search: Search, results: Results,
 
     // Each result that matches a report has been followed, so its id is known.
     if @seen.has_id(sighting.id) { continue }
-    reasons = search.reasons_for(sighting.record) else continue
+    reasons = search.reasons_with(sighting.record, variants) else continue
 
     @report_match(sighting, reasons, results, now)
   }

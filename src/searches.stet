@@ -5,6 +5,7 @@ import time { Year }
 import unicode
 import ./names { name_key }
 import ./records { Event, Record }
+import ./variants { Variants }
 
 // Both years are included.
 pub data Years { first: Year, last: Year } where first <= last
@@ -27,6 +28,9 @@ pub data Search {
   born: Years? = none,
   places: List<Text> = [],  // "Whitby, Yorkshire" also finds "St Mary, Whitby, Yorkshire".
   events: List<Event> = [],
+  // Groups such as ["William", "Wm"]. A record's surname, or a part of its given names or place,
+  // may stand for any name in its group.
+  variants: List<List<Text>> = [],
 }
 
 pub Search is Json
@@ -50,9 +54,10 @@ Reason is Shown {
 
 pub spec fn satisfies(record: Record, search: Search) -> Bool {
   opaque
-  is_listed(surname_keys(record), search.surnames)
-    and is_listed(given_name_keys(record), search.given_names)
-    and is_listed(place_keys(record), search.places)
+  variants = Variants(search.variants)
+  is_listed(surname_keys(record, variants), search.surnames, variants)
+    and is_listed(given_name_keys(record), search.given_names, variants)
+    and is_listed(place_keys(record), search.places, variants)
     and (search.events.is_empty() or search.events.has(record.event))
     and if search.born is some(years) { is_born_in(record, years) }
 }
@@ -61,22 +66,25 @@ spec fn is_born_in(record: Record, years: Years) -> Bool {
   record.year_born() is some(year) and years.first <= year <= years.last
 }
 
-spec fn is_listed(keys: Keys, wanted: [Text]) -> Bool {
-  wanted.is_empty() or any name in wanted { is_among(keys, name) }
+spec fn is_listed(keys: Keys, wanted: [Text], variants: Variants) -> Bool {
+  wanted.is_empty() or any name in wanted { is_among(keys, name, variants) }
 }
 
-spec fn is_among(keys: Keys, name: Str) -> Bool {
+spec fn is_among(keys: Keys, name: Str, variants: Variants) -> Bool {
   not name_key(name).is_empty()
-    and (keys.wholes.has(name_key(name)) or is_made_of(name_key(name).bytes, keys.parts))
+    and (keys.wholes.has(name_key(name)) or is_made_of(name_key(name).bytes, keys.parts, variants))
 }
 
-// The key is some of the parts, joined in their order.
-spec fn is_made_of(key: [u8], parts: [Text]) -> Bool {
+// The key is some of the parts, or variants of them, joined in their order.
+spec fn is_made_of(key: [u8], parts: [Text], variants: Variants) -> Bool {
+  decreases parts.size
+
   last = parts.last() else return key.is_empty()
   earlier = parts[..parts.size - 1]
-  start = key.size - last.size
-  is_made_of(key, earlier)
-    or (start >= 0 and key[start..] == last.bytes and is_made_of(key[..start], earlier))
+  is_made_of(key, earlier, variants) or any form in [last] + variants.of(last) {
+    start = key.size - form.size
+    start >= 0 and key[start..] == form.bytes and is_made_of(key[..start], earlier, variants)
+  }
 }
 
 // Each reason is true of the record and was asked for, and each filter that's set has a reason.
@@ -91,11 +99,14 @@ pub spec fn explains(reasons: [Reason], record: Record, search: Search) -> Bool 
 }
 
 spec fn is_true_of(reason: Reason, record: Record, search: Search) -> Bool {
+  variants = Variants(search.variants)
   match reason {
-    :surname(name) => search.surnames.has(name) and is_among(surname_keys(record), name)
-    :given_name(name) => search.given_names.has(name) and is_among(given_name_keys(record), name)
+    :surname(name) =>
+      search.surnames.has(name) and is_among(surname_keys(record, variants), name, variants)
+    :given_name(name) =>
+      search.given_names.has(name) and is_among(given_name_keys(record), name, variants)
     :born(years) => search.born == years and is_born_in(record, years)
-    :place(place) => search.places.has(place) and is_among(place_keys(record), place)
+    :place(place) => search.places.has(place) and is_among(place_keys(record), place, variants)
     :event(event) => search.events.has(event) and record.event == event
   }
 }
@@ -105,13 +116,23 @@ pub fn Search.reasons_for(self, record: Record) -> List<Reason>? {
   claim (result is not none) == satisfies(record, self)
   claim if result is some(reasons) { explains(reasons, record, self) }
 
+  @reasons_with(record, Variants(@variants))
+}
+
+// This is `reasons_for`, for a caller that tests many records.
+internal fn Search.reasons_with(self, record: Record, variants: Variants) -> List<Reason>? {
+  proved require identical(variants, Variants(@variants))
+
+  claim (result is not none) == satisfies(record, self)
+  claim if result is some(reasons) { explains(reasons, record, self) }
+
   var reasons = List<Reason>()
   if not @surnames.is_empty() {
-    reasons.push(:surname(try first_match(@surnames, surname_keys(record))))
+    reasons.push(:surname(try first_match(@surnames, surname_keys(record, variants), variants)))
   }
 
   if not @given_names.is_empty() {
-    reasons.push(:given_name(try first_match(@given_names, given_name_keys(record))))
+    reasons.push(:given_name(try first_match(@given_names, given_name_keys(record), variants)))
   }
 
   if @born is some(years) {
@@ -121,7 +142,7 @@ pub fn Search.reasons_for(self, record: Record) -> List<Reason>? {
   }
 
   if not @places.is_empty() {
-    reasons.push(:place(try first_match(@places, place_keys(record))))
+    reasons.push(:place(try first_match(@places, place_keys(record), variants)))
   }
 
   if not @events.is_empty() {
@@ -136,14 +157,16 @@ pub fn Search.reasons_for(self, record: Record) -> List<Reason>? {
 // separator, so the key of a whole isn't always those of its parts, joined.
 data Keys { wholes: List<Text>, parts: List<Text> }
 
-fn first_match(wanted: [Text], keys: Keys) -> Text? {
-  claim (result is not none) == any name in wanted { is_among(keys, name) }
-  claim if result is some(name) { wanted.has(name) and is_among(keys, name) }
+fn first_match(wanted: [Text], keys: Keys, variants: Variants) -> Text? {
+  claim (result is not none) == any name in wanted { is_among(keys, name, variants) }
+  claim if result is some(name) { wanted.has(name) and is_among(keys, name, variants) }
 
   for name in wanted {
     // An item such as "" or "?" would otherwise match every record that lacks the name.
     key = name_key(name)
-    if not key.is_empty() and (keys.wholes.has(key) or can_join(keys.parts, key)) { return name }
+    if not key.is_empty() and (keys.wholes.has(key) or can_join(keys.parts, key, variants)) {
+      return name
+    }
   }
 
   none
@@ -151,30 +174,46 @@ fn first_match(wanted: [Text], keys: Keys) -> Text? {
 
 // Trying each selection of the parts would take exponential time, so this tracks which of the key's
 // prefixes the parts so far can make.
-fn can_join(parts: [Text], key: [u8]) -> Bool {
-  claim result == is_made_of(key, parts)
+fn can_join(parts: [Text], key: [u8], variants: Variants) -> Bool {
+  claim result == is_made_of(key, parts, variants)
 
   if parts.is_empty() { return key.is_empty() }
   var is_made = List.filled(key.size + 1, false)
   is_made[0] = true
   for at, part in parts {
-    invariant every size, made in is_made { made == is_made_of(key[..size], parts[..at]) }
+    invariant every size, made in is_made { made == is_made_of(key[..size], parts[..at], variants) }
 
-    // Going backward keeps a part from following itself.
-    for end in reverse part.size..key.size + 1 {
-      start = end - part.size
-      if is_made[start] and key[start..end] == part.bytes { is_made[end] = true }
+    // Going backward keeps a part from following itself or its own variant.
+    forms = variants.of(part)
+    for end in reverse 0..key.size + 1 {
+      if can_end(key[..end], part, is_made)
+          or forms.any(form => can_end(key[..end], form, is_made)) {
+        is_made[end] = true
+      }
     }
   }
 
   is_made[key.size]
 }
 
-// `satisfies` uses these three too, so each says which keys it may hold.
-fn surname_keys(record: Record) -> Keys {
-  claim result.wholes == [name_key(record.surname)] and result.parts.is_empty()
+// The prefix is one that's been made, followed by `form`.
+fn can_end(prefix: [u8], form: Str, is_made: [Bool]) -> Bool {
+  proved require prefix.size < is_made.size
 
-  Keys { wholes: [name_key(record.surname)], parts: [] }
+  start = prefix.size - form.size
+  start >= 0 and is_made[start] and prefix[start..] == form.bytes
+}
+
+// `satisfies` uses these three too, so each says which keys it may hold.
+fn surname_keys(record: Record, variants: Variants) -> Keys {
+  claim result.wholes == [name_key(record.surname)] + variants.of(name_key(record.surname))
+  claim result.parts.is_empty()
+
+  key = name_key(record.surname)
+  group = variants.of(key)
+  var keys = Keys { wholes: [key], parts: [] }
+  keys.wholes.extend(group)
+  keys
 }
 
 fn given_name_keys(record: Record) -> Keys {

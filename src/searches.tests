@@ -271,3 +271,79 @@ test "a record that lacks a name or a place doesn't match an item with no letter
 
   expect search.reasons_for(record) is none
 }
+
+const with_variants = Search {
+  name: "",
+  variants: [["Hale", "Hail"], ["William", "Wm"], ["Yorkshire", "Yorks"], ["Polly", "Mary Ann"]],
+}
+
+test "a record's variants match, and the reasons quote the search" {
+  search = Search {
+    ..with_variants,
+    surnames: ["Hale"],
+    given_names: ["William"],
+    places: ["Whitby, Yorkshire"],
+  }
+
+  record = Record {
+    ..baptism("9", each("Wm", "WM.", "John Wm.Henry"), "HÁIL"),
+    place: "Whitby, Yorks",
+  }
+
+  expect (search.reasons_for(record) else []).map(reason => "{reason}")
+    == ["surname matches Hale", "given name matches William", "place matches Whitby, Yorkshire"]
+  expect Search { ..search, variants: [] }.reasons_for(record) is none
+}
+
+test "a variant stands for a whole surname or one part, and is only used once" {
+  (wanted, given_names, matches) = each(
+    ("Wm Henry", "William John Henry", true),
+    ("Mary Ann", "Polly", true),
+    ("Polly", "Mary Ann", false),
+    ("William Wm", "William", false),
+    ("Wm William", "William Wm", true),
+    ("Williamson", "Wmson", false),
+    ("Hale", "Wm", false),
+  )
+
+  search = Search { ..with_variants, given_names: [wanted] }
+  expect (search.reasons_for(baptism("1", given_names, "Hale")) is not none) == matches
+  expect Search { ..with_variants, surnames: ["Hale"] }.reasons_for(
+    baptism("1", "Ann", "Hail Ward")
+  ) is none
+}
+
+type Group = first | second
+
+test "a place matches just when it's some of a record's parts or their variants, in order" (
+  drawn: List<Syllable>,
+  grouping: [Group?; 4],
+  wanted: List<Bool>,
+) {
+  variants = Group.all.map(
+    group => Syllable.all.filter(part => grouping[Int(part)] == group).map(part => copy part.name)
+  )
+
+  parts = drawn.first_items(4)
+  var matching: List<Text> = [""]
+  for part in parts {
+    group = grouping[Int(part)]
+    forms = Syllable.all.filter(
+      form => form == part or (group is not none and grouping[Int(form)] == group)
+    )
+    matching += forms.flat_map(form => matching.map(earlier => earlier + form.name))
+  }
+
+  record = Record { ..baptism("1", "Ann", "Hale"), place: parts.map(part => part.name).join(",") }
+  other = wanted.first_items(6).map(is_a => if is_a { "a" } else { "b" }).join("")
+  for item in Set.of(matching + [other]) {
+    reasons = Search { name: "", places: [item], variants }.reasons_for(record)
+    expect (reasons is not none) == (item != "" and matching.has(item))
+  }
+}
+
+test "a search that was saved before there were variants still opens" {
+  saved = `{"name":"Hales","surnames":["Hale"],"given_names":[],"places":[],"events":[]}`
+  expect json.decode_strict<Search>(saved) == Search { name: "Hales", surnames: ["Hale"] }
+  expect json.decode_strict<Search>(json.encode(with_variants)) == with_variants
+}
