@@ -12,6 +12,7 @@ import ./src/records
 import ./src/reporting { Answer, report_news }
 import ./src/schedule { time_until_due }
 import ./src/searches
+import ./src/variants { check_variants }
 
 pub type Record = records.Record
 pub type Id = records.Id
@@ -21,6 +22,8 @@ pub type Date = records.Date
 pub type Search = searches.Search
 pub type Years = searches.Years
 pub type Reason = searches.Reason
+pub type BadVariant = variants.BadVariant
+pub type VariantProblem = variants.VariantProblem
 
 pub type History = history.History
 pub type Report = history.Report
@@ -93,8 +96,10 @@ pub fn with_watcher<R: Owned, E>(body: scope fn(edit Watcher) -> R fails E) -> R
 
 // Pass the history that was last saved, or `History()` for a new search. A new search is due at
 // once, and an old one carries on with its schedule.
-pub fn Watcher.add(edit self, take watch: Watch, take history: History) fails NameTaken {
+pub fn Watcher.add(edit self, take watch: Watch, take history: History)
+    fails NameTaken | BadVariant {
   if @position(watch.search.name) is not none { fail NameTaken { name: watch.search.name } }
+  check_variants(watch.search.name, watch.search.variants)
   last_run = history.answered_at
   @entries.push(Entry { watch, history, last_run })
 }

@@ -562,3 +562,31 @@ test "a run is described in one line" {
   expect "{Run { name: "Hales", outcome: :reported(1), failed_queries }}"
     == "Hales: reported 1 record; query 0 timed out; query 2 failed: closed"
 }
+
+fn with_variants(name: Str, take groups: List<List<Text>>) -> Watch {
+  Watch { ..daily(name, [_ => :found([ann])]), search: Search { ..hales, name, variants: groups } }
+}
+
+test "a search with a key in two groups or a blank variant is refused, and the others carry on" {
+  with_watcher(watcher => {
+    watcher.add(with_variants("Hales", [["Ann", "ANN", "Nan"], ["Tom"], []]), History())
+    expect watcher.add(
+      with_variants("Jos", [["John", "Jo"], ["Joan", "JO"]]),
+      History(),
+    ) fails BadVariant { search: "Jos", variant: "JO", problem: :in_two_groups }
+
+    blank = each("", " ", "?")
+    expect watcher.add(
+      with_variants("Jos", [["John", "Jo"], [blank, "Joan"]]),
+      History(),
+    ) fails BadVariant { search: "Jos", problem: :blank, .. }
+    expect watcher.run_due().map(run => "{run}") == ["Hales: reported 1 record"]
+  })
+}
+
+test "a variant that's refused is named" {
+  expect "{BadVariant { search: "Jos", variant: "JO", problem: :in_two_groups }}"
+    == `the variant "JO" of the search Jos is in two groups`
+  expect "{BadVariant { search: "Jos", variant: "?", problem: :blank }}"
+    == `the variant "?" of the search Jos has no letters or digits`
+}

@@ -23,3 +23,31 @@ internal fn Variants.of(self, key: Str) -> [Text] {
   at = @by_key.get(key) else return []
   @groups[at]
 }
+
+// Why a search was refused. `variant` is spelled as the search has it.
+pub data BadVariant { search: Text, variant: Text, problem: VariantProblem }
+
+pub table VariantProblem | message: Str {
+  in_two_groups          | "is in two groups"
+  blank                  | "has no letters or digits"
+}
+
+BadVariant is Shown {
+  fn text(self) -> Text {
+    "the variant \"{@variant}\" of the search {@search} {@problem.message}"
+  }
+}
+
+// Fails with the first variant that has no key, or has that of one in an earlier group.
+pub fn check_variants(search: Str, groups: [List<Text>]) fails BadVariant {
+  var group_with = Map<Text, Size>()
+  for at, group in groups {
+    for variant in group {
+      key = name_key(variant)
+      if key.is_empty() { fail BadVariant { search, variant, problem: :blank } }
+      if group_with.get_or_insert(key, at) != at {
+        fail BadVariant { search, variant, problem: :in_two_groups }
+      }
+    }
+  }
+}
