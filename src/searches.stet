@@ -70,7 +70,7 @@ spec fn is_listed(keys: Keys, wanted: [Text], variants: Variants) -> Bool {
   wanted.is_empty() or any name in wanted { is_among(keys, name, variants) }
 }
 
-spec fn is_among(keys: Keys, name: Str, variants: Variants) -> Bool {
+internal spec fn is_among(keys: Keys, name: Str, variants: Variants) -> Bool {
   not name_key(name).is_empty()
     and (keys.wholes.has(name_key(name)) or is_made_of(name_key(name).bytes, keys.parts, variants))
 }
@@ -155,18 +155,20 @@ internal fn Search.reasons_with(self, record: Record, variants: Variants) -> Lis
 
 // The keys of a record's name or place. A key puts its marks in a fixed order, even across a
 // separator, so the key of a whole isn't always those of its parts, joined.
-data Keys { wholes: List<Text>, parts: List<Text> }
+internal data Keys { wholes: List<Text>, parts: List<Text> }
+
+// Returns true if a filter's item with this key finds the name or the place.
+internal fn Keys.has(self, key: Str, variants: Variants) -> Bool {
+  // An item such as "" or "?" would otherwise match every record that lacks the name.
+  not key.is_empty() and (@wholes.has(key) or can_join(@parts, key, variants))
+}
 
 fn first_match(wanted: [Text], keys: Keys, variants: Variants) -> Text? {
   claim (result is not none) == any name in wanted { is_among(keys, name, variants) }
   claim if result is some(name) { wanted.has(name) and is_among(keys, name, variants) }
 
   for name in wanted {
-    // An item such as "" or "?" would otherwise match every record that lacks the name.
-    key = name_key(name)
-    if not key.is_empty() and (keys.wholes.has(key) or can_join(keys.parts, key, variants)) {
-      return name
-    }
+    if keys.has(name_key(name), variants) { return name }
   }
 
   none
@@ -216,7 +218,7 @@ fn surname_keys(record: Record, variants: Variants) -> Keys {
   keys
 }
 
-fn given_name_keys(record: Record) -> Keys {
+internal fn given_name_keys(record: Record) -> Keys {
   spec names = separate_names(record.given_names)
 
   claim result.parts == names.flat_map(name => keys_of(halves_of(name)))
@@ -235,7 +237,7 @@ fn given_name_keys(record: Record) -> Keys {
   keys
 }
 
-fn place_keys(record: Record) -> Keys {
+internal fn place_keys(record: Record) -> Keys {
   claim result.wholes == [name_key(record.place)]
   claim result.parts == keys_of(place_parts(record.place))
 

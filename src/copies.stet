@@ -1,0 +1,87 @@
+// Guesses whether a record is a copy of another that an archive has worded differently.
+
+import ./names { name_key }
+import ./records { Date, Record }
+import ./searches { Keys, given_name_keys, is_among, place_keys }
+import ./variants { Variants }
+
+// The record says no more than the original, leaving aside their years of birth.
+internal spec fn agrees(record: Record, original: Record, variants: Variants) -> Bool {
+  opaque
+  record.event == original.event
+    and not name_key(record.given_names).is_empty()
+    and (name_key(full_name(record)) == name_key(full_name(original))
+      or are_all_alike(name_parts(record), name_parts(original), variants))
+    and record.date is some(date)
+    and original.date is some(exact)
+    and (date == exact
+      or date == Date { year: exact.year, month: exact.month }
+      or date == Date { year: exact.year })
+    and is_among(place_keys(original), record.place, variants)
+}
+
+spec fn are_all_alike(keys: [Text], others: [Text], variants: Variants) -> Bool {
+  keys.size == others.size
+    and every at, key in keys { key == others[at] or variants.of(key).has(others[at]) }
+}
+
+// A record with the keys by which it's compared, so that they're only worked out once.
+internal type Wording {
+  pub readonly record: Record,
+  has_given_name: Bool,
+  full_name: Text,
+  names: List<Text>,
+  place: Text,
+  places: Keys,
+}
+  claim @has_given_name == not name_key(@record.given_names).is_empty()
+  claim @full_name == name_key(full_name(@record)) and @names == name_parts(@record)
+  claim @place == name_key(@record.place) and @places == place_keys(@record)
+
+internal fn Wording.new(record: Record) -> Wording {
+  Wording {
+    record,
+    has_given_name: not name_key(record.given_names).is_empty(),
+    full_name: name_key(full_name(record)),
+    names: name_parts(record),
+    place: name_key(record.place),
+    places: place_keys(record),
+  }
+}
+
+fn full_name(record: Record) -> Text { "{record.given_names} {record.surname}" }
+
+// Returns the keys of the surname and then of each given name. "Wm." is one name, and not two.
+fn name_parts(record: Record) -> List<Text> {
+  [name_key(record.surname)] + given_name_keys(record).parts.filter(key => not key.is_empty())
+}
+
+fn Wording.agrees_with(self, original: Wording, variants: Variants) -> Bool {
+  claim result == agrees(@record, original.record, variants)
+
+  date = @record.date else return false
+  exact = original.record.date else return false
+  @record.event == original.record.event
+    and @has_given_name
+    and is_part_of(date, exact)
+    and original.places.has(@place, variants)
+    and (@full_name == original.full_name or @has_names_like(original, variants))
+}
+
+// The date is the exact one, or just its month or its year.
+fn is_part_of(date: Date, exact: Date) -> Bool {
+  date.year == exact.year
+    and (date.month is none or date.month == exact.month)
+    and (date.day is none or date.day == exact.day)
+}
+
+fn Wording.has_names_like(self, other: Wording, variants: Variants) -> Bool {
+  claim result == are_all_alike(@names, other.names, variants)
+
+  if @names.size != other.names.size { return false }
+  for at, key in @names {
+    if key != other.names[at] and not variants.of(key).has(other.names[at]) { return false }
+  }
+
+  true
+}
