@@ -29,6 +29,7 @@ pub type History = history.History
 pub type Report = history.Report
 pub type Repeat = history.Repeat
 pub type Recognition = history.Recognition
+pub type LikelyCopy = history.LikelyCopy
 
 pub type Notice = reporting.Notice
 pub type Delivery = reporting.Delivery

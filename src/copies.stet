@@ -1,8 +1,11 @@
 // Guesses whether a record is a copy of another that an archive has worded differently.
 
+import time { Year }
+import ./history { Repeat, Report }
 import ./names { name_key }
-import ./records { Date, Record }
+import ./records { Date, Event, Record }
 import ./searches { Keys, given_name_keys, is_among, place_keys }
+import ./seen { Seen }
 import ./variants { Variants }
 
 // The record says no more than the original, leaving aside their years of birth.
@@ -84,4 +87,89 @@ fn Wording.has_names_like(self, other: Wording, variants: Variants) -> Bool {
   }
 
   true
+}
+
+// The records of a history's reports and repeats, filed so that a match is only compared with those
+// that have its event, its year and a name like its own.
+internal type Originals {
+  forms: List<Form> = [],
+  by_heading: Map<Heading, List<Size>> = Map(),
+  report_count: Size = 0,
+  repeat_count: Size = 0,
+}
+
+data Form { wording: Wording, report: Size }
+data Heading { event: Event, year: Year, name: Name }
+type Name = full(Text) | parts(List<Text>)
+
+internal fn Originals.new() -> Originals { Originals {} }
+
+// Two records that agree share one of these.
+fn Wording.headings(self, variants: Variants) -> List<Heading> {
+  date = @record.date else return []
+  names: List<Name> = [:full(@full_name), :parts(@names.map(key => variants.standard(key)))]
+  names.map(name => Heading { event: @record.event, year: date.year, name })
+}
+
+// Files the reports and repeats that have been added since the last call.
+internal fn Originals.catch_up(
+  edit self,
+  reports: [Report],
+  repeats: [Repeat],
+  variants: Variants,
+) {
+  for at in @report_count..reports.size {
+    @file(Form { wording: Wording(reports[at].record), report: at }, variants)
+  }
+
+  for repeat in repeats[@repeat_count..] {
+    @file(Form { wording: Wording(repeat.record), report: repeat.report }, variants)
+  }
+
+  @report_count = reports.size
+  @repeat_count = repeats.size
+}
+
+fn Originals.file(edit self, take form: Form, variants: Variants) {
+  for heading in form.wording.headings(variants) {
+    @by_heading.get_or_insert(heading, []).push(@forms.size)
+  }
+
+  @forms.push(form)
+}
+
+// Returns the first report that the record is a likely copy of.
+internal fn Originals.first_original(
+  self,
+  wording: Wording,
+  seen: Seen,
+  variants: Variants,
+) -> Size? {
+  @first_report(wording, variants, form => {
+    fits = if wording.record.birth_year is some(year) {
+      seen.has_close_year(form.report, year)
+    } else {
+      true
+    }
+
+    fits and wording.agrees_with(form.wording, variants)
+  })
+}
+
+// Returns the first report that has a wanted form under one of the record's headings.
+fn Originals.first_report(
+  self,
+  wording: Wording,
+  variants: Variants,
+  is_wanted: pure fn(Form) -> Bool,
+) -> Size? {
+  var first: Size? = none
+  for heading in wording.headings(variants) {
+    for at in @by_heading.get(heading) else continue {
+      form = @forms[at]
+      if form.report < (first else @report_count) and is_wanted(form) { first = form.report }
+    }
+  }
+
+  first
 }

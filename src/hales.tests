@@ -8,6 +8,7 @@ pub const hales = Search {
   name: "Hales",
   surnames: ["Hale"],
   variants: [["Hale", "Hail"], ["William", "Wm"], ["Yorkshire", "Yorks"]],
+  holds_back_copies: true,
 }
 
 pub const register = baptism("1", "William", "Hale")

@@ -2,6 +2,7 @@
 
 import json { Json }
 import time { Year }
+import ./copies { Originals, Wording }
 import ./marks { Mark, Results, Sighting, details_mark, has_mark, id_mark }
 import ./records { Record }
 import ./searches { Reason, Search, explains, satisfies }
@@ -33,9 +34,15 @@ pub data Repeat { record: Record, at: Moment, report: Size, recognized_by: Recog
 // What a repeat shares with the reported record, or with an earlier repeat of it.
 pub type Recognition = same_id | same_details
 
+// A match that was held back on a guess. `report` is a position in the log, and `at` is when the
+// record's id was first held back.
+pub data LikelyCopy { record: Record, at: Moment, report: Size }
+
 pub type History {
   pub readonly reports: List<Report> = [],
   pub readonly repeats: List<Repeat> = [],
+  // These aren't seen, and nothing is learned from them. Each id is listed once.
+  pub readonly likely_copies: List<LikelyCopy> = [],
   // The records of notices that failed. They aren't seen, and are only kept for what they tie
   // together, since an archive may correct one before its notice is tried again.
   internal readonly unsent: List<Sighting> = [],
@@ -49,6 +56,7 @@ pub type History {
   claim every at, report in @reports { holds(@seen, at, report.record) }
   claim every repeat in @repeats { holds(@seen, repeat.report, repeat.record) }
   claim every repeat in @repeats { repeat.report < @reports.size }
+  claim every held in @likely_copies { held.report < @reports.size }
   // The seen set holds nothing else, so it can't hold back a record without a reason that's shown.
   claim is_explained(@seen, @reports, @repeats)
 
@@ -102,10 +110,13 @@ pub fn History.new() -> History { History {} }
 data SavedHistory {
   reports: List<Report>,
   repeats: List<Repeat>,
+  likely_copies: List<LikelyCopy> = [],
   unsent: List<Record> = [],
   answered_at: Moment?,
   revision: Moment,
-} where repeats.all(repeat => repeat.report < reports.size), "a repeat has no report"
+}
+  where repeats.all(repeat => repeat.report < reports.size), "a repeat has no report",
+    likely_copies.all(held => held.report < reports.size), "a likely copy has no report"
 
 SavedHistory is Json { is_saved = true }
 
@@ -114,7 +125,7 @@ pub proof fn history_reads_back(history: History, record: Record) {
   spec restored = History.from_json(history.to_json())
 
   claim restored.reports == history.reports and restored.repeats == history.repeats
-  claim restored.unsent == history.unsent
+  claim restored.unsent == history.unsent and restored.likely_copies == history.likely_copies
   claim restored.answered_at == history.answered_at and restored.revision == history.revision
   claim restored.has_seen(record) == history.has_seen(record)
 }
@@ -123,6 +134,7 @@ pub fn History.to_json(self) -> Text {
   json.encode(SavedHistory {
     reports: @reports,
     repeats: @repeats,
+    likely_copies: @likely_copies,
     unsent: @unsent.map(sighting => sighting.record),
     answered_at: @answered_at,
     revision: @revision,
@@ -132,12 +144,20 @@ pub fn History.to_json(self) -> Text {
 // Fails if the text is damaged. Don't carry on with an empty history then, or every record will be
 // reported again.
 pub fn History.from_json(text: [u8]) -> History fails json.Error {
-  SavedHistory { reports, repeats, unsent, answered_at, revision } =
+  SavedHistory { reports, repeats, likely_copies, unsent, answered_at, revision } =
     json.decode_saved<SavedHistory>(text)
   var seen = Seen()
   for at, report in reports { _ = seen.add(Sighting(report.record), at) }
   for repeat in repeats { _ = seen.add(Sighting(repeat.record), repeat.report) }
-  History { reports, repeats, unsent: unsent.map(Sighting.new), answered_at, revision, seen }
+  History {
+    reports,
+    repeats,
+    likely_copies,
+    unsent: unsent.map(Sighting.new),
+    answered_at,
+    revision,
+    seen,
+  }
 }
 
 // Returns true if the record has the id of one that was reported or of a repeat, or has the details
@@ -398,7 +418,13 @@ internal spec fn History.only_adds_repeats(
 }
 
 // Adds each record that was found, matches the search and hasn't been seen to the end of the log.
-internal fn History.log_new_matches(edit self, search: Search, results: Results, now: Moment) {
+// Returns those that it holds back as likely copies instead, by their ids.
+internal fn History.log_new_matches(
+  edit self,
+  search: Search,
+  results: Results,
+  now: Moment,
+) -> Map<Mark, LikelyCopy> {
   proved require @has_followed(results)
   spec before = old @reports.size
 
@@ -417,6 +443,7 @@ internal fn History.log_new_matches(edit self, search: Search, results: Results,
   }
 
   variants = Variants(search.variants)
+  var originals = Originals(), guesses = Map<Mark, LikelyCopy>()
   for at, sighting in results.sightings[..results.found_count] {
     invariant @reports.size >= before
       and @reports[..before] == old @reports
@@ -437,8 +464,36 @@ internal fn History.log_new_matches(edit self, search: Search, results: Results,
     if @seen.has_id(sighting.id) { continue }
     reasons = search.reasons_with(sighting.record, variants) else continue
 
+    if search.holds_back_copies {
+      originals.catch_up(@reports, @repeats, variants)
+      if originals.first_original(Wording(sighting.record), @seen, variants) is some(report) {
+        _ = guesses.get_or_insert(sighting.id, LikelyCopy {
+          record: sighting.record,
+          at: now,
+          report,
+        })
+
+        continue
+      }
+    }
+
     @report_match(sighting, reasons, results, now)
   }
+
+  guesses
+}
+
+// Lists each guess whose report is in this log, and drops the copies that have become reports or
+// repeats.
+internal fn History.list_copies(edit self, guesses: Map<Mark, LikelyCopy>) {
+  var listed = Map.of(@likely_copies, held => (id_mark(held.record), copy held))
+  for id, guess in guesses {
+    if guess.report >= @reports.size { continue }
+    listed[id] = LikelyCopy { ..guess, at: listed.get(id)?.at else guess.at }
+  }
+
+  listed.retain((id, _) => not @seen.has_id(id))
+  @likely_copies = listed.values()
 }
 
 // Logs a new match, and makes a repeat of each result that it leads to.

@@ -9,7 +9,7 @@ fn History.take_in(edit self, records: [Record], search: Search = anyone) -> Lis
   before = @reports.size
   results = Results(records, [])
   @follow_corrections(results, Moment.epoch())
-  @log_new_matches(search, results, Moment.epoch())
+  _ = @log_new_matches(search, results, Moment.epoch())
   @reports[before..].map(report => report.record.id)
 }
 

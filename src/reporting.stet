@@ -207,8 +207,12 @@ pub fn report_news(
 
   first = history.reports.size
   var proposed = history
-  proposed.log_new_matches(search, results, now)
+  guesses = proposed.log_new_matches(search, results, now)
   proposed.tidy_unsent()
+  proposed.list_copies(guesses)
+
+  // The copies of earlier reports are listed even if the notice fails.
+  history.list_copies(guesses)
   spec revision = history.revision
   prove proposed.revision == revision
   prove every at, kept in unsent { results.sightings[results.found_count + at] == kept }

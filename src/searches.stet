@@ -31,6 +31,9 @@ pub data Search {
   // Groups such as ["William", "Wm"]. A record's surname, or a part of its given names or place,
   // may stand for any name in its group.
   variants: List<List<Text>> = [],
+  // Lists a match in the history, and doesn't report it, if it seems to be a copy of a report and
+  // says no more.
+  holds_back_copies: Bool = false,
 }
 
 pub Search is Json

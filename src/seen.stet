@@ -115,6 +115,12 @@ fn Seen.fits(self, report: Size, born: Year?) -> Bool {
   years.is_empty() or years.any(known => are_close(year, known))
 }
 
+pub fn Seen.has_close_year(self, report: Size, year: Year) -> Bool {
+  claim result == any known: Year { @has_year(report, known) and are_close(year, known) }
+
+  @people[report].years.any(known => are_close(year, known))
+}
+
 // This is `earlier` with the sighting added to `report`, and nothing else.
 pub spec fn Seen.has_added(self, sighting: Sighting, report: Int, earlier: Seen) -> Bool {
   @size() == max(earlier.size(), report + 1)

@@ -24,6 +24,9 @@ internal fn Variants.of(self, key: Str) -> [Text] {
   @groups[at]
 }
 
+// Returns one key for all those of a group, or else `key` itself.
+internal fn Variants.standard(self, key: Str) -> Text { @of(key).first() else key }
+
 // Why a search was refused. `variant` is spelled as the search has it.
 pub data BadVariant { search: Text, variant: Text, problem: VariantProblem }
 

@@ -1,0 +1,156 @@
+// Tests how likely copies are held back, over whole runs.
+
+import json
+import ./hales { hales, index, register, transcript }
+import ./history { History, LikelyCopy, Report }
+import ./records { Date, Record }
+import ./reporting { Delivery, report_news }
+import ./searches { Search }
+
+const autumn = Date { year: 1843, month: 9, day: 1 }
+
+// An app with one search. Its first run is at hour 1, and so on.
+type App {
+  search: Search = hales,
+  history: History = History(),
+  runs: Int = 0,
+  told: List<Report> = [],
+}
+
+fn hour(count: Int) -> Moment { Moment.epoch() + 1h * count }
+
+// Returns the records of the run's notice.
+fn App.run(
+  edit self,
+  found: [Record],
+  delivery: Delivery = :delivered,
+  can_save: Bool = true,
+) -> List<Record> {
+  @runs += 1
+  var told = List<Report>()
+  _ = report_news(
+    edit @history,
+    @search,
+    [:found(found)],
+    hour(@runs),
+    _ => if can_save { :saved } else { :not_saved("disk full") },
+    notice => {
+      told = notice.reports
+      delivery
+    },
+  )
+
+  @told = told
+  @told.map(report => report.record)
+}
+
+fn App.restart(edit self) { @history = History.from_json(@history.to_json()) }
+
+fn App.listed(self) -> List<Record> { @history.likely_copies.map(held => held.record) }
+
+fn having_reported(record: Record) -> App {
+  var app = App {}
+  expect app.run([record]) == [record]
+  app
+}
+
+test "a likely copy is listed once, with its latest form and report and its first time" {
+  leeds = Record { ..register, id: "2", date: autumn, place: "Leeds, Yorkshire" }
+  var app = having_reported(register)
+  expect app.run([leeds, index, transcript, index]) == [leeds]
+  app.restart()
+
+  corrected = Record { ..index, date: autumn }
+  expect app.run([corrected]) == [] and app.run([]) == []
+  expect app.history.likely_copies.sorted_by(held => held.record.id[..]) == [
+    LikelyCopy { record: corrected, at: hour(2), report: 1 },
+    LikelyCopy { record: transcript, at: hour(2), report: 0 },
+  ]
+}
+
+test "a listed copy that's corrected is judged afresh, reported and no longer listed" {
+  var app = having_reported(register)
+  expect app.run([index]) == [] and app.listed() == [index]
+  corrected = Record { ..index, date: autumn }
+  expect app.run([corrected]) == [corrected] and app.listed() == []
+}
+
+test "a listed copy is reported once its variants are dropped, or likely copies are off" {
+  var app = having_reported(register)
+  expect app.run([transcript]) == [] and app.listed() == [transcript]
+  app.search = each(
+    Search { ..hales, variants: [["Hale", "Hail"], ["Yorkshire", "Yorks"]] },
+    Search { ..hales, holds_back_copies: false },
+  )
+
+  expect app.run([transcript]) == [transcript] and app.listed() == []
+}
+
+test "a copy with only the month is held back, but not one that says more or something else" {
+  var app = having_reported(register)
+  expect app.run([Record { ..transcript, date: Date { year: 1843, month: 3 } }]) == []
+
+  other = each(
+    Record { ..transcript, event: :burial },
+    Record { ..transcript, date: Date { year: 1843, month: 3, day: 13 } },
+    Record { ..transcript, date: none },
+    Record { ..transcript, place: "Whitby, Ontario" },
+    Record { ..transcript, place: "Whitby, Yorks, England" },
+    Record { ..transcript, given_names: "Wm Henry" },
+    Record { ..transcript, birth_year: 1843 },
+  )
+
+  app = having_reported(register)
+  expect app.run([other]) == [other] and app.listed() == []
+}
+
+test "nothing is learned from a likely copy" {
+  var app = having_reported(Record { ..register, birth_year: 1841 })
+  close = Record { ..transcript, birth_year: 1842 }
+  expect app.run([close]) == [] and app.listed() == [close] and not app.history.has_seen(close)
+
+  further = Record { ..transcript, id: "10", birth_year: 1843 }
+  expect app.run([further]) == [further] and app.listed() == [close]
+
+  // Repeats come first, so it leaves the list when it's next found.
+  expect app.run([close]) == [] and app.listed() == []
+  expect app.history.repeats.map(repeat => (repeat.record, repeat.report)) == [(close, 1)]
+}
+
+test "a copy isn't listed if a later report of its run makes it a repeat" {
+  var app = having_reported(Record { ..register, birth_year: 1841 })
+  further = Record { ..transcript, id: "10", birth_year: 1843 }
+  expect app.run([Record { ..transcript, birth_year: 1842 }, further]) == [further]
+  expect app.listed() == [] and app.history.repeats.size == 1
+}
+
+test "a record is a likely copy by a report's repeats, and by any of their years" {
+  var app = having_reported(Record { ..register, birth_year: 1841 })
+  expect app.run([Record { ..register, date: autumn }]) == []
+  held = Record { ..transcript, date: autumn, birth_year: 1840 }
+  expect app.run([held]) == [] and app.listed() == [held]
+}
+
+test "a failed notice lists the copies of earlier reports, and not those of its own" {
+  tom = Record { ..register, id: "2", given_names: "Tom" }
+  var app = having_reported(register)
+  found = [tom, transcript, Record { ..index, given_names: "Tom" }]
+  _ = app.run(found, :not_delivered("bounced"), can_save: each(true, false))
+  app.restart()
+  expect app.history.likely_copies == [LikelyCopy { record: transcript, at: hour(2), report: 0 }]
+  expect app.history.unsent.map(kept => kept.record) == [tom]
+}
+
+test "a listed copy stays listed if the notice that reports it bounces" {
+  var app = having_reported(register)
+  expect app.run([index]) == []
+  expect app.run([Record { ..index, date: autumn }], :not_delivered("bounced")).size == 1
+  expect app.history.likely_copies == [LikelyCopy { record: index, at: hour(2), report: 0 }]
+}
+
+test "a history is refused if a likely copy has no report" {
+  var app = having_reported(register)
+  expect app.run([index]) == []
+  damaged = app.history.to_json().replace(`"report":0`, `"report":1`)
+  expect History.from_json(damaged) fails json.Error { .. }
+}
