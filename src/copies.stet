@@ -89,6 +89,17 @@ fn Wording.has_names_like(self, other: Wording, variants: Variants) -> Bool {
   true
 }
 
+// Sorts a record before those that say less.
+internal fn vagueness(record: Record) -> (Int, Int, Bool) {
+  date_gaps = match record.date {
+    none => 3
+    some(date) => if date.month is none { 2 } else if date.day is none { 1 } else { 0 }
+  }
+
+  place_parts = place_keys(record).parts.count(key => not key.is_empty())
+  (date_gaps, -place_parts, record.birth_year is none)
+}
+
 // The records of a history's reports and repeats, filed so that a match is only compared with those
 // that have its event, its year and a name like its own.
 internal type Originals {

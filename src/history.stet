@@ -2,7 +2,7 @@
 
 import json { Json }
 import time { Year }
-import ./copies { Originals, Wording }
+import ./copies { Originals, Wording, vagueness }
 import ./marks { Mark, Results, Sighting, details_mark, has_mark, id_mark }
 import ./records { Record }
 import ./searches { Reason, Search, explains, satisfies }
@@ -444,7 +444,8 @@ internal fn History.log_new_matches(
 
   variants = Variants(search.variants)
   var originals = Originals(), guesses = Map<Mark, LikelyCopy>()
-  for at, sighting in results.sightings[..results.found_count] {
+  order = @new_results(search, results)
+  for count, at in order {
     invariant @reports.size >= before
       and @reports[..before] == old @reports
       and @remembers_all(old self)
@@ -456,9 +457,13 @@ internal fn History.log_new_matches(
     invariant @has_only_learned_from(results, old self, now) and @keeps_traces(old self)
     invariant @has_followed(results) and @tells_apart(before)
     invariant if @reports.size == before { identical(self, old self) }
-    invariant every done in results.sightings[..at] {
-      if satisfies(done.record, search) { @seen.has_id(done.id) }
+    invariant every done in order[..count] {
+      if satisfies(results.sightings[done].record, search) {
+        @seen.has_id(results.sightings[done].id)
+      }
     }
+
+    sighting = results.sightings[at]
 
     // Each result that matches a report has been followed, so its id is known.
     if @seen.has_id(sighting.id) { continue }
@@ -481,6 +486,18 @@ internal fn History.log_new_matches(
   }
 
   guesses
+}
+
+// Returns the positions of the records that were found with a new id, in the order that they're
+// taken. Only this is sorted, and not the results, since repeats are learned in the answers' order.
+fn History.new_results(self, search: Search, results: Results) -> List<Size> {
+  var order = List<Size>()
+  for at, sighting in results.sightings[..results.found_count] {
+    if not @seen.has_id(sighting.id) { order.push(at) }
+  }
+
+  if search.holds_back_copies { order.sort_by(at => vagueness(results.sightings[at].record)) }
+  order
 }
 
 // Lists each guess whose report is in this log, and drops the copies that have become reports or

@@ -154,3 +154,62 @@ test "a history is refused if a likely copy has no report" {
   damaged = app.history.to_json().replace(`"report":0`, `"report":1`)
   expect History.from_json(damaged) fails json.Error { .. }
 }
+
+test "only the fullest copy is reported, and the list is the same after a restart" {
+  var app = App {}
+  expect app.run([index, transcript, register]) == [register]
+  listed = [
+    LikelyCopy { record: transcript, at: hour(1), report: 0 },
+    LikelyCopy { record: index, at: hour(1), report: 0 },
+  ]
+  expect app.history.likely_copies == listed
+
+  app.restart()
+  expect app.run([index, transcript, register]) == [] and app.history.likely_copies == listed
+}
+
+test "with likely copies off, every copy is reported in the answers' order" {
+  var app = App { search: Search { ..hales, holds_back_copies: false } }
+  expect app.run([index, transcript, register]) == [index, transcript, register]
+}
+
+test "a notice is ordered by date, then place, then year of birth, and then as the answers were" {
+  fullest_first = [
+    Record { ..register, place: "St Mary, Whitby, Yorkshire, England" },
+    Record { ..register, birth_year: 1843 },
+    register,
+    Record { ..register, place: "Whitby, Yorkshire", birth_year: 1843 },
+    Record { ..register, place: "Whitby, , ?," },
+    Record { ..register, date: Date { year: 1843, month: 3 } },
+    Record { ..register, date: Date { year: 1843 }, birth_year: 1843 },
+    Record { ..register, date: none, place: "A, B, C, D, E" },
+  ]
+
+  // Each rank has several people, whose order has to stay.
+  var found = List<Record>(), expected = List<Record>()
+  for rank, record in fullest_first {
+    tied =
+      List.filled_by(5, at => Record { ..record, id: "{rank}-{at}", given_names: "{rank}{at}" })
+    found = tied + found
+    expected += tied
+  }
+
+  var app = App {}
+  expect app.run(found) == expected
+}
+
+test "repeats are still learned in the answers' order" {
+  var app = having_reported(index)
+  first = Record { ..index, id: "6", birth_year: 1815 }
+  fuller = Record { ..index, id: "7", birth_year: 1843, place: "York, shire" }
+  expect app.run([first, fuller]) == [fuller]
+}
+
+test "of two forms with one id, the fuller is listed, and one that's news isn't held back" {
+  var app = having_reported(register)
+  dated = Record { ..index, date: register.date }
+  expect app.run([index, dated]) == [] and app.listed() == [dated]
+
+  news = Record { ..index, date: Date { year: 1844 } }
+  expect app.run([dated, news]) == [news] and app.listed() == []
+}
