@@ -7,6 +7,7 @@ import runs
 import tasks
 import time
 import ./src/history
+import ./src/marks { id_mark }
 import ./src/names
 import ./src/records
 import ./src/reporting { Answer, report_news }
@@ -62,11 +63,20 @@ pub data Watch {
 } where not queries.is_empty(), "a watch needs a query"
 
 // How one run of a search went. A failed query is identified by its position in `Watch.queries`.
-pub data Run { name: Text, outcome: Outcome, failed_queries: List<(Size, QueryFailure)> }
+pub data Run {
+  name: Text,
+  outcome: Outcome,
+  failed_queries: List<(Size, QueryFailure)>,
+  new_likely_copies: Size = 0,  // How many the history lists that it didn't before this run.
+}
 
 Run is Shown {
   fn text(self) -> Text {
     var text = "{@name}: {@outcome}"
+    if @new_likely_copies > 0 {
+      text.add("; held back {@new_likely_copies.with_noun("likely copy", "likely copies")}")
+    }
+
     for (at, failure) in @failed_queries { text.add("; query {at} {failure}") }
     text
   }
@@ -176,6 +186,8 @@ fn Entry.run(edit self) -> Run? {
   answers = tasks.map(@watch.queries, query => ask(query, @watch.search, @watch.timeout))
   if tasks.is_canceled() { return none }
 
+  was_listed = Set.of(@history.likely_copies.map(held => id_mark(held.record)))
+
   // A shutdown between saving a notice and sending it would lose it, so these get time to finish.
   @last_run = now
   outcome = as_cleanup(
@@ -197,7 +209,8 @@ fn Entry.run(edit self) -> Run? {
     if answer is :lost(failure) { failed_queries.push((at, failure)) }
   }
 
-  Run { name: @watch.search.name, outcome, failed_queries }
+  new_likely_copies = @history.likely_copies.count(held => not was_listed.has(id_mark(held.record)))
+  Run { name: @watch.search.name, outcome, failed_queries, new_likely_copies }
 }
 
 // Cleanups only last five seconds past a stop. The notifier mustn't use them all, since the save

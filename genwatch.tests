@@ -1,4 +1,5 @@
 import clock { FakeClock }
+import ./src/hales as sample { index, register, transcript }
 
 const hales = Search { name: "Hales", surnames: ["Hale", "Hail"], born: decade(1840) }
 const ann = baptism("1", "Ann", "Hale")
@@ -589,4 +590,35 @@ test "a variant that's refused is named" {
     == `the variant "JO" of the search Jos is in two groups`
   expect "{BadVariant { search: "Jos", variant: "?", problem: :blank }}"
     == `the variant "?" of the search Jos has no letters or digits`
+}
+
+fn holding_back(take queries: List<Query>) -> Watch {
+  Watch { ..daily("Hales", queries), search: sample.hales }
+}
+
+test "a run counts the likely copies that it's the first to list, even after a restart" {
+  vaguer = Record { ..index, id: "6", given_names: "Wm" }
+  Archive.script("parish.example", [
+    :records([index, transcript, register]),
+    :records([index, transcript, register]),
+    :records([
+      Record { ..index, place: "Leeds" },
+      Record { ..transcript, place: "Whitby" },
+      vaguer,
+    ]),
+  ])
+
+  expected = [
+    "Hales: reported 1 record; held back 2 likely copies",
+    "Hales: nothing new",
+    "Hales: reported 1 record; held back 1 likely copy",
+  ]
+  for line in expected {
+    with_watcher(watcher => {
+      watcher.add(holding_back([parish()]), History.from_json(Shelf.saved))
+      expect watcher.run_due().map(run => "{run}") == [line]
+    })
+
+    _ = tasks.sleep(24h)
+  }
 }
