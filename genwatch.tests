@@ -622,3 +622,26 @@ test "a run counts the likely copies that it's the first to list, even after a r
     _ = tasks.sleep(24h)
   }
 }
+
+test "a copy of a report that bounced is reported, and the original then comes as a fuller one" {
+  Archive.script("parish.example", [
+    :records([register]),
+    :fail_with("closed"),
+    :records([register]),
+  ])
+  Archive.script("county.example", [:records([transcript])])
+  with_watcher(watcher => {
+    watch = holding_back([parish(), county()])
+    watcher.add(Watch { ..watch, notify: _ => :not_delivered("bounced") }, History())
+    expect watcher.run_due().map(run => "{run}") == ["Hales: the notice wasn't delivered: bounced"]
+
+    kept = watcher.remove("Hales") else panic("it was added")
+    expect kept.likely_copies == [] and History.from_json(Shelf.saved) == kept
+    watcher.add(watch, kept)
+    expect watcher.run_for(49h).map(run => run.outcome) == [:reported(1), :reported(1)]
+  })
+
+  log = History.from_json(Shelf.saved).reports
+  expect log.map(report => report.record) == [transcript, register]
+  expect log.map(report => report.fuller_copy_of) == [none, transcript]
+}

@@ -5,7 +5,7 @@ import ./history { Repeat, Report }
 import ./names { name_key }
 import ./records { Date, Event, Record }
 import ./searches { Keys, given_name_keys, is_among, place_keys }
-import ./seen { Seen }
+import ./seen { Seen, are_close }
 import ./variants { Variants }
 
 // The record says no more than the original, leaving aside their years of birth.
@@ -109,7 +109,7 @@ internal type Originals {
   repeat_count: Size = 0,
 }
 
-data Form { wording: Wording, report: Size }
+data Form { wording: Wording, report: Size, is_repeat: Bool }
 data Heading { event: Event, year: Year, name: Name }
 type Name = full(Text) | parts(List<Text>)
 
@@ -130,11 +130,14 @@ internal fn Originals.catch_up(
   variants: Variants,
 ) {
   for at in @report_count..reports.size {
-    @file(Form { wording: Wording(reports[at].record), report: at }, variants)
+    @file(Form { wording: Wording(reports[at].record), report: at, is_repeat: false }, variants)
   }
 
   for repeat in repeats[@repeat_count..] {
-    @file(Form { wording: Wording(repeat.record), report: repeat.report }, variants)
+    @file(
+      Form { wording: Wording(repeat.record), report: repeat.report, is_repeat: true },
+      variants,
+    )
   }
 
   @report_count = reports.size
@@ -165,6 +168,21 @@ internal fn Originals.first_original(
 
     fits and wording.agrees_with(form.wording, variants)
   })
+}
+
+// Returns the first report whose own record would be a likely copy of this one.
+internal fn Originals.first_vaguer(self, wording: Wording, variants: Variants) -> Size? {
+  @first_report(wording, variants, form => {
+    not form.is_repeat
+      and knows_year_of(wording.record, form.wording.record)
+      and form.wording.agrees_with(wording, variants)
+  })
+}
+
+// The record has no year of birth, or the original has one that's close to it.
+fn knows_year_of(original: Record, record: Record) -> Bool {
+  year = record.birth_year else return true
+  original.birth_year is some(known) and are_close(year, known)
 }
 
 // Returns the first report that has a wanted form under one of the record's headings.

@@ -15,6 +15,8 @@ pub data Report {
   at: Moment,
   reasons: List<Reason>,
   is_confirmed: Bool = false,  // It stays false if nobody knows whether the notice arrived.
+  // The first earlier report's record that would be a likely copy of this one.
+  fuller_copy_of: Record? = none,
 }
 
 pub Report is Json
@@ -23,6 +25,7 @@ Report is Shown {
   fn text(self) -> Text {
     var text = "{@record}: not seen before"
     for reason in @reasons { text.add(", {reason}") }
+    if @fuller_copy_of is some(earlier) { text.add("; may be a fuller copy of {earlier}") }
     text
   }
 }
@@ -469,9 +472,11 @@ internal fn History.log_new_matches(
     if @seen.has_id(sighting.id) { continue }
     reasons = search.reasons_with(sighting.record, variants) else continue
 
+    var entry = Report { record: sighting.record, at: now, reasons }
     if search.holds_back_copies {
       originals.catch_up(@reports, @repeats, variants)
-      if originals.first_original(Wording(sighting.record), @seen, variants) is some(report) {
+      wording = Wording(sighting.record)
+      if originals.first_original(wording, @seen, variants) is some(report) {
         _ = guesses.get_or_insert(sighting.id, LikelyCopy {
           record: sighting.record,
           at: now,
@@ -480,9 +485,13 @@ internal fn History.log_new_matches(
 
         continue
       }
+
+      if originals.first_vaguer(wording, variants) is some(earlier) {
+        entry.fuller_copy_of = @reports[earlier].record
+      }
     }
 
-    @report_match(sighting, reasons, results, now)
+    @report_match(sighting, entry, results, now)
   }
 
   guesses
@@ -517,23 +526,22 @@ internal fn History.list_copies(edit self, guesses: Map<Mark, LikelyCopy>) {
 fn History.report_match(
   edit self,
   sighting: Sighting,
-  take reasons: List<Reason>,
+  take entry: Report,
   results: Results,
   now: Moment,
 ) {
   proved require @has_followed(results), not @seen.has_id(sighting.id)
-  proved require results.sightings.has(sighting)
+  proved require results.sightings.has(sighting), entry.record == sighting.record
   spec before = old @reports.size
 
-  claim @reports
-    == old @reports + [Report { record: sighting.record, at: now, reasons: old reasons }]
+  claim @reports == old @reports + [old entry]
   claim @seen.report_with_id(sighting.id) == before and @remembers_all(old self)
   claim every earlier in 0..before { @seen.agrees_on(earlier, old @seen) }
   claim @has_only_learned_from(results, old self, now) and @keeps_traces(old self)
   claim @has_followed(results) and @unsent == old @unsent and @revision == old @revision
 
   report = @reports.size
-  learned = @add_report(sighting, reasons, now)
+  learned = @add_report(sighting, entry)
   var pending = Heap<Size>()
   queue(edit pending, @seen.newly_matching(report, sighting, learned, results))
   prove @remembers_all(old self)
@@ -689,21 +697,15 @@ fn queue(edit pending: Heap<Size>, positions: [Size]) {
 
 fn is_earlier(at: Size, other: Size) -> Bool { at < other }
 
-fn History.add_report(
-  edit self,
-  sighting: Sighting,
-  take reasons: List<Reason>,
-  now: Moment,
-) -> Learned {
-  proved require not @seen.has_id(sighting.id)
+fn History.add_report(edit self, sighting: Sighting, take entry: Report) -> Learned {
+  proved require not @seen.has_id(sighting.id), entry.record == sighting.record
 
-  claim @reports
-    == old @reports + [Report { record: sighting.record, at: now, reasons: old reasons }]
+  claim @reports == old @reports + [old entry]
   claim @repeats == old @repeats and @keeps_traces(old self)
   claim @seen.has_added(sighting, old @reports.size, old @seen) and result.details
 
   learned = @seen.add(sighting, @reports.size)
-  @reports.push(Report { record: sighting.record, at: now, reasons })
+  @reports.push(entry)
   learned
 }
 

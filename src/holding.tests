@@ -213,3 +213,40 @@ test "of two forms with one id, the fuller is listed, and one that's news isn't 
   news = Record { ..index, date: Date { year: 1844 } }
   expect app.run([dated, news]) == [news] and app.listed() == []
 }
+
+fn App.marks(self) -> List<Record?> { @told.map(report => report.fuller_copy_of) }
+
+test "fuller copies are reported and marked, and the log keeps the mark" {
+  leeds = Record { ..register, id: "2", date: autumn, place: "Leeds, Yorkshire" }
+  var app = having_reported(index)
+  expect app.run([index, leeds, register]) == [register, leeds] and app.marks() == [index, index]
+
+  text = "William Hale, baptism, 1843-03-12, St Mary, Whitby, Yorkshire (parish 1): "
+    + "not seen before, surname matches Hale; "
+    + "may be a fuller copy of William Hale, baptism, 1843, Yorkshire (index 5)"
+  expect "{app.told[0]}" == text
+  app.restart()
+  expect "{app.history.reports[1]}" == text
+}
+
+test "a mark names the first such record, and there's none with likely copies off" {
+  is_on = each(true, false)
+  var app = having_reported(index)
+  expect app.run([transcript]) == [transcript]
+  app.search.holds_back_copies = is_on
+  expect app.run([register]) == [register]
+    and app.told[0].fuller_copy_of == if is_on { index } else { none }
+}
+
+test "a record isn't marked if the earlier one has a year of birth that it lacks" {
+  earlier = Record { ..index, birth_year: 1842 }
+  var app = having_reported(earlier)
+  birth_year = each(none, some(1840), some(1841), some(1843), some(1844))
+  expect app.run([Record { ..register, birth_year }]).size == 1
+  expect app.told[0].fuller_copy_of == if birth_year is some(1841 | 1843) { earlier } else { none }
+}
+
+test "a record isn't marked as a fuller copy of a repeat" {
+  var app = having_reported(Record { ..index, place: "Ontario" })
+  expect app.run([index]) == [] and app.run([register]) == [register] and app.marks() == [none]
+}
