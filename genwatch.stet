@@ -10,7 +10,7 @@ import ./src/history
 import ./src/marks { id_mark }
 import ./src/names
 import ./src/records
-import ./src/reporting { Answer, report_news }
+import ./src/reporting { Answer, release_copy, report_news }
 import ./src/schedule { time_until_due }
 import ./src/searches
 import ./src/variants { check_variants }
@@ -37,6 +37,7 @@ pub type Delivery = reporting.Delivery
 pub type Saving = reporting.Saving
 pub type Outcome = reporting.Outcome
 pub type QueryFailure = reporting.QueryFailure
+pub type ReleaseError = reporting.ReleaseError
 pub type Interval = schedule.Interval
 
 // The app provides this, and calls it from its queries, so the app chooses every host.
@@ -121,6 +122,23 @@ pub fn Watcher.remove(edit self, name: Str) -> History? {
 }
 
 pub fn Watcher.history(self, name: Str) -> read History? { @entries[try @position(name)].history }
+
+// Overrules a guess in a search's `likely_copies`, so that the next run that finds the record
+// reports it. This saves the history, and changes nothing if it fails.
+pub fn Watcher.release(edit self, name: Str, archive: Str, id: Str) fails ReleaseError
+    uses Clock, tasks {
+  edit entry = @entries[@position(name) else fail :unknown_search]
+
+  // A stop mustn't prevent the save that undoes one whose fate isn't known.
+  as_cleanup(
+    () => release_copy(
+      edit entry.history,
+      :id(archive, id),
+      Clock.now(),
+      history => tasks.limit_waits(entry.watch.timeout, () => entry.watch.save(history)),
+    )
+  )
+}
 
 fn Watcher.position(self, name: Str) -> Int? {
   @entries.find_where(entry => entry.watch.search.name == name)

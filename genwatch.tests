@@ -645,3 +645,79 @@ test "a copy of a report that bounced is reported, and the original then comes a
   expect log.map(report => report.record) == [transcript, register]
   expect log.map(report => report.fuller_copy_of) == [none, transcript]
 }
+
+fn Watcher.list_transcript(edit self) {
+  Archive.script("parish.example", [:records([register, transcript])])
+  @add(holding_back([parish()]), History())
+  expect @run_due().map(run => run.new_likely_copies) == [1]
+}
+
+fn saved_copies() -> List<Record> {
+  History.from_json(Shelf.saved).likely_copies.map(held => held.record)
+}
+
+test "a release is saved at once, and the next run reports the copy with no mark" {
+  with_watcher(watcher => {
+    watcher.list_transcript()
+    before = copy watcher.history("Hales")
+    expect watcher.release("Hales", "county", "7") fails :not_listed
+    expect watcher.release("Hales", "parish", each("1", "9", "")) fails :not_listed
+    expect watcher.release("Wards", "county", "9") fails :unknown_search
+    expect watcher.history("Hales") == before
+
+    for _ in 0..2 { Shelf.put.answer_next(:failed) }
+    expect watcher.release("Hales", "county", "9") fails :not_saved("no reply")
+    expect watcher.history("Hales")?.likely_copies == before?.likely_copies
+
+    watcher.release("Hales", "county", "9")
+    expect watcher.release("Hales", "county", "9") fails :not_listed
+  })
+
+  expect saved_copies() == []
+  with_watcher(watcher => {
+    watcher.add(holding_back([parish()]), History.from_json(Shelf.saved))
+    expect watcher.run_due() == []
+    expect watcher.run_for(49h).map(run => "{run}")
+      == ["Hales: reported 1 record", "Hales: nothing new"]
+  })
+
+  expect "{History.from_json(Shelf.saved).reports[1]}"
+    == "Wm Hail, baptism, 1843-03-12, Whitby, Yorks (county 9): not seen before, surname matches Hale"
+}
+
+test "a release whose save seemed to fail is undone, even if that save lands" {
+  with_watcher(watcher => {
+    watcher.list_transcript()
+    Shelf.next_save = each(:lost, :reply_lost, :lands_late)
+    expect watcher.release("Hales", "county", "9") fails :not_saved(_)
+    if Shelf.on_its_way is some(history) { _ = Shelf.put("Hales", copy history) }
+    expect saved_copies() == [transcript] and History.from_json(Shelf.saved).released == []
+    expect watcher.run_for(25h).map(run => "{run}") == ["Hales: nothing new"]
+  })
+}
+
+test "each of a release's saves is given up at the watch's time limit" {
+  with_watcher(watcher => {
+    watcher.list_transcript()
+    kept = watcher.remove("Hales") else panic("it was added")
+    save: later fn(History) -> Saving = _ => if tasks.sleep(1h) is :woke {
+      :saved
+    } else {
+      :not_saved("too slow")
+    }
+
+    watcher.add(Watch { ..holding_back([parish()]), save, timeout: 20s }, kept)
+    start = Clock.now()
+    expect watcher.release("Hales", "county", "9") fails :not_saved("too slow")
+    expect seconds_since(start) == 40
+  })
+}
+
+test "each refused release is explained" {
+  errors: List<ReleaseError> = [:unknown_search, :not_listed, :not_saved("full")]
+  expect errors.map(error => "{error}") == [
+    "no search with that name is being watched",
+    "the record isn't listed as a likely copy",
+    "the release wasn't saved: full",
+  ]
+}

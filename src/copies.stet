@@ -2,6 +2,7 @@
 
 import time { Year }
 import ./history { Repeat, Report }
+import ./marks { Mark, id_mark }
 import ./names { name_key }
 import ./records { Date, Event, Record }
 import ./searches { Keys, given_name_keys, is_among, place_keys }
@@ -171,11 +172,17 @@ internal fn Originals.first_original(
 }
 
 // Returns the first report whose own record would be a likely copy of this one.
-internal fn Originals.first_vaguer(self, wording: Wording, variants: Variants) -> Size? {
+internal fn Originals.first_vaguer(
+  self,
+  wording: Wording,
+  released: Set<Mark>,
+  variants: Variants,
+) -> Size? {
   @first_report(wording, variants, form => {
     not form.is_repeat
       and knows_year_of(wording.record, form.wording.record)
       and form.wording.agrees_with(wording, variants)
+      and not released.has(id_mark(form.wording.record))
   })
 }
 

@@ -46,6 +46,8 @@ pub type History {
   pub readonly repeats: List<Repeat> = [],
   // These aren't seen, and nothing is learned from them. Each id is listed once.
   pub readonly likely_copies: List<LikelyCopy> = [],
+  // The copies that the user has released. Their ids are never likely copies again.
+  pub readonly released: List<Record> = [],
   // The records of notices that failed. They aren't seen, and are only kept for what they tie
   // together, since an archive may correct one before its notice is tried again.
   internal readonly unsent: List<Sighting> = [],
@@ -114,6 +116,7 @@ data SavedHistory {
   reports: List<Report>,
   repeats: List<Repeat>,
   likely_copies: List<LikelyCopy> = [],
+  released: List<Record> = [],
   unsent: List<Record> = [],
   answered_at: Moment?,
   revision: Moment,
@@ -128,7 +131,8 @@ pub proof fn history_reads_back(history: History, record: Record) {
   spec restored = History.from_json(history.to_json())
 
   claim restored.reports == history.reports and restored.repeats == history.repeats
-  claim restored.unsent == history.unsent and restored.likely_copies == history.likely_copies
+  claim restored.likely_copies == history.likely_copies and restored.released == history.released
+  claim restored.unsent == history.unsent
   claim restored.answered_at == history.answered_at and restored.revision == history.revision
   claim restored.has_seen(record) == history.has_seen(record)
 }
@@ -138,6 +142,7 @@ pub fn History.to_json(self) -> Text {
     reports: @reports,
     repeats: @repeats,
     likely_copies: @likely_copies,
+    released: @released,
     unsent: @unsent.map(sighting => sighting.record),
     answered_at: @answered_at,
     revision: @revision,
@@ -147,7 +152,7 @@ pub fn History.to_json(self) -> Text {
 // Fails if the text is damaged. Don't carry on with an empty history then, or every record will be
 // reported again.
 pub fn History.from_json(text: [u8]) -> History fails json.Error {
-  SavedHistory { reports, repeats, likely_copies, unsent, answered_at, revision } =
+  SavedHistory { reports, repeats, likely_copies, released, unsent, answered_at, revision } =
     json.decode_saved<SavedHistory>(text)
   var seen = Seen()
   for at, report in reports { _ = seen.add(Sighting(report.record), at) }
@@ -156,6 +161,7 @@ pub fn History.from_json(text: [u8]) -> History fails json.Error {
     reports,
     repeats,
     likely_copies,
+    released,
     unsent: unsent.map(Sighting.new),
     answered_at,
     revision,
@@ -371,10 +377,12 @@ internal proof fn chain_is_seen(history: History, results: Results, chain: [Sigh
 
 internal fn History.note_answer(edit self, now: Moment) {
   @answered_at = now
-  @revision = max(@revision + 1ms, now)
+  @start_revision(now)
 }
 
-// Marks a run's second save as newer than its first. The step is as small as it can be, so that the
+internal fn History.start_revision(edit self, now: Moment) { @revision = max(@revision + 1ms, now) }
+
+// Marks a second save as newer than the first. The step is as small as it can be, so that the
 // revision doesn't get ahead of the clock.
 internal fn History.raise_revision(edit self) { @revision += 1us }
 
@@ -446,6 +454,7 @@ internal fn History.log_new_matches(
   }
 
   variants = Variants(search.variants)
+  released = Set.of(@released.map(id_mark))
   var originals = Originals(), guesses = Map<Mark, LikelyCopy>()
   order = @new_results(search, results)
   for count, at in order {
@@ -473,7 +482,7 @@ internal fn History.log_new_matches(
     reasons = search.reasons_with(sighting.record, variants) else continue
 
     var entry = Report { record: sighting.record, at: now, reasons }
-    if search.holds_back_copies {
+    if search.holds_back_copies and not released.has(sighting.id) {
       originals.catch_up(@reports, @repeats, variants)
       wording = Wording(sighting.record)
       if originals.first_original(wording, @seen, variants) is some(report) {
@@ -486,7 +495,7 @@ internal fn History.log_new_matches(
         continue
       }
 
-      if originals.first_vaguer(wording, variants) is some(earlier) {
+      if originals.first_vaguer(wording, released, variants) is some(earlier) {
         entry.fuller_copy_of = @reports[earlier].record
       }
     }
@@ -520,6 +529,11 @@ internal fn History.list_copies(edit self, guesses: Map<Mark, LikelyCopy>) {
 
   listed.retain((id, _) => not @seen.has_id(id))
   @likely_copies = listed.values()
+}
+
+// Takes the copy at this position off the list for good.
+internal fn History.release(edit self, at: Size) {
+  @released.push(@likely_copies.remove(at).record)
 }
 
 // Logs a new match, and makes a repeat of each result that it leads to.

@@ -3,8 +3,9 @@
 import json
 import ./hales { hales, index, register, transcript }
 import ./history { History, LikelyCopy, Report }
+import ./marks { id_mark }
 import ./records { Date, Record }
-import ./reporting { Delivery, report_news }
+import ./reporting { Delivery, release_copy, report_news }
 import ./searches { Search }
 
 const autumn = Date { year: 1843, month: 9, day: 1 }
@@ -249,4 +250,37 @@ test "a record isn't marked if the earlier one has a year of birth that it lacks
 test "a record isn't marked as a fuller copy of a repeat" {
   var app = having_reported(Record { ..index, place: "Ontario" })
   expect app.run([index]) == [] and app.run([register]) == [register] and app.marks() == [none]
+}
+
+fn App.release(edit self, record: Record) {
+  release_copy(edit @history, id_mark(record), hour(@runs), _ => :saved)
+}
+
+test "a released copy isn't marked as a fuller one, or held back after its notice bounces" {
+  var app = having_reported(index)
+  twin = Record { ..index, id: "6", given_names: "Wm" }
+  expect app.run([twin]) == []
+  app.release(twin)
+  expect app.run([twin], :not_delivered("bounced")) == [twin]
+  app.restart()
+  expect app.run([twin]) == [twin] and app.marks() == [none] and app.listed() == []
+}
+
+test "no record is marked as a fuller copy of one that was released" {
+  var app = having_reported(register)
+  expect app.run([index]) == []
+  app.release(index)
+  leeds = Record { ..register, id: "2", place: "Leeds, Yorkshire" }
+  expect app.run([index]) == [index] and app.run([leeds]) == [leeds] and app.marks() == [none]
+}
+
+test "a listed copy leaves the list as a repeat of one that's released, and is never told too" {
+  twin = Record { ..transcript, id: "10" }
+  var app = App {}
+  expect app.run([register, twin, transcript]) == [register]
+  app.release(transcript)
+  is_released = each(false, true)
+  if is_released { app.release(twin) }
+  expect app.run([twin, transcript]) == if is_released { [twin] } else { [transcript] }
+  expect app.listed() == [] and app.run([twin, transcript]) == []
 }

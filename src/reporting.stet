@@ -1,7 +1,8 @@
 // Turns the answers to one run of a search into at most one notice, and a change to its history.
+// A release of a likely copy is saved here too.
 
 import ./history { History, Report, chain_is_seen, is_all_new, is_chain, is_fresh }
-import ./marks { Results, Sighting }
+import ./marks { Mark, Results, Sighting, id_mark }
 import ./records { Record }
 import ./searches { Search, satisfies }
 
@@ -256,6 +257,35 @@ pub fn report_news(
   history.raise_revision()
   prove history.revision >= revision + 1us
   if store(history, save) is :not_saved(why) { :not_saved(why) } else { outcome }
+}
+
+pub type ReleaseError = unknown_search | not_listed | not_saved(Text)
+
+ReleaseError is Shown {
+  fn text(self) -> Text {
+    match self {
+      :unknown_search => "no search with that name is being watched"
+      :not_listed => "the record isn't listed as a likely copy"
+      :not_saved(why) => "the release wasn't saved: {why}"
+    }
+  }
+}
+
+// Releases the likely copy that has the id, if that can be saved.
+pub fn release_copy(edit history: History, id: Mark, now: Moment, save: fn(History) -> Saving)
+    fails ReleaseError {
+  at = history.likely_copies.find_where(held => id_mark(held.record) == id) else fail :not_listed
+  history.start_revision(now)
+  var proposed = history
+  proposed.release(at)
+  if store(proposed, save) is :not_saved(why) {
+    // It may have landed all the same, and a restart would then find the copy released.
+    history.raise_revision()
+    _ = store(history, save)
+    fail :not_saved(why)
+  }
+
+  history = proposed
 }
 
 spec fn confirmed(report: Report) -> Report { Report { ..report, is_confirmed: true } }
