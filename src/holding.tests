@@ -284,3 +284,24 @@ test "a listed copy leaves the list as a repeat of one that's released, and is n
   expect app.run([twin, transcript]) == if is_released { [twin] } else { [transcript] }
   expect app.listed() == [] and app.run([twin, transcript]) == []
 }
+
+test "100,000 baptisms with a likely copy of each take seconds" {
+  set_time_limit(120s)
+  originals = List.filled_by(100_000, at => Record {
+    ..register,
+    id: "{at}",
+    given_names: "William {at % 20}",
+    date: Date { year: 1600 + at / 20 % 300, month: 3, day: 1 + at / 6_000 },
+  })
+
+  copies = originals.map(original => Record {
+    ..transcript,
+    id: original.id,
+    given_names: original.given_names.replace("William", "Wm"),
+    date: original.date,
+  })
+
+  var app = App {}
+  expect app.run(copies + originals) == originals and app.listed() == copies
+  expect app.history.likely_copies.all(held => held.record.id == originals[held.report].id)
+}
