@@ -5,12 +5,17 @@ import ./history { Repeat, Report }
 import ./marks { Mark, id_mark }
 import ./names { name_key }
 import ./records { Date, Event, Record }
-import ./searches { Keys, given_name_keys, is_among, place_keys }
+import ./searches { Keys, Search, given_name_keys, is_among, place_keys }
 import ./seen { Seen, are_close }
 import ./variants { Variants }
 
 // The record says no more than the original, leaving aside their years of birth.
-internal spec fn agrees(record: Record, original: Record, variants: Variants) -> Bool {
+internal spec fn agrees(record: Record, original: Record, search: Search) -> Bool {
+  opaque
+  agrees_given(record, original, Variants(search.variants))
+}
+
+spec fn agrees_given(record: Record, original: Record, variants: Variants) -> Bool {
   opaque
   record.event == original.event
     and not name_key(record.given_names).is_empty()
@@ -61,7 +66,7 @@ fn name_parts(record: Record) -> List<Text> {
 }
 
 fn Wording.agrees_with(self, original: Wording, variants: Variants) -> Bool {
-  claim result == agrees(@record, original.record, variants)
+  claim result == agrees_given(@record, original.record, variants)
 
   date = @record.date else return false
   exact = original.record.date else return false
@@ -116,6 +121,44 @@ type Name = full(Text) | parts(List<Text>)
 
 internal fn Originals.new() -> Originals { Originals {} }
 
+// Each form is the record of its report, or of one of that report's repeats.
+internal spec fn Originals.is_from(self, reports: [Report], repeats: [Repeat]) -> Bool {
+  every form in @forms {
+    form.report < reports.size
+      and if form.is_repeat {
+        any repeat in repeats {
+          repeat.report == form.report and repeat.record == form.wording.record
+        }
+      } else {
+        reports[form.report].record == form.wording.record
+      }
+  }
+}
+
+internal spec fn Originals.has_original(
+  self,
+  record: Record,
+  report: Int,
+  variants: Variants,
+) -> Bool {
+  any form in @forms {
+    form.report == report and agrees_given(record, form.wording.record, variants)
+  }
+}
+
+internal spec fn Originals.has_vaguer(
+  self,
+  record: Record,
+  report: Int,
+  variants: Variants,
+) -> Bool {
+  any form in @forms {
+    form.report == report
+      and not form.is_repeat
+      and agrees_given(form.wording.record, record, variants)
+  }
+}
+
 // Two records that agree share one of these.
 fn Wording.headings(self, variants: Variants) -> List<Heading> {
   date = @record.date else return []
@@ -130,11 +173,20 @@ internal fn Originals.catch_up(
   repeats: [Repeat],
   variants: Variants,
 ) {
+  proved require @is_from(reports, repeats),
+    every repeat in repeats { repeat.report < reports.size }
+
+  claim @is_from(reports, repeats)
+
   for at in @report_count..reports.size {
+    invariant @is_from(reports, repeats)
+
     @file(Form { wording: Wording(reports[at].record), report: at, is_repeat: false }, variants)
   }
 
   for repeat in repeats[@repeat_count..] {
+    invariant @is_from(reports, repeats)
+
     @file(
       Form { wording: Wording(repeat.record), report: repeat.report, is_repeat: true },
       variants,
@@ -146,6 +198,8 @@ internal fn Originals.catch_up(
 }
 
 fn Originals.file(edit self, take form: Form, variants: Variants) {
+  claim @forms == old @forms + [old form]
+
   for heading in form.wording.headings(variants) {
     @by_heading.get_or_insert(heading, []).push(@forms.size)
   }
@@ -160,6 +214,13 @@ internal fn Originals.first_original(
   seen: Seen,
   variants: Variants,
 ) -> Size? {
+  claim if result is some(report) {
+    @has_original(wording.record, report, variants)
+      and if wording.record.birth_year is some(year) {
+        any known: Year { seen.has_year(report, known) and are_close(year, known) }
+      }
+  }
+
   @first_report(wording, variants, form => {
     fits = if wording.record.birth_year is some(year) {
       seen.has_close_year(form.report, year)
@@ -178,6 +239,8 @@ internal fn Originals.first_vaguer(
   released: Set<Mark>,
   variants: Variants,
 ) -> Size? {
+  claim if result is some(report) { @has_vaguer(wording.record, report, variants) }
+
   @first_report(wording, variants, form => {
     not form.is_repeat
       and knows_year_of(wording.record, form.wording.record)
@@ -199,6 +262,10 @@ fn Originals.first_report(
   variants: Variants,
   is_wanted: pure fn(Form) -> Bool,
 ) -> Size? {
+  claim if result is some(report) {
+    any form in @forms { form.report == report and is_wanted(form) }
+  }
+
   var first: Size? = none
   for heading in wording.headings(variants) {
     for at in @by_heading.get(heading) else continue {

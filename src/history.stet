@@ -1,8 +1,10 @@
 // What one saved search has reported, and the seen set that keeps it from doing so twice.
 
+part listing
+
 import json { Json }
 import time { Year }
-import ./copies { Originals, Wording, vagueness }
+import ./copies { Originals, Wording, agrees, vagueness }
 import ./marks { Mark, Results, Sighting, details_mark, has_mark, id_mark }
 import ./records { Record }
 import ./searches { Reason, Search, explains, satisfies }
@@ -206,6 +208,8 @@ internal spec fn History.is_surely_seen(self, record: Record) -> Bool {
 }
 
 internal spec fn History.has_id_of(self, sighting: Sighting) -> Bool { @seen.has_id(sighting.id) }
+
+internal spec fn History.knows_id_of(self, record: Record) -> Bool { @seen.has_id(id_mark(record)) }
 
 // A report or a repeat has the mark.
 spec fn History.is_listed(self, mark: Mark) -> Bool {
@@ -423,6 +427,8 @@ internal spec fn History.only_adds_repeats(
     and @unsent == earlier.unsent
     and @revision == earlier.revision
     and @answered_at == earlier.answered_at
+    and @likely_copies == earlier.likely_copies
+    and @released == earlier.released
     and @remembers_all(earlier)
     and @has_only_learned_from(results, earlier, now)
     and @keeps_traces(earlier)
@@ -449,9 +455,12 @@ internal fn History.log_new_matches(
   claim if @reports.size == before { identical(self, old self) }
   claim @has_only_learned_from(results, old self, now) and @keeps_traces(old self)
   claim @has_followed(results)
-  claim every sighting in results.sightings[..results.found_count] {
-    if satisfies(sighting.record, search) { @knows_all_of(sighting.record) }
-  }
+  claim @likely_copies == old @likely_copies
+    and @extends(old self)
+    and @only_repeats_from(before, old self)
+  claim every at in before..@reports.size { @is_marked_fairly(at, search) }
+  claim @has_guessed_fairly(result, search, results)
+  claim @has_judged_all(result, search, results)
 
   variants = Variants(search.variants)
   released = Set.of(@released.map(id_mark))
@@ -472,8 +481,16 @@ internal fn History.log_new_matches(
     invariant every done in order[..count] {
       if satisfies(results.sightings[done].record, search) {
         @seen.has_id(results.sightings[done].id)
+          or @has_guessed(results.sightings[done], guesses, search)
       }
     }
+
+    invariant @likely_copies == old @likely_copies
+      and @extends(old self)
+      and @only_repeats_from(before, old self)
+    invariant originals.is_from(@reports, @repeats)
+      and @has_guessed_fairly(guesses, search, results)
+    invariant every added in before..@reports.size { @is_marked_fairly(added, search) }
 
     sighting = results.sightings[at]
 
@@ -486,6 +503,7 @@ internal fn History.log_new_matches(
       originals.catch_up(@reports, @repeats, variants)
       wording = Wording(sighting.record)
       if originals.first_original(wording, @seen, variants) is some(report) {
+        prove @is_likely_copy(sighting.record, report, search)
         _ = guesses.get_or_insert(sighting.id, LikelyCopy {
           record: sighting.record,
           at: now,
@@ -500,7 +518,9 @@ internal fn History.log_new_matches(
       }
     }
 
+    spec unreported = self
     @report_match(sighting, entry, results, now)
+    proof copies_stay(unreported, self, search)
   }
 
   guesses
@@ -509,6 +529,11 @@ internal fn History.log_new_matches(
 // Returns the positions of the records that were found with a new id, in the order that they're
 // taken. Only this is sorted, and not the results, since repeats are learned in the answers' order.
 fn History.new_results(self, search: Search, results: Results) -> List<Size> {
+  claim every at in result { at < results.found_count }
+  claim every at in 0..results.found_count {
+    @seen.has_id(results.sightings[at].id) or result.has(at)
+  }
+
   var order = List<Size>()
   for at, sighting in results.sightings[..results.found_count] {
     if not @seen.has_id(sighting.id) { order.push(at) }
@@ -516,24 +541,6 @@ fn History.new_results(self, search: Search, results: Results) -> List<Size> {
 
   if search.holds_back_copies { order.sort_by(at => vagueness(results.sightings[at].record)) }
   order
-}
-
-// Lists each guess whose report is in this log, and drops the copies that have become reports or
-// repeats.
-internal fn History.list_copies(edit self, guesses: Map<Mark, LikelyCopy>) {
-  var listed = Map.of(@likely_copies, held => (id_mark(held.record), copy held))
-  for id, guess in guesses {
-    if guess.report >= @reports.size { continue }
-    listed[id] = LikelyCopy { ..guess, at: listed.get(id)?.at else guess.at }
-  }
-
-  listed.retain((id, _) => not @seen.has_id(id))
-  @likely_copies = listed.values()
-}
-
-// Takes the copy at this position off the list for good.
-internal fn History.release(edit self, at: Size) {
-  @released.push(@likely_copies.remove(at).record)
 }
 
 // Logs a new match, and makes a repeat of each result that it leads to.
@@ -550,6 +557,9 @@ fn History.report_match(
 
   claim @reports == old @reports + [old entry]
   claim @seen.report_with_id(sighting.id) == before and @remembers_all(old self)
+  claim @likely_copies == old @likely_copies
+    and @extends(old self)
+    and @only_repeats_from(before, old self)
   claim every earlier in 0..before { @seen.agrees_on(earlier, old @seen) }
   claim @has_only_learned_from(results, old self, now) and @keeps_traces(old self)
   claim @has_followed(results) and @unsent == old @unsent and @revision == old @revision
@@ -633,9 +643,17 @@ fn History.follow(edit self, edit pending: Heap<Size>, results: Results, now: Mo
     if (old self).is_settled(report, results) { @seen.agrees_on(report, old @seen) }
   }
 
+  claim every repeat in @repeats[old @repeats.size..] {
+    not (old self).is_settled(repeat.report, results)
+  }
+
   while pending.pop(is_earlier) is some(at) {
     invariant @only_adds_repeats(results, old self, now)
     invariant @has_followed_ids(results) and @has_queued(results, pending)
+    invariant every repeat in @repeats[old @repeats.size..] {
+      not (old self).is_settled(repeat.report, results)
+    }
+
     invariant every report in 0..@reports.size {
       if (old self).is_settled(report, results) { @seen.agrees_on(report, old @seen) }
     }
@@ -648,6 +666,11 @@ fn History.follow(edit self, edit pending: Heap<Size>, results: Results, now: Mo
     @learn(sighting, report, edit pending, results, now)
     @follow_id(sighting.id, report, edit pending, results, now)
   }
+}
+
+// Each repeat that's been added belongs to the report.
+spec fn History.only_repeats(self, report: Int, earlier: History) -> Bool {
+  every at in earlier.repeats.size..@repeats.size { @repeats[at].report == report }
 }
 
 // Learns from every result with an id that has just been given to `report`.
@@ -666,10 +689,11 @@ fn History.follow_id(
 
   claim @only_adds_repeats(results, old self, now) and @has_queued(results, pending)
   claim every other in 0..@reports.size { other == report or @seen.agrees_on(other, old @seen) }
-  claim @has_followed_ids(results)
+  claim @has_followed_ids(results) and @only_repeats(report, old self)
 
   for count, at in results.positions[id] {
     invariant @only_adds_repeats(results, old self, now) and @has_queued(results, pending)
+    invariant @only_repeats(report, old self)
     invariant every other in 0..@reports.size {
       other == report or @seen.agrees_on(other, old @seen)
     }
@@ -696,7 +720,7 @@ fn History.learn(
   proved require @can_repeat(sighting, report), results.has(sighting.record)
 
   claim @only_adds_repeats(results, old self, now)
-  claim @keeps_queued(results, pending, old self, old pending)
+  claim @keeps_queued(results, pending, old self, old pending) and @only_repeats(report, old self)
   claim @seen.has_added(sighting, report, old @seen)
 
   learned = @add_repeat(sighting, report, now)
@@ -738,6 +762,7 @@ fn History.add_repeat(edit self, sighting: Sighting, report: Size, now: Moment) 
     or (@repeats.size == old @repeats.size + 1
       and @repeats[..old @repeats.size] == old @repeats
       and @repeats[old @repeats.size].record == sighting.record
+      and @repeats[old @repeats.size].report == report
       and @repeats[old @repeats.size].at == now)
 
   learned = @seen.add(sighting, report)

@@ -1,7 +1,10 @@
 // Turns the answers to one run of a search into at most one notice, and a change to its history.
 // A release of a likely copy is saved here too.
 
-import ./history { History, Report, chain_is_seen, is_all_new, is_chain, is_fresh }
+import ./history {
+  History, Report, chain_is_seen, listing_is_fair, matches_are_held, copies_stay, is_all_new,
+  is_chain, is_fresh,
+}
 import ./marks { Mark, Results, Sighting, id_mark }
 import ./records { Record }
 import ./searches { Search, satisfies }
@@ -60,6 +63,7 @@ pub fn report_news(
   spec logged = old history.reports
   spec known = old history.repeats
   spec unsent = old history.unsent
+  spec listed = old history.likely_copies
 
   claim if answers.all(answer => answer is :lost(_)) {
     identical(history, old history) and send never called and store never called
@@ -137,9 +141,13 @@ pub fn report_news(
     if was_found(record, answers) and history.has_seen(record) { history.knows_all_of(record) }
   }
 
-  // A match's id, spelling and year are remembered together, however often its notice fails.
+  // A match's id, spelling and year are remembered together, however often its notice fails, unless
+  // it was held back on a guess.
   claim every record: Record {
-    if was_found(record, answers) and satisfies(record, search) { history.remembers_tie(record) }
+    if was_found(record, answers) and satisfies(record, search) {
+      history.remembers_tie(record)
+        or any store(stored, _) returned _ { stored.holds_back(record, search) }
+    }
   }
 
   claim every kept in unsent { history.remembers_tie(kept.record) }
@@ -147,8 +155,33 @@ pub fn report_news(
   // No match is missed. A record that's been seen is in the log, or leads back to one that is.
   claim if result is :reported(_) | :nothing_new | :unconfirmed(_) {
     every record: Record {
-      if was_found(record, answers) and satisfies(record, search) { history.has_seen(record) }
+      if was_found(record, answers) and satisfies(record, search) {
+        history.has_seen(record) or history.holds_back(record, search)
+      }
     }
+  }
+
+  // A copy is only listed if it says no more than is known for a report that stays in the log.
+  claim every held in history.likely_copies {
+    listed.has(held)
+      or (was_found(held.record, answers)
+        and satisfies(held.record, search)
+        and history.is_likely_copy(held.record, held.report, search))
+  }
+
+  // It leaves the list just when its id becomes that of a report or a repeat.
+  claim every held in listed {
+    history.knows_id_of(held.record) or history.lists_copy(id_mark(held.record))
+  }
+
+  claim if result is not :no_answer {
+    every held in history.likely_copies { not history.knows_id_of(held.record) }
+  }
+
+  claim history.released == old history.released
+  claim before send(_, _) {
+    last store(stored, _) returned :saved
+      and every at in logged.size..stored.reports.size { stored.is_marked_fairly(at, search) }
   }
 
   // So a notice that wasn't delivered is made again when its records are next found.
@@ -209,15 +242,39 @@ pub fn report_news(
   first = history.reports.size
   var proposed = history
   guesses = proposed.log_new_matches(search, results, now)
+  spec judged = proposed
   proposed.tidy_unsent()
   proposed.list_copies(guesses)
 
   // The copies of earlier reports are listed even if the notice fails.
   history.list_copies(guesses)
+  proof listing_is_fair(proposed, judged, guesses, search, results)
+  proof listing_is_fair(history, judged, guesses, search, results)
+  proof matches_are_held(proposed, judged, guesses, search, results)
   spec revision = history.revision
   prove proposed.revision == revision
   prove every at, kept in unsent { results.sightings[results.found_count + at] == kept }
   prove every kept in unsent { proposed.remembers_tie(kept.record) }
+  prove every at in first..proposed.reports.size { proposed.is_marked_fairly(at, search) }
+  prove every record: Record {
+    if was_found(record, answers) and satisfies(record, search) {
+      proposed.knows_all_of(record) or proposed.holds_back(record, search)
+    }
+  }
+
+  prove every held in proposed.likely_copies {
+    listed.has(held)
+      or (was_found(held.record, answers)
+        and satisfies(held.record, search)
+        and proposed.is_likely_copy(held.record, held.report, search))
+  }
+
+  prove every held in history.likely_copies {
+    listed.has(held)
+      or (was_found(held.record, answers)
+        and satisfies(held.record, search)
+        and history.is_likely_copy(held.record, held.report, search))
+  }
 
   if store(proposed, save) is :not_saved(why) {
     history.keep_unsent(results, proposed)
@@ -239,7 +296,9 @@ pub fn report_news(
   notice = Notice { search, reports: proposed.reports[first..] }
   outcome: Outcome = match send(notice, notify) {
     :delivered => {
+      spec unconfirmed = proposed
       proposed.confirm_from(first)
+      proof copies_stay(unconfirmed, proposed, search)
       history = proposed
       :reported(notice.reports.size)
     }
@@ -274,6 +333,23 @@ ReleaseError is Shown {
 // Releases the likely copy that has the id, if that can be saved.
 pub fn release_copy(edit history: History, id: Mark, now: Moment, save: fn(History) -> Saving)
     fails ReleaseError {
+  claim (fails :not_listed) == not (old history).lists_copy(id)
+  claim if fails { history.is_unchanged_from(old history) }
+  claim if fails :not_saved(_) {
+    store returned :not_saved(_) and last store(stored, _) returned _ and identical(stored, history)
+  }
+
+  claim if succeeds {
+    history.has_released(id, old history)
+      and last store(stored, _) returned :saved
+      and identical(stored, history)
+  }
+
+  claim before store(stored, _) {
+    stored.revision >= max(old history.revision + 1ms, now)
+      and every store(earlier, _) returned _ { stored.revision >= earlier.revision + 1us }
+  }
+
   at = history.likely_copies.find_where(held => id_mark(held.record) == id) else fail :not_listed
   history.start_revision(now)
   var proposed = history

@@ -57,7 +57,11 @@ Reason is Shown {
 
 pub spec fn satisfies(record: Record, search: Search) -> Bool {
   opaque
-  variants = Variants(search.variants)
+  satisfies_with(record, search, Variants(search.variants))
+}
+
+spec fn satisfies_with(record: Record, search: Search, variants: Variants) -> Bool {
+  opaque
   is_listed(surname_keys(record, variants), search.surnames, variants)
     and is_listed(given_name_keys(record), search.given_names, variants)
     and is_listed(place_keys(record), search.places, variants)
@@ -93,7 +97,17 @@ spec fn is_made_of(key: [u8], parts: [Text], variants: Variants) -> Bool {
 // Each reason is true of the record and was asked for, and each filter that's set has a reason.
 pub spec fn explains(reasons: [Reason], record: Record, search: Search) -> Bool {
   opaque
-  reasons.all(reason => is_true_of(reason, record, search))
+  explains_with(reasons, record, search, Variants(search.variants))
+}
+
+spec fn explains_with(
+  reasons: [Reason],
+  record: Record,
+  search: Search,
+  variants: Variants,
+) -> Bool {
+  opaque
+  reasons.all(reason => is_true_of(reason, record, search, variants))
     and (search.surnames.is_empty() or reasons.any(reason => reason is :surname(_)))
     and (search.given_names.is_empty() or reasons.any(reason => reason is :given_name(_)))
     and (search.born is none or reasons.any(reason => reason is :born(_)))
@@ -101,8 +115,7 @@ pub spec fn explains(reasons: [Reason], record: Record, search: Search) -> Bool 
     and (search.events.is_empty() or reasons.any(reason => reason is :event(_)))
 }
 
-spec fn is_true_of(reason: Reason, record: Record, search: Search) -> Bool {
-  variants = Variants(search.variants)
+spec fn is_true_of(reason: Reason, record: Record, search: Search, variants: Variants) -> Bool {
   match reason {
     :surname(name) =>
       search.surnames.has(name) and is_among(surname_keys(record, variants), name, variants)
@@ -124,10 +137,8 @@ pub fn Search.reasons_for(self, record: Record) -> List<Reason>? {
 
 // This is `reasons_for`, for a caller that tests many records.
 internal fn Search.reasons_with(self, record: Record, variants: Variants) -> List<Reason>? {
-  proved require identical(variants, Variants(@variants))
-
-  claim (result is not none) == satisfies(record, self)
-  claim if result is some(reasons) { explains(reasons, record, self) }
+  claim (result is not none) == satisfies_with(record, self, variants)
+  claim if result is some(reasons) { explains_with(reasons, record, self, variants) }
 
   var reasons = List<Reason>()
   if not @surnames.is_empty() {

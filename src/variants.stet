@@ -2,26 +2,65 @@
 
 import ./names { name_key }
 
-// The groups by their keys, so that those are only worked out once in a run.
-internal type Variants { groups: List<List<Text>>, by_key: Map<Text, Size> }
-  claim every _, group in @by_key { group < @groups.size }
+// The keys of each key's group, so that they're only worked out once in a run.
+internal type Variants { by_key: Map<Text, Frozen<List<Text>>> }
 
 internal fn Variants.new(groups: [List<Text>]) -> Variants {
-  var variants = Variants { groups: [], by_key: Map() }
-  for at, group in groups {
-    variants.groups.push(group.map(name => name_key(name)))
-    for key in variants.groups[at] { variants.by_key[key] = at }
+  // Only names that share a group stand for each other, and they all do unless a key is in two.
+  claim every key: Text, other: Text {
+    if result.of(key).has(other) { share_group(groups, key, other) }
   }
 
-  variants
+  claim if are_valid(groups) {
+    every key: Text, other: Text {
+      if share_group(groups, key, other) { result.of(key).has(other) }
+    }
+  }
+
+  var by_key = Map<Text, Frozen<List<Text>>>()
+  for at, group in groups {
+    invariant every key, found in by_key {
+      found.has(key) and any done in groups[..at] {
+        every other: Text { found.has(other) == has_key(done, other) }
+      }
+    }
+
+    invariant every done in groups[..at] {
+      every name in done { by_key.has(name_key(name)) }
+    }
+
+    keys = Frozen.of(group.map(name => name_key(name)))
+    prove every other: Text { keys.has(other) == has_key(group, other) }
+    for key in keys { by_key[key] = keys }
+  }
+
+  Variants { by_key }
+}
+
+spec fn share_group(groups: [List<Text>], key: Str, other: Str) -> Bool {
+  any group in groups { has_key(group, key) and has_key(group, other) }
+}
+
+spec fn has_key(group: [Text], key: Str) -> Bool {
+  any name in group { name_key(name) == key }
+}
+
+// Each variant has a key, which no other group has.
+spec fn are_valid(groups: [List<Text>]) -> Bool {
+  every at, group in groups {
+    every name in group {
+      not name_key(name).is_empty()
+        and every earlier in 0..at { not has_key(groups[earlier], name_key(name)) }
+    }
+  }
 }
 
 // Returns the keys in the group that has `key`, or nothing if it's in no group.
 internal fn Variants.of(self, key: Str) -> [Text] {
   from self
 
-  at = @by_key.get(key) else return []
-  @groups[at]
+  group = @by_key.get(key) else return []
+  group[..]
 }
 
 // Returns one key for all those of a group, or else `key` itself.
@@ -43,9 +82,26 @@ BadVariant is Shown {
 
 // Fails with the first variant that has no key, or has that of one in an earlier group.
 pub fn check_variants(search: Str, groups: [List<Text>]) fails BadVariant {
+  claim succeeds == are_valid(groups)
+
   var group_with = Map<Text, Size>()
   for at, group in groups {
-    for variant in group {
+    invariant are_valid(groups[..at])
+    invariant every key, found in group_with { found < at and has_key(groups[found], key) }
+    invariant every done in 0..at {
+      every name in groups[done] { group_with.get(name_key(name)) == done }
+    }
+
+    for count, variant in group {
+      invariant every key, found in group_with { found <= at and has_key(groups[found], key) }
+      invariant every done in 0..at {
+        every name in groups[done] { group_with.get(name_key(name)) == done }
+      }
+
+      invariant every name in group[..count] {
+        not name_key(name).is_empty() and group_with.get(name_key(name)) == at
+      }
+
       key = name_key(variant)
       if key.is_empty() { fail BadVariant { search, variant, problem: :blank } }
       if group_with.get_or_insert(key, at) != at {

@@ -1,0 +1,252 @@
+// A history's list of likely copies, and what may be on it.
+
+part of history
+
+// The record says no more than is known for the report, by itself or by its repeats.
+spec fn says_no_more(
+  record: Record,
+  report: Int,
+  reports: [Report],
+  repeats: [Repeat],
+  search: Search,
+) -> Bool {
+  opaque
+  0 <= report < reports.size
+    and (agrees(record, reports[report].record, search) or any repeat in repeats {
+      repeat.report == report and agrees(record, repeat.record, search)
+    })
+    and if record.birth_year is some(year) {
+      any known: Year {
+        is_year_of(known, report, reports, repeats) and are_close(year, known)
+      }
+    }
+}
+
+// The search asks for guesses, and the user hasn't released the record.
+internal spec fn History.may_guess_at(self, record: Record, search: Search) -> Bool {
+  search.holds_back_copies and every freed in @released { id_mark(freed) != id_mark(record) }
+}
+
+internal spec fn History.is_likely_copy(self, record: Record, report: Int, search: Search) -> Bool {
+  @may_guess_at(record, search) and says_no_more(record, report, @reports, @repeats, search)
+}
+
+internal spec fn History.lists_copy(self, id: Mark) -> Bool {
+  any held in @likely_copies { id_mark(held.record) == id }
+}
+
+// The record's id is listed, and this form of it is a likely copy too.
+internal spec fn History.holds_back(self, record: Record, search: Search) -> Bool {
+  @lists_copy(id_mark(record))
+    and any report in 0..@reports.size { @is_likely_copy(record, report, search) }
+}
+
+// The log has the earlier one's records first, and the repeats are the earlier ones and maybe more.
+internal spec fn History.extends(self, earlier: History) -> Bool {
+  @released == earlier.released
+    and @reports.size >= earlier.reports.size
+    and (every at, report in earlier.reports { @reports[at].record == report.record })
+    and @repeats.size >= earlier.repeats.size
+    and @repeats[..earlier.repeats.size] == earlier.repeats
+}
+
+// Each repeat that's been added belongs to a report from position `first` on.
+internal spec fn History.only_repeats_from(self, first: Int, earlier: History) -> Bool {
+  every at in earlier.repeats.size..@repeats.size { @repeats[at].report >= first }
+}
+
+internal proof fn copies_stay(earlier: History, later: History, search: Search) {
+  require later.extends(earlier)
+
+  claim every record: Record, report: Int {
+    if earlier.is_likely_copy(record, report, search) {
+      later.is_likely_copy(record, report, search)
+    }
+  }
+}
+
+// A guess about an earlier report doesn't rest on anything that's withdrawn with a notice.
+proof fn copies_outlast_withdrawal(earlier: History, later: History, search: Search) {
+  require later.extends(earlier), later.only_repeats_from(earlier.reports.size, earlier)
+
+  claim every record: Record, report: Int {
+    if report < earlier.reports.size and later.is_likely_copy(record, report, search) {
+      earlier.is_likely_copy(record, report, search)
+    }
+  }
+}
+
+// Each guess is a match that was found, is filed under its id, and is a likely copy of its report.
+internal spec fn History.has_guessed_fairly(
+  self,
+  guesses: Map<Mark, LikelyCopy>,
+  search: Search,
+  results: Results,
+) -> Bool {
+  every id, guess in guesses {
+    id == id_mark(guess.record)
+      and guess.report < @reports.size
+      and results.has_found(guess.record)
+      and satisfies(guess.record, search)
+      and @is_likely_copy(guess.record, guess.report, search)
+  }
+}
+
+spec fn History.has_judged_all(
+  self,
+  guesses: Map<Mark, LikelyCopy>,
+  search: Search,
+  results: Results,
+) -> Bool {
+  every sighting in results.sightings[..results.found_count] {
+    if satisfies(sighting.record, search) {
+      @knows_all_of(sighting.record) or @has_guessed(sighting, guesses, search)
+    }
+  }
+}
+
+spec fn History.has_guessed(
+  self,
+  sighting: Sighting,
+  guesses: Map<Mark, LikelyCopy>,
+  search: Search,
+) -> Bool {
+  guesses.has(sighting.id)
+    and any report in 0..@reports.size { @is_likely_copy(sighting.record, report, search) }
+}
+
+// Any mark on the report at `at` names an earlier report's record that agrees with it.
+internal spec fn History.is_marked_fairly(self, at: Int, search: Search) -> Bool {
+  if @reports.get(at) is some(report) and report.fuller_copy_of is some(vaguer) {
+    @may_guess_at(report.record, search)
+      and agrees(vaguer, report.record, search)
+      and any earlier in 0..at { @reports[earlier].record == vaguer }
+  }
+}
+
+// Lists each guess whose report is in this log, and drops the copies that have become reports or
+// repeats.
+internal fn History.list_copies(edit self, guesses: Map<Mark, LikelyCopy>) {
+  proved require every id, guess in guesses { id == id_mark(guess.record) }
+
+  claim identical(self, History { ..old self, likely_copies: @likely_copies })
+  claim every held in @likely_copies { not @seen.has_id(id_mark(held.record)) }
+  claim every held in old @likely_copies {
+    @seen.has_id(id_mark(held.record)) or @lists_copy(id_mark(held.record))
+  }
+
+  claim @has_listed(guesses, old @likely_copies)
+
+  var listed = Map.of(@likely_copies, held => (id_mark(held.record), copy held))
+  for id, guess in guesses {
+    invariant every key, held in listed {
+      key == id_mark(held.record)
+        and held.report < @reports.size
+        and (@likely_copies.has(held)
+          or (guesses.get(key) is some(source)
+            and source.record == held.record
+            and source.report == held.report))
+    }
+
+    invariant every held in @likely_copies { listed.has(id_mark(held.record)) }
+    invariant every key, done in guesses {
+      _rest.has(key) or done.report >= @reports.size or listed.has(key)
+    }
+
+    if guess.report >= @reports.size { continue }
+    listed[id] = LikelyCopy { ..guess, at: listed.get(id)?.at else guess.at }
+  }
+
+  listed.retain((id, _) => not @seen.has_id(id))
+  @likely_copies = listed.values()
+}
+
+// Each guess about this log is listed unless its id is known, and nothing else has been added.
+spec fn History.has_listed(self, guesses: Map<Mark, LikelyCopy>, listed: [LikelyCopy]) -> Bool {
+  (every id, guess in guesses {
+    guess.report >= @reports.size or @seen.has_id(id) or @lists_copy(id)
+  })
+    and every held in @likely_copies {
+      listed.has(held)
+        or (guesses.get(id_mark(held.record)) is some(guess)
+          and guess.record == held.record
+          and guess.report == held.report)
+    }
+}
+
+// This is for either the history that's proposed, or the one that's left if its notice fails.
+internal proof fn listing_is_fair(
+  history: History,
+  judged: History,
+  guesses: Map<Mark, LikelyCopy>,
+  search: Search,
+  results: Results,
+) {
+  require judged.has_guessed_fairly(guesses, search, results),
+    history.has_listed(guesses, judged.likely_copies)
+  require judged.extends(history), judged.only_repeats_from(history.reports.size, history)
+
+  claim every held in history.likely_copies {
+    judged.likely_copies.has(held)
+      or (results.has_found(held.record)
+        and satisfies(held.record, search)
+        and history.is_likely_copy(held.record, held.report, search))
+  }
+
+  copies_outlast_withdrawal(history, judged, search)
+  prove every held in history.likely_copies {
+    if not judged.likely_copies.has(held) {
+      history.is_likely_copy(held.record, held.report, search)
+    }
+  } by {
+    guess = guesses[id_mark(held.record)]
+    prove identical(guess.record, held.record) and guess.report == held.report
+    prove judged.is_likely_copy(guess.record, guess.report, search)
+    prove history.is_likely_copy(guess.record, guess.report, search)
+  }
+}
+
+internal proof fn matches_are_held(
+  history: History,
+  judged: History,
+  guesses: Map<Mark, LikelyCopy>,
+  search: Search,
+  results: Results,
+) {
+  require judged.has_guessed_fairly(guesses, search, results),
+    history.has_listed(guesses, judged.likely_copies)
+  require judged.has_judged_all(guesses, search, results), judged.has_followed(results)
+  require history.extends(judged), identical(history.seen, judged.seen)
+
+  claim every record: Record {
+    if results.has_found(record) and satisfies(record, search) {
+      history.knows_all_of(record) or history.holds_back(record, search)
+    }
+  }
+
+  copies_stay(judged, history, search)
+}
+
+internal spec fn History.is_unchanged_from(self, earlier: History) -> Bool {
+  identical(self, History { ..earlier, revision: @revision })
+}
+
+// A copy with the id has moved from the list to those released, and only the revision is new
+// besides.
+internal spec fn History.has_released(self, id: Mark, earlier: History) -> Bool {
+  identical(@seen, earlier.seen)
+    and @reports == earlier.reports
+    and @repeats == earlier.repeats
+    and @unsent == earlier.unsent
+    and @answered_at == earlier.answered_at
+    and any at, held in earlier.likely_copies {
+      id_mark(held.record) == id
+        and @likely_copies == earlier.likely_copies.without(at)
+        and @released == earlier.released + [held.record]
+    }
+}
+
+// Takes the copy at this position off the list for good.
+internal fn History.release(edit self, at: Size) {
+  @released.push(@likely_copies.remove(at).record)
+}
