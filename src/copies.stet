@@ -179,14 +179,10 @@ internal fn Originals.catch_up(
   claim @is_from(reports, repeats)
 
   for at in @report_count..reports.size {
-    invariant @is_from(reports, repeats)
-
     @file(Form { wording: Wording(reports[at].record), report: at, is_repeat: false }, variants)
   }
 
   for repeat in repeats[@repeat_count..] {
-    invariant @is_from(reports, repeats)
-
     @file(
       Form { wording: Wording(repeat.record), report: repeat.report, is_repeat: true },
       variants,

@@ -475,9 +475,7 @@ internal fn History.log_new_matches(
         and results.has_found(@reports[added].record)
     }
 
-    invariant @has_only_learned_from(results, old self, now) and @keeps_traces(old self)
     invariant @has_followed(results) and @tells_apart(before)
-    invariant if @reports.size == before { identical(self, old self) }
     invariant every done in order[..count] {
       if satisfies(results.sightings[done].record, search) {
         @seen.has_id(results.sightings[done].id)
@@ -485,9 +483,6 @@ internal fn History.log_new_matches(
       }
     }
 
-    invariant @likely_copies == old @likely_copies
-      and @extends(old self)
-      and @only_repeats_from(before, old self)
     invariant originals.is_from(@reports, @repeats)
       and @has_guessed_fairly(guesses, search, results)
     invariant every added in before..@reports.size { @is_marked_fairly(added, search) }
@@ -650,9 +645,6 @@ fn History.follow(edit self, edit pending: Heap<Size>, results: Results, now: Mo
   while pending.pop(is_earlier) is some(at) {
     invariant @only_adds_repeats(results, old self, now)
     invariant @has_followed_ids(results) and @has_queued(results, pending)
-    invariant every repeat in @repeats[old @repeats.size..] {
-      not (old self).is_settled(repeat.report, results)
-    }
 
     invariant every report in 0..@reports.size {
       if (old self).is_settled(report, results) { @seen.agrees_on(report, old @seen) }

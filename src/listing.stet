@@ -194,16 +194,6 @@ internal proof fn listing_is_fair(
   }
 
   copies_outlast_withdrawal(history, judged, search)
-  prove every held in history.likely_copies {
-    if not judged.likely_copies.has(held) {
-      history.is_likely_copy(held.record, held.report, search)
-    }
-  } by {
-    guess = guesses[id_mark(held.record)]
-    prove identical(guess.record, held.record) and guess.report == held.report
-    prove judged.is_likely_copy(guess.record, guess.report, search)
-    prove history.is_likely_copy(guess.record, guess.report, search)
-  }
 }
 
 internal proof fn matches_are_held(

@@ -18,19 +18,8 @@ internal fn Variants.new(groups: [List<Text>]) -> Variants {
   }
 
   var by_key = Map<Text, Frozen<List<Text>>>()
-  for at, group in groups {
-    invariant every key, found in by_key {
-      found.has(key) and any done in groups[..at] {
-        every other: Text { found.has(other) == has_key(done, other) }
-      }
-    }
-
-    invariant every done in groups[..at] {
-      every name in done { by_key.has(name_key(name)) }
-    }
-
+  for group in groups {
     keys = Frozen.of(group.map(name => name_key(name)))
-    prove every other: Text { keys.has(other) == has_key(group, other) }
     for key in keys { by_key[key] = keys }
   }
 
@@ -93,7 +82,6 @@ pub fn check_variants(search: Str, groups: [List<Text>]) fails BadVariant {
     }
 
     for count, variant in group {
-      invariant every key, found in group_with { found <= at and has_key(groups[found], key) }
       invariant every done in 0..at {
         every name in groups[done] { group_with.get(name_key(name)) == done }
       }
