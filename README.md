@@ -1,5 +1,5 @@
 # genwatch
-A Stet package that reruns saved searches of genealogy archives on a schedule, and tells the user only about records that are new. When an archive corrects a spelling or renumbers a record, or another archive has a copy of it, the record is recognized and isn't reported again.
+A Stet package that reruns saved searches of genealogy archives on a schedule, and tells the user only about records that are new. When an archive corrects a spelling or renumbers a record, or another archive has a copy of it, the record is recognized and isn't reported again. It can also hold back copies that archives word differently.
 
 ## Using it
 Add the package with `stet add PATH/TO/THIS/FOLDER family/genwatch`, and put `may use Clock, tasks` below its entry in package.stet. It reaches no host or file by itself.
@@ -43,7 +43,9 @@ Your app provides the `Archive` port, which asks a host for all the records that
 | To | Use |
 |-|-|
 | Search several archives | One query for each. They run together and make one notice, and one that fails doesn't hold back the others' news |
-| Filter | `surnames`, `given_names`, `born`, `places` and `events`. A record has to pass all that are set, and passes a list by matching any item. A given name or a place may leave out some of the record's parts, so "Mary Ann" finds Mary Jane Ann, and "Whitby, Yorkshire" finds "St Mary, Whitby, Yorkshire". List variants such as Müller and Mueller yourself |
+| Filter | `surnames`, `given_names`, `born`, `places` and `events`. A record has to pass all that are set, and passes a list by matching any item. A given name or a place may leave out some of the record's parts, so "Mary Ann" finds Mary Jane Ann, and "Whitby, Yorkshire" finds "St Mary, Whitby, Yorkshire". |
+| Match other spellings | `variants`, such as `[["Müller", "Mueller"]]`. See below |
+| Hear only of copies that say more | `holds_back_copies`, and `watcher.release` to overrule it. See below |
 | Run from your own loop or from cron | `watcher.run_due()`. Searches can be added and removed between calls. Make the interval a little shorter than cron's, or a call that comes a moment early skips a run |
 | Edit a search | `watcher.remove(name)`, and add it again with the history that's returned |
 | See what was reported and why | `watcher.history(name)`. Its `reports` are the log, and its `repeats` are the new spellings, ids and years of birth that were held back |
@@ -53,10 +55,67 @@ Your app provides the `Archive` port, which asks a host for all the records that
 - Namesakes with close or missing years of birth count as one. The second is listed among the repeats.
 - A copy with another id and a badly misread age is told again.
 - A record whose id and letters change at once, as from Smith to Smyth, is told again unless some answer ties the two together. Matching by sound would hide twins such as John and Joan.
+- A copy with no year of birth may repeat a father, and later be given his son's year under its id. That year then counts as the father's, so a son who hasn't been reported yet is hidden.
 - A record isn't followed while it's outside the search and unreported. If two copies of it are then corrected differently, both are told.
 - An id that an archive gives to someone else is taken for a correction, so the newcomer is held back. To avoid that, change the archive's name in your records when it renumbers them.
 
 **A notice is sent at most once.** Its reports are saved before it's sent. If that save fails or the notifier returns `:not_delivered`, they're withdrawn, and found again at the next run. If the notifier returns `:unknown`, or the app crashes, they stay in the log with `is_confirmed` false, so show those to the user somewhere. Let only one watcher use a history at a time.
+
+## Variants and likely copies
+One baptism may come three times:
+
+| Archive and id | Name | Date | Place |
+|-|-|-|-|
+| parish 1 | William Hale | 1843-03-12 | St Mary, Whitby, Yorkshire |
+| county 9 | Wm Hail | 1843-03-12 | Whitby, Yorks |
+| index 5 | William Hale | 1843 | Yorkshire |
+
+This search finds all three, and only reports the first:
+
+```stet
+const hales = Search {
+  name: "Hales",
+  surnames: ["Hale"],
+  variants: [["Hale", "Hail"], ["William", "Wm"], ["Yorkshire", "Yorks"]],
+  holds_back_copies: true,
+}
+
+fn review_hales(edit watcher: genwatch.Watcher) {
+  // This logs "Hales: reported 1 record; held back 2 likely copies", from `run.new_likely_copies`.
+  for run in watcher.run_due() { Log.line("{run}") }
+
+  history = watcher.history("Hales") else return
+  for held in history.likely_copies {
+    Console.print("{held.record} is taken for {history.reports[held.report].record} since {held.at}")
+  }
+
+  // The county's record is someone else's after all, so the next run that finds it reports it.
+  watcher.release("Hales", "county", "9") catch e { Log.line("{e}") }
+}
+```
+
+**Variants** are compared by their keys. In filters, a record's surname, or a part of its given names or place, may stand for any name in its group, and the reason still quotes the filter's item. `watcher.add` fails with a `BadVariant` that names the variant if a key is in two groups or a variant has no letters or digits. Other searches carry on.
+
+**Likely copies** are only held back if the search sets `holds_back_copies`. A match that isn't a repeat is then a likely copy of the first report whose record, or one of whose repeats, it agrees with in all of these:
+- The event is the same.
+- The full names have the same key, or else the surnames, and the given names part by part, are equal or variants.
+- Its date is that date, or just that date's month or year.
+- Its place, used as a filter, would find that place.
+
+It must also have no year of birth, or one within one of a year that's known for the report. A record with no date, given name or place is never a likely copy. A run takes its new matches fullest first, and its notice has that order: by the more exact date, then more parts in the place, then having a year of birth, and then the answers' order.
+
+The history lists a likely copy once for its archive and id, with its report and the time when it was first held back, until it's reported, released or made a repeat. It's only a guess, so nothing is learned from it, and each run that finds it judges it afresh.
+
+**A fuller copy** is reported. Had the index's record come in an earlier run, the parish's would have it as its `fuller_copy_of`, and would read:
+
+> William Hale, baptism, 1843-03-12, St Mary, Whitby, Yorkshire (parish 1): not seen before, surname matches Hale; may be a fuller copy of William Hale, baptism, 1843, Yorkshire (index 5)
+
+**A release** is saved at once, and that id is never again a likely copy or marked as a fuller one. If the record isn't listed or the save fails, `release` fails with a `ReleaseError`, and the list stays as it was. Like `add`, it's called between calls of `run_due`, or after `run` has been stopped.
+
+These guesses have limits:
+- A vague record may be someone else's. The index's William Hale of 1843 could be any in Yorkshire, so look through the list now and then.
+- An added "England" makes a place fuller, so a copy with "Whitby, Yorks, England" is reported.
+- Given names have to agree part by part, so "Wm" isn't a copy of "William Henry".
 
 ## What's proved
 Most of these are about the step that turns one run's answers into a notice. They hold for runs that don't panic or run out of memory, and take the claims of Stet's own libraries as given.
@@ -65,9 +124,9 @@ Most of these are about the step that turns one run's answers into a notice. The
 - A notice never has a record with the id of one that's in the log, was held back as a repeat, or is earlier in that notice. It only has one with the details of those if it has a year of birth, that report has a known year too, and none of the report's years is within one of it.
 - Nor does it have one that this run's answers or the records of failed notices link to an earlier run's report or repeat, through a chain of any length. Each link has the id of the one before it, or has its details and either no year of birth or one that's at most a year from that one's.
 - Two records have the same id just when their archives and ids are exactly equal. They have the same details just when their events, their dates and the keys of their full names and places are equal.
-- When a known record comes back with a new id, spelling or year of birth, that's learned, even if the notice fails. So are those of a new match whose notice fails. No run forgets one, and each repeat has the time of the run that learned it.
-- Of the other records that an archive returns, a history only keeps those whose ids a failed notice would have added to it.
-- A history that's written by `to_json` is read back by `from_json` with the same log, repeats and records of failed notices, and holds back the same records.
+- When a known record comes back with a new id, spelling or year of birth, that's learned, even if the notice fails. So are those of a new match whose notice fails, unless it was taken for a likely copy. No run forgets one, and each repeat has the time of the run that learned it.
+- Of the other records that an archive returns, a history only keeps likely copies, released ones, and those whose ids a failed notice would have added to it.
+- A history that's written by `to_json` is read back by `from_json` with the same log, repeats, likely copies, releases and records of failed notices, and has seen the same records.
 
 **Names**
 - Each character adds its own letters to a key, whatever stands around it. So retyping part of a name keeps its key if that part keeps its letters, and a record keeps its details if its names and place do. Which letters each character has is only tested.
@@ -78,19 +137,28 @@ Most of these are about the step that turns one run's answers into a notice. The
 - If every query failed or timed out, the history is unchanged, and nothing is saved or sent.
 
 **Filters and the log**
-- Every record in a notice satisfies every filter of its search. It has a reason for each filter, and each reason is true. Names and places are compared by their keys, and a given name or a place matches if its key is made of those of some of the record's parts, in order. Splitting them into parts is only tested.
+- Every record in a notice satisfies every filter of its search. It has a reason for each filter, and each reason is true. Names and places are compared by their keys, and a given name or a place matches if its key is made of those of some of the record's parts or their variants, in order. Splitting them into parts is only tested.
+- The check of a search's variants fails just when a key is in two groups or is empty. Otherwise two keys are variants just when they share a group.
 - A notice is only sent after its reports were saved. The log then gains exactly those reports, unless the notice wasn't delivered, and never loses an entry.
 - Unless a save fails, a run with an answer ends with the same history that it last saved. Even if one fails, the last save that it tries has the log that it ends with, so it always tries to withdraw a notice that surely wasn't sent.
 
 **No missed matches**
-- Unless a save fails or the notice isn't delivered, every match in the answers ends up in the log, has the id of a report or a repeat, or has the details of one and fits its years. Each repeat that a run adds has the id of its report or of an earlier repeat of that, or has their details and fitted the years known until then. So once a report has a year, only a shared id or a close year can add another. Repeats in a history that's read from JSON are taken on trust.
+- Unless a save fails or the notice isn't delivered, every match in the answers ends up in the log, has the id of a report or a repeat, has the details of one and fits its years, or is a likely copy whose id is listed. Each repeat that a run adds has the id of its report or of an earlier repeat of that, or has their details and fitted the years known until then. So once a report has a year, only a shared id or a close year can add another. Repeats in a history that's read from JSON are taken on trust.
 - The records of a notice that wasn't delivered are left unseen, so the next run that finds them tries again. NOTES.md says how a restart can prevent that.
+
+**Likely copies**
+- A record is only held back or listed as a likely copy if its search asks for that and its id hasn't been released. It's a match from the run's answers, and it agrees with a report in the log, or a repeat of that, in all the ways above, including its year of birth. Splitting its names and place into parts is only tested. What a run lists stays true if its notice is withdrawn. Entries that a run doesn't replace, such as those read from JSON, aren't checked again.
+- Only reports and repeats are compared with a match, so a likely copy never holds back another record.
+- A run takes a copy off the list just when its id has become that of a report or a repeat.
+- A report is only marked as a fuller copy if its search asks for likely copies and its id hasn't been released. The mark names an earlier report's record that agrees with it in event, names, date and place.
+- A release that succeeds moves one listed copy with that id to the released ones, and has saved that. It leaves the log and the repeats alone, and no run undoes it. One that fails changes only the revision. If its save failed, it then tries to save the history without the release.
 
 ## What's only tested
 - Case, accents and spacing don't change a character's letters. The tests try the cases and the decomposition of every assigned Unicode character, and every space, invisible character and control character. They also try accents, punctuation, letters such as œ and ø, and that other letters and vowel signs are kept.
 - When several forms of a new record come in one run, the first that matches is the one that's reported, and a chain of them makes one report. A record that fits several reports repeats the first, and years are learned by id and then in the answers' order. The log is compared with a plain model, also when notices fail.
 - Given names and places are split at just the characters that NOTES.md lists. Filters are compared with every selection of a record's parts.
-- The watcher's part: that it asks each query, hands the notice and the history to your actions unchanged, and keeps each search's history apart.
+- That every likely copy is held back and every fuller one is marked, that each names the first report that it could, and that a mark heeds years of birth. So are the order of a notice, the list's times, that it has each id once, and a run's count. Notices and the list are compared with a plain model, through releases, failed notices and turning likely copies off and on.
+- The watcher's part: that it refuses bad variants, asks each query, hands the notice and the history to your actions unchanged, and keeps each search's history apart.
 - Schedules, time limits and stopping. Only the sum that says whether a search is due is proved.
 - Many runs in a row, with bounced notices, failed saves and restarts, and a simulation of lost calls and crashes.
 - A history is refused if it's cut short or has a field that this version doesn't know. Damage that leaves a valid history, such as a changed letter in a name, isn't noticed.
@@ -98,3 +166,5 @@ Most of these are about the step that turns one run's answers into a notice. The
 An id that's blank, an interval that isn't positive and a watch with no query cause a panic, which ends every search. So have your provider check an archive's ids with `Id.of`. Nothing here can check that your `save` is durable, or that your notifier's result is true.
 
 The time of a run grows with the size of its answers and its history. A million records take about ten seconds and a few gigabytes. Many thousands of reports that share their details are slower, since a record may be compared with each.
+
+With likely copies on, 100,000 records with a copy of each take about three seconds. A match is compared with each report and repeat that has its event, its year and a name like its own, so that's quadratic too: 3,000 namesakes in one census with a copy of each take about six.
