@@ -1,8 +1,8 @@
 # Notes
 
 ## Open questions about the spec
-- **Can a later report be marked as a fuller copy of a record that I released?** A released record is "never again a likely copy", and the mark names a record that "would be a likely copy", so it isn't. The later record is reported either way.
-- **Can a record with no place be a likely copy?** Its place has to find the other "as a filter", and a blank item finds nothing, so it's reported. The alternative is to take a missing place as the vaguest one, which would hold back more.
+- **What if one of a run's notices fails, or nobody knows whether it arrived?** The ticket doesn't say. The run ends there, and its result is that failure, with no count. The notices that were delivered stay in the log, and the records of the later ones are tried again at the next run, which numbers its notices from 1. The alternative is to carry on after one that may have arrived, but a mail service that hangs would then cost me every notice of the run.
+- **Does a run go on sending after the watcher is stopped?** It saves no further notice, since one that the stop cut short would never be sent again. The result is "the notice wasn't delivered: the watcher was stopped", and the rest wait for the next run.
 
 ## Rules that must always hold
 1. A record that I've been told about is never reported to me again under another spelling of its name.
@@ -15,6 +15,9 @@
 8. Two namesakes whose years of birth are more than one apart never count as one record, unless a shared id or a chain of close years links them.
 9. A guess never costs me news: a likely copy says no more than is known for a report in my log, and never holds back another record.
 10. A search with no variants and with likely copies off gets the same notices as it did before there were either.
+11. No notice has more reports than my limit.
+12. Once a run's notices are saved and delivered, I've been told just what one notice would have told me, in the same order, and have the same log, repeats and likely copies.
+13. A watch with no limit gets the same reports in the same notices as it did before there were limits.
 
 ## Other rules
 - A search's first run reports everything that already matches.
@@ -36,10 +39,11 @@
 - Only new matches are taken fullest first, and a record with no date comes last. Repeats are still learned in the order of the answers. A record that was held back earlier in a run is a repeat after all if a later report of that run leads to it.
 - A listed copy that's held back again keeps its time and its place in the list, and shows the record and the report of the latest run. If a run holds back several forms of one id, it lists the fullest.
 - A listed copy stays listed while it isn't found or doesn't match, and if the notice that would have reported it fails. With likely copies turned off, the next run that finds it reports it.
-- When a notice or its save fails, that run's copies of earlier reports are still listed and counted. What it guessed about the withdrawn reports is dropped, so a copy that was already listed stays as it was.
-- The mark of a fuller copy compares just the two reported records, and not their repeats. The earlier one may be in the same notice.
+- When a notice or its save fails, that run's copies of earlier reports, including those in its earlier notices, are still listed and counted. What it guessed about the withdrawn reports is dropped, so a copy that was already listed stays as it was.
+- The mark of a fuller copy compares just the two reported records, and not their repeats. The earlier one may be in the same run. No report is marked as a fuller copy of a released record.
 - A released record can still be a repeat, as when two copies with the same details are both released. Rule 1 comes first.
 - A release doesn't move the next run. If its save fails, the history is saved again without it, in case the first save landed, so only `revision` changes. If that fails too, a restart may find the record released.
+- Each of a run's notices is saved just before it's sent, and that save confirms the one before it. So a crash leaves at most one notice unconfirmed, and the later ones' records are reported by the next run that finds them.
 - If nobody knows whether a notice arrived, it isn't sent again, and the log marks it as unconfirmed. That's also what a restart makes of an unsent notice whose withdrawal wasn't saved, so there rule 5 gives way to rule 1.
 - The next run is counted from the start of the last one.
 - A time limit only ends an action's waits. A query that's late just because it was computing still counts.
