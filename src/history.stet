@@ -1,6 +1,6 @@
 // What one saved search has reported, and the seen set that keeps it from doing so twice.
 
-part listing
+part listing, partway
 
 import json { Json }
 import time { Year }
@@ -573,8 +573,8 @@ fn History.report_match(
   @follow(edit pending, results, now)
 }
 
-// Keeps the results that `proposed` would have added, since its notice failed.
-internal fn History.keep_unsent(edit self, results: Results, proposed: History) {
+// Keeps the results that `proposed` would have added, since their notices haven't been sent.
+fn History.keep_unsent(edit self, results: Results, proposed: History) {
   claim identical(self, History { ..old self, unsent: @unsent })
   claim every kept in @unsent { results.has(kept.record) }
   claim every kept in @unsent {

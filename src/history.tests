@@ -219,3 +219,23 @@ test "the revision rises even if the clock is set back, and is saved" {
   history.note_answer(Moment.epoch() + 1h)
   expect history.revision > before and History.from_json(history.to_json()) == history
 }
+
+test "a history that's advanced partway has just the first reports, with their repeats and copies" {
+  search = Search { ..anyone, holds_back_copies: true }
+  people = ["Ann", "Tom", "Eve"].map(name => baptism(name, name, "Hale"))
+  repeats = people.map(record => Record { ..record, archive: "county" })
+  copies = people.map(record => Record { ..record, archive: "index", place: "Yorkshire" })
+  results = Results(people + repeats.reversed() + copies, [])
+
+  var history = History(), proposed = History()
+  guesses = proposed.log_new_matches(search, results, Moment.epoch())
+  end = each(0..=3)
+  history.advance_to(end, proposed, guesses, results)
+
+  expect history.reports == proposed.reports[..end]
+  expect history.repeats.map(repeat => repeat.record) == repeats[..end]
+  expect history.likely_copies.map(held => held.record) == copies[..end]
+  expect history.unsent.map(kept => kept.record) == people[end..] + repeats[end..].reversed()
+  for at, record in people + repeats { expect history.has_seen(record) == (at % 3 < end) }
+  expect History.from_json(history.to_json()) == history
+}

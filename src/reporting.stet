@@ -246,10 +246,7 @@ pub fn report_news(
   proposed.tidy_unsent()
   proposed.list_copies(guesses)
 
-  // The copies of earlier reports are listed even if the notice fails.
-  history.list_copies(guesses)
   proof listing_is_fair(proposed, judged, guesses, search, results)
-  proof listing_is_fair(history, judged, guesses, search, results)
   proof matches_are_held(proposed, judged, guesses, search, results)
   spec revision = history.revision
   prove proposed.revision == revision
@@ -269,15 +266,8 @@ pub fn report_news(
         and proposed.is_likely_copy(held.record, held.report, search))
   }
 
-  prove every held in history.likely_copies {
-    listed.has(held)
-      or (was_found(held.record, answers)
-        and satisfies(held.record, search)
-        and history.is_likely_copy(held.record, held.report, search))
-  }
-
   if store(proposed, save) is :not_saved(why) {
-    history.keep_unsent(results, proposed)
+    history.advance_to(first, proposed, guesses, results)
 
     // It may have landed all the same, and a restart would then take its reports as sent.
     if proposed.reports.size > first {
@@ -307,7 +297,7 @@ pub fn report_news(
       return :unconfirmed(why)
     }
     :not_delivered(why) => {
-      history.keep_unsent(results, proposed)
+      history.advance_to(first, proposed, guesses, results)
       :not_delivered(why)
     }
   }
