@@ -33,6 +33,7 @@ pub type Recognition = history.Recognition
 pub type LikelyCopy = history.LikelyCopy
 
 pub type Notice = reporting.Notice
+pub type NoticeLimit = reporting.NoticeLimit
 pub type Delivery = reporting.Delivery
 pub type Saving = reporting.Saving
 pub type Outcome = reporting.Outcome
@@ -60,7 +61,8 @@ pub data Watch {
   // write that timed out can still land later, as over a network, have the store refuse one whose
   // `revision` is lower than the one that it holds.
   save: later fn(History) -> Saving,
-  timeout: Interval = 1m,  // This is for each call of an action.
+  timeout: Interval = 1m,             // This is for each call of an action.
+  notice_limit: NoticeLimit? = none,  // A run with more reports than this sends several notices.
 } where not queries.is_empty(), "a watch needs a query"
 
 // How one run of a search went. A failed query is identified by its position in `Watch.queries`.
@@ -192,9 +194,10 @@ fn Entry.run(edit self) -> Run? {
     search == old @watch.search and timeout == old @watch.timeout
   }
 
-  claim before report_news(history, search, answers, _, _, _) {
+  claim before report_news(history, search, answers, _, limit, _, _) {
     identical(history, old @history)
       and search == old @watch.search
+      and limit == old @watch.notice_limit
       and answers.size == old @watch.queries.size
   }
 
@@ -214,6 +217,7 @@ fn Entry.run(edit self) -> Run? {
       @watch.search,
       answers,
       now,
+      @watch.notice_limit,
       history => tasks.limit_waits(@watch.timeout, () => @watch.save(history)),
       notice => tasks.cancel_when(
         () => tasks.limit_waits(@watch.timeout, () => @watch.notify(notice)),

@@ -721,3 +721,128 @@ test "each refused release is explained" {
     "the release wasn't saved: full",
   ]
 }
+
+// Returns baptisms of different Hales, with the ids 1 to `count`.
+fn many_hales(count: Size, archive: Str = "parish") -> List<Record> {
+  List.filled_by(count, at => Record {
+    ..baptism("{at + 1}", "{archive} {at + 1}", "Hale"),
+    archive,
+  })
+}
+
+fn answering(take answer: Archive.search) -> Query { _ => answer }
+
+// Runs a search once from the saved history, as after a restart, with a query for each answer.
+fn run_once(
+  notice_limit: NoticeLimit?,
+  answers: [Archive.search],
+  search: Search = hales,
+) -> List<Text> {
+  with_watcher(watcher => {
+    watch = Watch {
+      ..daily("Hales", answers.map(answer => answering(answer))),
+      search,
+      notice_limit,
+    }
+
+    watcher.add(watch, History.from_json(Shelf.saved))
+    watcher.run_due().map(run => "{run}")
+  })
+}
+
+fn notices_sent() -> List<Text> {
+  Mail.send.calls.map(call => {
+    notice = call.args.notice
+    ids = notice.reports.map(report => "{report.record.archive} {report.record.id}")
+    "{notice.number} of {notice.total}: {ids.join(", ")}"
+  })
+}
+
+test "a run with more reports than the limit sends them in several notices, and has one result" {
+  answers: List<Archive.search> = [:found(many_hales(5))]
+  Mail.delay_ms = 1_000
+  expect run_once(2, answers) == ["Hales: reported 5 records"]
+  expect notices_sent()
+    == ["1 of 3: parish 1, parish 2", "2 of 3: parish 3, parish 4", "3 of 3: parish 5"]
+
+  history = History.from_json(Shelf.saved)
+  expect history.reports.map(report => report.record) == many_hales(5)
+  expect history.reports.all(report => report.is_confirmed and history.answered_at == report.at)
+
+  _ = tasks.sleep(24h)
+  expect run_once(2, answers) == ["Hales: nothing new"] and notices_sent().size == 3
+}
+
+test "no notice is empty, and a lone one is 1 of 1" {
+  five = "1 of 1: parish 1, parish 2, parish 3, parish 4, parish 5"
+  cases: List<(NoticeLimit?, Size, List<Text>)> = [
+    (2, 4, ["1 of 2: parish 1, parish 2", "2 of 2: parish 3, parish 4"]),
+    (2, 2, ["1 of 1: parish 1, parish 2"]),
+    (2, 0, []),
+    (none, 5, [five]),
+    (Int.max_value(), 5, [five]),
+  ]
+
+  (limit, count, expected) = cases[each(0..5)]
+  _ = run_once(limit, [:found(many_hales(count))])
+  expect notices_sent() == expected
+}
+
+fn watch_with_limit(limit: Int) {
+  with_watcher(
+    watcher => watcher.add(Watch { ..daily("Hales", [parish()]), notice_limit: limit }, History())
+  )
+}
+
+test "there's no limit by default, and one below 1 is refused" {
+  with_watcher(_ => { expect daily("Hales", [parish()]).notice_limit is none })
+  sim.allow_panics(1)
+  limit = each(0, -1)
+  expect tasks.isolated(() => watch_with_limit(limit)) fails tasks.StopReport { reason: :panic, .. }
+}
+
+test "notices are filled across queries, and a failed query is listed once" {
+  answers: List<Archive.search> = [
+    :found(many_hales(3)),
+    :failed("closed"),
+    :found(many_hales(2, "county")),
+  ]
+  expect run_once(2, answers) == ["Hales: reported 5 records; query 1 failed: closed"]
+  expect notices_sent()
+    == ["1 of 3: parish 1, parish 2", "2 of 3: parish 3, county 1", "3 of 3: county 2"]
+}
+
+test "a repeat takes no room in a notice" {
+  again = baptism("2", "ANN", "HALE")
+  _ = run_once(2, [:found([ann, again, baptism("3", "Tom", "Hale")])])
+  expect notices_sent() == ["1 of 1: parish 1, parish 3"]
+  expect History.from_json(Shelf.saved).repeats.map(repeat => repeat.record) == [again]
+}
+
+test "notices in parts keep the order, the marks and the likely copies of the one notice" {
+  _ = run_once(1, [:found([index])], sample.hales)
+  _ = tasks.sleep(24h)
+
+  autumn = Date { year: 1843, month: 9, day: 1 }
+  leeds = Record { ..register, id: "2", date: autumn, place: "Leeds, Yorkshire" }
+  expect run_once(1, [:found([transcript, leeds, register])], sample.hales)
+    == ["Hales: reported 2 records; held back 1 likely copy"]
+  expect notices_sent() == ["1 of 1: index 5", "1 of 2: parish 1", "2 of 2: parish 2"]
+  expect Mail.send.calls.map(call => call.args.notice.reports[0].fuller_copy_of)
+    == [none, index, index]
+
+  history = History.from_json(Shelf.saved)
+  expect history.likely_copies.map(held => (held.record, history.reports[held.report].record))
+    == [(transcript, register)]
+}
+
+test "each of a run's notices gets the whole time limit of a minute" {
+  Mail.delay_ms = 40_000
+  expect run_once(1, [:found(many_hales(3))]) == ["Hales: reported 3 records"]
+    and Mail.inbox.size == 3
+}
+
+test "2,050 records with a limit of 100 make 21 notices" {
+  expect run_once(100, [:found(many_hales(2_050))]) == ["Hales: reported 2,050 records"]
+  expect Mail.send.calls.map(call => call.args.notice.reports.size) == List.filled(20, 100) + [50]
+}

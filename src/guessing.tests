@@ -181,6 +181,7 @@ fn Day.run(self, edit history: History, count: Int) -> List<(Record, Record?)> {
     },
     [:found(@found.map(entry => entry.record()))],
     dawn(count),
+    none,
     _ => if @trouble is some(:not_saved) { :not_saved("disk full") } else { :saved },
     notice => {
       told = notice.reports.map(report => (report.record, report.fuller_copy_of))

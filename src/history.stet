@@ -386,7 +386,7 @@ internal fn History.note_answer(edit self, now: Moment) {
 
 internal fn History.start_revision(edit self, now: Moment) { @revision = max(@revision + 1ms, now) }
 
-// Marks a second save as newer than the first. The step is as small as it can be, so that the
+// Marks a save as newer than the one before it. The step is as small as it can be, so that the
 // revision doesn't get ahead of the clock.
 internal fn History.raise_revision(edit self) { @revision += 1us }
 
@@ -612,20 +612,20 @@ internal fn History.tidy_unsent(edit self) {
   @unsent = @unsent.filter(sighting => not @seen.has_id(sighting.id))
 }
 
-// Notes that the reports from position `first` on have reached the user.
-internal fn History.confirm_from(edit self, first: Size) {
+// Notes that the reports from position `first` up to `end` have reached the user.
+internal fn History.confirm(edit self, first: Size, end: Size) {
   claim @reports.size == old @reports.size and @keeps_traces(old self)
   claim identical(@seen, old @seen) and @repeats == old @repeats and @unsent == old @unsent
   claim every at, report in @reports {
     report
-      == if at < first {
+      == if at < first or at >= end {
         old @reports[at]
       } else {
         Report { ..old @reports[at], is_confirmed: true }
       }
   }
 
-  for at in first..@reports.size { @reports[at].is_confirmed = true }
+  for at in first..end { @reports[at].is_confirmed = true }
 }
 
 // Makes a repeat of each pending result that matches a report, and of each that this leads to. The

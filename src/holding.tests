@@ -34,6 +34,7 @@ fn App.run(
     @search,
     [:found(found)],
     hour(@runs),
+    none,
     _ => if can_save { :saved } else { :not_saved("disk full") },
     notice => {
       told = notice.reports

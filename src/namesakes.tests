@@ -26,6 +26,7 @@ fn run(edit history: History, found: [Record], delivery: Delivery = :delivered) 
     hales,
     [:found(found)],
     Moment.epoch(),
+    none,
     _ => :saved,
     notice => {
       told = notice.reports.map(report => report.record)

@@ -34,3 +34,15 @@ fn History.take_reports(edit self, end: Size, proposed: History) {
     @repeats.push(repeat)
   }
 }
+
+internal spec fn confirmed(report: Report) -> Report { Report { ..report, is_confirmed: true } }
+
+// The reports from position `first` on have been confirmed, and only the revision is new besides.
+internal spec fn History.is_confirmed_form_of(self, proposed: History, first: Int) -> Bool {
+  0 <= first <= proposed.reports.size
+    and @reports == proposed.reports[..first] + proposed.reports[first..].map(confirmed)
+    and @repeats == proposed.repeats
+    and @likely_copies == proposed.likely_copies
+    and @unsent == proposed.unsent
+    and identical(@seen, proposed.seen)
+}

@@ -1,9 +1,9 @@
-// Turns the answers to one run of a search into at most one notice, and a change to its history.
+// Turns the answers to one run of a search into its notices, and a change to its history.
 // A release of a likely copy is saved here too.
 
 import ./history {
-  History, Report, chain_is_seen, listing_is_fair, matches_are_held, copies_stay, is_all_new,
-  is_chain, is_fresh,
+  History, LikelyCopy, Report, confirmed, chain_is_seen, listing_is_fair, matches_are_held,
+  is_all_new, is_chain, is_fresh,
 }
 import ./marks { Mark, Results, Sighting, id_mark }
 import ./records { Record }
@@ -19,7 +19,15 @@ QueryFailure is Shown {
 }
 
 // What the user is told. It has at least one report.
-pub data Notice { search: Search, reports: List<Report> }
+pub data Notice {
+  search: Search,
+  reports: List<Report>,
+  number: Size = 1,  // It's notice `number` of the `total` that its run has, counting from 1.
+  total: Size = 1,
+}
+
+// The most reports that one notice may have.
+pub type NoticeLimit = Int where it >= 1
 
 // A notifier's result. Return `not_delivered` only if the user surely got nothing, since the
 // records are then sent again at the next run. After `unknown` they aren't.
@@ -48,15 +56,17 @@ Outcome is Shown {
   }
 }
 
-// Reports the new matches in `answers`.
+// Reports the new matches in `answers`, in as few notices as `limit` allows. The first notice that
+// isn't saved and delivered ends the run.
 //
-// They're saved as unconfirmed before they're sent. So a crash at any point may leave a report that
-// the user never got, which the log shows, but can't lead to a second notice.
+// Each is saved as unconfirmed just before it's sent. So a crash at any point may leave one notice
+// that the user never got, which the log shows, but can't lead to a record being sent twice.
 pub fn report_news(
   edit history: History,
   search: Search,
   answers: [Answer],
   now: Moment,
+  limit: NoticeLimit?,
   save: fn(History) -> Saving,
   notify: fn(Notice) -> Delivery,
 ) -> Outcome {
@@ -73,14 +83,16 @@ pub fn report_news(
     every report in notice.reports { satisfies(report.record, search) }
   }
 
-  // Nothing in a notice repeats the log, or an id, a spelling or a year that's been learned.
-  claim before send(notice, _) { is_all_new(logged + notice.reports, logged.size) }
+  // Nothing in a notice repeats the log or an earlier notice, or an id, a spelling or a year that's
+  // been learned.
   claim before send(notice, _) {
     every report in notice.reports { not (old history).is_surely_seen(report.record) }
   }
 
   claim before send(_, _) {
-    last store(stored, _) returned :saved and stored.tells_apart(logged.size)
+    last store(stored, _) returned :saved
+      and is_all_new(stored.reports, logged.size)
+      and stored.tells_apart(logged.size)
   }
 
   // Nor is it linked to one of those by this run's answers or by the records of failed notices,
@@ -100,18 +112,62 @@ pub fn report_news(
     }
   }
 
+  // The notices are numbered in order. None is over the limit, and only the last has room to spare.
   claim before send(notice, _) {
-    last store(stored, _) returned :saved and stored.reports == logged + notice.reports
+    notice.number == send.calls.size + 1 and notice.number <= notice.total
+  }
+
+  claim before send(notice, _) {
+    match limit {
+      some(most) => notice.reports.size <= most
+        and (notice.reports.size == most or notice.number == notice.total)
+      none => notice.total == 1
+    }
+  }
+
+  // None follows a failure.
+  claim before send(notice, _) {
+    store never returned :not_saved(_) and every send(earlier, _) returned delivery {
+      delivery is :delivered and earlier.total == notice.total
+    }
+  }
+
+  // The log that's saved ends with the notice, so a crash doesn't cost the user any later one.
+  claim before send(notice, _) {
+    last store(stored, _) returned :saved
+      and logged.is_prefix_of(stored.reports)
+      and stored.reports.size == logged.size + offset_of(notice, limit) + notice.reports.size
+      and has_at(stored.reports, logged.size + offset_of(notice, limit), notice.reports)
+      and every send(earlier, _) returned _ {
+        has_at(
+          stored.reports,
+          logged.size + offset_of(earlier, limit),
+          earlier.reports.map(confirmed),
+        )
+      }
   }
 
   // The log gains exactly what the user may have been told.
-  claim if succeeds { send.calls.size <= 1 }
+  claim logged.is_prefix_of(history.reports)
   claim if send never called { history.reports == logged }
   claim every send(notice, _) returned delivery {
+    start = logged.size + offset_of(notice, limit)
     match delivery {
-      :delivered => history.reports == logged + notice.reports.map(confirmed)
-      :unknown(_) => history.reports == logged + notice.reports
-      :not_delivered(_) => history.reports == logged
+      :delivered => has_at(history.reports, start, notice.reports.map(confirmed))
+      :unknown(_) => has_at(history.reports, start, notice.reports)
+      :not_delivered(_) => history.reports.size == start
+    }
+  }
+
+  claim send never called
+    or send returned :not_delivered(_)
+    or (last send(notice, _) returned _
+      and history.reports.size == logged.size + offset_of(notice, limit) + notice.reports.size)
+
+  // Whatever the limit is, a run that's delivered ends with the history that it proposed.
+  claim if result is :reported(_) {
+    any propose(proposed, _, _, _) returned _ {
+      history.is_confirmed_form_of(proposed, logged.size)
     }
   }
 
@@ -127,12 +183,13 @@ pub fn report_news(
     was_found(kept.record, answers) or was_kept(kept.record, unsent)
   }
 
-  // Of all that the archives returned, only what a failed notice covered is kept for later.
+  // Of all that the archives returned, only what the unsent notices covered is kept for later.
   claim every kept in history.unsent {
-    was_kept(kept.record, unsent) or any store(stored, _) returned _ { stored.has_id_of(kept) }
+    was_kept(kept.record, unsent)
+      or any propose(proposed, _, _, _) returned _ { proposed.has_id_of(kept) }
   }
 
-  claim if result is :reported(_) | :nothing_new | :unconfirmed(_) {
+  claim if is_complete(result) {
     every kept in history.unsent { was_kept(kept.record, unsent) }
   }
 
@@ -146,14 +203,14 @@ pub fn report_news(
   claim every record: Record {
     if was_found(record, answers) and satisfies(record, search) {
       history.remembers_tie(record)
-        or any store(stored, _) returned _ { stored.holds_back(record, search) }
+        or any propose(proposed, _, _, _) returned _ { proposed.holds_back(record, search) }
     }
   }
 
   claim every kept in unsent { history.remembers_tie(kept.record) }
 
   // No match is missed. A record that's been seen is in the log, or leads back to one that is.
-  claim if result is :reported(_) | :nothing_new | :unconfirmed(_) {
+  claim if is_complete(result) {
     every record: Record {
       if was_found(record, answers) and satisfies(record, search) {
         history.has_seen(record) or history.holds_back(record, search)
@@ -193,7 +250,9 @@ pub fn report_news(
 
   // A run only gives up for the reason that it gives.
   claim match result {
-    :reported(count) => last send(notice, _) returned :delivered and notice.reports.size == count
+    :reported(count) => last send(notice, _) returned :delivered
+      and notice.number == notice.total
+      and count == offset_of(notice, limit) + notice.reports.size
     :nothing_new => send never called
     :no_answer => answers.all(answer => answer is :lost(_))
     :not_delivered(_) => send returned :not_delivered(_)
@@ -241,15 +300,7 @@ pub fn report_news(
 
   first = history.reports.size
   var proposed = history
-  guesses = proposed.log_new_matches(search, results, now)
-  spec judged = proposed
-  proposed.tidy_unsent()
-  proposed.list_copies(guesses)
-
-  proof listing_is_fair(proposed, judged, guesses, search, results)
-  proof matches_are_held(proposed, judged, guesses, search, results)
-  spec revision = history.revision
-  prove proposed.revision == revision
+  guesses = propose(edit proposed, search, results, now)
   prove every at, kept in unsent { results.sightings[results.found_count + at] == kept }
   prove every kept in unsent { proposed.remembers_tie(kept.record) }
   prove every at in first..proposed.reports.size { proposed.is_marked_fairly(at, search) }
@@ -266,46 +317,83 @@ pub fn report_news(
         and proposed.is_likely_copy(held.record, held.report, search))
   }
 
-  if store(proposed, save) is :not_saved(why) {
-    history.advance_to(first, proposed, guesses, results)
+  size = proposed.reports.size
+  if size == first {
+    history = proposed
+    return if store(history, save) is :not_saved(why) { :not_saved(why) } else { :nothing_new }
+  }
 
-    // It may have landed all the same, and a restart would then take its reports as sent.
-    if proposed.reports.size > first {
-      history.raise_revision()
-      _ = store(history, save)
+  room = limit else size - first
+  total = (size - first).ceil_div(room)
+  var told = first, outcome = Outcome.reported(size - first)
+  for number in 1..=total {
+    if number > 1 { proposed.raise_revision() }
+    end = told + min(room, size - told)
+    saving = if end == size {
+      store(proposed, save)
+    } else {
+      var partway = copy history
+      partway.advance_to(end, proposed, guesses, results)
+      store(partway, save)
     }
 
+    if saving is :not_saved(why) {
+      outcome = :not_saved(why)
+      break
+    }
+
+    match send(Notice { search, reports: proposed.reports[told..end], number, total }, notify) {
+      :delivered => {
+        proposed.confirm(told, end)
+        told = end
+      }
+      :unknown(why) => {
+        outcome = :unconfirmed(why)
+        told = end
+        break
+      }
+      :not_delivered(why) => {
+        outcome = :not_delivered(why)
+        break
+      }
+    }
+  }
+
+  if told == size {
+    history = proposed
+  } else {
+    history.advance_to(told, proposed, guesses, results)
+  }
+
+  if outcome is :unconfirmed(_) { return outcome }
+
+  // This follows a save that failed too. It may have landed all the same, and a restart would then
+  // take its reports as sent.
+  history.raise_revision()
+  if store(history, save) is :not_saved(why) and outcome is not :not_saved(_) {
     return :not_saved(why)
   }
 
-  if proposed.reports.size == first {
-    history = proposed
-    return :nothing_new
-  }
+  outcome
+}
 
-  notice = Notice { search, reports: proposed.reports[first..] }
-  outcome: Outcome = match send(notice, notify) {
-    :delivered => {
-      spec unconfirmed = proposed
-      proposed.confirm_from(first)
-      proof copies_stay(unconfirmed, proposed, search)
-      history = proposed
-      :reported(notice.reports.size)
-    }
-    :unknown(why) => {
-      history = proposed
-      return :unconfirmed(why)
-    }
-    :not_delivered(why) => {
-      history.advance_to(first, proposed, guesses, results)
-      :not_delivered(why)
-    }
-  }
+// Makes the history what it will be once all of the run's new matches have been saved, and returns
+// the run's guesses. This doesn't know the limit, so that can't change what's reported.
+fn propose(
+  edit history: History,
+  search: Search,
+  results: Results,
+  now: Moment,
+) -> Map<Mark, LikelyCopy> {
+  proved require history.has_followed(results)
 
-  prove history.revision == revision
-  history.raise_revision()
-  prove history.revision >= revision + 1us
-  if store(history, save) is :not_saved(why) { :not_saved(why) } else { outcome }
+  guesses = history.log_new_matches(search, results, now)
+  spec judged = history
+  history.tidy_unsent()
+  history.list_copies(guesses)
+  proof listing_is_fair(history, judged, guesses, search, results)
+  proof matches_are_held(history, judged, guesses, search, results)
+  guesses
 }
 
 pub type ReleaseError = unknown_search | not_listed | not_saved(Text)
@@ -354,7 +442,22 @@ pub fn release_copy(edit history: History, id: Mark, now: Moment, save: fn(Histo
   history = proposed
 }
 
-spec fn confirmed(report: Report) -> Report { Report { ..report, is_confirmed: true } }
+// How many reports the run's earlier notices have, since each of those is full.
+spec fn offset_of(notice: Notice, limit: NoticeLimit?) -> Int {
+  if limit is some(most) { (notice.number - 1) * most } else { 0 }
+}
+
+spec fn has_at(log: [Report], start: Int, reports: [Report]) -> Bool {
+  0 <= start and start + reports.size <= log.size and log[start..start + reports.size] == reports
+}
+
+// The user has been told, or may have been, of all that the run had to report.
+spec fn is_complete(outcome: Outcome) -> Bool {
+  outcome is :reported(_) | :nothing_new
+    or (outcome is :unconfirmed(_)
+      and last send(notice, _) returned _
+      and notice.number == notice.total)
+}
 
 spec fn was_found(record: Record, answers: [Answer]) -> Bool {
   any answer in answers { answer is :found(records) and records.has(record) }

@@ -19,6 +19,7 @@ fn App.run(
     Search { name: "anyone" },
     answers,
     Moment.epoch(),
+    none,
     history => {
       if saves_left == 0 { return :not_saved("disk full") }
       saves_left -= 1
