@@ -194,7 +194,7 @@ fn Entry.run(edit self) -> Run? {
     search == old @watch.search and timeout == old @watch.timeout
   }
 
-  claim before report_news(history, search, answers, _, limit, _, _) {
+  claim before report_news(history, search, answers, _, limit, _, _, _) {
     identical(history, old @history)
       and search == old @watch.search
       and limit == old @watch.notice_limit
@@ -223,6 +223,7 @@ fn Entry.run(edit self) -> Run? {
         () => tasks.limit_waits(@watch.timeout, () => @watch.notify(notice)),
         wait_for_last_second,
       ),
+      is_past_stop,
     )
   )
 
@@ -234,6 +235,9 @@ fn Entry.run(edit self) -> Run? {
   new_likely_copies = @history.likely_copies.count(held => not was_listed.has(id_mark(held.record)))
   Run { name: @watch.search.name, outcome, failed_queries, new_likely_copies }
 }
+
+// A cleanup doesn't count as canceled, but it only has five seconds left once its task is stopped.
+fn is_past_stop() -> Bool { tasks.deadline_left() <= 5s }
 
 // Cleanups only last five seconds past a stop. The notifier mustn't use them all, since the save
 // that follows is what has an undelivered notice tried again after a restart.

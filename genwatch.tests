@@ -846,3 +846,56 @@ test "2,050 records with a limit of 100 make 21 notices" {
   expect run_once(100, [:found(many_hales(2_050))]) == ["Hales: reported 2,050 records"]
   expect Mail.send.calls.map(call => call.args.notice.reports.size) == List.filled(20, 100) + [50]
 }
+
+test "a stop lets the notice that's under way finish, and leaves the later ones for the next run" {
+  is_deadline = each(false, true)
+  Mail.delay_ms = 3_000
+  var ended = List<Run>()
+  with_watcher(watcher => {
+    watcher.add(
+      Watch { ..daily("Hales", [_ => :found(many_hales(4))]), notice_limit: 1 },
+      History(),
+    )
+    if is_deadline {
+      ended = watcher.run_for(4s)
+    } else {
+      tasks.cancel_when(
+        () => watcher.run(on_run: run => ended.push(run)),
+        () => { _ = tasks.sleep(4s) },
+      )
+    }
+  })
+
+  expect ended.map(run => run.outcome) == [:not_delivered("the watcher was stopped")]
+  expect History.from_json(Shelf.saved).reports.map(report => report.is_confirmed) == [true, true]
+
+  _ = tasks.sleep(24h)
+  expect run_once(1, [:found(many_hales(4))]) == ["Hales: reported 2 records"]
+  expect notices_sent()
+    == ["1 of 4: parish 1", "2 of 4: parish 2", "1 of 2: parish 3", "2 of 2: parish 4"]
+}
+
+type MailMs = Int where 0 <= it <= 3_000
+
+test "if saves take under a second and notices three, a stop at any time costs no notice" (
+  save_ms: SaveMs,
+  mail_ms: MailMs,
+  stops_after: Seconds,
+) {
+  Mail.delay_ms = mail_ms
+  with_watcher(watcher => {
+    watch = daily("Hales", [_ => :found(many_hales(5))])
+    save: later fn(History) -> Saving = history => {
+      is_in_time = tasks.sleep(Duration.from_ms(save_ms)) is :woke
+      if is_in_time { watch.save(history) } else { :not_saved("stopped") }
+    }
+
+    watcher.add(Watch { ..watch, save, notice_limit: 1 }, History())
+    _ = watcher.run_for(1s * stops_after + 10ms)
+  })
+
+  _ = tasks.sleep(24h)
+  _ = run_once(1, [:found(many_hales(5))])
+  expect Mail.inbox == many_hales(5).map(record => "Hales: {record.given_names}")
+  expect History.from_json(Shelf.saved).reports.all(report => report.is_confirmed)
+}

@@ -187,6 +187,7 @@ fn Day.run(self, edit history: History, count: Int) -> List<(Record, Record?)> {
       told = notice.reports.map(report => (report.record, report.fuller_copy_of))
       if @trouble is some(:bounced) { :not_delivered("bounced") } else { :delivered }
     },
+    () => false,
   )
 
   told

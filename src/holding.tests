@@ -40,6 +40,7 @@ fn App.run(
       told = notice.reports
       delivery
     },
+    () => false,
   )
 
   @told = told

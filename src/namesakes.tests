@@ -32,6 +32,7 @@ fn run(edit history: History, found: [Record], delivery: Delivery = :delivered) 
       told = notice.reports.map(report => report.record)
       delivery
     },
+    () => false,
   )
 
   told

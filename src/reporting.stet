@@ -69,6 +69,7 @@ pub fn report_news(
   limit: NoticeLimit?,
   save: fn(History) -> Saving,
   notify: fn(Notice) -> Delivery,
+  is_stopping: fn() -> Bool,
 ) -> Outcome {
   spec logged = old history.reports
   spec known = old history.repeats
@@ -256,6 +257,9 @@ pub fn report_news(
     :nothing_new => send never called
     :no_answer => answers.all(answer => answer is :lost(_))
     :not_delivered(_) => send returned :not_delivered(_)
+      or (check_stop returned true
+        and last send(notice, _) returned _
+        and notice.number < notice.total)
     :unconfirmed(_) => send returned :unknown(_)
     :not_saved(_) => store returned :not_saved(_)
   }
@@ -327,7 +331,17 @@ pub fn report_news(
   total = (size - first).ceil_div(room)
   var told = first, outcome = Outcome.reported(size - first)
   for number in 1..=total {
-    if number > 1 { proposed.raise_revision() }
+    if number > 1 {
+      // A notice that a stop cut short would never be sent again, so the rest wait for the next
+      // run.
+      if check_stop(is_stopping) {
+        outcome = :not_delivered("the watcher was stopped")
+        break
+      }
+
+      proposed.raise_revision()
+    }
+
     end = told + min(room, size - told)
     saving = if end == size {
       store(proposed, save)
@@ -486,6 +500,7 @@ fn records_in(answer: Answer) -> List<Record> {
   }
 }
 
-// A claim can't name the calls of a function parameter, so they go through these two.
+// A claim can't name the calls of a function parameter, so they go through these.
 fn send(notice: Notice, notify: fn(Notice) -> Delivery) -> Delivery { notify(notice) }
 fn store(history: History, save: fn(History) -> Saving) -> Saving { save(history) }
+fn check_stop(is_stopping: fn() -> Bool) -> Bool { is_stopping() }

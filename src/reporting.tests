@@ -33,6 +33,7 @@ fn App.run(
 
       delivery
     },
+    () => false,
   )
 }
 
