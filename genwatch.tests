@@ -512,10 +512,10 @@ fn expect_each_told_once() {
   }
 }
 
-fn watch_for(time: Duration) {
+fn watch_for(time: Duration, notice_limit: NoticeLimit? = none) {
   with_watcher(watcher => {
     history = History.from_json(Shelf.saved) catch _ { panic("the shelf saves whole histories") }
-    watch = Watch { ..daily("Hales", [parish(), county()]), interval: 1m }
+    watch = Watch { ..daily("Hales", [parish(), county()]), interval: 1m, notice_limit }
     watcher.add(watch, history) catch _ { panic("it's the only one") }
     _ = watcher.run_for(time)
   })
@@ -898,4 +898,12 @@ test "if saves take under a second and notices three, a stop at any time costs n
   _ = run_once(1, [:found(many_hales(5))])
   expect Mail.inbox == many_hales(5).map(record => "Hales: {record.given_names}")
   expect History.from_json(Shelf.saved).reports.all(report => report.is_confirmed)
+}
+
+test "with notices in parts, nobody is told twice or misses one unnoticed, whatever fails" {
+  Archive.script("parish.example", [:records([ann, tom])])
+  Archive.script("county.example", [:records([reindexed(tom, "9"), reindexed(ann, "8")])])
+
+  simulate(() => sim.with_crashes(() => watch_for(90s, notice_limit: 1)))
+  expect_each_told_once()
 }

@@ -1,10 +1,10 @@
 // Compares drawn runs and releases with a plain model of likely copies, and looks for lost news.
 
 import ./hales { hales, register }
-import ./history { History }
+import ./history { History, Report }
 import ./marks { id_mark }
 import ./records { Date, Record }
-import ./reporting { release_copy, report_news }
+import ./reporting { Notice, release_copy, report_news }
 import ./searches { Search }
 
 // Two names agree if they have the same letters, or are the same once their variants are replaced.
@@ -36,7 +36,17 @@ type Number = Int where 0 <= it <= 11
 type Age = Int where 0 <= it <= 2
 data Entry { id: Number, name: Name, when: When, place: Place, age: Age? }
 type Trouble = bounced | not_saved
-data Day { found: List<Entry>, releases: List<Number>, trouble: Trouble?, is_off: Bool? }
+type Limit = Int where 1 <= it <= 3
+type Count = Int where 0 <= it <= 2
+
+data Day {
+  found: List<Entry>,
+  releases: List<Number>,
+  trouble: Trouble?,
+  is_off: Bool?,
+  limit: Limit? = none,
+  trouble_after: Count = 0,  // This many notices are delivered first.
+}
 
 fn Entry.record(self) -> Record {
   date: Date? = match @when {
@@ -111,8 +121,8 @@ fn Model.add_repeats(edit self, entries: [Entry]) {
   }
 }
 
-// Returns each entry of the notice, with the one that it may be a fuller copy of.
-fn Model.run(edit self, day: Day, count: Int) -> List<(Entry, Entry?)> {
+// Returns each entry of each notice, with the one that it may be a fuller copy of.
+fn Model.run(edit self, day: Day, count: Int) -> List<List<(Entry, Entry?)>> {
   entries = day.found + @unsent
   @add_repeats(entries)
 
@@ -144,11 +154,16 @@ fn Model.run(edit self, day: Day, count: Int) -> List<(Entry, Entry?)> {
     proposed.add_repeats(entries)
   }
 
-  if day.trouble is none {
-    @people = proposed.people
-  } else {
-    @unsent = day.found.filter(entry => proposed.by_id(entry) is not none) + @unsent
+  var notices = List<List<(Entry, Entry?)>>()
+  for line in told {
+    if notices.is_empty() or notices[notices.size - 1].size == day.limit { notices.push([]) }
+    notices[notices.size - 1].push(line)
   }
+
+  delivered =
+    notices.first_items(if day.trouble is none { notices.size } else { day.trouble_after })
+  @people = proposed.people[..@people.size + delivered.sum(notice => notice.size)]
+  @unsent = day.found.filter(entry => proposed.by_id(entry) is not none) + @unsent
 
   for guess in guesses.filter(guess => guess.report < @people.size) {
     match @listed.find_where(listing => listing.entry.id == guess.entry.id) {
@@ -159,7 +174,7 @@ fn Model.run(edit self, day: Day, count: Int) -> List<(Entry, Entry?)> {
 
   @unsent = @unsent.filter(entry => @by_id(entry) is none)
   @listed = @listed.filter(listing => @by_id(listing.entry) is none)
-  if day.trouble is some(:not_saved) { [] } else { told }
+  notices.first_items(delivered.size + if day.trouble is some(:bounced) { 1 } else { 0 })
 }
 
 fn Model.release(edit self, id: Number) -> Bool {
@@ -170,8 +185,8 @@ fn Model.release(edit self, id: Number) -> Bool {
 
 fn dawn(count: Int) -> Moment { Moment.epoch() + 24h * count }
 
-fn Day.run(self, edit history: History, count: Int) -> List<(Record, Record?)> {
-  var told = List<(Record, Record?)>()
+fn Day.run(self, edit history: History, count: Int) -> List<Notice> {
+  var told = List<Notice>(), saves = 0
   _ = report_news(
     edit history,
     Search {
@@ -181,11 +196,16 @@ fn Day.run(self, edit history: History, count: Int) -> List<(Record, Record?)> {
     },
     [:found(@found.map(entry => entry.record()))],
     dawn(count),
-    none,
-    _ => if @trouble is some(:not_saved) { :not_saved("disk full") } else { :saved },
+    @limit,
+    _ => {
+      saves += 1
+      is_full = @trouble is some(:not_saved) and saves > @trouble_after
+      if is_full { :not_saved("disk full") } else { :saved }
+    },
     notice => {
-      told = notice.reports.map(report => (report.record, report.fuller_copy_of))
-      if @trouble is some(:bounced) { :not_delivered("bounced") } else { :delivered }
+      told.push(notice)
+      bounces = @trouble is some(:bounced) and told.size > @trouble_after
+      if bounces { :not_delivered("bounced") } else { :delivered }
     },
     () => false,
   )
@@ -209,8 +229,14 @@ fn release(edit history: History, id: Number, count: Int) -> Bool {
 test "notices, marks and the list agree with a plain model" (days: List<Day>) {
   var history = History(), model = Model {}
   for count, day in days {
-    expect day.run(edit history, count) == model.run(day, count)
-      .map(((entry, vaguer)) => (entry.record(), vaguer.map(it => it.record())))
+    told = day.run(edit history, count)
+    expected = model.run(day, count)
+    expect told.size == expected.size
+    for at, notice in told {
+      expect notice.reports.map(report => (report.record, report.fuller_copy_of))
+        == expected[at].map(((entry, vaguer)) => (entry.record(), vaguer.map(it => it.record())))
+    }
+
     for id in day.releases { expect release(edit history, id, count) == model.release(id) }
 
     expect history.likely_copies.map(held => (held.record, held.at, Int(held.report)))
@@ -243,5 +269,34 @@ test "a record that's held back changes nothing that I'm told later" (days: List
 
     expect rest.run(edit without, count) == told
     expect without.reports == history.reports and without.repeats == history.repeats
+  }
+}
+
+fn reports_in(notices: [Notice]) -> List<Report> { notices.flat_map(notice => notice.reports) }
+
+test "notices in parts tell me what one would have, and leave the same history" (days: List<Day>) {
+  var history = History(), whole = History()
+  for count, day in days {
+    told = Day { ..day, trouble: none }.run(edit history, count)
+    expect reports_in(told)
+      == reports_in(Day { ..day, trouble: none, limit: none }.run(edit whole, count))
+    expect told.map(notice => (Int(notice.number), Int(notice.total)))
+      == List.filled_by(told.size, at => (at + 1, told.size))
+    expect history.reports == whole.reports and history.repeats == whole.repeats
+    expect history.likely_copies == whole.likely_copies and history.unsent == whole.unsent
+  }
+}
+
+test "after a notice fails, the same answers tell me just the rest" (days: List<Day>) {
+  var history = History(), whole = History()
+  for count, day in days {
+    var told = day.run(edit history, count)
+    if day.trouble is some(:bounced) { told.truncate(day.trouble_after) }
+    history = History.from_json(history.to_json())
+    told += Day { ..day, trouble: none }.run(edit history, count)
+
+    expect reports_in(told)
+      == reports_in(Day { ..day, trouble: none, limit: none }.run(edit whole, count))
+    expect history.reports == whole.reports and history.repeats == whole.repeats
   }
 }

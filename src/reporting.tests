@@ -253,3 +253,84 @@ test "each outcome is explained" {
     "the history wasn't saved: full",
   ]
 }
+
+const five = ["Ann", "Tom", "Eve", "Sam", "Joe"].map(name => baptism(name, name, "Hale"))
+
+// Sends notices of two, of which the second gets `second`. The save with the number `lost_save`
+// reaches the disk but seems to fail. Returns the outcome, and what a crash would have left as each
+// notice was sent.
+fn App.run_in_pairs(
+  edit self,
+  found: [Record],
+  second: Delivery = :delivered,
+  lost_save: Int? = none,
+) -> (Outcome, List<History>) {
+  var saves = List<History>(), notices = List<Notice>()
+  outcome = report_news(
+    edit @history,
+    Search { name: "anyone" },
+    [:found(found)],
+    Moment.epoch(),
+    2,
+    history => {
+      saves.push(history)
+      if saves.size == lost_save { :not_saved("no reply") } else { :saved }
+    },
+    notice => {
+      notices.push(notice)
+      if notice.number == 2 { second } else { :delivered }
+    },
+    () => false,
+  )
+
+  for notice in notices {
+    @inbox.push(notice.reports.map(report => report.record.given_names).join(" and "))
+  }
+
+  @disk = saves[saves.size - 1]
+  (outcome, saves[..notices.size])
+}
+
+fn confirmations(history: History) -> List<Bool> {
+  history.reports.map(report => report.is_confirmed)
+}
+
+test "a notice that bounces ends the run, and only it and the later ones are tried again" {
+  var app = App {}
+  expect app.run_in_pairs(five, :not_delivered("down")).0 == :not_delivered("down")
+  expect app.inbox == ["Ann and Tom", "Eve and Sam"]
+  expect confirmations(app.disk) == [true, true] and app.disk == app.history
+  expect app.run_in_pairs(five).0 == :reported(3) and app.inbox[2..] == ["Eve and Sam", "Joe"]
+}
+
+test "a notice that may have arrived ends the run, and only the later ones are tried again" {
+  var app = App {}
+  expect app.run_in_pairs(five, :unknown("no reply")).0 == :unconfirmed("no reply")
+  expect confirmations(app.disk) == [true, true, false, false] and app.disk == app.history
+  expect app.run_in_pairs(five).0 == :reported(1)
+  expect app.inbox == ["Ann and Tom", "Eve and Sam", "Joe"]
+}
+
+test "a save that fails between notices withdraws the later ones, even if it landed" {
+  var app = App {}
+  lost_save = each(1..=3)
+  expect app.run_in_pairs(five, lost_save: lost_save).0 == :not_saved("no reply")
+  expect confirmations(app.disk) == List.filled(2 * (lost_save - 1), true)
+    and app.disk == app.history
+  _ = app.run_in_pairs(five)
+  expect app.inbox == ["Ann and Tom", "Eve and Sam", "Joe"]
+}
+
+test "a crash leaves only the notice that's under way unconfirmed" {
+  var app = App {}
+  expect app.run_in_pairs(five).1.map(confirmations)
+    == [[false, false], [true, true, false, false], [true, true, true, true, false]]
+}
+
+test "a record that's corrected while it waits for a later notice is still reported only once" {
+  var app = App {}
+  county_copy = Record { ..five[4], archive: "county" }
+  saves = app.run_in_pairs(five + [county_copy], :unknown("no reply")).1
+  app.history = History.from_json(saves[each(0, 1)].to_json())
+  expect app.run([:found([respelled(five[4], "Hail"), county_copy])]) == :reported(1)
+}
