@@ -432,6 +432,7 @@ internal spec fn History.only_adds_repeats(
     and @remembers_all(earlier)
     and @has_only_learned_from(results, earlier, now)
     and @keeps_traces(earlier)
+    and @owns_repeats_from(earlier.repeats.size)
 }
 
 // Adds each record that was found, matches the search and hasn't been seen to the end of the log.
@@ -461,6 +462,7 @@ internal fn History.log_new_matches(
   claim every at in before..@reports.size { @is_marked_fairly(at, search) }
   claim @has_guessed_fairly(result, search, results)
   claim @has_judged_all(result, search, results)
+  claim @has_repeats_in_order(old @repeats.size) and @has_followed_in_order(results, before)
 
   variants = Variants(search.variants)
   released = Set.of(@released.map(id_mark))
@@ -486,6 +488,8 @@ internal fn History.log_new_matches(
     invariant originals.is_from(@reports, @repeats)
       and @has_guessed_fairly(guesses, search, results)
     invariant every added in before..@reports.size { @is_marked_fairly(added, search) }
+    invariant @repeats.size >= old @repeats.size and @has_repeats_in_order(old @repeats.size)
+    invariant @has_followed_in_order(results, before)
 
     sighting = results.sightings[at]
 
@@ -516,6 +520,7 @@ internal fn History.log_new_matches(
     spec unreported = self
     @report_match(sighting, entry, results, now)
     proof copies_stay(unreported, self, search)
+    proof order_stays(unreported, self, results, before, old @repeats.size)
   }
 
   guesses
@@ -556,6 +561,7 @@ fn History.report_match(
     and @extends(old self)
     and @only_repeats_from(before, old self)
   claim every earlier in 0..before { @seen.agrees_on(earlier, old @seen) }
+  claim @owns_repeats_from(old @repeats.size)
   claim @has_only_learned_from(results, old self, now) and @keeps_traces(old self)
   claim @has_followed(results) and @unsent == old @unsent and @revision == old @revision
 
@@ -614,16 +620,8 @@ internal fn History.tidy_unsent(edit self) {
 
 // Notes that the reports from position `first` up to `end` have reached the user.
 internal fn History.confirm(edit self, first: Size, end: Size) {
-  claim @reports.size == old @reports.size and @keeps_traces(old self)
-  claim identical(@seen, old @seen) and @repeats == old @repeats and @unsent == old @unsent
-  claim every at, report in @reports {
-    report
-      == if at < first or at >= end {
-        old @reports[at]
-      } else {
-        Report { ..old @reports[at], is_confirmed: true }
-      }
-  }
+  claim @is_confirmed_form_of(old self, first, end) and @revision == old @revision
+  claim @keeps_traces(old self)
 
   for at in first..end { @reports[at].is_confirmed = true }
 }

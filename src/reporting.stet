@@ -2,8 +2,8 @@
 // A release of a likely copy is saved here too.
 
 import ./history {
-  History, LikelyCopy, Report, confirmed, chain_is_seen, listing_is_fair, matches_are_held,
-  is_all_new, is_chain, is_fresh,
+  History, LikelyCopy, Report, confirmed, chain_is_seen, confirming_keeps_proposal,
+  partway_is_sound, listing_is_fair, matches_are_held, is_all_new, is_chain, is_fresh,
 }
 import ./marks { Mark, Results, Sighting, id_mark }
 import ./records { Record }
@@ -168,7 +168,7 @@ pub fn report_news(
   // Whatever the limit is, a run that's delivered ends with the history that it proposed.
   claim if result is :reported(_) {
     any propose(proposed, _, _, _) returned _ {
-      history.is_confirmed_form_of(proposed, logged.size)
+      history.is_confirmed_form_of(proposed, logged.size, proposed.reports.size)
     }
   }
 
@@ -227,6 +227,13 @@ pub fn report_news(
         and history.is_likely_copy(held.record, held.report, search))
   }
 
+  // That also holds of what a crash between two notices would leave.
+  claim before send(_, _) {
+    last store(stored, _) returned :saved and every held in stored.likely_copies {
+      listed.has(held) or stored.is_likely_copy(held.record, held.report, search)
+    }
+  }
+
   // It leaves the list just when its id becomes that of a report or a repeat.
   claim every held in listed {
     history.knows_id_of(held.record) or history.lists_copy(id_mark(held.record))
@@ -246,6 +253,13 @@ pub fn report_news(
   claim every send(notice, _) returned delivery {
     if delivery is :not_delivered(_) {
       every report in notice.reports { not history.has_seen(report.record) }
+    }
+  }
+
+  // So are those that the run didn't get to.
+  claim every propose(proposed, _, _, _) returned _ {
+    every at in history.reports.size..proposed.reports.size {
+      not history.has_seen(proposed.reports[at].record)
     }
   }
 
@@ -294,9 +308,14 @@ pub fn report_news(
   results = Results(records_found(answers), history.unsent)
   history.follow_corrections(results, now)
 
+  // No correction can make a record new again if it was surely seen.
+  prove every record: Record {
+    if (old history).is_surely_seen(record) { history.recognizes(record) }
+  }
+
   prove every chain: List<Sighting> {
     if is_known_chain(chain, answers, unsent) and (old history).is_surely_seen(chain[0].record) {
-      history.has_seen(chain[chain.size - 1].record)
+      history.recognizes(chain[chain.size - 1].record)
     }
   } by {
     chain_is_seen(history, results, chain, chain.size - 1)
@@ -305,21 +324,9 @@ pub fn report_news(
   first = history.reports.size
   var proposed = history
   guesses = propose(edit proposed, search, results, now)
+  spec start = history
+  spec planned = proposed
   prove every at, kept in unsent { results.sightings[results.found_count + at] == kept }
-  prove every kept in unsent { proposed.remembers_tie(kept.record) }
-  prove every at in first..proposed.reports.size { proposed.is_marked_fairly(at, search) }
-  prove every record: Record {
-    if was_found(record, answers) and satisfies(record, search) {
-      proposed.knows_all_of(record) or proposed.holds_back(record, search)
-    }
-  }
-
-  prove every held in proposed.likely_copies {
-    listed.has(held)
-      or (was_found(held.record, answers)
-        and satisfies(held.record, search)
-        and proposed.is_likely_copy(held.record, held.report, search))
-  }
 
   size = proposed.reports.size
   if size == first {
@@ -330,16 +337,43 @@ pub fn report_news(
   room = limit else size - first
   total = (size - first).ceil_div(room)
   var told = first, outcome = Outcome.reported(size - first)
-  for number in 1..=total {
+  for number in 1..total + 1 {
+    invariant told == min(first + (number - 1) * room, size) and outcome == :reported(size - first)
+    invariant (told < size) == (number <= total)
+    invariant proposed.is_proposal(start, guesses, search, results, now)
+    invariant proposed.is_confirmed_form_of(planned, first, told)
+    invariant every at in told..size { is_fresh(proposed.reports[at], search, now) }
+    invariant every at in told..size { not start.recognizes(proposed.reports[at].record) }
+    invariant proposed.revision >= start.revision
+    invariant send.calls.size == number - 1 and store never returned :not_saved(_)
+    invariant every store(stored, _) returned _ { stored.revision <= proposed.revision }
+    invariant if number == 1 { store never called }
+    invariant every send(notice, _) returned delivery {
+      delivery is :delivered
+        and notice.total == total
+        and first + offset_of(notice, limit) + notice.reports.size <= told
+        and has_at(planned.reports, first + offset_of(notice, limit), notice.reports)
+        and offset_of(notice, limit) >= 0
+    }
+
+    invariant number == 1
+      or (last send(notice, _) returned :delivered
+        and notice.number == number - 1
+        and notice.total == total
+        and first + offset_of(notice, limit) + notice.reports.size == told)
+
     if number > 1 {
-      // A notice that a stop cut short would never be sent again, so the rest wait for the next
-      // run.
+      // A notice that a stop cut short would never be sent again, so the rest wait for a later run.
       if check_stop(is_stopping) {
         outcome = :not_delivered("the watcher was stopped")
         break
       }
 
+      spec earlier = proposed
       proposed.raise_revision()
+      proof confirming_keeps_proposal(
+        proposed, earlier, told, told, start, guesses, search, results, now,
+      )
     }
 
     end = told + min(room, size - told)
@@ -348,6 +382,7 @@ pub fn report_news(
     } else {
       var partway = copy history
       partway.advance_to(end, proposed, guesses, results)
+      proof partway_is_sound(partway, proposed, start, guesses, search, results, now)
       store(partway, save)
     }
 
@@ -356,9 +391,22 @@ pub fn report_news(
       break
     }
 
-    match send(Notice { search, reports: proposed.reports[told..end], number, total }, notify) {
+    prove proposed.reports[told..end] == planned.reports[told..end]
+    notice = Notice {
+      search: copy search,
+      reports: copy proposed.reports[told..end],
+      number,
+      total,
+    }
+
+    prove every report in notice.reports { not start.recognizes(report.record) }
+    match send(notice, notify) {
       :delivered => {
+        spec unconfirmed = proposed
         proposed.confirm(told, end)
+        proof confirming_keeps_proposal(
+          proposed, unconfirmed, told, end, start, guesses, search, results, now,
+        )
         told = end
       }
       :unknown(why) => {
@@ -377,6 +425,8 @@ pub fn report_news(
     history = proposed
   } else {
     history.advance_to(told, proposed, guesses, results)
+    proof partway_is_sound(history, proposed, start, guesses, search, results, now)
+    prove every at in told..size { not history.recognizes(planned.reports[at].record) }
   }
 
   if outcome is :unconfirmed(_) { return outcome }
@@ -400,6 +450,17 @@ fn propose(
   now: Moment,
 ) -> Map<Mark, LikelyCopy> {
   proved require history.has_followed(results)
+  proved require results.sightings[results.found_count..] == history.unsent
+
+  claim history.is_proposal(old history, result, search, results, now)
+  claim history.revision == old history.revision
+  claim every at in old history.reports.size..history.reports.size {
+    record = history.reports[at].record
+    satisfies(record, search)
+      and results.has_found(record)
+      and not (old history).recognizes(record)
+      and is_fresh(history.reports[at], search, now)
+  }
 
   guesses = history.log_new_matches(search, results, now)
   spec judged = history

@@ -83,6 +83,26 @@ pub spec fn Seen.remembers_all(self, earlier: Seen) -> Bool {
     }
 }
 
+// This is what `later` knows of its first reports, and nothing else.
+pub spec fn Seen.is_start_of(self, later: Seen) -> Bool {
+  later.remembers_all(self)
+    and (every id: Mark {
+      if id is :id(_, _) and later.report_with_id(id) is some(report) and report < @size() {
+        @has_id(id)
+      }
+    })
+    and every report in 0..@size() {
+      (every details: Mark {
+        if details is :details(_) and later.has_details(report, details) {
+          @has_details(report, details)
+        }
+      })
+        and every year: Year {
+          if later.has_year(report, year) { @has_year(report, year) }
+        }
+    }
+}
+
 pub spec fn Seen.agrees_on(self, report: Int, other: Seen) -> Bool {
   0 <= report < min(@people.size, other.people.size) and @people[report] == other.people[report]
 }
