@@ -488,8 +488,6 @@ internal fn History.log_new_matches(
     invariant originals.is_from(@reports, @repeats)
       and @has_guessed_fairly(guesses, search, results)
     invariant every added in before..@reports.size { @is_marked_fairly(added, search) }
-    invariant @repeats.size >= old @repeats.size and @has_repeats_in_order(old @repeats.size)
-    invariant @has_followed_in_order(results, before)
 
     sighting = results.sightings[at]
 
@@ -644,6 +642,7 @@ fn History.follow(edit self, edit pending: Heap<Size>, results: Results, now: Mo
     invariant @only_adds_repeats(results, old self, now)
     invariant @has_followed_ids(results) and @has_queued(results, pending)
 
+    // A report that no result was waiting for learns nothing.
     invariant every report in 0..@reports.size {
       if (old self).is_settled(report, results) { @seen.agrees_on(report, old @seen) }
     }

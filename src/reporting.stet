@@ -429,6 +429,18 @@ pub fn report_news(
     prove every at in told..size { not history.recognizes(planned.reports[at].record) }
   }
 
+  // Wherever the run ended, each record that's been seen has been learned in full.
+  prove every sighting in results.sightings {
+    if history.recognizes(sighting.record) { history.knows_all_of(sighting.record) }
+  }
+
+  // A notice that wasn't delivered lies past the end of the log.
+  prove every send(notice, _) returned delivery {
+    if delivery is :not_delivered(_) {
+      every report in notice.reports { not history.recognizes(report.record) }
+    }
+  }
+
   if outcome is :unconfirmed(_) { return outcome }
 
   // This follows a save that failed too. It may have landed all the same, and a restart would then
