@@ -16,6 +16,7 @@ fn watch_hales() {
       queries: [search => Archive.search("parish.example", search)],
       notify: print_notice,
       save: save_history,
+      notice_limit: 50,  // Leave this out to get all of a run's reports in one notice.
     }
 
     watcher.add(watch, load_history())
@@ -24,6 +25,7 @@ fn watch_hales() {
 }
 
 fn print_notice(notice: Notice) -> genwatch.Delivery {
+  Console.print("{notice.search.name}, {notice.number} of {notice.total}")
   for report in notice.reports { Console.print("{report}") }
   :delivered
 }
@@ -42,10 +44,11 @@ Your app provides the `Archive` port, which asks a host for all the records that
 
 | To | Use |
 |-|-|
-| Search several archives | One query for each. They run together and make one notice, and one that fails doesn't hold back the others' news |
+| Search several archives | One query for each. They run together and share their notices, and one that fails doesn't hold back the others' news |
 | Filter | `surnames`, `given_names`, `born`, `places` and `events`. A record has to pass all that are set, and passes a list by matching any item. A given name or a place may leave out some of the record's parts, so "Mary Ann" finds Mary Jane Ann, and "Whitby, Yorkshire" finds "St Mary, Whitby, Yorkshire". |
 | Match other spellings | `variants`, such as `[["Müller", "Mueller"]]`. See below |
 | Hear only of copies that say more | `holds_back_copies`, and `watcher.release` to overrule it. See below |
+| Keep each notice short | `notice_limit`. See below |
 | Run from your own loop or from cron | `watcher.run_due()`. Searches can be added and removed between calls. Make the interval a little shorter than cron's, or a call that comes a moment early skips a run |
 | Edit a search | `watcher.remove(name)`, and add it again with the history that's returned |
 | See what was reported and why | `watcher.history(name)`. Its `reports` are the log, and its `repeats` are the new spellings, ids and years of birth that were held back |
@@ -60,6 +63,10 @@ Your app provides the `Archive` port, which asks a host for all the records that
 - An id that an archive gives to someone else is taken for a correction, so the newcomer is held back. To avoid that, change the archive's name in your records when it renumbers them.
 
 **A notice is sent at most once.** Its reports are saved before it's sent. If that save fails or the notifier returns `:not_delivered`, they're withdrawn, and found again at the next run. If the notifier returns `:unknown`, or the app crashes, they stay in the log with `is_confirmed` false, so show those to the user somewhere. Let only one watcher use a history at a time.
+
+**A long notice is sent in parts** if the watch has a `notice_limit`, which is a whole number from 1 up. With 50, a run that has 120 new reports sends notices of 50, 50 and 20, one after another and in the order that one notice would have had. Each has its `number` and the run's `total`, and gets the watch's whole time limit. Repeats and likely copies take no room. The run has one result, "reported 120 records". The limit isn't kept in the history, so you can change it when you add the search again.
+
+Each notice is saved just before it's sent. The first that isn't saved and delivered ends the run, with that failure as its result, and a stop ends it between notices. The earlier notices stay in the log, and the later ones' records are reported by the next run that finds them. So a crash leaves at most one notice unconfirmed.
 
 ## Variants and likely copies
 One baptism may come three times:
@@ -102,7 +109,7 @@ fn review_hales(edit watcher: genwatch.Watcher) {
 - Its date is that date, or just that date's month or year.
 - Its place, used as a filter, would find that place.
 
-It must also have no year of birth, or one within one of a year that's known for the report. A record with no date, given name or place is never a likely copy. A run takes its new matches fullest first, and its notice has that order: by the more exact date, then more parts in the place, then having a year of birth, and then the answers' order.
+It must also have no year of birth, or one within one of a year that's known for the report. A record with no date, given name or place is never a likely copy. A run takes its new matches fullest first, and its reports have that order: by the more exact date, then more parts in the place, then having a year of birth, and then the answers' order.
 
 The history lists a likely copy once for its archive and id, with its report and the time when it was first held back, until it's reported, released or made a repeat. It's only a guess, so nothing is learned from it, and each run that finds it judges it afresh.
 
@@ -118,14 +125,14 @@ These guesses have limits:
 - Given names have to agree part by part, so "Wm" isn't a copy of "William Henry".
 
 ## What's proved
-Most of these are about the step that turns one run's answers into a notice. They hold for runs that don't panic or run out of memory, and take the claims of Stet's own libraries as given.
+Most of these are about the step that turns one run's answers into its notices. They hold for runs that don't panic or run out of memory, and take the claims of Stet's own libraries as given.
 
 **No repeats**
-- A notice never has a record with the id of one that's in the log, was held back as a repeat, or is earlier in that notice. It only has one with the details of those if it has a year of birth, that report has a known year too, and none of the report's years is within one of it.
+- A notice never has a record with the id of one that's in the log, was held back as a repeat, or is earlier in that run's notices. It only has one with the details of those if it has a year of birth, that report has a known year too, and none of the report's years is within one of it.
 - Nor does it have one that this run's answers or the records of failed notices link to an earlier run's report or repeat, through a chain of any length. Each link has the id of the one before it, or has its details and either no year of birth or one that's at most a year from that one's.
 - Two records have the same id just when their archives and ids are exactly equal. They have the same details just when their events, their dates and the keys of their full names and places are equal.
 - When a known record comes back with a new id, spelling or year of birth, that's learned, even if the notice fails. So are those of a new match whose notice fails, unless it was taken for a likely copy. No run forgets one, and each repeat has the time of the run that learned it.
-- Of the other records that an archive returns, a history only keeps likely copies, released ones, and those whose ids a failed notice would have added to it.
+- Of the other records that an archive returns, a history only keeps likely copies, released ones, and those whose ids a run would have added to it if it had sent all its notices.
 - A history that's written by `to_json` is read back by `from_json` with the same log, repeats, likely copies, releases and records of failed notices, and has seen the same records.
 
 **Names**
@@ -142,12 +149,17 @@ Most of these are about the step that turns one run's answers into a notice. The
 - A notice is only sent after its reports were saved. The log then gains exactly those reports, unless the notice wasn't delivered, and never loses an entry.
 - Unless a save fails, a run with an answer ends with the same history that it last saved. Even if one fails, the last save that it tries has the log that it ends with, so it always tries to withdraw a notice that surely wasn't sent.
 
+**Notices in parts**
+- No notice is empty or has more reports than the limit, and each is full except perhaps the last. With no limit, a run sends at most one, which is 1 of 1.
+- A run's notices are numbered from 1 and give the same total. None is sent after a save has failed, or after a notice that may not have been delivered. The log that's saved before a notice ends with that notice.
+- A run works out its reports and its history without the limit. If its result is "reported", it has sent just those reports, in that order, in as many notices as they said, and its result counts them all. It ends with that log, confirmed, and with those repeats and likely copies.
+
 **No missed matches**
-- Unless a save fails or the notice isn't delivered, every match in the answers ends up in the log, has the id of a report or a repeat, has the details of one and fits its years, or is a likely copy whose id is listed. Each repeat that a run adds has the id of its report or of an earlier repeat of that, or has their details and fitted the years known until then. So once a report has a year, only a shared id or a close year can add another. Repeats in a history that's read from JSON are taken on trust.
-- The records of a notice that wasn't delivered are left unseen, so the next run that finds them tries again. NOTES.md says how a restart can prevent that.
+- Unless a save fails, a notice isn't delivered or the run ends before its last notice, every match in the answers ends up in the log, has the id of a report or a repeat, has the details of one and fits its years, or is a likely copy whose id is listed. Each repeat that a run adds has the id of its report or of an earlier repeat of that, or has their details and fitted the years known until then. So once a report has a year, only a shared id or a close year can add another. Repeats in a history that's read from JSON are taken on trust.
+- The records of a notice that wasn't delivered, or that the run didn't get to, are left unseen, so the next run that finds them tries again. NOTES.md says how a restart can prevent that.
 
 **Likely copies**
-- A record is only held back or listed as a likely copy if its search asks for that and its id hasn't been released. It's a match from the run's answers, and it agrees with a report in the log, or a repeat of that, in all the ways above, including its year of birth. Splitting its names and place into parts is only tested. What a run lists stays true if its notice is withdrawn. Entries that a run doesn't replace, such as those read from JSON, aren't checked again.
+- A record is only held back or listed as a likely copy if its search asks for that and its id hasn't been released. It's a match from the run's answers, and it agrees with a report in the log, or a repeat of that, in all the ways above, including its year of birth. Splitting its names and place into parts is only tested. What a run lists stays true if any of its notices are withdrawn, and in each save before a notice. Entries that a run doesn't replace, such as those read from JSON, aren't checked again.
 - Only reports and repeats are compared with a match, so a likely copy never holds back another record.
 - A run takes a copy off the list just when its id has become that of a report or a repeat.
 - A report is only marked as a fuller copy if its search asks for likely copies and its id hasn't been released. The mark names an earlier report's record that agrees with it in event, names, date and place.
@@ -157,14 +169,17 @@ Most of these are about the step that turns one run's answers into a notice. The
 - Case, accents and spacing don't change a character's letters. The tests try the cases and the decomposition of every assigned Unicode character, and every space, invisible character and control character. They also try accents, punctuation, letters such as œ and ø, and that other letters and vowel signs are kept.
 - When several forms of a new record come in one run, the first that matches is the one that's reported, and a chain of them makes one report. A record that fits several reports repeats the first, and years are learned by id and then in the answers' order. The log is compared with a plain model, also when notices fail.
 - Given names and places are split at just the characters that NOTES.md lists. Filters are compared with every selection of a record's parts.
-- That every likely copy is held back and every fuller one is marked, that each names the first report that it could, and that a mark heeds years of birth. So are the order of a notice, the list's times, that it has each id once, and a run's count. Notices and the list are compared with a plain model, through releases, failed notices and turning likely copies off and on.
-- The watcher's part: that it refuses bad variants, asks each query, hands the notice and the history to your actions unchanged, and keeps each search's history apart.
+- That every likely copy is held back and every fuller one is marked, that each names the first report that it could, and that a mark heeds years of birth. So are the order of a notice, the list's times, that it has each id once, and a run's count. Notices and the list are compared with a plain model, through releases, limits, a failure at any notice and turning likely copies off and on.
+- That after a notice fails partway through a run, the same answers bring just the rest of its reports, in the same order. Runs with a limit are also compared with the same runs without one.
+- The watcher's part: that it refuses bad variants and a limit below 1, asks each query, hands the notice and the history to your actions unchanged, and keeps each search's history apart.
 - Schedules, time limits and stopping. Only the sum that says whether a search is due is proved.
 - Many runs in a row, with bounced notices, failed saves and restarts, and a simulation of lost calls and crashes.
 - A history is refused if it's cut short or has a field that this version doesn't know. Damage that leaves a valid history, such as a changed letter in a name, isn't noticed.
 
-An id that's blank, an interval that isn't positive and a watch with no query cause a panic, which ends every search. So have your provider check an archive's ids with `Id.of`. Nothing here can check that your `save` is durable, or that your notifier's result is true.
+An id that's blank, an interval that isn't positive, a `notice_limit` below 1 and a watch with no query cause a panic, which ends every search. So have your provider check an archive's ids with `Id.of`. Nothing here can check that your `save` is durable, or that your notifier's result is true.
 
 The time of a run grows with the size of its answers and its history. A million records take about ten seconds and a few gigabytes. Many thousands of reports that share their details are slower, since a record may be compared with each.
+
+With a limit, the whole history is built and saved for each notice, so the time grows with its size times the number of notices. With a limit of 100, 2,050 records take a tenth of a second, and 40,000 take 45 seconds. With a limit of 1, 5,000 take a minute.
 
 With likely copies on, 100,000 records with a copy of each take about three seconds. A match is compared with each report and repeat that has its event, its year and a name like its own, so that's quadratic too: 3,000 namesakes in one census with a copy of each take about six.

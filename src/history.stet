@@ -50,8 +50,8 @@ pub type History {
   pub readonly likely_copies: List<LikelyCopy> = [],
   // The copies that the user has released. Their ids are never likely copies again.
   pub readonly released: List<Record> = [],
-  // The records of notices that failed. They aren't seen, and are only kept for what they tie
-  // together, since an archive may correct one before its notice is tried again.
+  // The records of notices that failed or are still to be sent. They aren't seen, and are only kept
+  // for what they tie together, since an archive may correct one before its notice is tried again.
   internal readonly unsent: List<Sighting> = [],
   pub readonly answered_at: Moment? = none,  // The last run in which an archive answered.
   // This rises with each save, even if the clock is set back. It's a time and not a count, so
