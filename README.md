@@ -127,16 +127,18 @@ These guesses have limits:
 ## What's proved
 Most of these are about the step that turns one run's answers into its notices. They hold for runs that don't panic or run out of memory, and take the claims of Stet's own libraries as given.
 
+The rules compare names and places by their *keys*, which leave out case, accents, spacing and punctuation. That different names get different keys is only tested, and so is splitting names and places into parts. A record's *details* are its event, its date and the keys of its full name and place.
+
 **No repeats**
-- A notice never has a record with the id of one that's in the log, was held back as a repeat, or is earlier in that run's notices. It only has one with the details of those if it has a year of birth, that report has a known year too, and none of the report's years is within one of it.
-- Nor does it have one that this run's answers or the records of failed notices link to an earlier run's report or repeat, through a chain of any length. Each link has the id of the one before it, or has its details and either no year of birth or one that's at most a year from that one's.
-- Two records have the same id just when their archives and ids are exactly equal. They have the same details just when their events, their dates and the keys of their full names and places are equal.
-- When a known record comes back with a new id, spelling or year of birth, that's learned, even if the notice fails. So are those of a new match whose notice fails, unless it was taken for a likely copy. No run forgets one, and each repeat has the time of the run that learned it.
-- Of the other records that an archive returns, a history only keeps likely copies, released ones, and those whose ids a run would have added to it if it had sent all its notices.
+- A record is never reported if it has the archive and id of an earlier report or repeat, even one from the same run. Those are compared exactly.
+- Nor is it reported if it has the details of one, unless it's a namesake: it has a year of birth, at least one is known for that report, and each of those is more than a year from its own.
+- Nor is it reported if a chain of records leads to it from an earlier run's report or repeat. The chain may be of any length, and use this run's answers and the records of failed notices. Each link has the id of the one before it, or has its details and either no year of birth or one that's at most a year from that one's.
+- When a known record comes back with a new id, spelling or year of birth, that's learned, even if the notice fails. A new match whose notice fails has its id, spelling and year remembered too, unless it was taken for a likely copy. No run forgets these, and each repeat has the time of the run that learned it.
+- Besides reports and repeats, a history only keeps likely copies, released records, and records with the id of a report or a repeat that was left out because its notice wasn't sent.
 - A history that's written by `to_json` is read back by `from_json` with the same log, repeats, likely copies, releases and records of failed notices, and has seen the same records.
 
 **Names**
-- Each character adds its own letters to a key, whatever stands around it. So retyping part of a name keeps its key if that part keeps its letters, and a record keeps its details if its names and place do. Which letters each character has is only tested.
+- Retyping part of a name keeps its key if that part keeps its letters, whatever stands around it. A record keeps its details if its names and place keep their letters. Which letters each character has is only tested.
 
 **Failed queries**
 - A query's records count only if it returned them without being cut short by its time limit or a stop.
@@ -144,7 +146,7 @@ Most of these are about the step that turns one run's answers into its notices. 
 - If every query failed or timed out, the history is unchanged, and nothing is saved or sent.
 
 **Filters and the log**
-- Every record in a notice satisfies every filter of its search. It has a reason for each filter, and each reason is true. Names and places are compared by their keys, and a given name or a place matches if its key is made of those of some of the record's parts or their variants, in order. Splitting them into parts is only tested.
+- Every record in a notice satisfies every filter of its search. It has a reason for each filter, and each reason is true. A given name or a place matches if its key is made of those of some of the record's parts or their variants, in order.
 - The check of a search's variants fails just when a key is in two groups or is empty. Otherwise two keys are variants just when they share a group.
 - A notice is only sent after its reports were saved. The log then gains exactly those reports, unless the notice wasn't delivered, and never loses an entry.
 - Unless a save fails, a run with an answer ends with the same history that it last saved. Even if one fails, the last save that it tries has the log that it ends with, so it always tries to withdraw a notice that surely wasn't sent.
@@ -152,14 +154,16 @@ Most of these are about the step that turns one run's answers into its notices. 
 **Notices in parts**
 - No notice is empty or has more reports than the limit, and each is full except perhaps the last. With no limit, a run sends at most one, which is 1 of 1.
 - A run's notices are numbered from 1 and give the same total. None is sent after a save has failed, or after a notice that may not have been delivered. The log that's saved before a notice ends with that notice.
-- A run works out its reports and its history without the limit. If its result is "reported", it has sent just those reports, in that order, in as many notices as they said, and its result counts them all. It ends with that log, confirmed, and with those repeats and likely copies.
+- Splitting a run's reports into notices loses nothing. If the result is "reported", the run has sent just the reports that it worked out, in order, and the result counts them all. The history has those reports, confirmed, and the repeats and likely copies that were worked out with them. That a run works out the same with a limit as without one is only tested.
 
 **No missed matches**
-- Unless a save fails, a notice isn't delivered or the run ends before its last notice, every match in the answers ends up in the log, has the id of a report or a repeat, has the details of one and fits its years, or is a likely copy whose id is listed. Each repeat that a run adds has the id of its report or of an earlier repeat of that, or has their details and fitted the years known until then. So once a report has a year, only a shared id or a close year can add another. Repeats in a history that's read from JSON are taken on trust.
+- After a run that saved and delivered all its notices, every match in the answers is in the log, is the same record as a report or a repeat, or is a likely copy whose id is listed. That also holds if only the last notice is unconfirmed.
+- A run only makes a record a repeat if it has the id of its report or of an earlier repeat of that, or has their details and no year of birth that tells them apart. So once a report has a year, only a shared id or a close year can add another. Repeats in a history that's read from JSON are taken on trust.
 - The records of a notice that wasn't delivered, or that the run didn't get to, are left unseen, so the next run that finds them tries again. NOTES.md says how a restart can prevent that.
 
 **Likely copies**
-- A record is only held back or listed as a likely copy if its search asks for that and its id hasn't been released. It's a match from the run's answers, and it agrees with a report in the log, or a repeat of that, in all the ways above, including its year of birth. Splitting its names and place into parts is only tested. What a run lists stays true if any of its notices are withdrawn, and in each save before a notice. Entries that a run doesn't replace, such as those read from JSON, aren't checked again.
+- A record is only held back or listed as a likely copy if its search asks for that and its id hasn't been released. It's a match from the run's answers, and it agrees with a report in the log, or a repeat of that, in event, names, date, place and year of birth. That the names which are compared are the surname and all the given names is only tested, here and for the mark of a fuller copy.
+- What a run lists stays true if any of its notices are withdrawn, or if the app crashes between them. Entries that a run doesn't replace, such as those read from JSON, aren't checked again.
 - Only reports and repeats are compared with a match, so a likely copy never holds back another record.
 - A run takes a copy off the list just when its id has become that of a report or a repeat.
 - A report is only marked as a fuller copy if its search asks for likely copies and its id hasn't been released. The mark names an earlier report's record that agrees with it in event, names, date and place.
