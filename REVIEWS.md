@@ -38,3 +38,49 @@ In a copy, each of these slips left all 213 claims proved. The tests caught each
 - Cutting every key to its first four bytes, so that different names count as one.
 - Leaving the surname out when a likely copy's names are compared part by part.
 - Swapping a run's first two records only when there's a limit, so that its notices differ from the one notice (rule 12).
+
+## 2027-01-07, at d154132 (a second look)
+I looked where the review above didn't: at the package as another project gets it, at its fakes, and at real signals and failing output. Its two bugs are still open, and I didn't try them again.
+
+These went right: `stet add`, and the fakes in the importing project's tests, with 400 hangs in a row; 40 stops by SIGTERM or Ctrl-C under `sockets.until_signal`, during 1,000 notices (each record told once, and none left unconfirmed); a kill while nobody reads the output; a run inside `tasks.uncanceled`, and a notifier with tasks or a deadline of its own, across a stop; histories that the demo wrote at four earlier commits; a history that's linked, cut short, doubled or has a field twice; a million records; 10,000 searches; and 300,000 edits of a search and 2.9 million runs, with no growth in memory.
+
+### Bugs
+**1. An app that runs a search can't be released.**
+- Input: a new project, set up as README.md says, with `stet add PATH family/genwatch` and `may use Clock, tasks`. Put this in src/main.stet, and run `stet needs src/main.stet --fix` and then `stet release`:
+
+  ```stet
+  import family/genwatch { History, Search, Watch }
+
+  fn main() {
+    genwatch.with_watcher(watcher => {
+      watch = Watch {
+        search: Search { name: "a" },
+        interval: 24h,
+        queries: [_ => :found([])],
+        notify: _ => :delivered,
+        save: _ => :saved,
+      }
+
+      watcher.add(watch, History())
+      for run in watcher.run_due() { Console.print("{run}") }
+    })
+  }
+  ```
+- Right answer: a release. SPEC.md asks for a package that other programs import, and this app has no claims of its own. It's released if the package is at cdca880, before there were variants. It already fails at 4794b14.
+- What it did: "release: FAILED: the claim at deps/family.genwatch/src/history.stet:446 isn't proved", since "it depends on `is_made_of`, which isn't proved". README.md's own sample fails in the same way. So do the app's `stet prove` and `stet release --thorough`, and a release after `stet prove deps`, which passes.
+- The gate can't see it. `stet release` passes for the package itself and for demo/, and the app's `stet check` passes. README.md's sample builds and runs with `stet build`, but that isn't for shipping.
+
+**2. README.md's sample and the demo confirm notices that were never written, so the news is lost.**
+- Input: README.md's sample, with an archive that has 120 matches, and with its output on a full disk (`> /dev/full`) while hales.json can still be saved. Then run it again, once it's due, with output that works. `demo/main.stet` shows it too, as it's committed.
+- Right answer: the records are printed by the second run, or at least are left unconfirmed. Rule 5 says that a notice which surely didn't reach me is tried again.
+- What it did: it logged "Hales: reported 120 records" and no error, and saved all 120 as confirmed. The second run said "nothing new". The demo lost both of its records, and only said "The program couldn't write its standard output" as it exited.
+- README.md says that nothing can check a notifier's result, but this is its own notifier, which users will copy.
+
+### For the owner to decide
+I tried each of these, and each could hurt a user. README.md or NOTES.md allows all but the last.
+- **Records whose given names couldn't be read count as one, for good.** "? Hale" (parish 1) and a Hale with no given name (parish 2), baptized on one day in one church, made one report. When the archive filled them in as John and Mary, the run said "nothing new".
+- **A variant can be accepted and never find its own spelling.** With a group of Thomas and "Tho.s", the filter "Thomas" finds "Thos." but misses "Tho.s". With a group of Marianne and Mary Ann, "Marianne" finds "Maryann" but misses "Mary Ann".
+- **A place is silently missed unless commas set it apart.** "Whitby" misses "Whitby (St Mary)", "Whitby; Yorkshire" and "Whitby St Mary, Yorkshire".
+- **One search's notices hold up every other search.** While 600 notices of 40 s each went out, an hourly search didn't run again for 6 h 40 min, and `on_run` heard nothing.
+- **Eight searches of a dead archive can starve the rest, with no result to say so.** With `run_due` stopped after 30 s and the default time limit, a healthy ninth search never ran, and three calls in a row returned an empty list.
+- **A long list in a filter makes every run slow,** which README.md's costs don't mention. With 100,000 records and 600 places, a run with nothing new took about 18 s, or 70 s in Cyrillic, against a second or less with no places.
