@@ -10,7 +10,7 @@ import tempfile
 from pathlib import Path
 
 sys.path.insert(0, str(Path(__file__).resolve().parent.parent / "test"))
-from apps import new_app, stet
+from apps import new_app, readme_app, readme_samples, stet
 
 ONE_SEARCH = """\
 import family/genwatch { History, Search, Watch }
@@ -31,7 +31,38 @@ fn main() {
 }
 """
 
-for main in [ONE_SEARCH]:
+# A release only proves what the app reaches, so this calls whatever the samples don't.
+EVERYTHING_ELSE = """
+fn use_everything() {
+  genwatch.with_watcher(watcher => {
+    watch = Watch {
+      search: hales,
+      interval: 24h,
+      queries: [search => Archive.search("parish.example", search)],
+      notify: print_notice,
+      save: save_history,
+    }
+
+    watcher.add(watch, load_history())
+    review_hales(edit watcher)
+    history = watcher.remove("Hales") else return
+    for report in history.reports {
+      Log.line("{genwatch.name_key(report.record.surname)} {history.has_seen(report.record)}")
+    }
+  })
+
+  watch_hales()
+}
+"""
+
+samples = readme_samples()
+apps = [
+    ONE_SEARCH,
+    readme_app(samples[0], "watch_hales"),
+    readme_app("\n".join(samples) + EVERYTHING_ELSE, "use_everything"),
+]
+
+for main in apps:
     with tempfile.TemporaryDirectory() as folder:
         new_app(folder, main)
         stet(folder, "release")
