@@ -18,6 +18,7 @@
 11. No notice has more reports than my limit.
 12. Once a run's notices are saved and delivered, I've been told just what one notice would have told me, in the same order, and have the same log, repeats and likely copies.
 13. A watch with no limit gets the same reports in the same notices as it did before there were limits.
+14. An app that uses the package as README.md shows can be released.
 
 ## Other rules
 - A search's first run reports everything that already matches.

@@ -31,7 +31,7 @@ spec fn agrees_given(record: Record, original: Record, variants: Variants) -> Bo
 
 spec fn are_all_alike(keys: [Text], others: [Text], variants: Variants) -> Bool {
   keys.size == others.size
-    and every at, key in keys { key == others[at] or variants.of(key).has(others[at]) }
+    and every at, key in keys { key == others[at] or variants.group_of(key).has(others[at]) }
 }
 
 // A record with the keys by which it's compared, so that they're only worked out once.

@@ -88,7 +88,7 @@ spec fn is_made_of(key: [u8], parts: [Text], variants: Variants) -> Bool {
 
   last = parts.last() else return key.is_empty()
   earlier = parts[..parts.size - 1]
-  is_made_of(key, earlier, variants) or any form in [last] + variants.of(last) {
+  is_made_of(key, earlier, variants) or any form in [last] + variants.group_of(last) {
     start = key.size - form.size
     start >= 0 and key[start..] == form.bytes and is_made_of(key[..start], earlier, variants)
   }

@@ -44,9 +44,17 @@ spec fn are_valid(groups: [List<Text>]) -> Bool {
   }
 }
 
+// This is `of`, for spec functions. Their strings have no limit on their size, and an app's release
+// won't let one be passed to ordinary code.
+internal spec fn Variants.group_of(self, key: Str) -> [Text] {
+  if @by_key.get(key) is some(group) { group[..] } else { [] }
+}
+
 // Returns the keys in the group that has `key`, or nothing if it's in no group.
 internal fn Variants.of(self, key: Str) -> [Text] {
   from self
+
+  claim result == @group_of(key)
 
   group = @by_key.get(key) else return []
   group[..]
