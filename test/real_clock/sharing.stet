@@ -1,0 +1,68 @@
+// Checks that no kind of large run keeps other tasks waiting for long, wherever its time goes.
+
+import genwatch { Date, Delivery, History, NoticeLimit, Record, Search, Watch }
+import tasks
+import ./samples { baptisms, smiths, watch }
+
+const anyone = Search { name: "anyone" }
+const guessing = Search { ..anyone, holds_back_copies: true }
+
+fn main() {
+  many = baptisms(300_000, "Hale")
+  known = run("new records", many)
+  _ = run("nothing new", many, known)
+  _ = run("one more record", smiths(1), known)
+  _ = run("repeats", many.map(record => Record { ..record, archive: "county" }), known)
+  _ = run("notices in parts", many, limit: 100_000)
+  _ = run("many notices", many[..2_000], limit: 1)
+
+  unsent = run("a notice that fails", many, delivery: :not_delivered("down"))
+  _ = run("a failed notice's records", [], unsent)
+
+  fewer = many[..150_000]
+  vague = fewer.map(record => Record { ..record, archive: "index", date: Date { year: 1843 } })
+  listed = run("likely copies", fewer + vague, search: guessing)
+  _ = run("a long list of copies", vague, listed, guessing)
+  _ = run("namesakes", smiths(6_000), search: guessing)
+
+  places = List.filled_by(600, at => "Parish {at}, Yorkshire")
+  _ = run("a long filter", many[..10_000], search: Search { ..anyone, places })
+}
+
+fn run(
+  what: Str,
+  found: [Record],
+  history: History = History(),
+  search: Search = anyone,
+  limit: NoticeLimit? = none,
+  delivery: Delivery = :delivered,
+) -> History {
+  // A busy machine can hold up one try, but a loop that doesn't give way holds up each of them.
+  for _ in 0..3 {
+    (ended, is_fair) = genwatch.with_watcher(watcher => {
+      large = watch(search, _ => :found(found))
+      watcher.add(Watch { ..large, notice_limit: limit, notify: _ => delivery }, history)
+
+      start = Clock.monotonic()
+      (_, longest) = tasks.race(() => watcher.run_due(), longest_wait)
+      total = Clock.monotonic() - start
+      Log.line("{what} took {total}, and held up another task for {longest}")
+      (watcher.remove(search.name) else panic("it was added"), longest < total / 4)
+    })
+
+    if is_fair { return ended }
+  }
+
+  panic("another task was held up for a quarter of a run")
+}
+
+// Tries to run each millisecond until it's canceled, and returns the longest that it had to wait.
+fn longest_wait() -> Duration {
+  var longest = 0s
+  loop {
+    start = Clock.monotonic()
+    ending = tasks.sleep(1ms)
+    longest = max(longest, Clock.monotonic() - start)
+    if ending is not :woke { return longest }
+  }
+}
