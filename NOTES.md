@@ -19,6 +19,7 @@
 12. Once a run's notices are saved and delivered, I've been told just what one notice would have told me, in the same order, and have the same log, repeats and likely copies.
 13. A watch with no limit gets the same reports in the same notices as it did before there were limits.
 14. An app that uses the package as README.md shows can be released.
+15. If my archive, store and mailer answer well within my time limit, the package's work on another search never makes them time out.
 
 ## Other rules
 - A search's first run reports everything that already matches.
@@ -48,6 +49,7 @@
 - If nobody knows whether a notice arrived, it isn't sent again, and the log marks it as unconfirmed. That's also what a restart makes of an unsent notice whose withdrawal wasn't saved, so there rule 5 gives way to rule 1.
 - The next run is counted from the start of the last one.
 - A time limit only ends an action's waits. A query that's late just because it was computing still counts.
+- Searches take turns on one core, a millisecond at a time, so a large one makes the others slower but doesn't stop them.
 - A run that fails is tried again after the usual interval, or at a restart if no archive answered. An overdue search runs once, and so does one whose last run is in the future.
 - Eight searches run at a time by default, and those that fall due meanwhile wait until that round has ended.
 - When the watcher is stopped, a notice that's under way gets four seconds to finish, and a fifth is left for saving how it went.

@@ -4,6 +4,7 @@ import time { Year }
 import ./history { Repeat, Report }
 import ./marks { Mark, id_mark }
 import ./names { name_key }
+import ./pacing { give_way }
 import ./records { Date, Event, Record }
 import ./searches { Keys, Search, given_name_keys, is_among, place_keys }
 import ./seen { Seen, are_close }
@@ -196,6 +197,7 @@ internal fn Originals.catch_up(
 fn Originals.file(edit self, take form: Form, variants: Variants) {
   claim @forms == old @forms + [old form]
 
+  give_way()
   for heading in form.wording.headings(variants) {
     @by_heading.get_or_insert(heading, []).push(@forms.size)
   }

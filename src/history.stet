@@ -6,6 +6,7 @@ import json { Json }
 import time { Year }
 import ./copies { Originals, Wording, agrees, vagueness }
 import ./marks { Mark, Results, Sighting, details_mark, has_mark, id_mark }
+import ./pacing { copy_list, give_way }
 import ./records { Record }
 import ./searches { Reason, Search, explains, satisfies }
 import ./seen { Learned, Seen, are_close, have_close_years }
@@ -111,6 +112,22 @@ spec fn fits(record: Record, report: Int, reports: [Report], repeats: [Repeat]) 
 }
 
 pub fn History.new() -> History { History {} }
+
+// This is `copy`, but it lets other tasks run.
+internal fn History.paced_copy(self) -> History {
+  claim identical(result, self)
+
+  History {
+    reports: copy_list(@reports),
+    repeats: copy_list(@repeats),
+    likely_copies: copy_list(@likely_copies),
+    released: copy_list(@released),
+    unsent: copy_list(@unsent),
+    answered_at: @answered_at,
+    revision: @revision,
+    seen: @seen.paced_copy(),
+  }
+}
 
 // The seen set is rebuilt from the records and isn't saved, since a later version of Unicode or of
 // this package may give a name another key.
@@ -407,6 +424,7 @@ internal fn History.follow_corrections(edit self, results: Results, now: Moment)
       if @seen.has_id(done.id) { @has_learned(done) } else { pending.items().has(k) }
     }
 
+    give_way()
     if @seen.report_with_id(sighting.id) is some(report) {
       _ = @add_repeat(sighting, report, now)
     } else {
@@ -489,6 +507,7 @@ internal fn History.log_new_matches(
       and @has_guessed_fairly(guesses, search, results)
     invariant every added in before..@reports.size { @is_marked_fairly(added, search) }
 
+    give_way()
     sighting = results.sightings[at]
 
     // Each result that matches a report has been followed, so its id is known.
@@ -534,10 +553,17 @@ fn History.new_results(self, search: Search, results: Results) -> List<Size> {
 
   var order = List<Size>()
   for at, sighting in results.sightings[..results.found_count] {
+    give_way()
     if not @seen.has_id(sighting.id) { order.push(at) }
   }
 
-  if search.holds_back_copies { order.sort_by(at => vagueness(results.sightings[at].record)) }
+  if search.holds_back_copies {
+    order.sort_by(at => {
+      give_way()
+      vagueness(results.sightings[at].record)
+    })
+  }
+
   order
 }
 
@@ -597,6 +623,7 @@ fn History.keep_unsent(edit self, results: Results, proposed: History) {
   for at, sighting in results.sightings {
     invariant every tie in ties { has_tie(unsent, tie.0, tie.1, tie.2) }
 
+    give_way()
     was_in_notice = at >= results.found_count or proposed.seen.has_id(sighting.id)
     if not was_in_notice or @seen.has_id(sighting.id) { continue }
     if ties.add((sighting.id, sighting.details, sighting.record.birth_year)) {
@@ -613,7 +640,10 @@ internal fn History.tidy_unsent(edit self) {
   claim every sighting in @unsent { (old @unsent).has(sighting) }
   claim every sighting in old @unsent { @seen.has_id(sighting.id) or @unsent.has(sighting) }
 
-  @unsent = @unsent.filter(sighting => not @seen.has_id(sighting.id))
+  @unsent = @unsent.filter(sighting => {
+    give_way()
+    not @seen.has_id(sighting.id)
+  })
 }
 
 // Notes that the reports from position `first` up to `end` have reached the user.
@@ -647,6 +677,7 @@ fn History.follow(edit self, edit pending: Heap<Size>, results: Results, now: Mo
       if (old self).is_settled(report, results) { @seen.agrees_on(report, old @seen) }
     }
 
+    give_way()
     sighting = results.sightings[at]
     if @seen.has_id(sighting.id) { continue }
     report = @seen.first_match(sighting.details, sighting.record.birth_year) else continue
@@ -693,6 +724,7 @@ fn History.follow_id(
 
     invariant every done in results.positions[id][..count] { @has_learned(results.sightings[done]) }
 
+    give_way()
     @learn(results.sightings[at], report, edit pending, results, now)
   }
 }

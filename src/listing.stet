@@ -137,7 +137,11 @@ internal fn History.list_copies(edit self, guesses: Map<Mark, LikelyCopy>) {
 
   claim @has_listed(guesses, old @likely_copies)
 
-  var listed = Map.of(@likely_copies, held => (id_mark(held.record), copy held))
+  var listed = Map.of(@likely_copies, held => {
+    give_way()
+    (id_mark(held.record), copy held)
+  })
+
   for id, guess in guesses {
     invariant every key, held in listed {
       key == id_mark(held.record)
@@ -153,6 +157,7 @@ internal fn History.list_copies(edit self, guesses: Map<Mark, LikelyCopy>) {
       _rest.has(key) or done.report >= @reports.size or listed.has(key)
     }
 
+    give_way()
     if guess.report >= @reports.size { continue }
     listed[id] = LikelyCopy { ..guess, at: listed.get(id)?.at else guess.at }
   }

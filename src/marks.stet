@@ -1,6 +1,7 @@
 // The two marks by which a record is recognized when it comes back.
 
 import ./names { letters_in, letters_join, name_key }
+import ./pacing { extend_list, give_way }
 import ./records { Date, Event, Record }
 
 // An id survives a corrected spelling. The details survive a renumbering, and are the same in
@@ -110,10 +111,11 @@ pub fn Results.new(found: [Record], kept: [Sighting]) -> Results {
   for at, record in found {
     invariant sightings.size == at and every k in 0..at { sightings[k].record == found[k] }
 
+    give_way()
     sightings.push(Sighting(record))
   }
 
-  sightings.extend(kept)
+  extend_list(edit sightings, kept)
   positions = index_of(sightings)
   Results { sightings, found_count: found.size, positions }
 }
@@ -125,6 +127,7 @@ fn index_of(sightings: [Sighting]) -> Map<Mark, List<Size>> {
   for at, sighting in sightings {
     invariant is_index_of(positions, sightings[..at])
 
+    give_way()
     positions.get_or_insert(sighting.id, []).push(at)
     positions.get_or_insert(sighting.details, []).push(at)
   }

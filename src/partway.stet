@@ -37,6 +37,7 @@ fn History.take_reports(edit self, end: Size, proposed: History) {
     invariant @reports == proposed.reports[..at]
     invariant proposed.remembers_all(self) and @remembers_all(old self)
 
+    give_way()
     _ = @seen.add(Sighting(proposed.reports[at].record), at)
     @reports.push(proposed.reports[at])
   }
@@ -46,6 +47,7 @@ fn History.take_reports(edit self, end: Size, proposed: History) {
     invariant @repeats == proposed.repeats[..at]
     invariant proposed.remembers_all(self) and @remembers_all(old self)
 
+    give_way()
     repeat = proposed.repeats[at]
     if repeat.report >= end { break }
     _ = @seen.add(Sighting(repeat.record), repeat.report)

@@ -6,6 +6,7 @@ import ./history {
   partway_is_sound, listing_is_fair, matches_are_held, is_all_new, is_chain, is_fresh,
 }
 import ./marks { Mark, Results, Sighting, id_mark }
+import ./pacing { copy_list, extend_list, give_way }
 import ./records { Record }
 import ./searches { Search, satisfies }
 
@@ -322,7 +323,7 @@ pub fn report_news(
   }
 
   first = history.reports.size
-  var proposed = history
+  var proposed = history.paced_copy()
   guesses = propose(edit proposed, search, results, now)
   spec start = history
   spec planned = proposed
@@ -380,7 +381,7 @@ pub fn report_news(
     saving = if end == size {
       store(proposed, save)
     } else {
-      var partway = copy history
+      var partway = history.paced_copy()
       partway.advance_to(end, proposed, guesses, results)
       proof partway_is_sound(partway, proposed, start, guesses, search, results, now)
       store(partway, save)
@@ -394,7 +395,7 @@ pub fn report_news(
     prove proposed.reports[told..end] == planned.reports[told..end]
     notice = Notice {
       search: copy search,
-      reports: copy proposed.reports[told..end],
+      reports: copy_list(proposed.reports[told..end]),
       number,
       total,
     }
@@ -563,14 +564,12 @@ spec fn is_known_chain(chain: [Sighting], answers: [Answer], unsent: [Sighting])
 fn records_found(answers: [Answer]) -> List<Record> {
   claim every record: Record { result.has(record) == was_found(record, answers) }
 
-  answers.flat_map(records_in)
-}
-
-fn records_in(answer: Answer) -> List<Record> {
-  match answer {
-    :found(records) => records
-    :lost(_) => []
+  var found = List<Record>()
+  for answer in answers {
+    if answer is :found(records) { extend_list(edit found, records) }
   }
+
+  found
 }
 
 // A claim can't name the calls of a function parameter, so they go through these.

@@ -2,6 +2,7 @@
 
 import time { Year }
 import ./marks { Mark, Results, Sighting }
+import ./pacing { copy_list, give_way }
 
 // A report is named by its position in the log.
 pub type Seen {
@@ -43,6 +44,16 @@ pub fn are_close(year: Year, other: Year) -> Bool {
 }
 
 pub fn Seen.new() -> Seen { Seen {} }
+
+pub fn Seen.paced_copy(self) -> Seen {
+  claim identical(result, self)
+
+  // Each map is copied whole, since one that's built again can't be proved to be identical.
+  by_id = copy @by_id
+  give_way()
+  by_details = copy @by_details
+  Seen { by_id, by_details, people: copy_list(@people) }
+}
 
 pub spec fn Seen.size(self) -> Int { @people.size }
 
