@@ -1,4 +1,4 @@
 #!/bin/sh
 set -e
-stet build test/real_clock/sharing.stet -o tmp/sharing
-tmp/sharing
+stet build test/real_clock/main.stet -o tmp/sharing
+tmp/sharing sharing

@@ -3,7 +3,7 @@
 import genwatch { History, Record, Search, Watch }
 import ./samples { baptisms, check, mail, slow, smiths, watch }
 
-fn main() {
+pub fn check_all() {
   run_beside_two_others(Search { name: "Smiths", holds_back_copies: true }, smiths(12_000))
   run_beside_two_others(Search { name: "Smiths" }, baptisms(300_000, "Smith"))
 }

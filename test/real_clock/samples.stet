@@ -1,5 +1,4 @@
-// Searches for the programs here. They have to be built and run on the real clock, since a test's
-// clock stands still while it computes.
+// Records and actions for the checks here.
 
 import genwatch { Date, Delivery, Query, Record, Search, Watch }
 import tasks

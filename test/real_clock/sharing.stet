@@ -7,7 +7,7 @@ import ./samples { baptisms, smiths, watch }
 const anyone = Search { name: "anyone" }
 const guessing = Search { ..anyone, holds_back_copies: true }
 
-fn main() {
+pub fn check_all() {
   many = baptisms(300_000, "Hale")
   known = run("new records", many)
   _ = run("nothing new", many, known)
