@@ -3,11 +3,13 @@
 
 import ./large_searches
 import ./sharing
+import ./stops
 
 fn main() {
   match Env.args() {
     ["large_searches"] => large_searches.check_all()
     ["sharing"] => sharing.check_all()
+    ["stops"] => stops.check_all()
     else => panic("name the checks to run")
   }
 }
