@@ -134,6 +134,13 @@ pub fn report_news(
     }
   }
 
+  // A stop costs no record, since each notice is only begun after a check that there's been none.
+  claim before store(stored, _) {
+    if any at in logged.size..stored.reports.size { not stored.reports[at].is_confirmed } {
+      last check_stop returned false and check_stop.calls.size > send.calls.size
+    }
+  }
+
   // The log that's saved ends with the notice, so a crash doesn't cost the user any later one.
   claim before send(notice, _) {
     last store(stored, _) returned :saved

@@ -334,3 +334,37 @@ test "a record that's corrected while it waits for a later notice is still repor
   app.history = History.from_json(saves[each(0, 1)].to_json())
   expect app.run([:found([respelled(five[4], "Hail"), county_copy])]) == :reported(1)
 }
+
+type Limit = Int where 1 <= it <= 6
+type Checks = Int where 0 <= it <= 10
+
+test "whenever a stop is first seen, no notice follows it and the next run reports the rest" (
+  limit: Limit?,
+  checks_before_stop: Checks,
+) {
+  var app = App {}, checks = 0, notices = List<Notice>()
+  _ = report_news(
+    edit app.history,
+    Search { name: "anyone" },
+    [:found(five)],
+    Moment.epoch(),
+    limit,
+    history => {
+      app.disk = history
+      :saved
+    },
+    notice => {
+      notices.push(notice)
+      :delivered
+    },
+    () => {
+      checks += 1
+      checks > checks_before_stop
+    },
+  )
+
+  told = notices.sum(notice => notice.reports.size)
+  expect notices.size <= checks_before_stop
+  expect confirmations(app.disk) == List.filled(told, true) and app.disk == app.history
+  expect app.run([:found(five)]) == if told == 5 { :nothing_new } else { :reported(5 - told) }
+}
