@@ -1,8 +1,7 @@
 # Notes
 
 ## Open questions about the spec
-- **What if one of a run's notices fails, or nobody knows whether it arrived?** The ticket doesn't say. The run ends there, and its result is that failure, with no count. The notices that were delivered stay in the log, and the records of the later ones are tried again at the next run, which numbers its notices from 1. The alternative is to carry on after one that may have arrived, but a mail service that hangs would then cost me every notice of the run.
-- **Does a run go on sending after the watcher is stopped?** It saves no further notice, since one that the stop cut short would never be sent again. The result is "the notice wasn't delivered: the watcher was stopped", and the rest wait for the next run.
+None.
 
 ## Rules that must always hold
 1. A record that I've been told about is never reported to me again under another spelling of its name.
@@ -20,6 +19,7 @@
 13. A watch with no limit gets the same reports in the same notices as it did before there were limits.
 14. An app that uses the package as README.md shows can be released.
 15. If my archive, store and mailer answer well within my time limit, the package's work on another search never makes them time out.
+16. A stop never costs me a record whose notice hadn't begun to be saved.
 
 ## Other rules
 - A search's first run reports everything that already matches.
@@ -52,4 +52,6 @@
 - Searches take turns on one core, a millisecond at a time, so a large one makes the others slower but doesn't stop them.
 - A run that fails is tried again after the usual interval, or at a restart if no archive answered. An overdue search runs once, and so does one whose last run is in the future.
 - Eight searches run at a time by default, and those that fall due meanwhile wait until that round has ended.
-- When the watcher is stopped, a notice that's under way gets four seconds to finish, and a fifth is left for saving how it went.
+- The first notice that fails, or that may not have arrived, ends the run. The next run numbers its notices from 1.
+- Once the watcher is stopped, no notice is begun, not even a run's first. A run that has its answers still finishes working them out, and tries to save what it learned. Its result is "the notice wasn't delivered: the watcher was stopped", unless that save fails.
+- When the watcher is stopped, a notice that's already being saved or sent gets four seconds to finish, and a fifth is left for saving how it went.

@@ -66,7 +66,7 @@ Your app provides the `Archive` port, which asks a host for all the records that
 
 **A long notice is sent in parts** if the watch has a `notice_limit`, which is a whole number from 1 up. With 50, a run that has 120 new reports sends notices of 50, 50 and 20, one after another and in the order that one notice would have had. Each has its `number` and the run's `total`, and gets the watch's whole time limit. Repeats and likely copies take no room. The run has one result, "reported 120 records". The limit isn't kept in the history, so you can change it when you add the search again.
 
-Each notice is saved just before it's sent. The first that isn't saved and delivered ends the run, with that failure as its result, and a stop ends it between notices. The earlier notices stay in the log, and the later ones' records are reported by the next run that finds them. So a crash leaves at most one notice unconfirmed.
+Each notice is saved just before it's sent. The first that isn't saved and delivered ends the run, with that failure as its result, and a stop ends it before any notice that hasn't begun to be saved, even the first. The earlier notices stay in the log, and the later ones' records are reported by the next run that finds them. So a crash leaves at most one notice unconfirmed.
 
 ## Variants and likely copies
 One baptism may come three times:
@@ -154,6 +154,7 @@ The rules compare names and places by their *keys*, which leave out case, accent
 **Notices in parts**
 - No notice is empty or has more reports than the limit, and each is full except perhaps the last. With no limit, a run sends at most one, which is 1 of 1.
 - A run's notices are numbered from 1 and give the same total. None is sent after a save has failed, or after a notice that may not have been delivered. The log that's saved before a notice ends with that notice.
+- Before it saves a notice, even the first, a run checks for a stop, and only goes on if there's been none. That the check notices a stop is only tested.
 - Splitting a run's reports into notices loses nothing. If the result is "reported", the run has sent just the reports that it worked out, in order, and the result counts them all. The history has those reports, confirmed, and the repeats and likely copies that were worked out with them. That a run works out the same with a limit as without one is only tested.
 
 **No missed matches**

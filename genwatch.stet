@@ -9,6 +9,7 @@ import time
 import ./src/history
 import ./src/marks { id_mark }
 import ./src/names
+import ./src/pacing { give_way }
 import ./src/records
 import ./src/reporting { Answer, release_copy, report_news }
 import ./src/schedule { time_until_due }
@@ -237,7 +238,10 @@ fn Entry.run(edit self) -> Run? {
 }
 
 // A cleanup doesn't count as canceled, but it only has five seconds left once its task is stopped.
-fn is_past_stop() -> Bool { tasks.deadline_left() <= 5s }
+fn is_past_stop() -> Bool {
+  give_way()  // A stop from another task only arrives at a wait.
+  tasks.deadline_left() <= 5s
+}
 
 // Cleanups only last five seconds past a stop. The notifier mustn't use them all, since the save
 // that follows is what has an undelivered notice tried again after a restart.

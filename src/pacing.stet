@@ -5,7 +5,7 @@
 import tasks
 
 // This is cheap, since it only switches tasks once a millisecond.
-internal fn give_way() {
+pub fn give_way() {
   // Five seconds after a stop, no action can wait any longer, and a task that kept on yielding
   // might be ended with a panic.
   if not tasks.is_canceled() { _ = tasks.yield_now() }

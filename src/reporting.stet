@@ -57,8 +57,10 @@ Outcome is Shown {
   }
 }
 
+const stopped = Outcome.not_delivered("the watcher was stopped")
+
 // Reports the new matches in `answers`, in as few notices as `limit` allows. The first notice that
-// isn't saved and delivered ends the run.
+// isn't saved and delivered ends the run, and so does a stop that comes before one is saved.
 //
 // Each is saved as unconfirmed just before it's sent. So a crash at any point may leave one notice
 // that the user never got, which the log shows, but can't lead to a record being sent twice.
@@ -280,8 +282,7 @@ pub fn report_news(
     :no_answer => answers.all(answer => answer is :lost(_))
     :not_delivered(_) => send returned :not_delivered(_)
       or (check_stop returned true
-        and last send(notice, _) returned _
-        and notice.number < notice.total)
+        and every send(notice, _) returned _ { notice.number < notice.total })
     :unconfirmed(_) => send returned :unknown(_)
     :not_saved(_) => store returned :not_saved(_)
   }
@@ -356,6 +357,7 @@ pub fn report_news(
     invariant send.calls.size == number - 1 and store never returned :not_saved(_)
     invariant every store(stored, _) returned _ { stored.revision <= proposed.revision }
     invariant if number == 1 { store never called }
+    invariant check_stop.calls.size >= send.calls.size
     invariant every send(notice, _) returned delivery {
       delivery is :delivered
         and notice.total == total
@@ -370,13 +372,22 @@ pub fn report_news(
         and notice.total == total
         and first + offset_of(notice, limit) + notice.reports.size == told)
 
-    if number > 1 {
-      // A notice that a stop cut short would never be sent again, so the rest wait for a later run.
-      if check_stop(is_stopping) {
-        outcome = :not_delivered("the watcher was stopped")
-        break
-      }
+    end = told + min(room, size - told)
+    prove proposed.reports[told..end] == planned.reports[told..end]
+    notice = Notice {
+      search: copy search,
+      reports: copy_list(proposed.reports[told..end]),
+      number,
+      total,
+    }
 
+    // A notice that a stop cut short would never be sent again, so the rest wait for a later run.
+    if check_stop(is_stopping) {
+      outcome = stopped
+      break
+    }
+
+    if number > 1 {
       spec earlier = proposed
       proposed.raise_revision()
       proof confirming_keeps_proposal(
@@ -384,27 +395,25 @@ pub fn report_news(
       )
     }
 
-    end = told + min(room, size - told)
     saving = if end == size {
       store(proposed, save)
     } else {
       var partway = history.paced_copy()
       partway.advance_to(end, proposed, guesses, results)
       proof partway_is_sound(partway, proposed, start, guesses, search, results, now)
+
+      // That can take seconds.
+      if check_stop(is_stopping) {
+        outcome = stopped
+        break
+      }
+
       store(partway, save)
     }
 
     if saving is :not_saved(why) {
       outcome = :not_saved(why)
       break
-    }
-
-    prove proposed.reports[told..end] == planned.reports[told..end]
-    notice = Notice {
-      search: copy search,
-      reports: copy_list(proposed.reports[told..end]),
-      number,
-      total,
     }
 
     prove every report in notice.reports { not start.recognizes(report.record) }
