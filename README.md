@@ -24,9 +24,14 @@ fn watch_hales() {
   })
 }
 
+// Don't use `Console.print` here, since it doesn't say if the output was lost.
 fn print_notice(notice: Notice) -> genwatch.Delivery {
-  Console.print("{notice.search.name}, {notice.number} of {notice.total}")
-  for report in notice.reports { Console.print("{report}") }
+  heading = "{notice.search.name}, {notice.number} of {notice.total}\n"
+  io.write_stdout(heading) catch e { return :not_delivered("{e}") }
+
+  // If this fails, some of the reports may have been written.
+  lines = notice.reports.map(report => "{report}\n")
+  io.write_stdout(lines.join("")) catch e { return :unknown("{e}") }
   :delivered
 }
 
@@ -180,6 +185,7 @@ The rules compare names and places by their *keys*, which leave out case, accent
 - Schedules, time limits and stopping. Only the sum that says whether a search is due is proved.
 - Many runs in a row, with bounced notices, failed saves and restarts, and a simulation of lost calls and crashes.
 - That a large search lets the others run, which is tested on the real clock with a dozen kinds of large run.
+- That the demo and the first sample above don't confirm a notice when their output is on a full disk.
 - That an app can be released. Its release proves some of the package's claims again, which takes a minute or two the first time, and can refuse one that passes here. So after a change, run slow/release.py, which releases the samples above in new projects.
 - A history is refused if it's cut short or has a field that this version doesn't know. Damage that leaves a valid history, such as a changed letter in a name, isn't noticed.
 

@@ -50,7 +50,10 @@ fn save_history(history: History) -> genwatch.Saving {
   :saved
 }
 
+// `Console.print` wouldn't say if the output was lost. A write that fails may have been partly
+// done.
 fn print_notice(notice: Notice) -> genwatch.Delivery {
-  for report in notice.reports { Console.print("New: {report}") }
+  lines = notice.reports.map(report => "New: {report}\n")
+  io.write_stdout(lines.join("")) catch e { return :unknown("{e}") }
   :delivered
 }
