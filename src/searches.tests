@@ -295,11 +295,11 @@ test "a record's variants match, and the reasons quote the search" {
   expect Search { ..search, variants: [] }.reasons_for(record) is none
 }
 
-test "a variant stands for a whole surname or one part, and is only used once" {
+test "a variant stands for a whole surname or whole parts, and is only used once" {
   (wanted, given_names, matches) = each(
     ("Wm Henry", "William John Henry", true),
     ("Mary Ann", "Polly", true),
-    ("Polly", "Mary Ann", false),
+    ("Polly", "Mary Ann", true),
     ("William Wm", "William", false),
     ("Wm William", "William Wm", true),
     ("Williamson", "Wmson", false),
@@ -311,6 +311,40 @@ test "a variant stands for a whole surname or one part, and is only used once" {
   expect Search { ..with_variants, surnames: ["Hale"] }.reasons_for(
     baptism("1", "Ann", "Hail Ward")
   ) is none
+}
+
+test "neighbouring given names stand for any name in their group" {
+  (wanted, given_names, matches) = each(
+    ("Thomas", "Thos.", true),
+    ("Thomas", "Tho.s", true),
+    ("Thomas", "Tho.s Henry", true),
+    ("Polly", "Mary Ann", true),
+    ("Polly", "Mary-Ann", true),
+    ("Polly", "Sarah Mary Ann", true),
+    ("Polly", "Mary", false),
+    ("Polly", "Ann Mary", false),
+    ("Polly", "Mary Jane Ann", false),
+    ("Polly Elizabeth", "Mary Ann Elizabeth", true),
+    ("Polly Ann", "Mary Ann", false),
+  )
+
+  variants: List<List<Text>> = [["Thomas", "Tho.s"], ["Polly", "Mary Ann"]]
+  search = Search { name: "", given_names: [wanted], variants }
+  reasons = search.reasons_for(baptism("1", given_names, "Hale")) else []
+  expect reasons.map(reason => "{reason}")
+    == if matches { ["given name matches {wanted}"] } else { [] }
+}
+
+test "neighbouring parts of a place stand for any name in their group" {
+  (place, matches) = each(("Whitby, St Mary, Yorkshire", true), ("Whitby, Yorkshire", false))
+  search = Search {
+    name: "",
+    places: ["Whitby Parish Church"],
+    variants: [["Whitby Parish Church", "Whitby, St Mary"]],
+  }
+
+  expect (search.reasons_for(Record { ..baptism("1", "Ann", "Hale"), place }) is not none)
+    == matches
 }
 
 type Group = first | second
