@@ -94,6 +94,19 @@ spec fn is_made_of(key: [u8], parts: [Text], variants: Variants) -> Bool {
   }
 }
 
+// However a variant is spelled, the rest of its group finds a record that's spelled the same way.
+pub proof fn variant_finds_its_spelling(record: Record, name: Str, variants: Variants) {
+  require not name_key(name).is_empty()
+
+  claim if variants.group_of(name_key(record.given_names)).has(name_key(name)) {
+    is_among(given_name_keys(record), name, variants)
+  }
+
+  claim if variants.group_of(name_key(record.place)).has(name_key(name)) {
+    is_among(place_keys(record), name, variants)
+  }
+}
+
 // Each reason is true of the record and was asked for, and each filter that's set has a reason.
 pub spec fn explains(reasons: [Reason], record: Record, search: Search) -> Bool {
   opaque

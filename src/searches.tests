@@ -359,21 +359,57 @@ test "a place matches just when it's some of a record's parts or their variants,
   )
 
   parts = drawn.first_items(4)
-  var matching: List<Text> = [""]
-  for part in parts {
-    group = grouping[Int(part)]
-    forms = Syllable.all.filter(
-      form => form == part or (group is not none and grouping[Int(form)] == group)
-    )
-    matching += forms.flat_map(form => matching.map(earlier => earlier + form.name))
+
+  // This has all that can be made from no parts, from the first, from the first two and so on.
+  var made: List<List<Text>> = [[""]]
+  for at, part in parts {
+    var more = made[at] + made[at].map(earlier => earlier + part.name)
+    for first in 0..=at {
+      neighbours = parts[first..at + 1].map(neighbour => neighbour.name).join("")
+      for form in variants.filter(group => group.has(neighbours)).flatten() {
+        more += made[first].map(earlier => earlier + form)
+      }
+    }
+
+    made.push(more)
   }
 
+  matching = made[parts.size]
   record = Record { ..baptism("1", "Ann", "Hale"), place: parts.map(part => part.name).join(",") }
   other = wanted.first_items(6).map(is_a => if is_a { "a" } else { "b" }).join("")
   for item in Set.of(matching + [other]) {
     reasons = Search { name: "", places: [item], variants }.reasons_for(record)
     expect (reasons is not none) == (item != "" and matching.has(item))
   }
+}
+
+type Joint = nothing | space | dash | stop | comma | slash
+
+test "a record that's spelled as a variant is found by the rest of its group, whatever is in it" (
+  pieces: List<(Text, Joint)>,
+) {
+  spelling =
+    pieces.map(((piece, joint)) => piece + ["", " ", "-", ".", ",", "/"][Int(joint)]).join("")
+  if name_key(spelling).is_empty() { return }
+
+  other: List<Text> = ["Other"]
+  search = Search {
+    name: "",
+    surnames: other,
+    given_names: other,
+    places: other,
+    variants: [["Other", spelling]],
+  }
+
+  expect search.reasons_for(Record { ..baptism("1", spelling, spelling), place: spelling })
+    is not none
+}
+
+test "a variant finds its own spelling even if a mark has strayed past a separator" {
+  spelling = "ज\u{94d},\u{93c}"
+  search = Search { name: "", given_names: ["J"], places: ["J"], variants: [["J", spelling]] }
+  expect search.reasons_for(Record { ..baptism("1", spelling, "Hale"), place: spelling })
+    is not none
 }
 
 test "a search that was saved before there were variants still opens" {
