@@ -32,8 +32,8 @@ None.
 - A record that lacks what a filter asks about fails that filter, and an item with no letters or digits, such as "?", matches nothing. For `born`, a birth or a baptism with no `birth_year` is taken to be in the year of birth.
 - A given name or a place matches if its key is that of one or more of the record's parts, joined in the record's order. Parts may be skipped, but not cut or used twice. A surname only matches the whole, so "García" misses García López.
 - Spaces, commas and slashes separate given names, and a dash or a full stop makes each half of one a part, as in Jean-Baptiste or Wm.Henry. Only commas separate a place's parts, including those of Arabic and Chinese.
-- A variant stands for a record's whole surname, or for one part of its given names or place. So with a group of Polly and Mary Ann, "Mary Ann" finds Polly, but "Polly" misses Mary Ann, which has two parts. A group may have one key twice.
-- A combining mark that has strayed to the start of a part is only sorted among the marks before it when an item is compared with a whole hyphenated name, all the given names or the whole place.
+- In filters, a variant stands for a record's whole surname, or for one or more neighbouring parts of its given names or place, joined in order. So with a group of Polly and Mary Ann, "Polly" finds Sarah Mary Ann, but misses Mary Jane Ann. A likely copy's place is compared in that way too, but its given names part by part. A group may have one key twice.
+- A combining mark that has strayed to the start of a part is only sorted among the marks before it when an item or a variant is compared with a whole hyphenated name, all the given names or the whole place.
 - Dates are the same only if they're equally precise, so 1843 isn't 1843-03-12.
 - Keys also treat æ as ae, œ as oe, ß as ss, and letters such as ø and ł as plain ones. They ignore invisible and control characters, Arabic's tatweel, and the optional vowel points of Hebrew, Arabic and Syriac. The vowel signs of scripts such as Devanagari aren't accents. Nor are scribes' strokes, so ꝑ and ꝁ are kept, or the Greek iota subscript, so ᾳ counts as αι.
 - Ids and archives' names are compared exactly, so "1-23" isn't "12-3", and "a1" isn't "A1".

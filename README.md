@@ -106,7 +106,7 @@ fn review_hales(edit watcher: genwatch.Watcher) {
 }
 ```
 
-**Variants** are compared by their keys. In filters, a record's surname, or a part of its given names or place, may stand for any name in its group, and the reason still quotes the filter's item. `watcher.add` fails with a `BadVariant` that names the variant if a key is in two groups or a variant has no letters or digits. Other searches carry on.
+**Variants** are compared by their keys. In filters, a record's surname, or one or more neighbouring parts of its given names or place, may stand for any name in its group, and the reason still quotes the filter's item. So with `["Polly", "Mary Ann"]`, "Polly" finds Sarah Mary Ann, but not Mary Jane Ann. `watcher.add` fails with a `BadVariant` that names the variant if a key is in two groups or a variant has no letters or digits. Other searches carry on.
 
 **Likely copies** are only held back if the search sets `holds_back_copies`. A match that isn't a repeat is then a likely copy of the first report whose record, or one of whose repeats, it agrees with in all of these:
 - The event is the same.
@@ -127,7 +127,7 @@ The history lists a likely copy once for its archive and id, with its report and
 These guesses have limits:
 - A vague record may be someone else's. The index's William Hale of 1843 could be any in Yorkshire, so look through the list now and then.
 - An added "England" makes a place fuller, so a copy with "Whitby, Yorks, England" is reported.
-- Given names have to agree part by part, so "Wm" isn't a copy of "William Henry".
+- Given names have to agree part by part, so "Wm" isn't a copy of "William Henry", and nor is Polly of Mary Ann.
 
 ## What's proved
 Most of these are about the step that turns one run's answers into its notices. They hold for runs that don't panic or run out of memory, and take the claims of Stet's own libraries as given.
@@ -151,7 +151,8 @@ The rules compare names and places by their *keys*, which leave out case, accent
 - If every query failed or timed out, the history is unchanged, and nothing is saved or sent.
 
 **Filters and the log**
-- Every record in a notice satisfies every filter of its search. It has a reason for each filter, and each reason is true. A given name or a place matches if its key is made of those of some of the record's parts or their variants, in order.
+- Every record in a notice satisfies every filter of its search. It has a reason for each filter, and each reason is true. A given name or a place matches if its key is made of those of some of the record's parts, in order, where a variant may replace one part or several neighbours.
+- If a record's given names or place are spelled as a variant, each name in that group passes that filter.
 - The check of a search's variants fails just when a key is in two groups or is empty. Otherwise two keys are variants just when they share a group.
 - A notice is only sent after its reports were saved. The log then gains exactly those reports, unless the notice wasn't delivered, and never loses an entry.
 - Unless a save fails, a run with an answer ends with the same history that it last saved. Even if one fails, the last save that it tries has the log that it ends with, so it always tries to withdraw a notice that surely wasn't sent.

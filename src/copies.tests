@@ -53,3 +53,14 @@ test "a record with no date, given name or place doesn't even agree with itself"
 
   expect not is_copy(bare, bare) and not is_copy(bare, register)
 }
+
+test "neighbouring parts stand for a variant in a copy's place, but not in its given names" {
+  variants = Variants([["Polly", "Mary Ann"], ["Whitby Parish Church", "St Mary, Whitby"]])
+  original = Record { ..register, given_names: "Mary Ann" }
+  at_church = Record { ..original, place: "Whitby Parish Church" }
+  expect Wording(at_church).agrees_with(Wording(original), variants)
+
+  polly = Record { ..original, given_names: "Polly" }
+  expect not Wording(polly).agrees_with(Wording(original), variants)
+  expect not Wording(original).agrees_with(Wording(polly), variants)
+}

@@ -5,7 +5,7 @@ import time { Year }
 import unicode
 import ./names { name_key }
 import ./records { Event, Record }
-import ./variants { Variants }
+import ./variants { Variants, concatenated }
 
 // Both years are included.
 pub data Years { first: Year, last: Year } where first <= last
@@ -28,8 +28,8 @@ pub data Search {
   born: Years? = none,
   places: List<Text> = [],  // "Whitby, Yorkshire" also finds "St Mary, Whitby, Yorkshire".
   events: List<Event> = [],
-  // Groups such as ["William", "Wm"]. A record's surname, or a part of its given names or place,
-  // may stand for any name in its group.
+  // Groups such as ["William", "Wm"]. A record's surname, or one or more neighbouring parts of its
+  // given names or place, may stand for any name in its group.
   variants: List<List<Text>> = [],
   // Lists a match in the history, and doesn't report it, if it seems to be a copy of a report and
   // says no more.
@@ -62,7 +62,7 @@ pub spec fn satisfies(record: Record, search: Search) -> Bool {
 
 spec fn satisfies_with(record: Record, search: Search, variants: Variants) -> Bool {
   opaque
-  is_listed(surname_keys(record, variants), search.surnames, variants)
+  is_listed(surname_keys(record), search.surnames, variants)
     and is_listed(given_name_keys(record), search.given_names, variants)
     and is_listed(place_keys(record), search.places, variants)
     and (search.events.is_empty() or search.events.has(record.event))
@@ -78,20 +78,31 @@ spec fn is_listed(keys: Keys, wanted: [Text], variants: Variants) -> Bool {
 }
 
 internal spec fn is_among(keys: Keys, name: Str, variants: Variants) -> Bool {
-  not name_key(name).is_empty()
-    and (keys.wholes.has(name_key(name)) or is_made_of(name_key(name).bytes, keys.parts, variants))
+  key = name_key(name)
+  not key.is_empty()
+    and (keys.wholes.has(key)
+      or (any whole in keys.wholes { variants.group_of(whole).has(key) })
+      or is_made_of(key.bytes, keys.parts, variants))
 }
 
-// The key is some of the parts, or variants of them, joined in their order.
+// The key is some of the parts joined in their order, where one part or several neighbours may be
+// replaced by a variant.
 spec fn is_made_of(key: [u8], parts: [Text], variants: Variants) -> Bool {
   decreases parts.size
 
   last = parts.last() else return key.is_empty()
   earlier = parts[..parts.size - 1]
-  is_made_of(key, earlier, variants) or any form in [last] + variants.group_of(last) {
-    start = key.size - form.size
-    start >= 0 and key[start..] == form.bytes and is_made_of(key[..start], earlier, variants)
-  }
+  is_made_of(key, earlier, variants)
+    or (ends_in(key, last) and is_made_of(key[..key.size - last.size], earlier, variants))
+    or any first in 0..parts.size {
+      any form in variants.group_of(concatenated(parts[first..])) {
+        ends_in(key, form) and is_made_of(key[..key.size - form.size], parts[..first], variants)
+      }
+    }
+}
+
+spec fn ends_in(key: [u8], form: Str) -> Bool {
+  form.size <= key.size and key[key.size - form.size..] == form.bytes
 }
 
 // However a variant is spelled, the rest of its group finds a record that's spelled the same way.
@@ -130,8 +141,7 @@ spec fn explains_with(
 
 spec fn is_true_of(reason: Reason, record: Record, search: Search, variants: Variants) -> Bool {
   match reason {
-    :surname(name) =>
-      search.surnames.has(name) and is_among(surname_keys(record, variants), name, variants)
+    :surname(name) => search.surnames.has(name) and is_among(surname_keys(record), name, variants)
     :given_name(name) =>
       search.given_names.has(name) and is_among(given_name_keys(record), name, variants)
     :born(years) => search.born == years and is_born_in(record, years)
@@ -155,7 +165,7 @@ internal fn Search.reasons_with(self, record: Record, variants: Variants) -> Lis
 
   var reasons = List<Reason>()
   if not @surnames.is_empty() {
-    reasons.push(:surname(try first_match(@surnames, surname_keys(record, variants), variants)))
+    reasons.push(:surname(try first_match(@surnames, surname_keys(record), variants)))
   }
 
   if not @given_names.is_empty() {
@@ -187,7 +197,10 @@ internal data Keys { wholes: List<Text>, parts: List<Text> }
 // Returns true if a filter's item with this key finds the name or the place.
 internal fn Keys.has(self, key: Str, variants: Variants) -> Bool {
   // An item such as "" or "?" would otherwise match every record that lacks the name.
-  not key.is_empty() and (@wholes.has(key) or can_join(@parts, key, variants))
+  not key.is_empty()
+    and (@wholes.has(key)
+      or @wholes.any(whole => variants.of(whole).has(key))
+      or can_join(@parts, key, variants))
 }
 
 fn first_match(wanted: [Text], keys: Keys, variants: Variants) -> Text? {
@@ -201,48 +214,66 @@ fn first_match(wanted: [Text], keys: Keys, variants: Variants) -> Text? {
   none
 }
 
-// Trying each selection of the parts would take exponential time, so this tracks which of the key's
-// prefixes the parts so far can make.
+// Trying each selection of the parts would take exponential time, so this tracks how many of the
+// first parts it takes to make each of the key's prefixes.
 fn can_join(parts: [Text], key: [u8], variants: Variants) -> Bool {
   claim result == is_made_of(key, parts, variants)
 
   if parts.is_empty() { return key.is_empty() }
-  var is_made = List.filled(key.size + 1, false)
-  is_made[0] = true
+  var needed = List.filled(key.size + 1, parts.size + 1)
+  needed[0] = 0
   for at, part in parts {
-    invariant every size, made in is_made { made == is_made_of(key[..size], parts[..at], variants) }
-
-    // Going backward keeps a part from following itself or its own variant.
-    forms = variants.of(part)
-    for end in reverse 0..key.size + 1 {
-      if can_end(key[..end], part, is_made)
-          or forms.any(form => can_end(key[..end], form, is_made)) {
-        is_made[end] = true
+    invariant every size, fewest in needed {
+      (fewest <= at or fewest > parts.size) and every count in 0..at + 1 {
+        (fewest <= count) == is_made_of(key[..size], parts[..count], variants)
       }
+    }
+
+    spec before = needed
+    add_form(edit needed, key, part, at, at + 1)
+    stand_ins = variants.for_last_of(parts[..at + 1])
+    for count, other in stand_ins {
+      invariant needed.size == before.size and every size, fewest in needed {
+        is_made = can_end(key[..size], part, at, before)
+          or any done in stand_ins[..count] { can_end(key[..size], done.key, done.first, before) }
+
+        fewest == if is_made { min(before[size], at + 1) } else { before[size] }
+      }
+
+      add_form(edit needed, key, other.key, other.first, at + 1)
     }
   }
 
-  is_made[key.size]
+  needed[key.size] <= parts.size
 }
 
-// The prefix is one that's been made, followed by `form`.
-fn can_end(prefix: [u8], form: Str, is_made: [Bool]) -> Bool {
-  proved require prefix.size < is_made.size
+// Notes which prefixes are made by using `form` for the parts from `first` up to `end`.
+fn add_form(edit needed: [Int], key: [u8], form: Str, first: Size, end: Size) {
+  proved require needed.size == key.size + 1, first < end
 
-  start = prefix.size - form.size
-  start >= 0 and is_made[start] and prefix[start..] == form.bytes
+  claim every size, fewest in needed {
+    was = (old needed)[size]
+    fewest == if can_end(key[..size], form, first, old needed) { min(was, end) } else { was }
+  }
+
+  for size in form.size..key.size + 1 {
+    start = size - form.size
+    if needed[start] <= first and key[start..size] == form.bytes {
+      needed[size] = min(needed[size], end)
+    }
+  }
+}
+
+// The prefix is one that the parts before `first` make, followed by `form`.
+spec fn can_end(prefix: [u8], form: Str, first: Int, needed: [Int]) -> Bool {
+  ends_in(prefix, form) and needed.get(prefix.size - form.size) is some(fewest) and fewest <= first
 }
 
 // `satisfies` uses these three too, so each says which keys it may hold.
-fn surname_keys(record: Record, variants: Variants) -> Keys {
-  claim result.wholes == [name_key(record.surname)] + variants.of(name_key(record.surname))
-  claim result.parts.is_empty()
+fn surname_keys(record: Record) -> Keys {
+  claim result.wholes == [name_key(record.surname)] and result.parts.is_empty()
 
-  key = name_key(record.surname)
-  group = variants.of(key)
-  var keys = Keys { wholes: [key], parts: [] }
-  keys.wholes.extend(group)
-  keys
+  Keys { wholes: [name_key(record.surname)], parts: [] }
 }
 
 internal fn given_name_keys(record: Record) -> Keys {

@@ -3,7 +3,8 @@
 import ./names { name_key }
 
 // The keys of each key's group, so that they're only worked out once in a run.
-internal type Variants { by_key: Map<Text, Frozen<List<Text>>> }
+internal type Variants { by_key: Map<Text, Frozen<List<Text>>>, longest: Size }
+  claim every key, _ in @by_key { key.size <= @longest }
 
 internal fn Variants.new(groups: [List<Text>]) -> Variants {
   // Only names that share a group stand for each other, and they all do unless a key is in two.
@@ -17,13 +18,16 @@ internal fn Variants.new(groups: [List<Text>]) -> Variants {
     }
   }
 
-  var by_key = Map<Text, Frozen<List<Text>>>()
+  var by_key = Map<Text, Frozen<List<Text>>>(), longest: Size = 0
   for group in groups {
     keys = Frozen.of(group.map(name => name_key(name)))
-    for key in keys { by_key[key] = keys }
+    for key in keys {
+      by_key[key] = keys
+      longest = max(longest, key.size)
+    }
   }
 
-  Variants { by_key }
+  Variants { by_key, longest }
 }
 
 spec fn share_group(groups: [List<Text>], key: Str, other: Str) -> Bool {
@@ -58,6 +62,61 @@ internal fn Variants.of(self, key: Str) -> [Text] {
 
   group = @by_key.get(key) else return []
   group[..]
+}
+
+// A variant of some neighbouring parts, the first of which is at position `first`.
+internal data StandIn { key: Str, first: Size }
+
+// Returns the variants of the last part, of the last two joined, and so on.
+internal fn Variants.for_last_of(self, parts: [Text]) -> List<StandIn> {
+  from self
+
+  claim @has_stand_ins(result, parts, 0)
+
+  var found = List<StandIn>(), neighbours = ""
+  for first in reverse 0..parts.size {
+    invariant neighbours == concatenated(parts[first..]) and @has_stand_ins(found, parts, first)
+
+    if parts[first].size > @longest - neighbours.size {
+      prove every earlier in 0..first + 1 { concatenated(parts[earlier..]).size > @longest } by {
+        more_parts_are_longer(parts, earlier, first)
+      }
+
+      break
+    }
+
+    neighbours.insert(0, parts[first])
+    for key in @of(neighbours) { found.push(StandIn { key, first }) }
+  }
+
+  found
+}
+
+// These are just the variants of the last parts, joined from position `start` or a later one.
+internal spec fn Variants.has_stand_ins(self, found: [StandIn], parts: [Text], start: Int) -> Bool {
+  (every other in found {
+    other.first < parts.size and @group_of(concatenated(parts[other.first..])).has(other.key)
+  })
+    and every first in max(start, 0)..parts.size {
+      every key in @group_of(concatenated(parts[first..])) {
+        any other in found { other.first == first and other.key == key }
+      }
+    }
+}
+
+internal spec fn concatenated(parts: [Text]) -> Text {
+  decreases parts.size
+
+  if parts.is_empty() { "" } else { parts[0] + concatenated(parts[1..]) }
+}
+
+proof fn more_parts_are_longer(parts: [Text], earlier: Int, later: Int) {
+  require 0 <= earlier <= later <= parts.size
+  decreases later - earlier
+
+  claim concatenated(parts[earlier..]).size >= concatenated(parts[later..]).size
+
+  if earlier < later { more_parts_are_longer(parts, earlier + 1, later) }
 }
 
 // Returns one key for all those of a group, or else `key` itself.
