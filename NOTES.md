@@ -53,5 +53,6 @@ None.
 - A run that fails is tried again after the usual interval, or at a restart if no archive answered. An overdue search runs once, and so does one whose last run is in the future.
 - Eight searches run at a time by default, and those that fall due meanwhile wait until that round has ended.
 - The first notice that fails, or that may not have arrived, ends the run. The next run numbers its notices from 1.
+- A result that's a failure counts the reports in the run's delivered notices, in `reported_before_failure`. That includes a save that fails after the last notice, but not a notice that may not have arrived. If there are any, its text has "; reported 4 records before that" straight after the failure. For other results the number is 0.
 - Once the watcher is stopped, no notice is begun, not even a run's first. A run that has its answers still finishes working them out, and tries to save what it learned. Its result is "the notice wasn't delivered: the watcher was stopped", unless that save fails.
 - When the watcher is stopped, a notice that's already being saved or sent gets four seconds to finish, and a fifth is left for saving how it went.
