@@ -71,7 +71,7 @@ Your app provides the `Archive` port, which asks a host for all the records that
 
 **A long notice is sent in parts** if the watch has a `notice_limit`, which is a whole number from 1 up. With 50, a run that has 120 new reports sends notices of 50, 50 and 20, one after another and in the order that one notice would have had. Each has its `number` and the run's `total`, and gets the watch's whole time limit. Repeats and likely copies take no room. The run has one result, "reported 120 records". The limit isn't kept in the history, so you can change it when you add the search again.
 
-Each notice is saved just before it's sent. The first that isn't saved and delivered ends the run, with that failure as its result, and a stop ends it before any notice that hasn't begun to be saved, even the first. The earlier notices stay in the log, and the later ones' records are reported by the next run that finds them. So a crash leaves at most one notice unconfirmed.
+Each notice is saved just before it's sent. The first that isn't saved and delivered ends the run, with that failure as its result, and a stop ends it before any notice that hasn't begun to be saved, even the first. The result then counts what was delivered, in `run.reported_before_failure`, and reads like "the notice wasn't delivered: down; reported 100 records before that". The earlier notices stay in the log, and the later ones' records are reported by the next run that finds them. So a crash leaves at most one notice unconfirmed.
 
 ## Variants and likely copies
 One baptism may come three times:
@@ -181,6 +181,7 @@ The rules compare names and places by their *keys*, which leave out case, accent
 - When several forms of a new record come in one run, the first that matches is the one that's reported, and a chain of them makes one report. A record that fits several reports repeats the first, and years are learned by id and then in the answers' order. The log is compared with a plain model, also when notices fail.
 - Given names and places are split at just the characters that NOTES.md lists. Filters are compared with every selection of a record's parts.
 - That every likely copy is held back and every fuller one is marked, that each names the first report that it could, and that a mark heeds years of birth. So are the order of a notice, the list's times, that it has each id once, and a run's count. Notices and the list are compared with a plain model, through releases, limits, a failure at any notice and turning likely copies off and on.
+- A failed run's count of the reports that it delivered.
 - That after a notice fails partway through a run, the same answers bring just the rest of its reports, in the same order. Runs with a limit are also compared with the same runs without one.
 - The watcher's part: that it refuses bad variants and a limit below 1, asks each query, hands the notice and the history to your actions unchanged, and keeps each search's history apart.
 - Schedules, time limits and stopping. Only the sum that says whether a search is due is proved.

@@ -72,11 +72,17 @@ pub data Run {
   outcome: Outcome,
   failed_queries: List<(Size, QueryFailure)>,
   new_likely_copies: Size = 0,  // How many the history lists that it didn't before this run.
+  // If the outcome is a failure, this counts the reports in the notices that were delivered.
+  reported_before_failure: Size = 0,
 }
 
 Run is Shown {
   fn text(self) -> Text {
     var text = "{@name}: {@outcome}"
+    if @reported_before_failure > 0 {
+      text.add("; reported {@reported_before_failure.with_noun("record", "records")} before that")
+    }
+
     if @new_likely_copies > 0 {
       text.add("; held back {@new_likely_copies.with_noun("likely copy", "likely copies")}")
     }
@@ -208,6 +214,7 @@ fn Entry.run(edit self) -> Run? {
   answers = tasks.map(@watch.queries, query => ask(query, @watch.search, @watch.timeout))
   if tasks.is_canceled() { return none }
 
+  logged = @history.reports.size
   was_listed = Set.of(@history.likely_copies.map(held => id_mark(held.record)))
 
   // A shutdown between saving a notice and sending it would lose it, so these get time to finish.
@@ -234,7 +241,14 @@ fn Entry.run(edit self) -> Run? {
   }
 
   new_likely_copies = @history.likely_copies.count(held => not was_listed.has(id_mark(held.record)))
-  Run { name: @watch.search.name, outcome, failed_queries, new_likely_copies }
+  delivered = @history.reports[logged..].count(report => report.is_confirmed)
+  Run {
+    name: @watch.search.name,
+    outcome,
+    failed_queries,
+    new_likely_copies,
+    reported_before_failure: if outcome is :reported(_) { 0 } else { delivered },
+  }
 }
 
 // A cleanup doesn't count as canceled, but it only has five seconds left once its task is stopped.

@@ -562,6 +562,19 @@ test "a run is described in one line" {
   failed_queries: List<(Size, QueryFailure)> = [(0, :timed_out), (2, :failed("closed"))]
   expect "{Run { name: "Hales", outcome: :reported(1), failed_queries }}"
     == "Hales: reported 1 record; query 0 timed out; query 2 failed: closed"
+
+  outcome = Outcome.not_saved("full")
+  run = Run {
+    name: "Hales",
+    outcome,
+    failed_queries,
+    new_likely_copies: 1,
+    reported_before_failure: 2_000,
+  }
+
+  expect "{run}"
+    == "Hales: the history wasn't saved: full; reported 2,000 records before that; "
+      + "held back 1 likely copy; query 0 timed out; query 2 failed: closed"
 }
 
 fn with_variants(name: Str, take groups: List<List<Text>>) -> Watch {
@@ -906,4 +919,71 @@ test "with notices in parts, nobody is told twice or misses one unnoticed, whate
 
   simulate(() => sim.with_crashes(() => watch_for(90s, notice_limit: 1)))
   expect_each_told_once()
+}
+
+test "a stop between notices says how many records were reported before it" {
+  Mail.delay_ms = 3_000
+  with_watcher(watcher => {
+    watch = daily("Hales", [_ => :found(many_hales(7))])
+    watcher.add(Watch { ..watch, notice_limit: 2 }, History())
+    expect watcher.run_for(4s).map(run => "{run}") == [
+      "Hales: the notice wasn't delivered: the watcher was stopped; reported 4 records before that",
+    ]
+
+    expect watcher.run_for(25h).map(run => "{run}") == ["Hales: reported 3 records"]
+  })
+}
+
+test "a notice that's refused says how many records were reported before it, if any" {
+  (refused, line) = each(
+    (2, "Hales: the notice wasn't delivered: down; reported 1 record before that"),
+    (1, "Hales: the notice wasn't delivered: down"),
+  )
+
+  with_watcher(watcher => {
+    watch = Watch {
+      ..daily("Hales", [_ => :found(many_hales(5))]),
+      notify: notice => if notice.number == refused { :not_delivered("down") } else { :delivered },
+      notice_limit: 1,
+    }
+
+    watcher.add(watch, History())
+    expect watcher.run_due().map(run => "{run}") == [line]
+  })
+}
+
+type SmallLimit = Int where 1 <= it <= 6
+type NoticeCount = Int where 0 <= it <= 6
+type Mishap = bounce | no_reply | failed_save
+
+test "a failure counts just the reports that its own run delivered" (
+  limit: SmallLimit?,
+  mishap: Mishap,
+  after_notices: NoticeCount,
+) {
+  _ = run_once(none, [:found(many_hales(2, "county"))])
+  _ = tasks.sleep(24h)
+  Mail.inbox.clear()
+
+  with_watcher(watcher => {
+    watch = daily("Hales", [_ => :found(many_hales(5))])
+    safe = after_notices * (limit else 5)
+    notify: later fn(Notice) -> Delivery = notice => match mishap {
+      :bounce if Mail.inbox.size >= safe => :not_delivered("down")
+      :no_reply if Mail.inbox.size >= safe => :unknown("no reply")
+      else => watch.notify(notice)
+    }
+
+    save: later fn(History) -> Saving = _ => {
+      if mishap is :failed_save and Mail.inbox.size >= safe { :not_saved("full") } else { :saved }
+    }
+
+    watcher.add(
+      Watch { ..watch, notify, save, notice_limit: limit },
+      History.from_json(Shelf.saved),
+    )
+    [run] = watcher.run_due() else panic("one search is due")
+    expect run.reported_before_failure
+      == if run.outcome == :reported(5) { 0 } else { Mail.inbox.size }
+  })
 }
