@@ -208,6 +208,7 @@ pub fn History.has_seen(self, record: Record) -> Bool {
 
 // This is `has_seen`, for claims that can't suppose that it returns.
 internal spec fn History.recognizes(self, record: Record) -> Bool {
+  opaque
   @seen.has_id(id_mark(record)) or any report in 0..@reports.size {
     @seen.matches(report, details_mark(record), record.birth_year)
   }
@@ -381,6 +382,14 @@ pub spec fn is_chain(chain: [Sighting]) -> Bool {
     chain[at - 1].id == chain[at].id
       or (chain[at - 1].details == chain[at].details
         and (chain[at].record.birth_year is none or have_close_years(chain[at - 1], chain[at])))
+  }
+}
+
+internal proof fn seen_is_learned(history: History, results: Results) {
+  require history.has_followed(results)
+
+  claim every sighting in results.sightings {
+    if history.recognizes(sighting.record) { history.knows_all_of(sighting.record) }
   }
 }
 

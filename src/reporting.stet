@@ -3,7 +3,8 @@
 
 import ./history {
   History, LikelyCopy, Report, confirmed, chain_is_seen, confirming_keeps_proposal,
-  partway_is_sound, listing_is_fair, matches_are_held, is_all_new, is_chain, is_fresh,
+  partway_is_sound, seen_is_learned, listing_is_fair, matches_are_held, is_all_new, is_chain,
+  is_fresh,
 }
 import ./marks { Mark, Results, Sighting, id_mark }
 import ./pacing { copy_list, extend_list, give_way }
@@ -345,7 +346,7 @@ pub fn report_news(
 
   room = limit else size - first
   total = (size - first).ceil_div(room)
-  var told = first, outcome = Outcome.reported(size - first)
+  var told = first, outcome = Outcome.reported(size - first), partway = History()
   for number in 1..total + 1 {
     invariant told == min(first + (number - 1) * room, size) and outcome == :reported(size - first)
     invariant (told < size) == (number <= total)
@@ -360,6 +361,7 @@ pub fn report_news(
     invariant check_stop.calls.size >= send.calls.size
     invariant every send(notice, _) returned delivery {
       delivery is :delivered
+        and notice.number < number
         and notice.total == total
         and first + offset_of(notice, limit) + notice.reports.size <= told
         and has_at(planned.reports, first + offset_of(notice, limit), notice.reports)
@@ -398,7 +400,7 @@ pub fn report_news(
     saving = if end == size {
       store(proposed, save)
     } else {
-      var partway = history.paced_copy()
+      partway = history.paced_copy()
       partway.advance_to(end, proposed, guesses, results)
       proof partway_is_sound(partway, proposed, start, guesses, search, results, now)
 
@@ -438,18 +440,32 @@ pub fn report_news(
     }
   }
 
+  spec whole = proposed
+  prove if send never called { told == first }
   if told == size {
     history = proposed
   } else {
-    history.advance_to(told, proposed, guesses, results)
-    proof partway_is_sound(history, proposed, start, guesses, search, results, now)
+    if outcome is :unconfirmed(_) {
+      history = partway
+    } else {
+      history.advance_to(told, proposed, guesses, results)
+    }
+
+    prove history.has_advanced(start, whole, guesses, results) and history.reports.size == told
+    proof partway_is_sound(history, whole, start, guesses, search, results, now)
+    prove every at in told..size {
+      identical(whole.reports[at].record, planned.reports[at].record)
+    }
+
+    prove every at in told..size { not history.recognizes(whole.reports[at].record) }
     prove every at in told..size { not history.recognizes(planned.reports[at].record) }
   }
 
+  prove history.reports == whole.reports[..told]
+  prove if send never called { history.reports == logged }
+
   // Wherever the run ended, each record that's been seen has been learned in full.
-  prove every sighting in results.sightings {
-    if history.recognizes(sighting.record) { history.knows_all_of(sighting.record) }
-  }
+  proof seen_is_learned(history, results)
 
   // A notice that wasn't delivered lies past the end of the log.
   prove every send(notice, _) returned delivery {

@@ -4,7 +4,6 @@ import ./names { name_key }
 
 // The keys of each key's group, so that they're only worked out once in a run.
 internal type Variants { by_key: Map<Text, Frozen<List<Text>>>, longest: Size }
-  claim every key, _ in @by_key { key.size <= @longest }
 
 internal fn Variants.new(groups: [List<Text>]) -> Variants {
   // Only names that share a group stand for each other, and they all do unless a key is in two.
@@ -20,8 +19,12 @@ internal fn Variants.new(groups: [List<Text>]) -> Variants {
 
   var by_key = Map<Text, Frozen<List<Text>>>(), longest: Size = 0
   for group in groups {
+    invariant every key, _ in by_key { key.size <= longest }
+
     keys = Frozen.of(group.map(name => name_key(name)))
     for key in keys {
+      invariant every known, _ in by_key { known.size <= longest }
+
       by_key[key] = keys
       longest = max(longest, key.size)
     }
@@ -51,7 +54,7 @@ spec fn are_valid(groups: [List<Text>]) -> Bool {
 // This is `of`, for spec functions. Their strings have no limit on their size, and an app's release
 // won't let one be passed to ordinary code.
 internal spec fn Variants.group_of(self, key: Str) -> [Text] {
-  if @by_key.get(key) is some(group) { group[..] } else { [] }
+  if key.size <= @longest and @by_key.get(key) is some(group) { group[..] } else { [] }
 }
 
 // Returns the keys in the group that has `key`, or nothing if it's in no group.
@@ -60,6 +63,7 @@ internal fn Variants.of(self, key: Str) -> [Text] {
 
   claim result == @group_of(key)
 
+  if key.size > @longest { return [] }
   group = @by_key.get(key) else return []
   group[..]
 }
