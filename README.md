@@ -152,7 +152,7 @@ The rules compare names and places by their *keys*, which leave out case, accent
 
 **Filters and the log**
 - Every record in a notice satisfies every filter of its search. It has a reason for each filter, and each reason is true. A given name or a place matches if its key is made of those of some of the record's parts, in order, where a variant may replace one part or several neighbours.
-- If a record's given names or place are spelled as a variant, each name in that group passes that filter.
+- If a record's given names or place are spelled as a variant, it matches every name in that group.
 - The check of a search's variants fails just when a key is in two groups or is empty. Otherwise two keys are variants just when they share a group.
 - A notice is only sent after its reports were saved. The log then gains exactly those reports, unless the notice wasn't delivered, and never loses an entry.
 - Unless a save fails, a run with an answer ends with the same history that it last saved. Even if one fails, the last save that it tries has the log that it ends with, so it always tries to withdraw a notice that surely wasn't sent.

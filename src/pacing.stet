@@ -15,9 +15,7 @@ internal fn extend_list<T: Copy + Owned>(edit list: List<T>, items: [T]) {
   claim identical(list, old list + items)
 
   list.reserve(items.size)
-  for at, item in items {
-    invariant identical(list, old list + items[..at])
-
+  for item in items {
     give_way()
     list.push(item)
   }

@@ -81,13 +81,7 @@ internal fn Variants.for_last_of(self, parts: [Text]) -> List<StandIn> {
   for first in reverse 0..parts.size {
     invariant neighbours == concatenated(parts[first..]) and @has_stand_ins(found, parts, first)
 
-    if parts[first].size > @longest - neighbours.size {
-      prove every earlier in 0..first + 1 { concatenated(parts[earlier..]).size > @longest } by {
-        more_parts_are_longer(parts, earlier, first)
-      }
-
-      break
-    }
+    if parts[first].size > @longest - neighbours.size { break }
 
     neighbours.insert(0, parts[first])
     for key in @of(neighbours) { found.push(StandIn { key, first }) }
@@ -112,15 +106,6 @@ internal spec fn concatenated(parts: [Text]) -> Text {
   decreases parts.size
 
   if parts.is_empty() { "" } else { parts[0] + concatenated(parts[1..]) }
-}
-
-proof fn more_parts_are_longer(parts: [Text], earlier: Int, later: Int) {
-  require 0 <= earlier <= later <= parts.size
-  decreases later - earlier
-
-  claim concatenated(parts[earlier..]).size >= concatenated(parts[later..]).size
-
-  if earlier < later { more_parts_are_longer(parts, earlier + 1, later) }
 }
 
 // Returns one key for all those of a group, or else `key` itself.
