@@ -1,6 +1,6 @@
 // Checks that no kind of large run keeps other tasks waiting for long, wherever its time goes.
 
-import genwatch { Date, Delivery, History, NoticeLimit, Record, Search, Watch }
+import genwatch { Date, Delivery, History, NoticeLimit, Record, Saving, Search, Watch }
 import tasks
 import ./samples { baptisms, smiths, watch }
 
@@ -21,6 +21,9 @@ pub fn check_all() {
   _ = run("one more record", smiths(1), known, percent: 50)
   _ = run("a failed notice's records", [], unsent, percent: 50)
 
+  // The three calls may each hold up other tasks, as `to_json` does, but not all in a row.
+  _ = run("actions that compute", smiths(1), busy: 200ms, percent: 50)
+
   fewer = many[..150_000]
   vague = fewer.map(record => Record { ..record, archive: "index", date: Date { year: 1843 } })
   listed = run("likely copies", fewer + vague, search: guessing)
@@ -39,13 +42,20 @@ fn run(
   search: Search = anyone,
   limit: NoticeLimit? = none,
   delivery: Delivery = :delivered,
+  busy: Duration = 0s,
   percent: Int = 25,
 ) -> History {
   // A busy machine can hold up one try, but a loop that doesn't give way holds up each of them.
   for _ in 0..3 {
     (ended, is_fair) = genwatch.with_watcher(watcher => {
-      large = watch(search, _ => :found(found))
-      watcher.add(Watch { ..large, notice_limit: limit, notify: _ => delivery }, history)
+      large = Watch {
+        ..watch(search, _ => :found(found)),
+        notice_limit: limit,
+        notify: _ => after_computing(busy, delivery),
+        save: _ => after_computing(busy, Saving.saved),
+      }
+
+      watcher.add(large, history)
 
       start = Clock.monotonic()
       (_, longest) = tasks.race(() => watcher.run_due(), longest_wait)
@@ -58,6 +68,12 @@ fn run(
   }
 
   panic("another task was held up for too long")
+}
+
+fn after_computing<R>(time: Duration, take result: R) -> R {
+  start = Clock.monotonic()
+  while Clock.monotonic() - start < time {}
+  result
 }
 
 // Tries to run each millisecond until it's canceled, and returns the longest that it had to wait.
