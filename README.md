@@ -186,7 +186,7 @@ The rules compare names and places by their *keys*, which leave out case, accent
 - The watcher's part: that it refuses bad variants and a limit below 1, asks each query, hands the notice and the history to your actions unchanged, and keeps each search's history apart.
 - Schedules, time limits and stopping. Only the sum that says whether a search is due is proved.
 - Many runs in a row, with bounced notices, failed saves and restarts, and a simulation of lost calls and crashes.
-- That a large search lets the others run, which is tested on the real clock with a dozen kinds of large run.
+- That a large search lets the others run, which is tested on the real clock with thirteen kinds of large run.
 - That the demo and the first sample above don't confirm a notice when their output is on a full disk.
 - That an app can be released. Its release proves some of the package's claims again, which takes a minute or two the first time, and can refuse one that passes here. So after a change, run slow/release.py, which releases the samples above in new projects.
 - A history is refused if it's cut short or has a field that this version doesn't know. Damage that leaves a valid history, such as a changed letter in a name, isn't noticed.
@@ -195,7 +195,7 @@ An id that's blank, an interval that isn't positive, a `notice_limit` below 1 an
 
 The time of a run grows with the size of its answers and its history. A million records take about ten seconds and a few gigabytes. Many thousands of reports that share their details are slower, since a record may be compared with each.
 
-Meanwhile the other searches and your app's own tasks carry on, apart from a few single steps, such as freeing a history or `to_json`. The longest takes about 0.15 seconds for 300,000 records, so leave room for that in a very short time limit.
+Meanwhile the other searches and your app's own tasks carry on, apart from a few single steps, such as freeing a history or `to_json`. The longest takes about 0.15 seconds for 300,000 records and up to about a second for a million, so leave room for that in a very short time limit. A stop waits for the work to end.
 
 With a limit, the whole history is built and saved for each notice, so the time grows with its size times the number of notices. With a limit of 100, 2,050 records take a tenth of a second, and 40,000 take 45 seconds. With a limit of 1, 5,000 take a minute.
 

@@ -9,7 +9,7 @@ import time
 import ./src/history
 import ./src/marks { id_mark }
 import ./src/names
-import ./src/pacing { give_way }
+import ./src/pacing { give_way_now }
 import ./src/records
 import ./src/reporting { Answer, release_copy, report_news }
 import ./src/schedule { time_until_due }
@@ -144,7 +144,7 @@ pub fn Watcher.release(edit self, name: Str, archive: Str, id: Str) fails Releas
       edit entry.history,
       :id(archive, id),
       Clock.now(),
-      history => tasks.limit_waits(entry.watch.timeout, () => entry.watch.save(history)),
+      history => act(entry.watch.timeout, () => entry.watch.save(history)),
     )
   )
 }
@@ -226,9 +226,9 @@ fn Entry.run(edit self) -> Run? {
       answers,
       now,
       @watch.notice_limit,
-      history => tasks.limit_waits(@watch.timeout, () => @watch.save(history)),
+      history => act(@watch.timeout, () => @watch.save(history)),
       notice => tasks.cancel_when(
-        () => tasks.limit_waits(@watch.timeout, () => @watch.notify(notice)),
+        () => act(@watch.timeout, () => @watch.notify(notice)),
         wait_for_last_second,
       ),
       is_past_stop,
@@ -251,9 +251,16 @@ fn Entry.run(edit self) -> Run? {
   }
 }
 
+// Calls a store or a notifier, which may compute for a while and never wait.
+fn act<R>(timeout: Duration, action: fn() -> R) -> R {
+  answer = tasks.limit_waits(timeout, action)
+  give_way_now()
+  answer
+}
+
 // A cleanup doesn't count as canceled, but it only has five seconds left once its task is stopped.
 fn is_past_stop() -> Bool {
-  give_way()  // A stop from another task only arrives at a wait.
+  give_way_now()  // A stop from another task only arrives at a wait.
   tasks.deadline_left() <= 5s
 }
 

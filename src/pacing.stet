@@ -5,10 +5,16 @@
 import tasks
 
 // This is cheap, since it only switches tasks once a millisecond.
-pub fn give_way() {
+internal fn give_way() {
   // Five seconds after a stop, no action can wait any longer, and a task that kept on yielding
   // might be ended with a panic.
   if not tasks.is_canceled() { _ = tasks.yield_now() }
+}
+
+// This switches tasks every time, for after a single step that may have been long.
+pub fn give_way_now() {
+  // After a sleep of 0s, this task would go ahead of those whose waits have just ended.
+  if not tasks.is_canceled() { _ = tasks.sleep(1us) }
 }
 
 internal fn extend_list<T: Copy + Owned>(edit list: List<T>, items: [T]) {
