@@ -1,7 +1,7 @@
 # Notes
 
 ## Open questions about the spec
-- **Does rule 15 have to hold for a time limit of a second beside a million records?** A few steps can't be interrupted, and the longest is `History.to_json`, which a store calls. It takes about 0.15 seconds for 300,000 records, and up to about a second for a million, so a time limit needs that much to spare. The alternative is to make a large search wait until no other has an action under way, but then one archive that hangs would hold up its news.
+- **Does rule 15 have to hold for a time limit of a second beside a million records?** A few steps can't be interrupted, and the longest is `History.to_json`, which a store calls. It takes about 0.15 seconds for 300,000 records, and can take over a second for a million, which did make another search's notice miss a limit of one second. The alternative is to make a large search wait until no other has an action under way, but then one archive that hangs would hold up its news.
 - **Should a stop abandon a run's work?** It doesn't, so stopping 50,000 Smiths still takes over a minute, though nothing is sent or lost. From five seconds after the stop, that work no longer lets other tasks run, such as a second watcher's.
 
 ## Rules that must always hold
