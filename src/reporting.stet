@@ -7,7 +7,7 @@ import ./history {
   is_fresh,
 }
 import ./marks { Mark, Results, Sighting, id_mark }
-import ./pacing { copy_list, extend_list, give_way }
+import ./pacing { copy_list, extend_list }
 import ./records { Record }
 import ./searches { Search, satisfies }
 
