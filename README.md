@@ -195,7 +195,7 @@ An id that's blank, an interval that isn't positive, a `notice_limit` below 1 an
 
 The time of a run grows with the size of its answers and its history. A million records take about ten seconds and a few gigabytes. Many thousands of reports that share their details are slower, since a record may be compared with each.
 
-Meanwhile the other searches and your app's own tasks carry on, apart from a few single steps, such as freeing a history or `to_json`. The longest takes about 0.15 seconds for 300,000 records, and can take over a second for a million, so leave room for that in a very short time limit. A stop waits for the work to end.
+Meanwhile the other searches and your app's own tasks carry on, apart from a few single steps, such as freeing a history or `to_json`. The longest takes about 0.15 seconds for 300,000 records, and can take over a second for a million, so leave room for that in a very short time limit. A stop waits for the work to end, and from five seconds after the stop that work holds up other tasks.
 
 With a limit, the whole history is built and saved for each notice, so the time grows with its size times the number of notices. With a limit of 100, 2,050 records take a tenth of a second, and 40,000 take 45 seconds. With a limit of 1, 5,000 take a minute.
 
