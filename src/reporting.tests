@@ -368,3 +368,30 @@ test "whenever a stop is first seen, no notice follows it and the next run repor
   expect confirmations(app.disk) == List.filled(told, true) and app.disk == app.history
   expect app.run([:found(five)]) == if told == 5 { :nothing_new } else { :reported(5 - told) }
 }
+
+test "a stop that comes while the first notice's history is being built costs nothing" {
+  var app = App {}, checks = 0, notices = List<Notice>()
+  outcome = report_news(
+    edit app.history,
+    Search { name: "Hales" },
+    [:found(five)],
+    Moment.epoch(),
+    2,
+    history => {
+      app.disk = history
+      :saved
+    },
+    notice => {
+      notices.push(notice)
+      :delivered
+    },
+    () => {
+      checks += 1
+      checks > 1
+    },
+  )
+
+  expect "{outcome}" == "the notice wasn't delivered: the watcher was stopped"
+  expect notices == [] and app.history.reports == [] and app.disk == app.history
+  expect app.run_in_pairs(five).0 == :reported(5)
+}
