@@ -669,7 +669,7 @@ fn saved_copies() -> List<Record> {
   History.from_json(Shelf.saved).likely_copies.map(held => held.record)
 }
 
-test "a release is saved at once, and the next run reports the copy with no mark" {
+test "a release is saved at once, and the next run reports the copy with no note" {
   with_watcher(watcher => {
     watcher.list_transcript()
     before = copy watcher.history("Hales")
@@ -814,7 +814,7 @@ test "there's no limit by default, and one below 1 is refused" {
   expect tasks.isolated(() => watch_with_limit(limit)) fails tasks.StopReport { reason: :panic, .. }
 }
 
-test "notices are filled across queries, and a failed query is listed once" {
+test "notices are filled across queries, and a failed query is shown once" {
   answers: List<Archive.search> = [
     :found(many_hales(3)),
     :failed("closed"),
@@ -832,7 +832,7 @@ test "a repeat takes no room in a notice" {
   expect History.from_json(Shelf.saved).repeats.map(repeat => repeat.record) == [again]
 }
 
-test "notices in parts keep the order, the marks and the likely copies of the one notice" {
+test "notices in parts keep the order, the notes and the likely copies of the one notice" {
   _ = run_once(1, [:found([index])], sample.hales)
   _ = tasks.sleep(24h)
 

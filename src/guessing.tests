@@ -226,7 +226,7 @@ fn release(edit history: History, id: Number, count: Int) -> Bool {
   true
 }
 
-test "notices, marks and the list agree with a plain model" (days: List<Day>) {
+test "notices, notes and the list agree with a plain model" (days: List<Day>) {
   var history = History(), model = Model {}
   for count, day in days {
     told = day.run(edit history, count)

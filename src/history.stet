@@ -193,7 +193,7 @@ pub fn History.from_json(text: [u8]) -> History fails json.Error {
 pub fn History.has_seen(self, record: Record) -> Bool {
   claim result == @recognizes(record)
   claim result
-    == (@is_listed(id_mark(record))
+    == (@has_report_or_repeat_with(id_mark(record))
       or any report in 0..@reports.size { fits(record, report, @reports, @repeats) })
 
   if @seen.has_id(id_mark(record)) { return true }
@@ -230,7 +230,7 @@ internal spec fn History.has_id_of(self, sighting: Sighting) -> Bool { @seen.has
 internal spec fn History.knows_id_of(self, record: Record) -> Bool { @seen.has_id(id_mark(record)) }
 
 // A report or a repeat has the mark.
-spec fn History.is_listed(self, mark: Mark) -> Bool {
+spec fn History.has_report_or_repeat_with(self, mark: Mark) -> Bool {
   (any report in @reports { has_mark(report.record, mark) })
     or any repeat in @repeats { has_mark(repeat.record, mark) }
 }
@@ -412,14 +412,14 @@ internal fn History.note_answer(edit self, now: Moment) {
 
 internal fn History.start_revision(edit self, now: Moment) { @revision = max(@revision + 1ms, now) }
 
-// Marks a save as newer than the one before it. The step is as small as it can be, so that the
+// Makes a save newer than the one before it. The step is as small as it can be, so that the
 // revision doesn't get ahead of the clock.
 internal fn History.raise_revision(edit self) { @revision += 1us }
 
 // Learns the new ids, spellings and years of reported records. It looks at results that fail the
 // filters too, since a later correction may bring one of those back into the search.
 //
-// Call this before `log_new_matches`. Otherwise a corrected copy that's listed ahead of the record
+// Call this before `log_new_matches`. Otherwise a corrected copy that comes ahead of the record
 // that it corrects would look new.
 internal fn History.follow_corrections(edit self, results: Results, now: Moment) {
   claim @only_adds_repeats(results, old self, now) and @has_followed(results)
@@ -486,7 +486,7 @@ internal fn History.log_new_matches(
   claim @likely_copies == old @likely_copies
     and @extends(old self)
     and @only_repeats_from(before, old self)
-  claim every at in before..@reports.size { @is_marked_fairly(at, search) }
+  claim every at in before..@reports.size { @has_fair_copy_note(at, search) }
   claim @has_guessed_fairly(result, search, results)
   claim @has_judged_all(result, search, results)
   claim @has_repeats_in_order(old @repeats.size) and @has_followed_in_order(results, before)
@@ -514,7 +514,7 @@ internal fn History.log_new_matches(
 
     invariant originals.is_from(@reports, @repeats)
       and @has_guessed_fairly(guesses, search, results)
-    invariant every added in before..@reports.size { @is_marked_fairly(added, search) }
+    invariant every added in before..@reports.size { @has_fair_copy_note(added, search) }
 
     give_way()
     sighting = results.sightings[at]
@@ -781,7 +781,7 @@ spec fn History.can_repeat(self, sighting: Sighting, report: Int) -> Bool {
   @seen.report_with_id(sighting.id) == report or @is_waiting(sighting, report)
 }
 
-// Lists the sighting as a repeat of `report`, unless it has nothing that's new to that report.
+// Adds the sighting as a repeat of `report`, unless it has nothing that's new to that report.
 fn History.add_repeat(edit self, sighting: Sighting, report: Size, now: Moment) -> Learned {
   proved require @can_repeat(sighting, report)
 

@@ -109,7 +109,7 @@ test "a different name, date, place or event is a different record" {
   expect history.take_in([other]) == ["2"]
 }
 
-test "a corrected copy isn't new when it's listed before the record that it corrects" {
+test "a corrected copy isn't new when it comes before the record that it corrects" {
   var history = having_reported(baptism("1", "Ann", "Smith"))
   expect history.take_in([baptism("2", "Ann", "Smyth"), baptism("1", "Ann", "Smyth")]) == []
 }

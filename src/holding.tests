@@ -217,12 +217,12 @@ test "of two forms with one id, the fuller is listed, and one that's news isn't 
   expect app.run([dated, news]) == [news] and app.listed() == []
 }
 
-fn App.marks(self) -> List<Record?> { @told.map(report => report.fuller_copy_of) }
+fn App.notes(self) -> List<Record?> { @told.map(report => report.fuller_copy_of) }
 
-test "fuller copies are reported and marked, and the log keeps the mark" {
+test "fuller copies are reported with a note, which the log keeps" {
   leeds = Record { ..register, id: "2", date: autumn, place: "Leeds, Yorkshire" }
   var app = having_reported(index)
-  expect app.run([index, leeds, register]) == [register, leeds] and app.marks() == [index, index]
+  expect app.run([index, leeds, register]) == [register, leeds] and app.notes() == [index, index]
 
   text = "William Hale, baptism, 1843-03-12, St Mary, Whitby, Yorkshire (parish 1): "
     + "not seen before, surname matches Hale; "
@@ -232,7 +232,7 @@ test "fuller copies are reported and marked, and the log keeps the mark" {
   expect "{app.history.reports[1]}" == text
 }
 
-test "a mark names the first such record, and there's none with likely copies off" {
+test "a note names the first such record, and there's none with likely copies off" {
   is_on = each(true, false)
   var app = having_reported(index)
   expect app.run([transcript]) == [transcript]
@@ -241,7 +241,7 @@ test "a mark names the first such record, and there's none with likely copies of
     and app.told[0].fuller_copy_of == if is_on { index } else { none }
 }
 
-test "a record isn't marked if the earlier one has a year of birth that it lacks" {
+test "a record has no note if the earlier one has a year of birth that it lacks" {
   earlier = Record { ..index, birth_year: 1842 }
   var app = having_reported(earlier)
   birth_year = each(none, some(1840), some(1841), some(1843), some(1844))
@@ -249,31 +249,31 @@ test "a record isn't marked if the earlier one has a year of birth that it lacks
   expect app.told[0].fuller_copy_of == if birth_year is some(1841 | 1843) { earlier } else { none }
 }
 
-test "a record isn't marked as a fuller copy of a repeat" {
+test "a record isn't noted as a fuller copy of a repeat" {
   var app = having_reported(Record { ..index, place: "Ontario" })
-  expect app.run([index]) == [] and app.run([register]) == [register] and app.marks() == [none]
+  expect app.run([index]) == [] and app.run([register]) == [register] and app.notes() == [none]
 }
 
 fn App.release(edit self, record: Record) {
   release_copy(edit @history, id_mark(record), hour(@runs), _ => :saved)
 }
 
-test "a released copy isn't marked as a fuller one, or held back after its notice bounces" {
+test "a released copy isn't noted as a fuller one, or held back after its notice bounces" {
   var app = having_reported(index)
   twin = Record { ..index, id: "6", given_names: "Wm" }
   expect app.run([twin]) == []
   app.release(twin)
   expect app.run([twin], :not_delivered("bounced")) == [twin]
   app.restart()
-  expect app.run([twin]) == [twin] and app.marks() == [none] and app.listed() == []
+  expect app.run([twin]) == [twin] and app.notes() == [none] and app.listed() == []
 }
 
-test "no record is marked as a fuller copy of one that was released" {
+test "no record is noted as a fuller copy of one that was released" {
   var app = having_reported(register)
   expect app.run([index]) == []
   app.release(index)
   leeds = Record { ..register, id: "2", place: "Leeds, Yorkshire" }
-  expect app.run([index]) == [index] and app.run([leeds]) == [leeds] and app.marks() == [none]
+  expect app.run([index]) == [index] and app.run([leeds]) == [leeds] and app.notes() == [none]
 }
 
 test "a listed copy leaves the list as a repeat of one that's released, and is never told too" {

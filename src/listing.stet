@@ -115,8 +115,9 @@ spec fn History.has_guessed(
     and any report in 0..@reports.size { @is_likely_copy(sighting.record, report, search) }
 }
 
-// Any mark on the report at `at` names an earlier report's record that agrees with it.
-internal spec fn History.is_marked_fairly(self, at: Int, search: Search) -> Bool {
+// If the report at `at` has a fuller copy's note, that names an earlier report's record which
+// agrees with it.
+internal spec fn History.has_fair_copy_note(self, at: Int, search: Search) -> Bool {
   if @reports.get(at) is some(report) and report.fuller_copy_of is some(vaguer) {
     @may_guess_at(report.record, search)
       and agrees(vaguer, report.record, search)
@@ -135,7 +136,7 @@ internal fn History.list_copies(edit self, guesses: Map<Mark, LikelyCopy>) {
     @seen.has_id(id_mark(held.record)) or @lists_copy(id_mark(held.record))
   }
 
-  claim @has_listed(guesses, old @likely_copies)
+  claim @lists_guesses(guesses, old @likely_copies)
 
   var listed = Map.of(@likely_copies, held => {
     give_way()
@@ -167,7 +168,7 @@ internal fn History.list_copies(edit self, guesses: Map<Mark, LikelyCopy>) {
 }
 
 // Each guess about this log is listed unless its id is known, and nothing else has been added.
-spec fn History.has_listed(self, guesses: Map<Mark, LikelyCopy>, listed: [LikelyCopy]) -> Bool {
+spec fn History.lists_guesses(self, guesses: Map<Mark, LikelyCopy>, listed: [LikelyCopy]) -> Bool {
   (every id, guess in guesses {
     guess.report >= @reports.size or @seen.has_id(id) or @lists_copy(id)
   })
@@ -179,7 +180,7 @@ spec fn History.has_listed(self, guesses: Map<Mark, LikelyCopy>, listed: [Likely
     }
 }
 
-// This is for either the history that's proposed, or the one that's left if its notice fails.
+// Listing the guesses that `judged` made only adds matches that were found and are likely copies.
 internal proof fn listing_is_fair(
   history: History,
   judged: History,
@@ -188,7 +189,7 @@ internal proof fn listing_is_fair(
   results: Results,
 ) {
   require judged.has_guessed_fairly(guesses, search, results),
-    history.has_listed(guesses, judged.likely_copies)
+    history.lists_guesses(guesses, judged.likely_copies)
   require judged.extends(history), judged.only_repeats_from(history.reports.size, history)
 
   claim every held in history.likely_copies {
@@ -209,7 +210,7 @@ internal proof fn matches_are_held(
   results: Results,
 ) {
   require judged.has_guessed_fairly(guesses, search, results),
-    history.has_listed(guesses, judged.likely_copies)
+    history.lists_guesses(guesses, judged.likely_copies)
   require judged.has_judged_all(guesses, search, results), judged.has_followed(results)
   require history.extends(judged), identical(history.seen, judged.seen)
 

@@ -80,7 +80,7 @@ test "namesakes whose notice bounced are both reported at the next run" {
   expect run(edit history, [father, ageless, son]) == [father, son]
 }
 
-test "a chain of close years is one record, in whatever order it's listed" {
+test "a chain of close years is one record, in whatever order it comes" {
   var history = History()
   found = [john("parish", "1", 1841), john("parish", "2", 1843), john("parish", "3", 1842)]
   expect run(edit history, found) == found[..1]
@@ -113,7 +113,7 @@ test "the date of a baptism isn't taken for a year of birth" {
   expect run(edit history, [undated, Record { ..father, event: :baptism }]) == [undated]
 }
 
-test "a history that listed the son as a repeat still opens, and he stays one" {
+test "a history that has the son as a repeat still opens, and he stays one" {
   saved = """
     \{"reports": [\{"at": "1970-01-01T00:00:00.000Z", "reasons": [\{"surname": "Hale"\}],
       "is_confirmed": true, "record": \{"archive": "parish", "id": "1", "birth_year": 1815,
@@ -142,7 +142,7 @@ fn Entry.record(self) -> Record {
   john("parish", "{@id}", @age.map(age => 1851 - age), @spelling.name)
 }
 
-// The ticket's rules, applied one record at a time. Each person is a report and its repeats.
+// The rules for repeats, applied one record at a time. Each person is a report and its repeats.
 type Model { people: List<List<Entry>> = [], unsent: List<Entry> = [] }
 
 fn Model.by_id(self, entry: Entry) -> Int? {

@@ -192,7 +192,7 @@ internal spec fn History.has_advanced(
     and @repeats.size >= start.repeats.size
     and @released == start.released
     and @answered_at == start.answered_at
-    and @has_listed(guesses, start.likely_copies)
+    and @lists_guesses(guesses, start.likely_copies)
     and @has_dropped_known_copies(start)
     and @keeps_ties(proposed, results)
 }
@@ -236,7 +236,7 @@ internal spec fn History.is_sound(
     and @has_followed(results)
     and @tells_apart(start.reports.size)
     and is_all_new(@reports, start.reports.size)
-    and (every at in start.reports.size..@reports.size { @is_marked_fairly(at, search) })
+    and (every at in start.reports.size..@reports.size { @has_fair_copy_note(at, search) })
     and @has_dropped_known_copies(start)
     and every held in @likely_copies {
       start.likely_copies.has(held)

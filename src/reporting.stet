@@ -257,7 +257,7 @@ pub fn report_news(
   claim history.released == old history.released
   claim before send(_, _) {
     last store(stored, _) returned :saved
-      and every at in logged.size..stored.reports.size { stored.is_marked_fairly(at, search) }
+      and every at in logged.size..stored.reports.size { stored.has_fair_copy_note(at, search) }
   }
 
   // So a notice that wasn't delivered is made again when its records are next found.

@@ -118,7 +118,7 @@ test "a report that was never sent stays unconfirmed if its withdrawal is lost i
   expect app.disk.reports.map(report => report.is_confirmed) == [not restarts]
 }
 
-test "a long chain of corrections is followed in one run, in whatever order it's listed" {
+test "a long chain of corrections is followed in one run, in whatever order it comes" {
   var app = App {}
   expect app.run([:found([respelled(ann, "Hale 1")])]) == :reported(1)
 
@@ -136,7 +136,7 @@ type Mailing = delivered | bounced | arrived_unconfirmed | lost_unconfirmed
 type Saves = Int where 0 <= it <= 2
 data Step { found: List<(Person, Form)>, mailing: Mailing, saves: Saves, restarts: Bool }
 
-fn listing(person: Person, form: Form) -> Record {
+fn record_of(person: Person, form: Form) -> Record {
   record = baptism(person.name, person.name, "Hale")
   match form {
     :original => record
@@ -151,9 +151,9 @@ test "over many runs, failures and restarts, each person is told of once or show
   var app = App {}, told = List<Text>(), in_doubt = Set<Text>()
   for step in steps {
     // Only the original ties the other two forms together, so it comes with a respelling.
-    var found = step.found.map(((person, form)) => listing(person, form))
+    var found = step.found.map(((person, form)) => record_of(person, form))
     for (person, form) in step.found {
-      if form is :respelled { found.push(listing(person, :original)) }
+      if form is :respelled { found.push(record_of(person, :original)) }
     }
 
     delivery: Delivery = match step.mailing {
@@ -176,7 +176,7 @@ test "over many runs, failures and restarts, each person is told of once or show
   }
 
   // At last everything works, so only a notice whose fate was lost can be missing.
-  _ = app.run([:found(Person.all.map(person => listing(person, :original)))])
+  _ = app.run([:found(Person.all.map(person => record_of(person, :original)))])
   for notice in app.inbox {
     told.extend(notice.split_text(" and ").map(name => copy name))
   }

@@ -62,9 +62,9 @@ pub spec fn satisfies(record: Record, search: Search) -> Bool {
 
 spec fn satisfies_with(record: Record, search: Search, variants: Variants) -> Bool {
   opaque
-  is_listed(surname_keys(record), search.surnames, variants)
-    and is_listed(given_name_keys(record), search.given_names, variants)
-    and is_listed(place_keys(record), search.places, variants)
+  passes_filter(surname_keys(record), search.surnames, variants)
+    and passes_filter(given_name_keys(record), search.given_names, variants)
+    and passes_filter(place_keys(record), search.places, variants)
     and (search.events.is_empty() or search.events.has(record.event))
     and if search.born is some(years) { is_born_in(record, years) }
 }
@@ -73,7 +73,7 @@ spec fn is_born_in(record: Record, years: Years) -> Bool {
   record.year_born() is some(year) and years.first <= year <= years.last
 }
 
-spec fn is_listed(keys: Keys, wanted: [Text], variants: Variants) -> Bool {
+spec fn passes_filter(keys: Keys, wanted: [Text], variants: Variants) -> Bool {
   wanted.is_empty() or any name in wanted { is_among(keys, name, variants) }
 }
 
@@ -190,7 +190,7 @@ internal fn Search.reasons_with(self, record: Record, variants: Variants) -> Lis
   reasons
 }
 
-// The keys of a record's name or place. A key puts its marks in a fixed order, even across a
+// The keys of a record's name or place. A key sorts its combining characters, even across a
 // separator, so the key of a whole isn't always those of its parts, joined.
 internal data Keys { wholes: List<Text>, parts: List<Text> }
 

@@ -209,7 +209,7 @@ test "an apostrophe doesn't split a given name" {
 }
 
 // The claims share the code that splits, so they can't tell if it splits too much.
-test "no character but the listed separators splits a given name or a place" {
+test "no character but the known separators splits a given name or a place" {
   set_time_limit(120s)
   in_places = Set.of(commas())
   spaces = category("Z") + ["\t", "\n", "\u{b}", "\u{c}", "\r", "\u{85}"]
@@ -242,7 +242,7 @@ test "parts are matched however their letters overlap" (drawn: List<Syllable>, w
   }
 }
 
-test "the whole and a hyphenated name match even if a mark has strayed past a separator" {
+test "the whole and a hyphenated name match even if a diacritic has strayed past a separator" {
   // A key puts Devanagari's nukta before its virama, so these aren't their parts' keys joined.
   wanted = "ज\u{93c}\u{94d}"
   given_names = each("ज\u{94d} \u{93c}", "Ann ज\u{94d}-\u{93c}")
@@ -405,7 +405,7 @@ test "a record that's spelled as a variant is found by the rest of its group, wh
     is not none
 }
 
-test "a variant finds its own spelling even if a mark has strayed past a separator" {
+test "a variant finds its own spelling even if a diacritic has strayed past a separator" {
   spelling = "ज\u{94d},\u{93c}"
   search = Search { name: "", given_names: ["J"], places: ["J"], variants: [["J", spelling]] }
   expect search.reasons_for(Record { ..baptism("1", spelling, "Hale"), place: spelling })

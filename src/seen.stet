@@ -7,7 +7,7 @@ import ./pacing { copy_list, give_way }
 // A report is named by its position in the log.
 pub type Seen {
   by_id: Map<Mark, Size> = Map(),
-  by_details: Map<Mark, List<Size>> = Map(),  // Namesakes share details, and are listed in order.
+  by_details: Map<Mark, List<Size>> = Map(),  // Namesakes share details, and are kept in order.
   people: List<Person> = [],
 }
   claim every _, report in @by_id { report < @people.size }
