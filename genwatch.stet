@@ -6,6 +6,7 @@ import net { Host }
 import runs
 import tasks
 import time
+import ./src/entries
 import ./src/history
 import ./src/marks { id_mark }
 import ./src/names
@@ -28,10 +29,10 @@ pub type BadVariant = variants.BadVariant
 pub type VariantProblem = variants.VariantProblem
 
 pub type History = history.History
-pub type Report = history.Report
-pub type Repeat = history.Repeat
-pub type Recognition = history.Recognition
-pub type LikelyCopy = history.LikelyCopy
+pub type Report = entries.Report
+pub type Repeat = entries.Repeat
+pub type Recognition = entries.Recognition
+pub type LikelyCopy = entries.LikelyCopy
 
 pub type Notice = reporting.Notice
 pub type NoticeLimit = reporting.NoticeLimit

@@ -1,7 +1,7 @@
 // Guesses whether a record is a copy of another that an archive has worded differently.
 
 import time { Year }
-import ./history { Repeat, Report }
+import ./entries { Repeat, Report }
 import ./marks { Mark, id_mark }
 import ./names { name_key }
 import ./pacing { give_way }

@@ -1,7 +1,8 @@
 // Compares drawn runs and releases with a plain model of likely copies, and looks for lost news.
 
+import ./entries { Report }
 import ./hales { hales, register }
-import ./history { History, Report }
+import ./history { History }
 import ./marks { id_mark }
 import ./records { Date, Record }
 import ./reporting { Notice, release_copy, report_news }

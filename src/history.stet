@@ -1,48 +1,17 @@
 // What one saved search has reported, and the seen set that keeps it from doing so twice.
 
-part listing, partway
+part history/saving, listing, partway
 
 import json { Json }
 import time { Year }
 import ./copies { Originals, Wording, agrees, vagueness }
+import ./entries { LikelyCopy, Recognition, Repeat, Report }
 import ./marks { Mark, Results, Sighting, details_mark, has_mark, id_mark }
 import ./pacing { copy_list, give_way }
 import ./records { Record }
-import ./searches { Reason, Search, explains, satisfies }
+import ./searches { Search, explains, satisfies }
 import ./seen { Learned, Seen, are_close, have_close_years }
 import ./variants { Variants }
-
-// An entry in the log. It has the record as it was spelled when it was reported.
-pub data Report {
-  record: Record,
-  at: Moment,
-  reasons: List<Reason>,
-  is_confirmed: Bool = false,  // It stays false if nobody knows whether the notice arrived.
-  // The first earlier report's record that would be a likely copy of this one.
-  fuller_copy_of: Record? = none,
-}
-
-pub Report is Json
-
-Report is Shown {
-  fn text(self) -> Text {
-    var text = "{@record}: not seen before"
-    for reason in @reasons { text.add(", {reason}") }
-    if @fuller_copy_of is some(earlier) { text.add("; may be a fuller copy of {earlier}") }
-    text
-  }
-}
-
-// A new id, spelling or year of a reported record, which was held back.
-// `report` is a position in the log.
-pub data Repeat { record: Record, at: Moment, report: Size, recognized_by: Recognition }
-
-// What a repeat shares with the reported record, or with an earlier repeat of it.
-pub type Recognition = same_id | same_details
-
-// A match that was held back on a guess. `report` is a position in the log, and `at` is when the
-// record's id was first held back.
-pub data LikelyCopy { record: Record, at: Moment, report: Size }
 
 pub type History {
   pub readonly reports: List<Report> = [],
@@ -126,65 +95,6 @@ internal fn History.paced_copy(self) -> History {
     answered_at: @answered_at,
     revision: @revision,
     seen: @seen.paced_copy(),
-  }
-}
-
-// The seen set is rebuilt from the records and isn't saved, since a later version of Unicode or of
-// this package may give a name another key.
-data SavedHistory {
-  reports: List<Report>,
-  repeats: List<Repeat>,
-  likely_copies: List<LikelyCopy> = [],
-  released: List<Record> = [],
-  unsent: List<Record> = [],
-  answered_at: Moment?,
-  revision: Moment,
-}
-  where repeats.all(repeat => repeat.report < reports.size), "a repeat has no report",
-    likely_copies.all(held => held.report < reports.size), "a likely copy has no report"
-
-SavedHistory is Json { is_saved = true }
-
-// A restart loses nothing: the same records are held back, including the forms learned as repeats.
-pub proof fn history_reads_back(history: History, record: Record) {
-  spec restored = History.from_json(history.to_json())
-
-  claim restored.reports == history.reports and restored.repeats == history.repeats
-  claim restored.likely_copies == history.likely_copies and restored.released == history.released
-  claim restored.unsent == history.unsent
-  claim restored.answered_at == history.answered_at and restored.revision == history.revision
-  claim restored.has_seen(record) == history.has_seen(record)
-}
-
-pub fn History.to_json(self) -> Text {
-  json.encode(SavedHistory {
-    reports: @reports,
-    repeats: @repeats,
-    likely_copies: @likely_copies,
-    released: @released,
-    unsent: @unsent.map(sighting => sighting.record),
-    answered_at: @answered_at,
-    revision: @revision,
-  })
-}
-
-// Fails if the text is damaged. Don't carry on with an empty history then, or every record will be
-// reported again.
-pub fn History.from_json(text: [u8]) -> History fails json.Error {
-  SavedHistory { reports, repeats, likely_copies, released, unsent, answered_at, revision } =
-    json.decode_saved<SavedHistory>(text)
-  var seen = Seen()
-  for at, report in reports { _ = seen.add(Sighting(report.record), at) }
-  for repeat in repeats { _ = seen.add(Sighting(repeat.record), repeat.report) }
-  History {
-    reports,
-    repeats,
-    likely_copies,
-    released,
-    unsent: unsent.map(Sighting.new),
-    answered_at,
-    revision,
-    seen,
   }
 }
 

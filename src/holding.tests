@@ -1,8 +1,9 @@
 // Tests how likely copies are held back, over whole runs.
 
 import json
+import ./entries { LikelyCopy, Report }
 import ./hales { hales, index, register, transcript }
-import ./history { History, LikelyCopy, Report }
+import ./history { History }
 import ./marks { id_mark }
 import ./records { Date, Record }
 import ./reporting { Delivery, release_copy, report_news }

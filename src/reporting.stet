@@ -1,10 +1,10 @@
 // Turns the answers to one run of a search into its notices, and a change to its history.
 // A release of a likely copy is saved here too.
 
+import ./entries { LikelyCopy, Report }
 import ./history {
-  History, LikelyCopy, Report, confirmed, chain_is_seen, confirming_keeps_proposal,
-  partway_is_sound, seen_is_learned, listing_is_fair, matches_are_held, is_all_new, is_chain,
-  is_fresh,
+  History, confirmed, chain_is_seen, confirming_keeps_proposal, partway_is_sound, seen_is_learned,
+  listing_is_fair, matches_are_held, is_all_new, is_chain, is_fresh,
 }
 import ./marks { Mark, Results, Sighting, id_mark }
 import ./pacing { copy_list, extend_list }
