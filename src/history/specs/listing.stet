@@ -1,4 +1,4 @@
-// A history's list of likely copies, and what may be on it.
+// Terms and lemmas for what may be listed as a likely copy.
 
 part of history
 
@@ -41,41 +41,6 @@ internal spec fn History.holds_back(self, record: Record, search: Search) -> Boo
     and any report in 0..@reports.size { @is_likely_copy(record, report, search) }
 }
 
-// The log has the earlier one's records first, and the repeats are the earlier ones and maybe more.
-internal spec fn History.extends(self, earlier: History) -> Bool {
-  @released == earlier.released
-    and @reports.size >= earlier.reports.size
-    and (every at, report in earlier.reports { @reports[at].record == report.record })
-    and @repeats.size >= earlier.repeats.size
-    and @repeats[..earlier.repeats.size] == earlier.repeats
-}
-
-// Each repeat that's been added belongs to a report from position `first` on.
-internal spec fn History.only_repeats_from(self, first: Int, earlier: History) -> Bool {
-  every at in earlier.repeats.size..@repeats.size { @repeats[at].report >= first }
-}
-
-internal proof fn copies_stay(earlier: History, later: History, search: Search) {
-  require later.extends(earlier)
-
-  claim every record: Record, report: Int {
-    if earlier.is_likely_copy(record, report, search) {
-      later.is_likely_copy(record, report, search)
-    }
-  }
-}
-
-// A guess about an earlier report doesn't rest on anything that's withdrawn with a notice.
-proof fn copies_outlast_withdrawal(earlier: History, later: History, search: Search) {
-  require later.extends(earlier), later.only_repeats_from(earlier.reports.size, earlier)
-
-  claim every record: Record, report: Int {
-    if report < earlier.reports.size and later.is_likely_copy(record, report, search) {
-      earlier.is_likely_copy(record, report, search)
-    }
-  }
-}
-
 // Each guess is a match that was found, is filed under its id, and is a likely copy of its report.
 internal spec fn History.has_guessed_fairly(
   self,
@@ -115,58 +80,6 @@ spec fn History.has_guessed(
     and any report in 0..@reports.size { @is_likely_copy(sighting.record, report, search) }
 }
 
-// If the report at `at` has a fuller copy's note, that names an earlier report's record which
-// agrees with it.
-internal spec fn History.has_fair_copy_note(self, at: Int, search: Search) -> Bool {
-  if @reports.get(at) is some(report) and report.fuller_copy_of is some(vaguer) {
-    @may_guess_at(report.record, search)
-      and agrees(vaguer, report.record, search)
-      and any earlier in 0..at { @reports[earlier].record == vaguer }
-  }
-}
-
-// Lists each guess whose report is in this log, and drops the copies that have become reports or
-// repeats.
-internal fn History.list_copies(edit self, guesses: Map<Mark, LikelyCopy>) {
-  proved require every id, guess in guesses { id == id_mark(guess.record) }
-
-  claim identical(self, History { ..old self, likely_copies: @likely_copies })
-  claim every held in @likely_copies { not @seen.has_id(id_mark(held.record)) }
-  claim every held in old @likely_copies {
-    @seen.has_id(id_mark(held.record)) or @lists_copy(id_mark(held.record))
-  }
-
-  claim @lists_guesses(guesses, old @likely_copies)
-
-  var listed = Map.of(@likely_copies, held => {
-    give_way()
-    (id_mark(held.record), copy held)
-  })
-
-  for id, guess in guesses {
-    invariant every key, held in listed {
-      key == id_mark(held.record)
-        and held.report < @reports.size
-        and (@likely_copies.has(held)
-          or (guesses.get(key) is some(source)
-            and source.record == held.record
-            and source.report == held.report))
-    }
-
-    invariant every held in @likely_copies { listed.has(id_mark(held.record)) }
-    invariant every key, done in guesses {
-      _rest.has(key) or done.report >= @reports.size or listed.has(key)
-    }
-
-    give_way()
-    if guess.report >= @reports.size { continue }
-    listed[id] = LikelyCopy { ..guess, at: listed.get(id)?.at else guess.at }
-  }
-
-  listed.retain((id, _) => not @seen.has_id(id))
-  @likely_copies = listed.values()
-}
-
 // Each guess about this log is listed unless its id is known, and nothing else has been added.
 spec fn History.lists_guesses(self, guesses: Map<Mark, LikelyCopy>, listed: [LikelyCopy]) -> Bool {
   (every id, guess in guesses {
@@ -178,6 +91,35 @@ spec fn History.lists_guesses(self, guesses: Map<Mark, LikelyCopy>, listed: [Lik
           and guess.record == held.record
           and guess.report == held.report)
     }
+}
+
+// A copy has left the list just if its id has become that of a report or a repeat.
+internal spec fn History.has_dropped_known_copies(self, start: History) -> Bool {
+  (every held in @likely_copies { not @knows_id_of(held.record) })
+    and every held in start.likely_copies {
+      @knows_id_of(held.record) or @lists_copy(id_mark(held.record))
+    }
+}
+
+internal proof fn copies_stay(earlier: History, later: History, search: Search) {
+  require later.extends(earlier)
+
+  claim every record: Record, report: Int {
+    if earlier.is_likely_copy(record, report, search) {
+      later.is_likely_copy(record, report, search)
+    }
+  }
+}
+
+// A guess about an earlier report doesn't rest on anything that's withdrawn with a notice.
+proof fn copies_outlast_withdrawal(earlier: History, later: History, search: Search) {
+  require later.extends(earlier), later.only_repeats_from(earlier.reports.size, earlier)
+
+  claim every record: Record, report: Int {
+    if report < earlier.reports.size and later.is_likely_copy(record, report, search) {
+      earlier.is_likely_copy(record, report, search)
+    }
+  }
 }
 
 // Listing the guesses that `judged` made only adds matches that were found and are likely copies.
@@ -221,28 +163,4 @@ internal proof fn matches_are_held(
   }
 
   copies_stay(judged, history, search)
-}
-
-internal spec fn History.is_unchanged_from(self, earlier: History) -> Bool {
-  identical(self, History { ..earlier, revision: @revision })
-}
-
-// A copy with the id has moved from the list to those released, and only the revision is new
-// besides.
-internal spec fn History.has_released(self, id: Mark, earlier: History) -> Bool {
-  identical(@seen, earlier.seen)
-    and @reports == earlier.reports
-    and @repeats == earlier.repeats
-    and @unsent == earlier.unsent
-    and @answered_at == earlier.answered_at
-    and any at, held in earlier.likely_copies {
-      id_mark(held.record) == id
-        and @likely_copies == earlier.likely_copies.without(at)
-        and @released == earlier.released + [held.record]
-    }
-}
-
-// Takes the copy at this position off the list for good.
-internal fn History.release(edit self, at: Size) {
-  @released.push(@likely_copies.remove(at).record)
 }
