@@ -6,13 +6,15 @@ import net { Host }
 import runs
 import tasks
 import time
+import ./src/actions
 import ./src/entries
 import ./src/history
 import ./src/marks { id_mark }
 import ./src/names
 import ./src/pacing { give_way_now }
 import ./src/records
-import ./src/reporting { Answer, release_copy, report_news }
+import ./src/releases { release_copy }
+import ./src/reporting { Answer, report_news }
 import ./src/schedule { time_until_due }
 import ./src/searches
 import ./src/variants { check_variants }
@@ -34,13 +36,13 @@ pub type Repeat = entries.Repeat
 pub type Recognition = entries.Recognition
 pub type LikelyCopy = entries.LikelyCopy
 
-pub type Notice = reporting.Notice
-pub type NoticeLimit = reporting.NoticeLimit
-pub type Delivery = reporting.Delivery
-pub type Saving = reporting.Saving
+pub type Notice = actions.Notice
+pub type NoticeLimit = actions.NoticeLimit
+pub type Delivery = actions.Delivery
+pub type Saving = actions.Saving
 pub type Outcome = reporting.Outcome
 pub type QueryFailure = reporting.QueryFailure
-pub type ReleaseError = reporting.ReleaseError
+pub type ReleaseError = releases.ReleaseError
 pub type Interval = schedule.Interval
 
 // The app provides this, and calls it from its queries, so the app chooses every host.

@@ -1,11 +1,13 @@
 // Compares drawn runs and releases with a plain model of likely copies, and looks for lost news.
 
+import ./actions { Notice }
 import ./entries { Report }
 import ./hales { hales, register }
 import ./history { History }
 import ./marks { id_mark }
 import ./records { Date, Record }
-import ./reporting { Notice, release_copy, report_news }
+import ./releases { release_copy }
+import ./reporting { report_news }
 import ./searches { Search }
 
 // Two names agree if they have the same letters, or are the same once their variants are replaced.

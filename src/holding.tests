@@ -1,12 +1,14 @@
 // Tests how likely copies are held back, over whole runs.
 
 import json
+import ./actions { Delivery }
 import ./entries { LikelyCopy, Report }
 import ./hales { hales, index, register, transcript }
 import ./history { History }
 import ./marks { id_mark }
 import ./records { Date, Record }
-import ./reporting { Delivery, release_copy, report_news }
+import ./releases { release_copy }
+import ./reporting { report_news }
 import ./searches { Search }
 
 const autumn = Date { year: 1843, month: 9, day: 1 }

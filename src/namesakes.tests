@@ -1,9 +1,10 @@
 // Tests how years of birth tell namesakes apart, over whole runs.
 
 import time { Year }
+import ./actions { Delivery }
 import ./history { History }
 import ./records { Date, Id, Record }
-import ./reporting { Delivery, report_news }
+import ./reporting { report_news }
 import ./searches { Search }
 
 const hales = Search { name: "Hales", surnames: ["Hale", "Hail"] }

@@ -1,6 +1,6 @@
 // Turns the answers to one run of a search into its notices, and a change to its history.
-// A release of a likely copy is saved here too.
 
+import ./actions { Delivery, Notice, NoticeLimit, Saving, check_stop, send, store }
 import ./entries { LikelyCopy, Report }
 import ./history {
   History, confirmed, chain_is_seen, confirming_keeps_proposal, partway_is_sound, seen_is_learned,
@@ -19,23 +19,6 @@ QueryFailure is Shown {
     if self is :failed(why) { "failed: {why}" } else { "timed out" }
   }
 }
-
-// What the user is told. It has at least one report.
-pub data Notice {
-  search: Search,
-  reports: List<Report>,
-  number: Size = 1,  // It's notice `number` of the `total` that its run has, counting from 1.
-  total: Size = 1,
-}
-
-// The most reports that one notice may have.
-pub type NoticeLimit = Int where it >= 1
-
-// A notifier's result. Return `not_delivered` only if the user surely got nothing, since the
-// records are then sent again at the next run. After `unknown` they aren't.
-pub type Delivery = delivered | not_delivered(Text) | unknown(Text)
-
-pub type Saving = saved | not_saved(Text)
 
 pub type Outcome =
   | reported(Size)  // The user was told of this many records.
@@ -516,52 +499,6 @@ fn propose(
   guesses
 }
 
-pub type ReleaseError = unknown_search | not_listed | not_saved(Text)
-
-ReleaseError is Shown {
-  fn text(self) -> Text {
-    match self {
-      :unknown_search => "no search with that name is being watched"
-      :not_listed => "the record isn't listed as a likely copy"
-      :not_saved(why) => "the release wasn't saved: {why}"
-    }
-  }
-}
-
-// Releases the likely copy that has the id, if that can be saved.
-pub fn release_copy(edit history: History, id: Mark, now: Moment, save: fn(History) -> Saving)
-    fails ReleaseError {
-  claim (fails :not_listed) == not (old history).lists_copy(id)
-  claim if fails { history.is_unchanged_from(old history) }
-  claim if fails :not_saved(_) {
-    store returned :not_saved(_) and last store(stored, _) returned _ and identical(stored, history)
-  }
-
-  claim if succeeds {
-    history.has_released(id, old history)
-      and last store(stored, _) returned :saved
-      and identical(stored, history)
-  }
-
-  claim before store(stored, _) {
-    stored.revision >= max(old history.revision + 1ms, now)
-      and every store(earlier, _) returned _ { stored.revision >= earlier.revision + 1us }
-  }
-
-  at = history.likely_copies.find_where(held => id_mark(held.record) == id) else fail :not_listed
-  history.start_revision(now)
-  var proposed = history
-  proposed.release(at)
-  if store(proposed, save) is :not_saved(why) {
-    // It may have landed all the same, and a restart would then find the copy released.
-    history.raise_revision()
-    _ = store(history, save)
-    fail :not_saved(why)
-  }
-
-  history = proposed
-}
-
 // How many reports the run's earlier notices have, since each of those is full.
 spec fn offset_of(notice: Notice, limit: NoticeLimit?) -> Int {
   if limit is some(most) { (notice.number - 1) * most } else { 0 }
@@ -603,8 +540,3 @@ fn records_found(answers: [Answer]) -> List<Record> {
 
   found
 }
-
-// A claim can't name the calls of a function parameter, so they go through these.
-fn send(notice: Notice, notify: fn(Notice) -> Delivery) -> Delivery { notify(notice) }
-fn store(history: History, save: fn(History) -> Saving) -> Saving { save(history) }
-fn check_stop(is_stopping: fn() -> Bool) -> Bool { is_stopping() }
