@@ -1,5 +1,5 @@
 import clock { FakeClock }
-import ./src/hales as sample { index, register, transcript }
+import ./src/sample_records as sample { index, register, transcript }
 
 const hales = Search { name: "Hales", surnames: ["Hale", "Hail"], born: decade(1840) }
 const ann = baptism("1", "Ann", "Hale")

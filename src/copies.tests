@@ -1,4 +1,4 @@
-import ./hales { hales, index, register, transcript }
+import ./sample_records { hales, index, register, transcript }
 
 fn is_copy(record: Record, original: Record) -> Bool {
   Wording(record).agrees_with(Wording(original), Variants(hales.variants))

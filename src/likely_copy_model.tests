@@ -2,7 +2,7 @@
 
 import ./actions { Notice }
 import ./entries { Report }
-import ./hales { hales, register }
+import ./sample_records { hales, register }
 import ./history { History }
 import ./marks { id_mark }
 import ./records { Date, Record }

@@ -3,7 +3,7 @@
 import json
 import ./actions { Delivery }
 import ./entries { LikelyCopy, Report }
-import ./hales { hales, index, register, transcript }
+import ./sample_records { hales, index, register, transcript }
 import ./history { History }
 import ./marks { id_mark }
 import ./records { Date, Record }
