@@ -1,4 +1,5 @@
 import ./records { Date }
+import ./sample_app { App }
 import ./searches { Years }
 import /genwatch { baptism }
 
@@ -13,12 +14,6 @@ fn History.take_in(edit self, records: [Record], search: Search = anyone) -> Lis
   @reports[before..].map(report => report.record.id)
 }
 
-fn having_reported(record: Record) -> History {
-  var history = History()
-  expect history.take_in([record]) == [record.id]
-  history
-}
-
 test "the log says what was reported and why" {
   var history = History()
   hales = Search { name: "Hales", surnames: ["HALE"] }
@@ -29,7 +24,7 @@ test "the log says what was reported and why" {
 }
 
 test "a record is followed through corrections and renumberings" {
-  var history = having_reported(baptism("1", "Ann", "Smith"))
+  var history = App {}.having_reported(baptism("1", "Ann", "Smith")).history
   for (id, surname) in [("1", "Smyth"), ("2", "SMÝTH"), ("2", "Smythe"), ("3", "Smith")] {
     expect history.take_in([baptism(id, "Ann", surname)]) == []
   }
@@ -47,14 +42,14 @@ test "the same answer again adds nothing to the history" {
 }
 
 test "another archive's copy isn't new, but its other records are, whatever their ids" {
-  var history = having_reported(baptism("1", "Jan van", "Dyck"))
+  var history = App {}.having_reported(baptism("1", "Jan van", "Dyck")).history
   duplicate = Record { ..baptism("9", "Jan", "Van Dyck"), archive: "county" }
   brother = Record { ..baptism("1", "Piet", "Van Dyck"), archive: "county" }
   expect history.take_in([duplicate, brother]) == ["1"]
 }
 
 test "a renumbered record isn't new when it's retyped, or has another link or age" {
-  var history = having_reported(baptism("1", "Ann", "Hale"))
+  var history = App {}.having_reported(baptism("1", "Ann", "Hale")).history
   ann = baptism("2", "Ann", "Hale")
   retyped = each(
     Record { ..ann, given_names: "ANN" },
@@ -70,12 +65,13 @@ test "a renumbered record isn't new when it's retyped, or has another link or ag
 }
 
 test "a record that keeps its id isn't new, whatever else is corrected" (corrected: Record) {
-  var history = having_reported(baptism("1", "Ann", "Hale"))
+  var history = App {}.having_reported(baptism("1", "Ann", "Hale")).history
   expect history.take_in([Record { ..corrected, archive: "parish", id: "1" }]) == []
 }
 
 test "ids and archives are compared exactly" {
-  var history = having_reported(Record { ..baptism("a1-23", "Ann", "Hale"), archive: "york" })
+  ann = Record { ..baptism("a1-23", "Ann", "Hale"), archive: "york" }
+  var history = App {}.having_reported(ann).history
   (archive, id) = each(
     ("york", "a12-3"),
     ("york", "a123"),
@@ -89,7 +85,7 @@ test "ids and archives are compared exactly" {
 }
 
 test "a different name, date, place or event is a different record" {
-  var history = having_reported(baptism("1", "John", "Hale"))
+  var history = App {}.having_reported(baptism("1", "John", "Hale")).history
   john = baptism("2", "John", "Hale")
   other = each(
     Record { ..john, given_names: "Joan" },
@@ -110,12 +106,12 @@ test "a different name, date, place or event is a different record" {
 }
 
 test "a corrected copy isn't new when it comes before the record that it corrects" {
-  var history = having_reported(baptism("1", "Ann", "Smith"))
+  var history = App {}.having_reported(baptism("1", "Ann", "Smith")).history
   expect history.take_in([baptism("2", "Ann", "Smyth"), baptism("1", "Ann", "Smyth")]) == []
 }
 
 test "a record is followed while it's outside the search" {
-  var history = having_reported(baptism("1", "Ann", "Smith"))
+  var history = App {}.having_reported(baptism("1", "Ann", "Smith")).history
   smiths = Search { name: "Smiths", surnames: ["Smith", "Smythe"] }
   for (id, surname) in [("1", "Snith"), ("2", "Snith"), ("2", "Smythe")] {
     expect history.take_in([baptism(id, "Ann", surname)], smiths) == []
@@ -186,13 +182,13 @@ test "a history reads back with the same log and seen set" (answers: List<List<S
 }
 
 test "a history from before unsent records were kept is still read" {
-  history = having_reported(baptism("1", "Ann", "Smith"))
+  history = App {}.having_reported(baptism("1", "Ann", "Smith")).history
   saved = history.to_json().replace(`"unsent":[],`, "")
   expect not saved.contains("unsent") and History.from_json(saved) == history
 }
 
 test "a damaged history is refused" {
-  var history = having_reported(baptism("1", "Ann", "Smith"))
+  var history = App {}.having_reported(baptism("1", "Ann", "Smith")).history
   expect history.take_in([baptism("1", "Ann", "Smyth")]) == []
   saved = history.to_json()
   expect History.from_json(saved).has_seen(baptism("2", "Ann", "Smyth"))
@@ -202,7 +198,8 @@ test "a damaged history is refused" {
 }
 
 test "a history is refused if any field's name is damaged, or is from a later version" {
-  var history = having_reported(Record { ..baptism("1", "Ann", "Smith"), birth_year: 1842 })
+  ann = Record { ..baptism("1", "Ann", "Smith"), birth_year: 1842 }
+  var history = App {}.having_reported(ann).history
   expect history.take_in([baptism("1", "Ann", "Smyth")]) == []
   saved = history.to_json()
   for at in 0..saved.size {

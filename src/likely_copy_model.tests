@@ -2,12 +2,10 @@
 
 import ./actions { Notice }
 import ./entries { Report }
-import ./sample_records { hales, register }
 import ./history { History }
-import ./marks { id_mark }
 import ./records { Date, Record }
-import ./releases { release_copy }
-import ./reporting { report_news }
+import ./sample_app { App, Faults, bounce }
+import ./sample_records { hales, register }
 import ./searches { Search }
 
 // Two names agree if they have the same letters, or are the same once their variants are replaced.
@@ -188,51 +186,30 @@ fn Model.release(edit self, id: Number) -> Bool {
 
 fn dawn(count: Int) -> Moment { Moment.epoch() + 24h * count }
 
-fn Day.run(self, edit history: History, count: Int) -> List<Notice> {
-  var told = List<Notice>(), saves = 0
-  _ = report_news(
-    edit history,
-    Search {
-      ..hales,
-      surnames: ["Hale", "iam Hale", "Wm Hail"],
-      holds_back_copies: @is_off != true,
-    },
-    [:found(@found.map(entry => entry.record()))],
-    dawn(count),
-    @limit,
-    _ => {
-      saves += 1
-      is_full = @trouble is some(:not_saved) and saves > @trouble_after
-      if is_full { :not_saved("disk full") } else { :saved }
-    },
-    notice => {
-      told.push(notice)
-      bounces = @trouble is some(:bounced) and told.size > @trouble_after
-      if bounces { :not_delivered("bounced") } else { :delivered }
-    },
-    () => false,
-  )
-
-  told
-}
-
-fn release(edit history: History, id: Number, count: Int) -> Bool {
-  release_copy(
-    edit history,
-    id_mark(Record { ..register, id: "{id}" }),
-    dawn(count),
-    _ => :saved,
-  ) catch :not_listed {
-    return false
+fn Day.run(self, edit app: App, count: Int) -> List<Notice> {
+  surnames: List<Text> = ["Hale", "iam Hale", "Wm Hail"]
+  app.search = Search { ..hales, surnames, holds_back_copies: @is_off != true }
+  app.limit = @limit
+  app.now = dawn(count)
+  faults = match @trouble {
+    none => Faults {}
+    some(:bounced) => Faults { ..bounce, delivered_first: @trouble_after }
+    some(:not_saved) => Faults { saves_before_full: @trouble_after }
   }
 
+  _ = app.run([:found(@found.map(entry => entry.record()))], faults)
+  app.notices
+}
+
+fn release(edit app: App, id: Number) -> Bool {
+  app.release(Record { ..register, id: "{id}" }) catch :not_listed { return false }
   true
 }
 
 test "notices, notes and the list agree with a plain model" (days: List<Day>) {
-  var history = History(), model = Model {}
+  var app = App {}, model = Model {}
   for count, day in days {
-    told = day.run(edit history, count)
+    told = day.run(edit app, count)
     expected = model.run(day, count)
     expect told.size == expected.size
     for at, notice in told {
@@ -240,66 +217,72 @@ test "notices, notes and the list agree with a plain model" (days: List<Day>) {
         == expected[at].map(((entry, vaguer)) => (entry.record(), vaguer.map(it => it.record())))
     }
 
-    for id in day.releases { expect release(edit history, id, count) == model.release(id) }
+    for id in day.releases { expect release(edit app, id) == model.release(id) }
 
-    expect history.likely_copies.map(held => (held.record, held.at, Int(held.report)))
+    expect app.history.likely_copies.map(held => (held.record, held.at, Int(held.report)))
       == model.listed.map(listing => (listing.entry.record(), dawn(listing.day), listing.report))
-    expect History.from_json(history.to_json()) == history
+    expect History.from_json(app.history.to_json()) == app.history
   }
 }
 
 test "if I release whatever is listed, every match is in the log or is a repeat" (days: List<Day>) {
-  var history = History()
-  for count, day in days { _ = day.run(edit history, count) }
+  var app = App {}
+  for count, day in days { _ = day.run(edit app, count) }
 
   last = Day { found: days.flat_map(day => day.found), releases: [], trouble: none, is_off: false }
-  _ = last.run(edit history, days.size)
-  for id in 0..=11 { _ = release(edit history, id, days.size) }
-  _ = last.run(edit history, days.size + 1)
-  expect last.found.all(entry => entry.name == :unmatched or history.has_seen(entry.record()))
+  _ = last.run(edit app, days.size)
+  for id in 0..=11 { _ = release(edit app, id) }
+  _ = last.run(edit app, days.size + 1)
+  expect last.found.all(entry => entry.name == :unmatched or app.history.has_seen(entry.record()))
 }
 
 test "a record that's held back changes nothing that I'm told later" (days: List<Day>) {
-  var history = History(), without = History()
+  var app = App {}, without = App {}
   for count, day in days {
-    told = day.run(edit history, count)
+    told = day.run(edit app, count)
 
     // A copy may be listed only because a notice failed, so those runs are given everything.
     var rest = copy day
     if day.trouble is none {
-      rest.found.retain(entry => history.likely_copies.all(held => held.record.id != "{entry.id}"))
+      rest.found.retain(
+        entry => app.history.likely_copies.all(held => held.record.id != "{entry.id}")
+      )
     }
 
     expect rest.run(edit without, count) == told
-    expect without.reports == history.reports and without.repeats == history.repeats
+    expect without.history.reports == app.history.reports
+      and without.history.repeats == app.history.repeats
   }
 }
 
 fn reports_in(notices: [Notice]) -> List<Report> { notices.flat_map(notice => notice.reports) }
 
 test "notices in parts tell me what one would have, and leave the same history" (days: List<Day>) {
-  var history = History(), whole = History()
+  var app = App {}, whole = App {}
   for count, day in days {
-    told = Day { ..day, trouble: none }.run(edit history, count)
+    told = Day { ..day, trouble: none }.run(edit app, count)
     expect reports_in(told)
       == reports_in(Day { ..day, trouble: none, limit: none }.run(edit whole, count))
     expect told.map(notice => (Int(notice.number), Int(notice.total)))
       == List.filled_by(told.size, at => (at + 1, told.size))
-    expect history.reports == whole.reports and history.repeats == whole.repeats
-    expect history.likely_copies == whole.likely_copies and history.unsent == whole.unsent
+    expect app.history.reports == whole.history.reports
+      and app.history.repeats == whole.history.repeats
+    expect app.history.likely_copies == whole.history.likely_copies
+      and app.history.unsent == whole.history.unsent
   }
 }
 
 test "after a notice fails, the same answers tell me just the rest" (days: List<Day>) {
-  var history = History(), whole = History()
+  var app = App {}, whole = App {}
   for count, day in days {
-    var told = day.run(edit history, count)
+    var told = day.run(edit app, count)
     if day.trouble is some(:bounced) { told.truncate(day.trouble_after) }
-    history = History.from_json(history.to_json())
-    told += Day { ..day, trouble: none }.run(edit history, count)
+    app.history = History.from_json(app.history.to_json())
+    told += Day { ..day, trouble: none }.run(edit app, count)
 
     expect reports_in(told)
       == reports_in(Day { ..day, trouble: none, limit: none }.run(edit whole, count))
-    expect history.reports == whole.reports and history.repeats == whole.repeats
+    expect app.history.reports == whole.history.reports
+      and app.history.repeats == whole.history.repeats
   }
 }

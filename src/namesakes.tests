@@ -1,13 +1,12 @@
 // Tests how years of birth tell namesakes apart, over whole runs.
 
 import time { Year }
-import ./actions { Delivery }
 import ./history { History }
 import ./records { Date, Id, Record }
-import ./reporting { report_news }
+import ./sample_app { App, Faults, bounce }
 import ./searches { Search }
 
-const hales = Search { name: "Hales", surnames: ["Hale", "Hail"] }
+const new_app = App { search: Search { name: "Hales", surnames: ["Hale", "Hail"] } }
 
 fn john(archive: Id, id: Id, birth_year: Year?, surname: Str = "Hale") -> Record {
   date = Date { year: 1851, month: 3, day: 30 }
@@ -19,99 +18,77 @@ const father = john("parish", "1", 1815)
 const son = john("parish", "2", 1843)
 const ageless = john("index", "5", none)
 
-// Returns the records of the run's notice.
-fn run(edit history: History, found: [Record], delivery: Delivery = :delivered) -> List<Record> {
-  var told = List<Record>()
-  _ = report_news(
-    edit history,
-    hales,
-    [:found(found)],
-    Moment.epoch(),
-    none,
-    _ => :saved,
-    notice => {
-      told = notice.reports.map(report => report.record)
-      delivery
-    },
-    () => false,
-  )
-
-  told
-}
-
-fn restart(edit history: History) { history = History.from_json(history.to_json()) }
-
 test "a father and his son are both reported, and each copy repeats the one that it fits" {
-  var history = History()
-  expect run(edit history, [father, son]) == [father, son]
-  restart(edit history)
+  var app = new_app
+  expect app.news_in([father, son]) == [father, son]
+  app.restart()
 
   copies = [john("county", "8", 1844, "HALE"), john("county", "9", 1814), ageless]
-  expect run(edit history, [father, son] + copies) == []
-  expect history.repeats.map(repeat => (repeat.record, repeat.report))
+  expect app.news_in([father, son] + copies) == []
+  expect app.history.repeats.map(repeat => (repeat.record, repeat.report))
     == [(copies[0], 1), (copies[1], 0), (ageless, 0)]
 
   cousin = john("county", "10", 1846)
-  expect not history.has_seen(cousin) and run(edit history, [cousin]) == [cousin]
+  expect not app.history.has_seen(cousin) and app.news_in([cousin]) == [cousin]
 }
 
 test "a record without a year doesn't join two people" {
-  var first = History(), second = History()
-  expect run(edit first, [ageless, father, son]) == [ageless, son]
-  expect run(edit second, [father, ageless, son]) == [father, son]
+  var first = new_app, second = new_app
+  expect first.news_in([ageless, father, son]) == [ageless, son]
+  expect second.news_in([father, ageless, son]) == [father, son]
 }
 
 test "a corrected age isn't news, but its year is learned" {
-  var history = History()
-  expect run(edit history, [father]) == [father]
-  expect run(edit history, [john("parish", "1", 1835)]) == []
-  restart(edit history)
-  expect run(edit history, [john("county", "8", 1835), john("county", "9", 1815)]) == []
+  var app = new_app
+  expect app.news_in([father]) == [father]
+  expect app.news_in([john("parish", "1", 1835)]) == []
+  app.restart()
+  expect app.news_in([john("county", "8", 1835), john("county", "9", 1815)]) == []
 }
 
 test "a year that comes by a shared id is learned first" {
-  var history = History()
-  expect run(edit history, [ageless]) == [ageless]
-  expect run(edit history, [son, john("index", "5", 1815)]) == [son]
+  var app = new_app
+  expect app.news_in([ageless]) == [ageless]
+  expect app.news_in([son, john("index", "5", 1815)]) == [son]
 }
 
 test "namesakes whose notice bounced are both reported at the next run" {
-  var history = History()
-  expect run(edit history, [father, ageless, son], :not_delivered("bounced")) == [father, son]
-  expect run(edit history, [father, ageless, son]) == [father, son]
+  var app = new_app
+  expect app.news_in([father, ageless, son], bounce) == [father, son]
+  expect app.news_in([father, ageless, son]) == [father, son]
 }
 
 test "a chain of close years is one record, in whatever order it comes" {
-  var history = History()
+  var app = new_app
   found = [john("parish", "1", 1841), john("parish", "2", 1843), john("parish", "3", 1842)]
-  expect run(edit history, found) == found[..1]
+  expect app.news_in(found) == found[..1]
 }
 
 test "a long chain of close years is one record, and as many years further apart are namesakes" {
   step = each(1, 2)
-  var history = History()
+  var app = new_app
   found = List.filled_by(1_000, at => john("parish", "{at}", (1_000 - at) % 1_000 * step))
-  expect run(edit history, found) == if step == 1 { found[..1] } else { found[..] }
+  expect app.news_in(found) == if step == 1 { found[..1] } else { found[..] }
 }
 
 test "a record without a year that gains one under its id brings that year to its report" {
-  var history = History()
-  expect run(edit history, [father, ageless]) == [father]
-  expect run(edit history, [son, john("index", "5", 1843)]) == []
+  var app = new_app
+  expect app.news_in([father, ageless]) == [father]
+  expect app.news_in([son, john("index", "5", 1843)]) == []
 }
 
 test "a son who's respelled as his father is isn't reported again under that spelling" {
-  var history = History()
-  expect run(edit history, [father, john("parish", "2", 1843, "Hail")]).size == 2
-  expect run(edit history, [son]) == []
-  if each(false, true) { restart(edit history) }
-  expect run(edit history, [john("county", "8", 1843)]) == []
+  var app = new_app
+  expect app.news_in([father, john("parish", "2", 1843, "Hail")]).size == 2
+  expect app.news_in([son]) == []
+  if each(false, true) { app.restart() }
+  expect app.news_in([john("county", "8", 1843)]) == []
 }
 
 test "the date of a baptism isn't taken for a year of birth" {
-  var history = History()
+  var app = new_app
   undated = Record { ..ageless, event: :baptism }
-  expect run(edit history, [undated, Record { ..father, event: :baptism }]) == [undated]
+  expect app.news_in([undated, Record { ..father, event: :baptism }]) == [undated]
 }
 
 test "a history that has the son as a repeat still opens, and he stays one" {
@@ -127,10 +104,10 @@ test "a history that has the son as a repeat still opens, and he stays one" {
     "unsent": [], "answered_at": "1970-01-01T00:00:00.000Z", "revision": "1970-01-01T00:00:00.000Z"\}
     """
 
-  var history = History.from_json(saved)
-  expect history.repeats.map(repeat => (repeat.record, repeat.report)) == [(son, 0)]
-  expect run(edit history, [father, son, john("county", "8", 1844)]) == []
-  expect history.repeats.map(repeat => repeat.report) == [0, 0]
+  var app = App { ..new_app, history: History.from_json(saved) }
+  expect app.history.repeats.map(repeat => (repeat.record, repeat.report)) == [(son, 0)]
+  expect app.news_in([father, son, john("county", "8", 1844)]) == []
+  expect app.history.repeats.map(repeat => repeat.report) == [0, 0]
 }
 
 // With so few of each, generated records often share an id or a spelling, or have close years.
@@ -197,42 +174,42 @@ fn Model.run(edit self, day: Day) -> List<Entry> {
   told
 }
 
-fn Day.run(self, edit history: History, found: [Record]) -> List<Record> {
-  told = run(edit history, found, if @bounces { :not_delivered("bounced") } else { :delivered })
-  if @restarts { restart(edit history) }
+fn Day.run(self, edit app: App, found: [Record]) -> List<Record> {
+  told = app.news_in(found, if @bounces { bounce } else { Faults {} })
+  if @restarts { app.restart() }
   told
 }
 
 test "reports, repeats and the seen set agree with a plain model" (days: List<Day>, probe: Entry) {
-  var history = History(), model = Model {}
+  var app = new_app, model = Model {}
   for day in days {
-    told = day.run(edit history, day.found.map(entry => entry.record()))
+    told = day.run(edit app, day.found.map(entry => entry.record()))
     expect told == model.run(day).map(entry => entry.record())
-    for repeat in history.repeats {
+    for repeat in app.history.repeats {
       expect model.people[repeat.report].any(entry => entry.record() == repeat.record)
     }
 
-    expect Set.of(history.unsent.map(kept => kept.record))
+    expect Set.of(app.history.unsent.map(kept => kept.record))
       == Set.of(model.unsent.map(entry => entry.record()))
 
     is_seen = model.by_id(probe) is not none or model.by_details(probe) is not none
-    expect history.has_seen(probe.record()) == is_seen
-    expect History.from_json(history.to_json()) == history
+    expect app.history.has_seen(probe.record()) == is_seen
+    expect History.from_json(app.history.to_json()) == app.history
   }
 }
 
 test "without a shared id, only a chain of close years makes namesakes one record" (
   days: List<Day>,
 ) {
-  var history = History()
+  var app = new_app
   for count, day in days {
     var found = List<Record>()
     for at, entry in day.found { found.push(Record { ..entry.record(), id: "{count}-{at}" }) }
-    _ = day.run(edit history, found)
+    _ = day.run(edit app, found)
   }
 
-  for at, report in history.reports {
-    repeats = history.repeats.filter(repeat => repeat.report == at).map(repeat => repeat.record)
+  for at, report in app.history.reports {
+    repeats = app.history.repeats.filter(repeat => repeat.report == at).map(repeat => repeat.record)
     years = (repeats + [report.record]).filter_map(record => record.birth_year).sorted()
     for k in 1..years.size { expect years[k] - years[k - 1] <= 1 }
   }
@@ -241,16 +218,18 @@ test "without a shared id, only a chain of close years makes namesakes one recor
 test "once a record is told, no copy is new under any spelling and year that it's since had" (
   days: List<Day>,
 ) {
-  var history = History(), forms = List<Record>()
+  var app = new_app, forms = List<Record>()
   for day in days {
     found = day.found.map(entry => entry.record())
-    _ = day.run(edit history, found)
-    forms.append(found.filter(form => history.reports.any(report => report.record.id == form.id)))
+    _ = day.run(edit app, found)
+    forms.append(
+      found.filter(form => app.history.reports.any(report => report.record.id == form.id))
+    )
   }
 
   for form in forms {
     for other in forms.filter(other => other.id == form.id) {
-      expect history.has_seen(john("county", "9", other.birth_year, form.surname))
+      expect app.history.has_seen(john("county", "9", other.birth_year, form.surname))
     }
   }
 }

@@ -1,41 +1,8 @@
+import ./sample_app { App, Faults, bounce, full_disk, names_in, no_reply }
 import /genwatch { baptism, reindexed, respelled }
 
 const ann = baptism("1", "Ann", "Hale")
 const tom = baptism("2", "Tom", "Hale")
-
-// An app with one search, its disk and its user's inbox.
-type App { history: History = History(), disk: History = History(), inbox: List<Text> = [] }
-
-// Saves fail once `saves` of them have succeeded.
-fn App.run(
-  edit self,
-  answers: [Answer],
-  delivery: Delivery = :delivered,
-  saves: Int = 2,
-) -> Outcome {
-  var saves_left = saves
-  report_news(
-    edit @history,
-    Search { name: "anyone" },
-    answers,
-    Moment.epoch(),
-    none,
-    history => {
-      if saves_left == 0 { return :not_saved("disk full") }
-      saves_left -= 1
-      @disk = history
-      :saved
-    },
-    notice => {
-      if delivery is not :not_delivered(_) {
-        @inbox.push(notice.reports.map(report => report.record.given_names).join(" and "))
-      }
-
-      delivery
-    },
-    () => false,
-  )
-}
 
 test "the archives that answer make one notice between them" {
   var app = App {}
@@ -50,33 +17,34 @@ test "a run with no answer changes nothing" {
   var app = App {}
   expect app.run([:found([ann])]) == :reported(1)
   before = app
-  expect app.run([:lost(:failed("closed")), :lost(:timed_out)]) == :no_answer and app == before
+  expect app.run([:lost(:failed("closed")), :lost(:timed_out)]) == :no_answer
+  expect app == App { ..before, saves: [], notices: [] }
 }
 
 test "a notice that wasn't delivered is sent at the next run" {
   var app = App {}
-  expect app.run([:found([ann])], :not_delivered("mail is down")) == :not_delivered("mail is down")
+  expect app.run([:found([ann])], bounce) == :not_delivered("down")
   expect app.history.reports == [] and not app.history.has_seen(ann) and app.disk == app.history
   expect app.run([:found([ann, tom])]) == :reported(2) and app.inbox == ["Ann and Tom"]
 }
 
 test "a notice that may have been delivered is logged as unconfirmed, and isn't sent again" {
   var app = App {}
-  expect app.run([:found([ann])], :unknown("no reply")) == :unconfirmed("no reply")
+  expect app.run([:found([ann])], no_reply) == :unconfirmed("no reply")
   expect app.run([:found([ann, tom])]) == :reported(1) and app.inbox == ["Ann", "Tom"]
   expect app.disk.reports.map(report => report.is_confirmed) == [false, true]
 }
 
 test "nothing is sent until it has been saved" {
   var app = App {}
-  expect app.run([:found([ann])], saves: 0) == :not_saved("disk full") and app.inbox == []
+  expect app.run([:found([ann])], full_disk) == :not_saved("disk full") and app.inbox == []
   expect app.run([:found([ann])]) == :reported(1)
 }
 
 test "a restart doesn't repeat a notice whose confirmation wasn't saved" {
   var app = App {}
-  expect app.run([:found([ann])], saves: 1) == :not_saved("disk full")
-  app.history = app.disk
+  expect app.run([:found([ann])], Faults { saves_before_full: 1 }) == :not_saved("disk full")
+  app.restart()
   expect app.run([:found([ann])]) == :nothing_new and app.inbox == ["Ann"]
 }
 
@@ -84,14 +52,14 @@ test "a correction is remembered even if that run's notice fails" {
   var app = App {}
   expect app.run([:found([ann])]) == :reported(1)
   corrected = respelled(ann, "Hail")
-  expect app.run([:found([corrected, tom])], :not_delivered("down")) == :not_delivered("down")
+  expect app.run([:found([corrected, tom])], bounce) == :not_delivered("down")
   expect app.run([:found([reindexed(corrected, "9")])]) == :nothing_new
 }
 
 test "a record that's corrected while its notice is failing is still reported only once" {
   var app = App {}
   county_copy = Record { ..ann, archive: "county", id: "9" }
-  _ = app.run([:found([ann]), :found([county_copy])], :not_delivered("down"), saves: each(2, 0))
+  _ = app.run([:found([ann]), :found([county_copy])], each(bounce, full_disk))
   expect app.run([:found([respelled(ann, "Hail")]), :found([county_copy])]) == :reported(1)
   expect app.history.reports.map(report => report.record.surname) == ["Hail"]
 }
@@ -100,7 +68,7 @@ test "a failed notice's records are kept once each, until they've been reported"
   var app = App {}
   for day in 0..3 {
     found = [Record { ..ann, link: "https://parish.example/1?day={day}" }, tom]
-    _ = app.run([:found(found)], :not_delivered("down"))
+    _ = app.run([:found(found)], bounce)
   }
 
   expect app.disk.unsent.map(kept => kept.record.id) == ["1", "2"]
@@ -111,9 +79,10 @@ test "a failed notice's records are kept once each, until they've been reported"
 
 test "a report that was never sent stays unconfirmed if its withdrawal is lost in a restart" {
   var app = App {}
-  expect app.run([:found([ann])], :not_delivered("down"), saves: 1) == :not_saved("disk full")
+  expect app.run([:found([ann])], Faults { ..bounce, saves_before_full: 1 })
+    == :not_saved("disk full")
   restarts = each(false, true)
-  if restarts { app.history = app.disk }
+  if restarts { app.restart() }
   expect app.run([:found([ann])]) == if restarts { :nothing_new } else { :reported(1) }
   expect app.disk.reports.map(report => report.is_confirmed) == [not restarts]
 }
@@ -162,7 +131,11 @@ test "over many runs, failures and restarts, each person is told of once or show
       :arrived_unconfirmed | :lost_unconfirmed => :unknown("no reply")
     }
 
-    _ = app.run([:lost(:timed_out), :found(found)], delivery, step.saves)
+    _ = app.run([:lost(:timed_out), :found(found)], Faults {
+      delivery,
+      saves_before_full: step.saves,
+    })
+
     if app.inbox.pop() is some(notice) {
       names = notice.split_text(" and ").map(name => copy name)
       if step.mailing is :lost_unconfirmed { in_doubt.extend(names) } else { told.extend(names) }
@@ -172,7 +145,7 @@ test "over many runs, failures and restarts, each person is told of once or show
       in_doubt.extend(found.map(record => record.given_names))
     }
 
-    if step.restarts { app.history = History.from_json(app.disk.to_json()) }
+    if step.restarts { app.restart() }
   }
 
   // At last everything works, so only a notice whose fate was lost can be missing.
@@ -223,17 +196,17 @@ test "a match is reported just when no answers have tied it to a report, whateve
       }
     }
 
-    _ = app.run(
-      [:found(day.found.map(entry => entry.record()))],
-      if day.trouble is :bounced { :not_delivered("bounced") } else { :delivered },
-      saves: if day.trouble is :not_saved { 0 } else { 2 },
-    )
+    faults = match day.trouble {
+      :nothing => Faults {}
+      :bounced => bounce
+      :not_saved => full_disk
+    }
+
+    _ = app.run([:found(day.found.map(entry => entry.record()))], faults)
     expect app.history.reports.map(report => report.record) == told.map(entry => entry.record())
 
     // A restart can't bring back what was never saved.
-    if day.restarts and day.trouble is not :not_saved {
-      app.history = History.from_json(app.disk.to_json())
-    }
+    if day.restarts and day.trouble is not :not_saved { app.restart() }
   }
 }
 
@@ -256,82 +229,50 @@ test "each outcome is explained" {
 
 const five = ["Ann", "Tom", "Eve", "Sam", "Joe"].map(name => baptism(name, name, "Hale"))
 
-// Sends notices of two, of which the second gets `second`. The save with the number `lost_save`
-// reaches the disk but seems to fail. Returns the outcome, and what a crash would have left as each
-// notice was sent.
-fn App.run_in_pairs(
-  edit self,
-  found: [Record],
-  second: Delivery = :delivered,
-  lost_save: Int? = none,
-) -> (Outcome, List<History>) {
-  var saves = List<History>(), notices = List<Notice>()
-  outcome = report_news(
-    edit @history,
-    Search { name: "anyone" },
-    [:found(found)],
-    Moment.epoch(),
-    2,
-    history => {
-      saves.push(history)
-      if saves.size == lost_save { :not_saved("no reply") } else { :saved }
-    },
-    notice => {
-      notices.push(notice)
-      if notice.number == 2 { second } else { :delivered }
-    },
-    () => false,
-  )
-
-  for notice in notices {
-    @inbox.push(notice.reports.map(report => report.record.given_names).join(" and "))
-  }
-
-  @disk = saves[saves.size - 1]
-  (outcome, saves[..notices.size])
-}
-
 fn confirmations(history: History) -> List<Bool> {
   history.reports.map(report => report.is_confirmed)
 }
 
 test "a notice that bounces ends the run, and only it and the later ones are tried again" {
-  var app = App {}
-  expect app.run_in_pairs(five, :not_delivered("down")).0 == :not_delivered("down")
-  expect app.inbox == ["Ann and Tom", "Eve and Sam"]
+  var app = App { limit: 2 }
+  expect app.run([:found(five)], Faults { ..bounce, delivered_first: 1 }) == :not_delivered("down")
+  expect app.notices.map(names_in) == ["Ann and Tom", "Eve and Sam"]
   expect confirmations(app.disk) == [true, true] and app.disk == app.history
-  expect app.run_in_pairs(five).0 == :reported(3) and app.inbox[2..] == ["Eve and Sam", "Joe"]
+  expect app.run([:found(five)]) == :reported(3) and app.inbox[1..] == ["Eve and Sam", "Joe"]
 }
 
 test "a notice that may have arrived ends the run, and only the later ones are tried again" {
-  var app = App {}
-  expect app.run_in_pairs(five, :unknown("no reply")).0 == :unconfirmed("no reply")
+  var app = App { limit: 2 }
+  expect app.run([:found(five)], Faults { ..no_reply, delivered_first: 1 })
+    == :unconfirmed("no reply")
   expect confirmations(app.disk) == [true, true, false, false] and app.disk == app.history
-  expect app.run_in_pairs(five).0 == :reported(1)
+  expect app.run([:found(five)]) == :reported(1)
   expect app.inbox == ["Ann and Tom", "Eve and Sam", "Joe"]
 }
 
 test "a save that fails between notices withdraws the later ones, even if it landed" {
-  var app = App {}
-  lost_save = each(1..=3)
-  expect app.run_in_pairs(five, lost_save: lost_save).0 == :not_saved("no reply")
-  expect confirmations(app.disk) == List.filled(2 * (lost_save - 1), true)
+  var app = App { limit: 2 }
+  unanswered_save = each(1..=3)
+  expect app.run([:found(five)], Faults { unanswered_save }) == :not_saved("no reply")
+  expect confirmations(app.disk) == List.filled(2 * (unanswered_save - 1), true)
     and app.disk == app.history
-  _ = app.run_in_pairs(five)
+  _ = app.run([:found(five)])
   expect app.inbox == ["Ann and Tom", "Eve and Sam", "Joe"]
 }
 
 test "a crash leaves only the notice that's under way unconfirmed" {
-  var app = App {}
-  expect app.run_in_pairs(five).1.map(confirmations)
+  var app = App { limit: 2 }
+  _ = app.run([:found(five)])
+  expect app.saves[..app.notices.size].map(confirmations)
     == [[false, false], [true, true, false, false], [true, true, true, true, false]]
 }
 
 test "a record that's corrected while it waits for a later notice is still reported only once" {
-  var app = App {}
+  var app = App { limit: 2 }
   county_copy = Record { ..five[4], archive: "county" }
-  saves = app.run_in_pairs(five + [county_copy], :unknown("no reply")).1
-  app.history = History.from_json(saves[each(0, 1)].to_json())
+  _ = app.run([:found(five + [county_copy])], Faults { ..no_reply, delivered_first: 1 })
+  app = App { disk: app.saves[each(0, 1)] }
+  app.restart()
   expect app.run([:found([respelled(five[4], "Hail"), county_copy])]) == :reported(1)
 }
 
@@ -342,56 +283,20 @@ test "whenever a stop is first seen, no notice follows it and the next run repor
   limit: Limit?,
   checks_before_stop: Checks,
 ) {
-  var app = App {}, checks = 0, notices = List<Notice>()
-  _ = report_news(
-    edit app.history,
-    Search { name: "anyone" },
-    [:found(five)],
-    Moment.epoch(),
-    limit,
-    history => {
-      app.disk = history
-      :saved
-    },
-    notice => {
-      notices.push(notice)
-      :delivered
-    },
-    () => {
-      checks += 1
-      checks > checks_before_stop
-    },
-  )
+  var app = App { limit }
+  _ = app.run([:found(five)], Faults { checks_before_stop })
 
-  told = notices.sum(notice => notice.reports.size)
-  expect notices.size <= checks_before_stop
+  told = app.sent().size
+  expect app.notices.size <= checks_before_stop
   expect confirmations(app.disk) == List.filled(told, true) and app.disk == app.history
+  app.limit = none
   expect app.run([:found(five)]) == if told == 5 { :nothing_new } else { :reported(5 - told) }
 }
 
 test "a stop that comes while the first notice's history is being built costs nothing" {
-  var app = App {}, checks = 0, notices = List<Notice>()
-  outcome = report_news(
-    edit app.history,
-    Search { name: "Hales" },
-    [:found(five)],
-    Moment.epoch(),
-    2,
-    history => {
-      app.disk = history
-      :saved
-    },
-    notice => {
-      notices.push(notice)
-      :delivered
-    },
-    () => {
-      checks += 1
-      checks > 1
-    },
-  )
-
+  var app = App { search: Search { name: "Hales" }, limit: 2 }
+  outcome = app.run([:found(five)], Faults { checks_before_stop: 1 })
   expect "{outcome}" == "the notice wasn't delivered: the watcher was stopped"
-  expect notices == [] and app.history.reports == [] and app.disk == app.history
-  expect app.run_in_pairs(five).0 == :reported(5)
+  expect app.notices == [] and app.history.reports == [] and app.disk == app.history
+  expect app.run([:found(five)]) == :reported(5)
 }
