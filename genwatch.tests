@@ -66,10 +66,40 @@ fn daily(name: Str, take queries: List<Query>) -> Watch {
   }
 }
 
+fn from_parish() -> Watch { daily("Hales", [parish()]) }
+
+// Returns a daily watch whose one query always finds these records.
+fn finding(take found: List<Record>, notice_limit: NoticeLimit? = none) -> Watch {
+  Watch { ..daily("Hales", [_ => :found(found)]), notice_limit }
+}
+
+// Returns the watch with a store that takes `time`, and saves nothing if it's cut short.
+fn with_slow_store(watch: Watch, time: Duration) -> Watch {
+  Watch {
+    ..watch,
+    save: history => if tasks.sleep(time) is :woke {
+      watch.save(history)
+    } else {
+      :not_saved("too slow")
+    },
+  }
+}
+
 fn Watcher.run_for(edit self, time: Duration) -> List<Run> {
   var ended = List<Run>()
   tasks.limit_waits(time, () => @run(on_run: run => ended.push(run)))
   ended
+}
+
+// Starts a new watcher from the saved history, and returns a line for each run. It runs for `time`,
+// or else just runs the search once if it's due.
+fn restart(new_watch: fn() -> Watch, time: Duration? = none) -> List<Text> {
+  with_watcher(watcher => {
+    history = History.from_json(Shelf.saved) catch _ { panic("the shelf saves whole histories") }
+    watcher.add(new_watch(), history) catch _ { panic("it's the only search, and is valid") }
+    ended = if time is some(limit) { watcher.run_for(limit) } else { watcher.run_due() }
+    ended.map(run => "{run}")
+  })
 }
 
 test "each fake archive follows its script, and repeats the last step" {
@@ -128,7 +158,7 @@ test "a query that fails or times out leaves the history unchanged" {
 
   Archive.script("parish.example", [:records([ann]), step, :records([ann, tom])])
   with_watcher(watcher => {
-    watcher.add(daily("Hales", [parish()]), History())
+    watcher.add(from_parish(), History())
     _ = watcher.run_for(1h)
     before = copy watcher.history("Hales")
     expect watcher.run_for(24h)
@@ -169,7 +199,7 @@ test "a repeat has the time of the run that learned it" {
   again = each(respelled(ann, "Hail"), reindexed(ann, "9"), Record { ..ann, birth_year: 1842 })
   Archive.script("parish.example", [:records([ann]), :records([again])])
   with_watcher(watcher => {
-    watcher.add(daily("Hales", [parish()]), History())
+    watcher.add(from_parish(), History())
     expect watcher.run_for(25h).map(run => run.outcome) == [:reported(1), :nothing_new]
   })
 
@@ -183,7 +213,7 @@ test "a restart keeps the seen set and the schedule" {
   expected: List<List<Outcome>> = [[:reported(1)], [], [:nothing_new]]
   for outcomes in expected {
     with_watcher(watcher => {
-      watcher.add(daily("Hales", [parish()]), History.from_json(Shelf.saved))
+      watcher.add(from_parish(), History.from_json(Shelf.saved))
       expect watcher.run_for(10h).map(run => run.outcome) == outcomes
     })
   }
@@ -192,7 +222,7 @@ test "a restart keeps the seen set and the schedule" {
 test "a search can be edited without repeating what it has reported" {
   Archive.script("parish.example", [:records([ann, baptism("3", "Sam", "Hall")])])
   with_watcher(watcher => {
-    watcher.add(daily("Hales", [parish()]), History())
+    watcher.add(from_parish(), History())
     expect watcher.add(daily("Hales", [county()]), History()) fails NameTaken { name: "Hales" }
     _ = watcher.run_due()
 
@@ -223,7 +253,7 @@ test "removing one search returns its own history, and leaves the others'" {
 test "a search that's stopped as it queries stays due" {
   Archive.script("parish.example", [:hang, :records([ann])])
   with_watcher(watcher => {
-    watcher.add(daily("Hales", [parish()]), History())
+    watcher.add(from_parish(), History())
     expect watcher.run_for(10s) == []
     expect watcher.run_due().map(run => run.outcome) == [:reported(1)]
   })
@@ -235,7 +265,7 @@ test "a notice that's being sent outlasts a stop, but not its time limit" {
   Mail.delay_ms = delay_ms
   Archive.script("parish.example", [:records([ann])])
   with_watcher(watcher => {
-    watcher.add(daily("Hales", [parish()]), History())
+    watcher.add(from_parish(), History())
     expect watcher.run_for(time).map(run => run.outcome) == [outcome]
   })
 }
@@ -244,7 +274,7 @@ test "a notice gets no more than four seconds after a stop" {
   Mail.delay_ms = 30_000
   Archive.script("parish.example", [:records([ann])])
   with_watcher(watcher => {
-    watcher.add(daily("Hales", [parish()]), History())
+    watcher.add(from_parish(), History())
     start = Clock.now()
     expect watcher.run_for(1s).map(run => run.outcome) == [:unconfirmed("no reply")]
     expect seconds_since(start) == 5
@@ -253,15 +283,9 @@ test "a notice gets no more than four seconds after a stop" {
 
 test "a save gets no more than five seconds after a stop" {
   with_watcher(watcher => {
-    save: later fn(History) -> Saving = _ => if tasks.sleep(1h) is :woke {
-      :saved
-    } else {
-      :not_saved("stopped")
-    }
-
-    watcher.add(Watch { ..daily("Hales", [_ => :found([ann])]), save }, History())
+    watcher.add(with_slow_store(finding([ann]), 1h), History())
     start = Clock.now()
-    expect watcher.run_for(1s).map(run => run.outcome) == [:not_saved("stopped")]
+    expect watcher.run_for(1s).map(run => run.outcome) == [:not_saved("too slow")]
     expect seconds_since(start) == 6
   })
 }
@@ -274,11 +298,11 @@ test "a notice that a stop keeps from being sent is sent after a restart" {
       :not_delivered("couldn't connect")
     }
 
-    watcher.add(Watch { ..daily("Hales", [parish()]), notify }, History())
+    watcher.add(Watch { ..from_parish(), notify }, History())
     _ = watcher.run_for(1s)
   })
 
-  restart_for_a_day()
+  _ = restart(from_parish, 25h)
   expect Mail.inbox == ["Hales: Ann"]
 }
 
@@ -290,11 +314,11 @@ test "a notice whose save landed but seemed to fail is sent after a restart" {
       :not_saved("the reply was lost")
     }
 
-    watcher.add(Watch { ..daily("Hales", [parish()]), save }, History())
+    watcher.add(Watch { ..from_parish(), save }, History())
     _ = watcher.run_due()
   })
 
-  restart_for_a_day()
+  _ = restart(from_parish, 25h)
   expect Mail.inbox == ["Hales: Ann"]
 }
 
@@ -311,18 +335,13 @@ test "if saves take under a second, a notice is mailed once despite a stop or a 
   Archive.script("parish.example", [:records([ann])])
   Shelf.next_save = first_save
   with_watcher(watcher => {
-    watch = daily("Hales", [parish()])
-    save: later fn(History) -> Saving = history => {
-      is_in_time = tasks.sleep(Duration.from_ms(save_ms)) is :woke
-      if is_in_time { watch.save(history) } else { :not_saved("stopped") }
-    }
-
+    watch = with_slow_store(from_parish(), Duration.from_ms(save_ms))
     notify: later fn(Notice) -> Delivery = notice => {
       is_in_time = tasks.sleep(1s * connects_after + 500us) is :woke
       if is_in_time { watch.notify(notice) } else { :not_delivered("couldn't connect") }
     }
 
-    watcher.add(Watch { ..watch, save, notify }, History())
+    watcher.add(Watch { ..watch, notify }, History())
     stop = 1s * stops_after + 10ms
     if is_deadline {
       _ = watcher.run_for(stop)
@@ -332,7 +351,7 @@ test "if saves take under a second, a notice is mailed once despite a stop or a 
   })
 
   if Shelf.on_its_way is some(history) { _ = Shelf.put("Hales", copy history) }
-  restart_for_a_day()
+  _ = restart(from_parish, 25h)
 
   // If the stop cut the mail server's call short, nobody knows whether the notice arrived.
   expect Mail.send.calls.size == 1
@@ -341,13 +360,6 @@ test "if saves take under a second, a notice is mailed once despite a stop or a 
   } else {
     expect History.from_json(Shelf.saved).reports.map(report => report.is_confirmed) == [false]
   }
-}
-
-fn restart_for_a_day() {
-  with_watcher(watcher => {
-    watcher.add(daily("Hales", [parish()]), History.from_json(Shelf.saved))
-    _ = watcher.run_for(25h)
-  })
 }
 
 fn seconds_since(start: Moment) -> Int { (Clock.now() - start).seconds() }
@@ -361,15 +373,13 @@ test "a save that hangs is given up at the watch's time limit" {
   // The first save comes before the notice, and the second confirms it.
   hangs_when_confirmed = each(false, true)
   with_watcher(watcher => {
+    hanging = with_slow_store(finding([ann]), 1h)
     save: later fn(History) -> Saving = history => {
-      if not history.reports.any(report => report.is_confirmed == hangs_when_confirmed) {
-        return :saved
-      }
-
-      if tasks.sleep(1h) is :woke { :saved } else { :not_saved("too slow") }
+      hangs = history.reports.any(report => report.is_confirmed == hangs_when_confirmed)
+      if hangs { hanging.save(history) } else { :saved }
     }
 
-    watcher.add(Watch { ..daily("Hales", [_ => :found([ann])]), save, timeout: 20s }, History())
+    watcher.add(Watch { ..hanging, save, timeout: 20s }, History())
     start = Clock.now()
     expect watcher.run_due().map(run => run.outcome) == [:not_saved("too slow")]
     expect seconds_since(start) == 20
@@ -381,13 +391,8 @@ test "a save that hangs is given up at the watch's time limit" {
 test "queries run together, and each call of an action gets the whole time limit" {
   Mail.delay_ms = 170_000
   with_watcher(watcher => {
-    watch = Watch {
-      ..daily("Hales", [slow(170s, [ann]), slow(170s, [tom]), slow(190s, [])]),
-      save: _ => if tasks.sleep(170s) is :woke { :saved } else { :not_saved("too slow") },
-      timeout: 3m,
-    }
-
-    watcher.add(watch, History())
+    watch = daily("Hales", [slow(170s, [ann]), slow(170s, [tom]), slow(190s, [])])
+    watcher.add(Watch { ..with_slow_store(watch, 170s), timeout: 3m }, History())
     start = Clock.now()
     expect watcher.run_due()
       == [Run { name: "Hales", outcome: :reported(2), failed_queries: [(2, :timed_out)] }]
@@ -398,7 +403,7 @@ test "queries run together, and each call of an action gets the whole time limit
 test "an archive is asked for the saved search" {
   Archive.script("parish.example", [:records([])])
   with_watcher(watcher => {
-    watcher.add(daily("Hales", [parish()]), History())
+    watcher.add(from_parish(), History())
     _ = watcher.run_due()
   })
 
@@ -428,11 +433,11 @@ test "the next run is counted from the start of the last, even after a restart" 
 test "a run with no answer is tried again after the interval, or at a restart" {
   Archive.script("parish.example", [:fail_with("closed")])
   with_watcher(watcher => {
-    watcher.add(daily("Hales", [parish()]), History())
+    watcher.add(from_parish(), History())
     expect watcher.run_for(23h).size == 1 and watcher.run_for(2h).size == 1
 
     kept = watcher.remove("Hales") else panic("it was added")
-    watcher.add(daily("Hales", [parish()]), kept)
+    watcher.add(from_parish(), kept)
     expect watcher.run_due().size == 1
   })
 }
@@ -441,7 +446,7 @@ test "a watcher that's asleep notices within a minute that the clock was set"
     with Clock = FakeClock() {
   Archive.script("parish.example", [:records([ann])])
   with_watcher(watcher => {
-    watcher.add(daily("Hales", [parish()]), History())
+    watcher.add(from_parish(), History())
     Clock.jump_after(10s, each(240h, -240h))
 
     // It runs once, however many runs it missed, and the store accepts its later save.
@@ -477,6 +482,10 @@ test "only so many searches run at once" {
   })
 }
 
+fn every_minute(notice_limit: NoticeLimit? = none) -> Watch {
+  Watch { ..daily("Hales", [parish(), county()]), interval: 1m, notice_limit }
+}
+
 test "nobody is told twice or misses a record unnoticed, whatever fails or crashes" {
   // The correction comes with the old spelling, since the first answer may be lost.
   hail = respelled(ann, "Hail")
@@ -489,20 +498,20 @@ test "nobody is told twice or misses a record unnoticed, whatever fails or crash
     :records([reindexed(tom, "9")]),
   ])
 
-  simulate(() => sim.with_crashes(() => watch_for(90s)))
+  simulate(() => sim.with_crashes(() => { _ = restart(every_minute, 90s) }))
   expect_each_told_once()
 }
 
 test "a save that lands after a later one doesn't cause a repeat" {
   Archive.script("parish.example", [:records([ann]), :records([ann, tom])])
   Archive.script("county.example", [:records([])])
-  simulate(replay: "late_request(Shelf.put, 1, 30001ms)", () => watch_for(90s))
+  simulate(replay: "late_request(Shelf.put, 1, 30001ms)", () => { _ = restart(every_minute, 90s) })
   expect_each_told_once()
 }
 
 // Restarts the app with nothing failing, and compares its log with what the user got.
 fn expect_each_told_once() {
-  watch_for(3m)
+  _ = restart(every_minute, 3m)
 
   log = History.from_json(Shelf.saved).reports
   expect log.map(report => report.record.given_names).sorted() == ["Ann", "Tom"]
@@ -510,15 +519,6 @@ fn expect_each_told_once() {
     told = Mail.inbox.count(line => line == "Hales: {report.record.given_names}")
     expect told == 1 or (told == 0 and not report.is_confirmed)
   }
-}
-
-fn watch_for(time: Duration, notice_limit: NoticeLimit? = none) {
-  with_watcher(watcher => {
-    history = History.from_json(Shelf.saved) catch _ { panic("the shelf saves whole histories") }
-    watch = Watch { ..daily("Hales", [parish(), county()]), interval: 1m, notice_limit }
-    watcher.add(watch, history) catch _ { panic("it's the only one") }
-    _ = watcher.run_for(time)
-  })
 }
 
 test "searches that run at the same time each report their own news once" {
@@ -551,7 +551,7 @@ test "a store that refuses a save holds the notice back" {
   Archive.script("parish.example", [:records([ann])])
   Shelf.put.answer_next(:stale)
   with_watcher(watcher => {
-    watcher.add(daily("Hales", [parish()]), History())
+    watcher.add(from_parish(), History())
     expect watcher.run_for(25h).map(run => run.outcome) == [:not_saved("no reply"), :reported(1)]
   })
 
@@ -713,13 +713,7 @@ test "each of a release's saves is given up at the watch's time limit" {
   with_watcher(watcher => {
     watcher.list_transcript()
     kept = watcher.remove("Hales") else panic("it was added")
-    save: later fn(History) -> Saving = _ => if tasks.sleep(1h) is :woke {
-      :saved
-    } else {
-      :not_saved("too slow")
-    }
-
-    watcher.add(Watch { ..holding_back([parish()]), save, timeout: 20s }, kept)
+    watcher.add(Watch { ..with_slow_store(holding_back([parish()]), 1h), timeout: 20s }, kept)
     start = Clock.now()
     expect watcher.release("Hales", "county", "9") fails :not_saved("too slow")
     expect seconds_since(start) == 40
@@ -743,26 +737,6 @@ fn many_hales(count: Size, archive: Str = "parish") -> List<Record> {
   })
 }
 
-fn answering(take answer: Archive.search) -> Query { _ => answer }
-
-// Runs a search once from the saved history, as after a restart, with a query for each answer.
-fn run_once(
-  notice_limit: NoticeLimit?,
-  answers: [Archive.search],
-  search: Search = hales,
-) -> List<Text> {
-  with_watcher(watcher => {
-    watch = Watch {
-      ..daily("Hales", answers.map(answer => answering(answer))),
-      search,
-      notice_limit,
-    }
-
-    watcher.add(watch, History.from_json(Shelf.saved))
-    watcher.run_due().map(run => "{run}")
-  })
-}
-
 fn notices_sent() -> List<Text> {
   Mail.send.calls.map(call => {
     notice = call.args.notice
@@ -772,9 +746,8 @@ fn notices_sent() -> List<Text> {
 }
 
 test "a run with more reports than the limit sends them in several notices, and has one result" {
-  answers: List<Archive.search> = [:found(many_hales(5))]
   Mail.delay_ms = 1_000
-  expect run_once(2, answers) == ["Hales: reported 5 records"]
+  expect restart(() => finding(many_hales(5), notice_limit: 2)) == ["Hales: reported 5 records"]
   expect notices_sent()
     == ["1 of 3: parish 1, parish 2", "2 of 3: parish 3, parish 4", "3 of 3: parish 5"]
 
@@ -783,7 +756,8 @@ test "a run with more reports than the limit sends them in several notices, and 
   expect history.reports.all(report => report.is_confirmed and history.answered_at == report.at)
 
   _ = tasks.sleep(24h)
-  expect run_once(2, answers) == ["Hales: nothing new"] and notices_sent().size == 3
+  expect restart(() => finding(many_hales(5), notice_limit: 2)) == ["Hales: nothing new"]
+    and notices_sent().size == 3
 }
 
 test "no notice is empty, and a lone one is 1 of 1" {
@@ -797,48 +771,51 @@ test "no notice is empty, and a lone one is 1 of 1" {
   ]
 
   (limit, count, expected) = cases[each(0..5)]
-  _ = run_once(limit, [:found(many_hales(count))])
+  _ = restart(() => finding(many_hales(count), notice_limit: limit))
   expect notices_sent() == expected
 }
 
 fn watch_with_limit(limit: Int) {
-  with_watcher(
-    watcher => watcher.add(Watch { ..daily("Hales", [parish()]), notice_limit: limit }, History())
-  )
+  with_watcher(watcher => watcher.add(Watch { ..from_parish(), notice_limit: limit }, History()))
 }
 
 test "there's no limit by default, and one below 1 is refused" {
-  with_watcher(_ => { expect daily("Hales", [parish()]).notice_limit is none })
+  with_watcher(_ => { expect from_parish().notice_limit is none })
   sim.allow_panics(1)
   limit = each(0, -1)
   expect tasks.isolated(() => watch_with_limit(limit)) fails tasks.StopReport { reason: :panic, .. }
 }
 
 test "notices are filled across queries, and a failed query is shown once" {
-  answers: List<Archive.search> = [
-    :found(many_hales(3)),
-    :failed("closed"),
-    :found(many_hales(2, "county")),
-  ]
-  expect run_once(2, answers) == ["Hales: reported 5 records; query 1 failed: closed"]
+  lines = restart(() => {
+    queries: List<Query> = [
+      _ => :found(many_hales(3)),
+      _ => :failed("closed"),
+      _ => :found(many_hales(2, "county")),
+    ]
+    Watch { ..daily("Hales", queries), notice_limit: 2 }
+  })
+
+  expect lines == ["Hales: reported 5 records; query 1 failed: closed"]
   expect notices_sent()
     == ["1 of 3: parish 1, parish 2", "2 of 3: parish 3, county 1", "3 of 3: county 2"]
 }
 
 test "a repeat takes no room in a notice" {
   again = baptism("2", "ANN", "HALE")
-  _ = run_once(2, [:found([ann, again, baptism("3", "Tom", "Hale")])])
+  _ = restart(() => finding([ann, again, baptism("3", "Tom", "Hale")], notice_limit: 2))
   expect notices_sent() == ["1 of 1: parish 1, parish 3"]
   expect History.from_json(Shelf.saved).repeats.map(repeat => repeat.record) == [again]
 }
 
 test "notices in parts keep the order, the notes and the likely copies of the one notice" {
-  _ = run_once(1, [:found([index])], sample.hales)
+  search = sample.hales
+  _ = restart(() => Watch { ..finding([index], notice_limit: 1), search })
   _ = tasks.sleep(24h)
 
   autumn = Date { year: 1843, month: 9, day: 1 }
   leeds = Record { ..register, id: "2", date: autumn, place: "Leeds, Yorkshire" }
-  expect run_once(1, [:found([transcript, leeds, register])], sample.hales)
+  expect restart(() => Watch { ..finding([transcript, leeds, register], notice_limit: 1), search })
     == ["Hales: reported 2 records; held back 1 likely copy"]
   expect notices_sent() == ["1 of 1: index 5", "1 of 2: parish 1", "2 of 2: parish 2"]
   expect Mail.send.calls.map(call => call.args.notice.reports[0].fuller_copy_of)
@@ -851,12 +828,13 @@ test "notices in parts keep the order, the notes and the likely copies of the on
 
 test "each of a run's notices gets the whole time limit of a minute" {
   Mail.delay_ms = 40_000
-  expect run_once(1, [:found(many_hales(3))]) == ["Hales: reported 3 records"]
+  expect restart(() => finding(many_hales(3), notice_limit: 1)) == ["Hales: reported 3 records"]
     and Mail.inbox.size == 3
 }
 
 test "2,050 records with a limit of 100 make 21 notices" {
-  expect run_once(100, [:found(many_hales(2_050))]) == ["Hales: reported 2,050 records"]
+  expect restart(() => finding(many_hales(2_050), notice_limit: 100))
+    == ["Hales: reported 2,050 records"]
   expect Mail.send.calls.map(call => call.args.notice.reports.size) == List.filled(20, 100) + [50]
 }
 
@@ -865,10 +843,7 @@ test "a stop lets the notice that's under way finish, and leaves the later ones 
   Mail.delay_ms = 3_000
   var ended = List<Run>()
   with_watcher(watcher => {
-    watcher.add(
-      Watch { ..daily("Hales", [_ => :found(many_hales(4))]), notice_limit: 1 },
-      History(),
-    )
+    watcher.add(finding(many_hales(4), notice_limit: 1), History())
     if is_deadline {
       ended = watcher.run_for(4s)
     } else {
@@ -883,7 +858,7 @@ test "a stop lets the notice that's under way finish, and leaves the later ones 
   expect History.from_json(Shelf.saved).reports.map(report => report.is_confirmed) == [true, true]
 
   _ = tasks.sleep(24h)
-  expect run_once(1, [:found(many_hales(4))]) == ["Hales: reported 2 records"]
+  expect restart(() => finding(many_hales(4), notice_limit: 1)) == ["Hales: reported 2 records"]
   expect notices_sent()
     == ["1 of 4: parish 1", "2 of 4: parish 2", "1 of 2: parish 3", "2 of 2: parish 4"]
 }
@@ -897,18 +872,13 @@ test "if saves take under a second and notices three, a stop at any time costs n
 ) {
   Mail.delay_ms = mail_ms
   with_watcher(watcher => {
-    watch = daily("Hales", [_ => :found(many_hales(5))])
-    save: later fn(History) -> Saving = history => {
-      is_in_time = tasks.sleep(Duration.from_ms(save_ms)) is :woke
-      if is_in_time { watch.save(history) } else { :not_saved("stopped") }
-    }
-
-    watcher.add(Watch { ..watch, save, notice_limit: 1 }, History())
+    watch = finding(many_hales(5), notice_limit: 1)
+    watcher.add(with_slow_store(watch, Duration.from_ms(save_ms)), History())
     _ = watcher.run_for(1s * stops_after + 10ms)
   })
 
   _ = tasks.sleep(24h)
-  _ = run_once(1, [:found(many_hales(5))])
+  _ = restart(() => finding(many_hales(5), notice_limit: 1))
   expect Mail.inbox == many_hales(5).map(record => "Hales: {record.given_names}")
   expect History.from_json(Shelf.saved).reports.all(report => report.is_confirmed)
 }
@@ -917,15 +887,14 @@ test "with notices in parts, nobody is told twice or misses one unnoticed, whate
   Archive.script("parish.example", [:records([ann, tom])])
   Archive.script("county.example", [:records([reindexed(tom, "9"), reindexed(ann, "8")])])
 
-  simulate(() => sim.with_crashes(() => watch_for(90s, notice_limit: 1)))
+  simulate(() => sim.with_crashes(() => { _ = restart(() => every_minute(notice_limit: 1), 90s) }))
   expect_each_told_once()
 }
 
 test "a stop between notices says how many records were reported before it" {
   Mail.delay_ms = 3_000
   with_watcher(watcher => {
-    watch = daily("Hales", [_ => :found(many_hales(7))])
-    watcher.add(Watch { ..watch, notice_limit: 2 }, History())
+    watcher.add(finding(many_hales(7), notice_limit: 2), History())
     expect watcher.run_for(4s).map(run => "{run}") == [
       "Hales: the notice wasn't delivered: the watcher was stopped; reported 4 records before that",
     ]
@@ -942,7 +911,7 @@ test "a notice that's refused says how many records were reported before it, if 
 
   with_watcher(watcher => {
     watch = Watch {
-      ..daily("Hales", [_ => :found(many_hales(5))]),
+      ..finding(many_hales(5)),
       notify: notice => if notice.number == refused { :not_delivered("down") } else { :delivered },
       notice_limit: 1,
     }
@@ -961,12 +930,12 @@ test "a failure counts just the reports that its own run delivered" (
   mishap: Mishap,
   after_notices: NoticeCount,
 ) {
-  _ = run_once(none, [:found(many_hales(2, "county"))])
+  _ = restart(() => finding(many_hales(2, "county")))
   _ = tasks.sleep(24h)
   Mail.inbox.clear()
 
   with_watcher(watcher => {
-    watch = daily("Hales", [_ => :found(many_hales(5))])
+    watch = finding(many_hales(5))
     safe = after_notices * (limit else 5)
     notify: later fn(Notice) -> Delivery = notice => match mishap {
       :bounce if Mail.inbox.size >= safe => :not_delivered("down")
