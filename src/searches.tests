@@ -417,3 +417,23 @@ test "a search that was saved before there were variants still opens" {
   expect json.decode_strict<Search>(saved) == Search { name: "Hales", surnames: ["Hale"] }
   expect json.decode_strict<Search>(json.encode(with_variants)) == with_variants
 }
+
+test "brackets and semicolons don't set a place apart, but a variant can stand for the whole" {
+  places = ["Whitby (St Mary)", "Whitby; Yorkshire", "Whitby, Yorkshire"]
+  expect places.map(place => has_place(place, "Whitby")) == [false, false, true]
+
+  search = Search { name: "Hales", places: ["Whitby"], variants: [["Whitby", "Whitby (St Mary)"]] }
+  found = places.map(place => Record { ..baptism("1", "Ann", "Hale"), place })
+  expect found.map(record => search.reasons_for(record) is not none) == [true, false, true]
+}
+
+test "a question mark isn't a wildcard" {
+  search = Search { name: "Hales", surnames: ["Sm?th"] }
+  surname = each("Smith", "Smyth", "Smth")
+  expect (search.reasons_for(baptism("1", "Ann", surname)) is not none) == (surname == "Smth")
+}
+
+test "an initial can join up with a given name" {
+  expect has_given_name(baptism("1", "Louis Henry A.", "Hale"), "Louisa")
+  expect not has_given_name(baptism("1", "Louis Henry", "Hale"), "Louisa")
+}

@@ -7,8 +7,8 @@ import genwatch {
 import sim
 import tasks
 import ./helpers {
-  FakeMail, FakeShelf, Mail, Shelf, ann, county, daily, finding, from_parish, many_hales, parish,
-  restart, run_for, tom,
+  FakeMail, FakeShelf, Mail, Shelf, ann, county, daily, finding, from_parish, many_hales,
+  notices_sent, parish, restart, run_for, tom,
 }
 
 with genwatch, Mail = FakeMail {}, Shelf = FakeShelf {}
@@ -87,6 +87,31 @@ test "a notice that's refused says how many records were reported before it, if 
     watcher.add(watch, History())
     expect watcher.run_due().map(run => "{run}") == [line]
   })
+}
+
+// Returns a watch whose mailer refuses any notice that has the second of five records.
+fn refusing_second() -> Watch {
+  watch = finding(many_hales(5), notice_limit: 1)
+  notify: later fn(Notice) -> Delivery = notice => {
+    _ = Mail.send(notice)
+    has_second = notice.reports.any(report => report.record.id == "2")
+    if has_second { :not_delivered("down") } else { :delivered }
+  }
+
+  Watch { ..watch, notify }
+}
+
+test "a record that the mailer always refuses holds up the later ones until it's accepted" {
+  expect restart(refusing_second, 25h) == [
+    "Hales: the notice wasn't delivered: down; reported 1 record before that",
+    "Hales: the notice wasn't delivered: down",
+  ]
+  expect notices_sent() == ["1 of 5: parish 1", "2 of 5: parish 2", "1 of 4: parish 2"]
+
+  expect restart(() => finding(many_hales(5), notice_limit: 1), 24h)
+    == ["Hales: reported 4 records"]
+  expect notices_sent()[3..]
+    == ["1 of 4: parish 2", "2 of 4: parish 3", "3 of 4: parish 4", "4 of 4: parish 5"]
 }
 
 type SmallLimit = Int where 1 <= it <= 6

@@ -1,9 +1,12 @@
 // Tests how a watcher counts likely copies, and releases them.
 
-import genwatch { Archive, History, Query, Record, ReleaseError, Watch, Watcher, with_watcher }
+import genwatch {
+  Archive, History, Query, Record, ReleaseError, Search, Watch, Watcher, baptism, with_watcher,
+}
 import tasks
 import ./helpers {
-  FakeMail, FakeShelf, Mail, Shelf, county, daily, parish, run_for, seconds_since, with_slow_store,
+  FakeMail, FakeShelf, Mail, Shelf, county, daily, from_parish, parish, restart, run_for,
+  seconds_since, with_slow_store,
 }
 import /src/sample_records as sample { index, register, transcript }
 
@@ -61,6 +64,30 @@ test "a copy of a report that bounced is reported, and the original then comes a
   log = History.from_json(Shelf.saved).reports
   expect log.map(report => report.record) == [transcript, register]
   expect log.map(report => report.fuller_copy_of) == [none, transcript]
+}
+
+test "a record whose id and spelling change at once is told again, unless it's a likely copy" {
+  holds_back_copies = each(false, true)
+  search = Search {
+    name: "Hales",
+    surnames: ["Smith"],
+    variants: [["Smith", "Smyth"]],
+    holds_back_copies,
+  }
+
+  Archive.script("parish.example", [
+    :records([baptism("1", "Ann", "Smith")]),
+    :records([baptism("9", "Ann", "Smyth")]),
+  ])
+
+  second = if holds_back_copies {
+    "nothing new; held back 1 likely copy"
+  } else {
+    "reported 1 record"
+  }
+
+  expect restart(() => Watch { ..from_parish(), search }, 25h)
+    == ["Hales: reported 1 record", "Hales: {second}"]
 }
 
 fn Watcher.list_transcript(edit self) {

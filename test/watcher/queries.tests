@@ -1,11 +1,9 @@
 // Tests what a watcher asks the archives, and what it makes of their answers.
 
-import genwatch {
-  Archive, History, QueryFailure, Record, Run, Scripted, baptism, reindexed, respelled,
-  with_watcher,
-}
+import genwatch { Archive, History, Record, baptism, reindexed, respelled, with_watcher }
 import ./helpers {
-  FakeMail, FakeShelf, Mail, Shelf, ann, county, daily, from_parish, hales, parish, run_for, tom,
+  FakeMail, FakeShelf, Mail, Shelf, ann, county, daily, from_parish, hales, notices_sent, parish,
+  restart, run_for, tom,
 }
 
 with genwatch, Mail = FakeMail {}, Shelf = FakeShelf {}
@@ -57,5 +55,31 @@ test "a query's own timeout or broken answer is a failed query" {
     expect run.outcome == :no_answer
     expect run.failed_queries
       == [(0, :timed_out), (1, :failed("the archive's answer was malformed"))]
+  })
+}
+
+test "records whose given names couldn't be read count as one, even once they're filled in" {
+  Archive.script("parish.example", [
+    :records([baptism("1", "?", "Hale"), baptism("2", "", "Hale")]),
+    :records([baptism("1", "John", "Hale"), baptism("2", "Mary", "Hale")]),
+  ])
+
+  expect restart(from_parish, 25h) == ["Hales: reported 1 record", "Hales: nothing new"]
+  expect notices_sent() == ["1 of 1: parish 1"]
+  history = History.from_json(Shelf.saved)
+  expect history.reports.size == 1 and history.repeats.size == 3
+}
+
+test "a twin who was first transcribed with her brother's name stays hidden" {
+  john = baptism("1", "John", "Hale")
+  Archive.script("parish.example", [
+    :records([john, baptism("2", "John", "Hale")]),
+    :records([john, baptism("2", "Joan", "Hale")]),
+  ])
+
+  with_watcher(watcher => {
+    watcher.add(from_parish(), History())
+    expect run_for(edit watcher, 25h).map(run => run.outcome) == [:reported(1), :nothing_new]
+    expect watcher.release("Hales", "parish", "2") fails :not_listed
   })
 }

@@ -3,8 +3,8 @@
 import genwatch { Archive, Delivery, History, Notice, Outcome, Run, Watch, with_watcher }
 import tasks
 import ./helpers {
-  FakeMail, FakeShelf, Fate, Mail, Shelf, ann, finding, from_parish, many_hales, notices_sent,
-  restart, run_for, seconds_since, with_slow_store,
+  FakeMail, FakeShelf, Fate, Mail, Shelf, ann, daily, finding, from_parish, many_hales,
+  notices_sent, parish, restart, run_for, seconds_since, with_slow_store,
 }
 
 with genwatch, Mail = FakeMail {}, Shelf = FakeShelf {}
@@ -99,6 +99,37 @@ test "a stop between notices says how many records were reported before it" {
     ]
 
     expect run_for(edit watcher, 25h).map(run => "{run}") == ["Hales: reported 3 records"]
+  })
+}
+
+test "a slow save can use up a notice's time after a stop, which leaves it unconfirmed" {
+  with_watcher(watcher => {
+    watch = Watch {
+      ..with_slow_store(finding(many_hales(3)), 3s),
+      notify: _ => if tasks.sleep(2s) is :woke { :delivered } else { :unknown("timed out") },
+    }
+
+    watcher.add(watch, History())
+    expect run_for(edit watcher, 500ms).map(run => "{run}")
+      == ["Hales: the notice may not have arrived: timed out"]
+  })
+
+  log = History.from_json(Shelf.saved).reports
+  expect log.map(report => report.is_confirmed) == [false, false, false]
+  expect restart(() => finding(many_hales(3)), 25h) == ["Hales: nothing new"]
+}
+
+test "if each call is stopped early, eight searches that hang keep a ninth from running" {
+  Archive.script("parish.example", [:hang])
+  with_watcher(watcher => {
+    for n in 0..8 { watcher.add(daily("{n}", [parish()]), History()) }
+    watcher.add(finding(many_hales(3)), History())
+    for _ in 0..2 {
+      expect tasks.limit_waits(500ms, () => watcher.run_due()) == [] and notices_sent() == []
+    }
+
+    ended = tasks.limit_waits(500ms, () => watcher.run_due(max_at_once: 9))
+    expect ended.map(run => "{run}") == ["Hales: reported 3 records"]
   })
 }
 
