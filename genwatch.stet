@@ -17,6 +17,7 @@ import ./src/releases { release_copy }
 import ./src/reporting { Answer, report_news }
 import ./src/schedule { time_until_due }
 import ./src/searches
+import ./src/sending
 import ./src/variants { check_variants }
 
 pub type Record = records.Record
@@ -40,7 +41,7 @@ pub type Notice = actions.Notice
 pub type NoticeLimit = actions.NoticeLimit
 pub type Delivery = actions.Delivery
 pub type Saving = actions.Saving
-pub type Outcome = reporting.Outcome
+pub type Outcome = sending.Outcome
 pub type QueryFailure = reporting.QueryFailure
 pub type ReleaseError = releases.ReleaseError
 pub type Interval = schedule.Interval

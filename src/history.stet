@@ -86,7 +86,12 @@ internal fn History.start_revision(edit self, now: Moment) { @revision = max(@re
 
 // Makes a save newer than the one before it. The step is as small as it can be, so that the
 // revision doesn't get ahead of the clock.
-internal fn History.raise_revision(edit self) { @revision += 1us }
+internal fn History.raise_revision(edit self) {
+  claim @is_unchanged_from(old self) and @revision == old @revision + 1us
+  claim every record: Record { @recognizes(record) == (old self).recognizes(record) }
+
+  @revision += 1us
+}
 
 // Notes that the reports from position `first` up to `end` have reached the user.
 internal fn History.confirm(edit self, first: Size, end: Size) {

@@ -1,15 +1,20 @@
 // Turns the answers to one run of a search into its notices, and a change to its history.
 
 import ./actions { Delivery, Notice, NoticeLimit, Saving, check_stop, send, store }
-import ./entries { LikelyCopy, Report }
 import ./history {
-  History, confirmed, chain_is_seen, confirming_keeps_proposal, partway_is_sound, seen_is_learned,
-  listing_is_fair, matches_are_held, is_all_new, is_chain, is_fresh,
+  History, chain_is_seen, confirmed, is_all_new, is_chain, is_fresh, seen_is_learned,
+  ties_are_remembered,
 }
-import ./marks { Mark, Results, Sighting, id_mark }
-import ./pacing { copy_list, extend_list }
+import ./marks { Results, Sighting, id_mark }
+import ./pacing { extend_list }
+import ./proposals { propose }
 import ./records { Record }
 import ./searches { Search, satisfies }
+import ./sending { Outcome, send_notices }
+import ./sending_specs {
+  has_at, has_logged_what_was_sent, is_complete, is_how_sending_ended, leaves_the_rest_unseen,
+  offset_of, was_saved_last,
+}
 
 pub type Answer = found(List<Record>) | lost(QueryFailure)
 pub type QueryFailure = failed(Text) | timed_out
@@ -19,29 +24,6 @@ QueryFailure is Shown {
     if self is :failed(why) { "failed: {why}" } else { "timed out" }
   }
 }
-
-pub type Outcome =
-  | reported(Size)  // The user was told of this many records.
-  | nothing_new
-  | no_answer  // Every query failed or timed out.
-  | not_delivered(Text)
-  | unconfirmed(Text)  // The user may or may not have been told.
-  | not_saved(Text)    // No notice is sent until it has been saved, but a later save can fail too.
-
-Outcome is Shown {
-  fn text(self) -> Text {
-    match self {
-      :reported(count) => "reported {count.with_noun("record", "records")}"
-      :nothing_new => "nothing new"
-      :no_answer => "no archive answered"
-      :not_delivered(why) => "the notice wasn't delivered: {why}"
-      :unconfirmed(why) => "the notice may not have arrived: {why}"
-      :not_saved(why) => "the history wasn't saved: {why}"
-    }
-  }
-}
-
-const stopped = Outcome.not_delivered("the watcher was stopped")
 
 // Reports the new matches in `answers`, in as few notices as `limit` allows. The first notice that
 // isn't saved and delivered ends the run, and so does a stop that comes before one is saved.
@@ -144,25 +126,12 @@ pub fn report_news(
 
   // The log gains exactly what the user may have been told.
   claim logged.is_prefix_of(history.reports)
-  claim if send never called { history.reports == logged }
-  claim every send(notice, _) returned delivery {
-    start = logged.size + offset_of(notice, limit)
-    match delivery {
-      :delivered => has_at(history.reports, start, notice.reports.map(confirmed))
-      :unknown(_) => has_at(history.reports, start, notice.reports)
-      :not_delivered(_) => history.reports.size == start
-    }
-  }
-
-  claim send never called
-    or send returned :not_delivered(_)
-    or (last send(notice, _) returned _
-      and history.reports.size == logged.size + offset_of(notice, limit) + notice.reports.size)
+  claim has_logged_what_was_sent(history.reports, logged, limit)
 
   // Whatever the limit is, a run that's delivered ends with the history that it proposed.
   claim if result is :reported(_) {
-    any propose(proposed, _, _, _) returned _ {
-      history.is_confirmed_form_of(proposed, logged.size, proposed.reports.size)
+    any propose returned proposal {
+      history.is_confirmed_form_of(proposal.history, logged.size, proposal.history.reports.size)
     }
   }
 
@@ -181,7 +150,7 @@ pub fn report_news(
   // Of all that the archives returned, only what the unsent notices covered is kept for later.
   claim every kept in history.unsent {
     was_kept(kept.record, unsent)
-      or any propose(proposed, _, _, _) returned _ { proposed.has_id_of(kept) }
+      or any propose returned proposal { proposal.history.has_id_of(kept) }
   }
 
   claim if is_complete(result) {
@@ -198,7 +167,7 @@ pub fn report_news(
   claim every record: Record {
     if was_found(record, answers) and satisfies(record, search) {
       history.remembers_tie(record)
-        or any propose(proposed, _, _, _) returned _ { proposed.holds_back(record, search) }
+        or any propose returned proposal { proposal.history.holds_back(record, search) }
     }
   }
 
@@ -251,30 +220,21 @@ pub fn report_news(
   }
 
   // So are those that the run didn't get to.
-  claim every propose(proposed, _, _, _) returned _ {
-    every at in history.reports.size..proposed.reports.size {
-      not history.has_seen(proposed.reports[at].record)
+  claim every propose returned proposal {
+    every at in history.reports.size..proposal.history.reports.size {
+      not history.has_seen(proposal.history.reports[at].record)
     }
   }
 
   // A run only gives up for the reason that it gives.
   claim match result {
-    :reported(count) => last send(notice, _) returned :delivered
-      and notice.number == notice.total
-      and count == offset_of(notice, limit) + notice.reports.size
     :nothing_new => send never called
     :no_answer => answers.all(answer => answer is :lost(_))
-    :not_delivered(_) => send returned :not_delivered(_)
-      or (check_stop returned true
-        and every send(notice, _) returned _ { notice.number < notice.total })
-    :unconfirmed(_) => send returned :unknown(_)
-    :not_saved(_) => store returned :not_saved(_)
+    else => is_how_sending_ended(result, limit)
   }
 
   // Unless a save failed, a restart starts from just this history.
-  claim if result is not :no_answer | :not_saved(_) {
-    last store(stored, _) returned :saved and identical(stored, history)
-  }
+  claim if result is not :no_answer | :not_saved(_) { was_saved_last(history) }
 
   // Whatever failed, the last save that's tried has the log that the run ends with. So a report
   // that surely wasn't sent is always withdrawn, and a save that lands late can be told from a
@@ -298,164 +258,19 @@ pub fn report_news(
   history.note_answer(now)
 
   // Corrections are kept even if the notice fails, since the next answer may no longer show them.
-  results = Results(records_found(answers), history.unsent)
-  history.follow_corrections(results, now)
+  results = learn_from(answers, edit history, now)
 
-  // No correction can make a record new again if it was surely seen.
-  prove every record: Record {
-    if (old history).is_surely_seen(record) { history.recognizes(record) }
-  }
-
-  prove every chain: List<Sighting> {
-    if is_known_chain(chain, answers, unsent) and (old history).is_surely_seen(chain[0].record) {
-      history.recognizes(chain[chain.size - 1].record)
-    }
-  } by {
-    chain_is_seen(history, results, chain, chain.size - 1)
-  }
-
-  first = history.reports.size
-  var proposed = history.paced_copy()
-  guesses = propose(edit proposed, search, results, now)
-  spec start = history
-  spec planned = proposed
-  prove every at, kept in unsent { results.sightings[results.found_count + at] == kept }
-
-  size = proposed.reports.size
-  if size == first {
-    history = proposed
+  proposal = propose(history, search, results, now)
+  if proposal.history.reports.size == history.reports.size {
+    history = proposal.into_history()
     return if store(history, save) is :not_saved(why) { :not_saved(why) } else { :nothing_new }
   }
 
-  room = limit else size - first
-  total = (size - first).ceil_div(room)
-  var told = first, outcome = Outcome.reported(size - first), partway = History()
-  for number in 1..total + 1 {
-    invariant told == min(first + (number - 1) * room, size) and outcome == :reported(size - first)
-    invariant (told < size) == (number <= total)
-    invariant proposed.is_proposal(start, guesses, search, results, now)
-    invariant proposed.is_confirmed_form_of(planned, first, told)
-    invariant every at in told..size { is_fresh(proposed.reports[at], search, now) }
-    invariant every at in told..size { not start.recognizes(proposed.reports[at].record) }
-    invariant proposed.revision >= start.revision
-    invariant send.calls.size == number - 1 and store never returned :not_saved(_)
-    invariant every store(stored, _) returned _ { stored.revision <= proposed.revision }
-    invariant if number == 1 { store never called }
-    invariant check_stop.calls.size >= send.calls.size
-    invariant every send(notice, _) returned delivery {
-      delivery is :delivered
-        and notice.number < number
-        and notice.total == total
-        and first + offset_of(notice, limit) + notice.reports.size <= told
-        and has_at(planned.reports, first + offset_of(notice, limit), notice.reports)
-        and offset_of(notice, limit) >= 0
-    }
-
-    invariant number == 1
-      or (last send(notice, _) returned :delivered
-        and notice.number == number - 1
-        and notice.total == total
-        and first + offset_of(notice, limit) + notice.reports.size == told)
-
-    end = told + min(room, size - told)
-    prove proposed.reports[told..end] == planned.reports[told..end]
-    notice = Notice {
-      search: copy search,
-      reports: copy_list(proposed.reports[told..end]),
-      number,
-      total,
-    }
-
-    // A notice that a stop cut short would never be sent again, so the rest wait for a later run.
-    if check_stop(is_stopping) {
-      outcome = stopped
-      break
-    }
-
-    if number > 1 {
-      spec earlier = proposed
-      proposed.raise_revision()
-      proof confirming_keeps_proposal(
-        proposed, earlier, told, told, start, guesses, search, results, now,
-      )
-    }
-
-    saving = if end == size {
-      store(proposed, save)
-    } else {
-      partway = history.paced_copy()
-      partway.advance_to(end, proposed, guesses, results)
-      proof partway_is_sound(partway, proposed, start, guesses, search, results, now)
-
-      // That can take seconds.
-      if check_stop(is_stopping) {
-        outcome = stopped
-        break
-      }
-
-      store(partway, save)
-    }
-
-    if saving is :not_saved(why) {
-      outcome = :not_saved(why)
-      break
-    }
-
-    prove every report in notice.reports { not start.recognizes(report.record) }
-    match send(notice, notify) {
-      :delivered => {
-        spec unconfirmed = proposed
-        proposed.confirm(told, end)
-        proof confirming_keeps_proposal(
-          proposed, unconfirmed, told, end, start, guesses, search, results, now,
-        )
-        told = end
-      }
-      :unknown(why) => {
-        outcome = :unconfirmed(why)
-        told = end
-        break
-      }
-      :not_delivered(why) => {
-        outcome = :not_delivered(why)
-        break
-      }
-    }
-  }
-
-  spec whole = proposed
-  prove if send never called { told == first }
-  if told == size {
-    history = proposed
-  } else {
-    if outcome is :unconfirmed(_) {
-      history = partway
-    } else {
-      history.advance_to(told, proposed, guesses, results)
-    }
-
-    prove history.has_advanced(start, whole, guesses, results) and history.reports.size == told
-    proof partway_is_sound(history, whole, start, guesses, search, results, now)
-    prove every at in told..size {
-      identical(whole.reports[at].record, planned.reports[at].record)
-    }
-
-    prove every at in told..size { not history.recognizes(whole.reports[at].record) }
-    prove every at in told..size { not history.recognizes(planned.reports[at].record) }
-  }
-
-  prove history.reports == whole.reports[..told]
-  prove if send never called { history.reports == logged }
-
-  // Wherever the run ended, each record that's been seen has been learned in full.
+  spec proposed = proposal.history
+  outcome = send_notices(edit history, proposal, limit, save, notify, is_stopping)
+  prove leaves_the_rest_unseen(history, proposed)
   proof seen_is_learned(history, results)
-
-  // A notice that wasn't delivered lies past the end of the log.
-  prove every send(notice, _) returned delivery {
-    if delivery is :not_delivered(_) {
-      every report in notice.reports { not history.recognizes(report.record) }
-    }
-  }
+  proof ties_are_remembered(history, proposed, results)
 
   if outcome is :unconfirmed(_) { return outcome }
 
@@ -469,51 +284,38 @@ pub fn report_news(
   outcome
 }
 
-// Makes the history what it will be once all of the run's new matches have been saved, and returns
-// the run's guesses. This doesn't know the limit, so that can't change what's reported.
-fn propose(
-  edit history: History,
-  search: Search,
-  results: Results,
-  now: Moment,
-) -> Map<Mark, LikelyCopy> {
-  proved require history.has_followed(results)
-  proved require results.sightings[results.found_count..] == history.unsent
-
-  claim history.is_proposal(old history, result, search, results, now)
-  claim history.revision == old history.revision
-  claim every at in old history.reports.size..history.reports.size {
-    record = history.reports[at].record
-    satisfies(record, search)
-      and results.has_found(record)
-      and not (old history).recognizes(record)
-      and is_fresh(history.reports[at], search, now)
+// Learns the corrections in the answers, and returns the records that the run compares.
+fn learn_from(answers: [Answer], edit history: History, now: Moment) -> Results {
+  // No correction can make a record new again if it was surely seen, or is linked to one that was.
+  claim every record: Record {
+    if (old history).is_surely_seen(record) { history.recognizes(record) }
   }
 
-  guesses = history.log_new_matches(search, results, now)
-  spec judged = history
-  history.tidy_unsent()
-  history.list_copies(guesses)
-  proof listing_is_fair(history, judged, guesses, search, results)
-  proof matches_are_held(history, judged, guesses, search, results)
-  guesses
+  claim every chain: List<Sighting> {
+    if is_known_chain(chain, answers, old history.unsent)
+        and (old history).is_surely_seen(chain[0].record) {
+      history.recognizes(chain[chain.size - 1].record)
+    }
+  } by {
+    chain_is_seen(history, result, chain, chain.size - 1)
+  }
+
+  claim every at, kept in history.unsent { result.sightings[result.found_count + at] == kept }
+
+  results = Results(records_found(answers), history.unsent)
+  history.follow_corrections(results, now)
+  results
 }
 
-// How many reports the run's earlier notices have, since each of those is full.
-spec fn offset_of(notice: Notice, limit: NoticeLimit?) -> Int {
-  if limit is some(most) { (notice.number - 1) * most } else { 0 }
-}
+fn records_found(answers: [Answer]) -> List<Record> {
+  claim every record: Record { result.has(record) == was_found(record, answers) }
 
-spec fn has_at(log: [Report], start: Int, reports: [Report]) -> Bool {
-  0 <= start and start + reports.size <= log.size and log[start..start + reports.size] == reports
-}
+  var found = List<Record>()
+  for answer in answers {
+    if answer is :found(records) { extend_list(edit found, records) }
+  }
 
-// The user has been told, or may have been, of all that the run had to report.
-spec fn is_complete(outcome: Outcome) -> Bool {
-  outcome is :reported(_) | :nothing_new
-    or (outcome is :unconfirmed(_)
-      and last send(notice, _) returned _
-      and notice.number == notice.total)
+  found
 }
 
 spec fn was_found(record: Record, answers: [Answer]) -> Bool {
@@ -528,15 +330,4 @@ spec fn is_known_chain(chain: [Sighting], answers: [Answer], unsent: [Sighting])
   chain.size > 0 and is_chain(chain) and every link in chain {
     was_found(link.record, answers) or was_kept(link.record, unsent)
   }
-}
-
-fn records_found(answers: [Answer]) -> List<Record> {
-  claim every record: Record { result.has(record) == was_found(record, answers) }
-
-  var found = List<Record>()
-  for answer in answers {
-    if answer is :found(records) { extend_list(edit found, records) }
-  }
-
-  found
 }

@@ -6,8 +6,9 @@ import ./history { History }
 import ./marks { id_mark }
 import ./records { Record }
 import ./releases { release_copy }
-import ./reporting { Answer, Outcome, report_news }
+import ./reporting { Answer, report_news }
 import ./searches { Search }
+import ./sending { Outcome }
 
 pub data App {
   search: Search = Search { name: "anyone" },

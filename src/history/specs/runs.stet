@@ -43,12 +43,21 @@ internal spec fn History.is_proposal(
     and @has_followed_in_order(results, start.reports.size)
     and @has_guessed_fairly(guesses, search, results)
     and @keeps_ties(self, results)
-    and (every kept in @unsent { start.unsent.has(kept) })
-    and every record: Record {
-      if results.has_found(record) and satisfies(record, search) {
-        @knows_all_of(record) or @holds_back(record, search)
-      }
+    and @leaves_nothing_out(start, search, results)
+}
+
+// Each match that was found is known or held back, and none has been left for a later notice.
+internal spec fn History.leaves_nothing_out(
+  self,
+  start: History,
+  search: Search,
+  results: Results,
+) -> Bool {
+  (every kept in @unsent { start.unsent.has(kept) }) and every record: Record {
+    if results.has_found(record) and satisfies(record, search) {
+      @knows_all_of(record) or @holds_back(record, search)
     }
+  }
 }
 
 // It remembers the results that were kept already or that `proposed` knows, and keeps no others.
@@ -83,4 +92,12 @@ internal proof fn confirming_keeps_proposal(
 
   copies_stay(earlier, history, search)
   prove history.keeps_traces(earlier)
+}
+
+internal proof fn ties_are_remembered(history: History, proposed: History, results: Results) {
+  require history.has_followed(results), history.keeps_ties(proposed, results)
+
+  claim every record: Record {
+    if results.has_found(record) and proposed.knows_all_of(record) { history.remembers_tie(record) }
+  }
 }
