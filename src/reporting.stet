@@ -2,8 +2,7 @@
 
 import ./actions { Delivery, Notice, NoticeLimit, Saving, check_stop, send, store }
 import ./history {
-  History, chain_is_seen, confirmed, is_all_new, is_chain, is_fresh, seen_is_learned,
-  ties_are_remembered,
+  History, chain_is_seen, is_all_new, is_chain, is_fresh, seen_is_learned, ties_are_remembered,
 }
 import ./marks { Results, Sighting, id_mark }
 import ./pacing { extend_list }
@@ -12,8 +11,8 @@ import ./records { Record }
 import ./searches { Search, satisfies }
 import ./sending { Outcome, send_notices }
 import ./sending_specs {
-  has_at, has_logged_what_was_sent, is_complete, is_how_sending_ended, leaves_the_rest_unseen,
-  offset_of, was_saved_last,
+  ends_with_notice, follows_no_failure, has_logged_what_was_sent, is_complete, is_how_sending_ended,
+  keeps_to_limit, leaves_the_rest_unseen, was_saved_last,
 }
 
 pub type Answer = found(List<Record>) | lost(QueryFailure)
@@ -30,6 +29,9 @@ QueryFailure is Shown {
 //
 // Each is saved as unconfirmed just before it's sent. So a crash at any point may leave one notice
 // that the user never got, which the log shows, but can't lead to a record being sent twice.
+//
+// The rules of a run are all claimed here, and not just by its helpers, since this is what the
+// watcher calls. A helper's claim would say nothing about the steps before and after it.
 pub fn report_news(
   edit history: History,
   search: Search,
@@ -45,12 +47,26 @@ pub fn report_news(
   spec unsent = old history.unsent
   spec listed = old history.likely_copies
 
+  // A failed query adds nothing, even beside one that answers.
   claim if answers.all(answer => answer is :lost(_)) {
     identical(history, old history) and send never called and store never called
   }
 
+  claim every at in known.size..history.repeats.size {
+    was_found_or_kept(history.repeats[at].record, answers, unsent)
+  }
+
+  claim every kept in history.unsent { was_found_or_kept(kept.record, answers, unsent) }
+
+  // Each report satisfies the search, and has a record as an archive gave it, with true reasons.
   claim before send(notice, _) {
     every report in notice.reports { satisfies(report.record, search) }
+  }
+
+  claim before send(notice, _) {
+    notice.search == search and not notice.reports.is_empty() and every report in notice.reports {
+      was_found(report.record, answers) and is_fresh(report, search, now)
+    }
   }
 
   // Nothing in a notice repeats the log or an earlier notice, or an id, a spelling or a year that's
@@ -75,32 +91,13 @@ pub fn report_news(
     }
   }
 
-  // Each report has a record as an archive gave it, with true reasons.
-  claim before send(notice, _) {
-    notice.search == search and not notice.reports.is_empty() and every report in notice.reports {
-      was_found(report.record, answers) and is_fresh(report, search, now)
-    }
-  }
-
-  // The notices are numbered in order. None is over the limit, and only the last has room to spare.
+  // The notices are numbered in order and keep to the limit, and none follows a failure.
   claim before send(notice, _) {
     notice.number == send.calls.size + 1 and notice.number <= notice.total
   }
 
-  claim before send(notice, _) {
-    match limit {
-      some(most) => notice.reports.size <= most
-        and (notice.reports.size == most or notice.number == notice.total)
-      none => notice.total == 1
-    }
-  }
-
-  // None follows a failure.
-  claim before send(notice, _) {
-    store never returned :not_saved(_) and every send(earlier, _) returned delivery {
-      delivery is :delivered and earlier.total == notice.total
-    }
-  }
+  claim before send(notice, _) { keeps_to_limit(notice, limit) }
+  claim before send(notice, _) { follows_no_failure(notice) }
 
   // A stop costs no record, since each notice is only begun after a check that there's been none.
   claim before store(stored, _) {
@@ -112,16 +109,7 @@ pub fn report_news(
   // The log that's saved ends with the notice, so a crash doesn't cost the user any later one.
   claim before send(notice, _) {
     last store(stored, _) returned :saved
-      and logged.is_prefix_of(stored.reports)
-      and stored.reports.size == logged.size + offset_of(notice, limit) + notice.reports.size
-      and has_at(stored.reports, logged.size + offset_of(notice, limit), notice.reports)
-      and every send(earlier, _) returned _ {
-        has_at(
-          stored.reports,
-          logged.size + offset_of(earlier, limit),
-          earlier.reports.map(confirmed),
-        )
-      }
+      and ends_with_notice(stored.reports, logged, notice, limit)
   }
 
   // The log gains exactly what the user may have been told.
@@ -135,17 +123,33 @@ pub fn report_news(
     }
   }
 
-  // Nothing is forgotten, and a failed query adds nothing, even beside one that answers.
-  claim history.remembers_all(old history) and history.keeps_traces(old history)
-  claim history.repeats.size >= known.size and history.repeats[..known.size] == known
-  claim every at in known.size..history.repeats.size {
-    was_found(history.repeats[at].record, answers) or was_kept(history.repeats[at].record, unsent)
+  // No match is missed. A record that's been seen is in the log, or leads back to one that is.
+  claim if is_complete(result) {
+    every record: Record {
+      if was_found(record, answers) and satisfies(record, search) {
+        history.has_seen(record) or history.holds_back(record, search)
+      }
+    }
   }
 
-  claim every at in known.size..history.repeats.size { history.repeats[at].at == now }
-  claim every kept in history.unsent {
-    was_found(kept.record, answers) or was_kept(kept.record, unsent)
+  // So a notice that wasn't delivered is made again when its records are next found.
+  claim every send(notice, _) returned delivery {
+    if delivery is :not_delivered(_) {
+      every report in notice.reports { not history.has_seen(report.record) }
+    }
   }
+
+  // So are those that the run didn't get to.
+  claim every propose returned proposal {
+    every at in history.reports.size..proposal.history.reports.size {
+      not history.has_seen(proposal.history.reports[at].record)
+    }
+  }
+
+  // Nothing is forgotten, and each new repeat has the time of this run.
+  claim history.remembers_all(old history) and history.keeps_traces(old history)
+  claim history.repeats.size >= known.size and history.repeats[..known.size] == known
+  claim every at in known.size..history.repeats.size { history.repeats[at].at == now }
 
   // Of all that the archives returned, only what the unsent notices covered is kept for later.
   claim every kept in history.unsent {
@@ -173,15 +177,6 @@ pub fn report_news(
 
   claim every kept in unsent { history.remembers_tie(kept.record) }
 
-  // No match is missed. A record that's been seen is in the log, or leads back to one that is.
-  claim if is_complete(result) {
-    every record: Record {
-      if was_found(record, answers) and satisfies(record, search) {
-        history.has_seen(record) or history.holds_back(record, search)
-      }
-    }
-  }
-
   // A copy is only listed if it says no more than is known for a report that stays in the log.
   claim every held in history.likely_copies {
     listed.has(held)
@@ -206,24 +201,11 @@ pub fn report_news(
     every held in history.likely_copies { not history.knows_id_of(held.record) }
   }
 
+  // No run undoes a release, or gives a fuller copy a note that isn't true.
   claim history.released == old history.released
   claim before send(_, _) {
     last store(stored, _) returned :saved
       and every at in logged.size..stored.reports.size { stored.has_fair_copy_note(at, search) }
-  }
-
-  // So a notice that wasn't delivered is made again when its records are next found.
-  claim every send(notice, _) returned delivery {
-    if delivery is :not_delivered(_) {
-      every report in notice.reports { not history.has_seen(report.record) }
-    }
-  }
-
-  // So are those that the run didn't get to.
-  claim every propose returned proposal {
-    every at in history.reports.size..proposal.history.reports.size {
-      not history.has_seen(proposal.history.reports[at].record)
-    }
   }
 
   // A run only gives up for the reason that it gives.
@@ -326,8 +308,12 @@ spec fn was_kept(record: Record, unsent: [Sighting]) -> Bool {
   any kept in unsent { kept.record == record }
 }
 
+spec fn was_found_or_kept(record: Record, answers: [Answer], unsent: [Sighting]) -> Bool {
+  was_found(record, answers) or was_kept(record, unsent)
+}
+
 spec fn is_known_chain(chain: [Sighting], answers: [Answer], unsent: [Sighting]) -> Bool {
-  chain.size > 0 and is_chain(chain) and every link in chain {
-    was_found(link.record, answers) or was_kept(link.record, unsent)
-  }
+  chain.size > 0
+    and is_chain(chain)
+    and every link in chain { was_found_or_kept(link.record, answers, unsent) }
 }

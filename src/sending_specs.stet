@@ -7,12 +7,43 @@ import ./proposals { Proposal }
 import ./sending { Outcome }
 
 // How many reports the run's earlier notices have, since each of those is full.
-internal spec fn offset_of(notice: Notice, limit: NoticeLimit?) -> Int {
+spec fn offset_of(notice: Notice, limit: NoticeLimit?) -> Int {
   if limit is some(most) { (notice.number - 1) * most } else { 0 }
 }
 
-internal spec fn has_at(log: [Report], start: Int, reports: [Report]) -> Bool {
+spec fn has_at(log: [Report], start: Int, reports: [Report]) -> Bool {
   0 <= start and start + reports.size <= log.size and log[start..start + reports.size] == reports
+}
+
+// The notice isn't over the limit, and only has room to spare if it's the last.
+internal spec fn keeps_to_limit(notice: Notice, limit: NoticeLimit?) -> Bool {
+  match limit {
+    some(most) =>
+      notice.reports.size <= most and (notice.reports.size == most or notice.number == notice.total)
+    none => notice.total == 1
+  }
+}
+
+// No save has failed, and each earlier notice was delivered and gave the same total.
+internal spec fn follows_no_failure(notice: Notice) -> Bool {
+  store never returned :not_saved(_) and every send(earlier, _) returned delivery {
+    delivery is :delivered and earlier.total == notice.total
+  }
+}
+
+// The log has what was `logged` before the run, then its earlier notices, confirmed, and then this.
+internal spec fn ends_with_notice(
+  log: [Report],
+  logged: [Report],
+  notice: Notice,
+  limit: NoticeLimit?,
+) -> Bool {
+  logged.is_prefix_of(log)
+    and log.size == logged.size + offset_of(notice, limit) + notice.reports.size
+    and has_at(log, logged.size + offset_of(notice, limit), notice.reports)
+    and every send(earlier, _) returned _ {
+      has_at(log, logged.size + offset_of(earlier, limit), earlier.reports.map(confirmed))
+    }
 }
 
 // The first `count` of `total` notices have been delivered, and no other has been sent. They had
