@@ -9,16 +9,15 @@ import time
 import ./src/actions
 import ./src/entries
 import ./src/history
-import ./src/marks { id_mark }
 import ./src/names
-import ./src/pacing { give_way_now }
 import ./src/records
-import ./src/releases { release_copy }
-import ./src/reporting { Answer, report_news }
-import ./src/schedule { time_until_due }
+import ./src/releases
+import ./src/reporting
+import ./src/schedule
 import ./src/searches
 import ./src/sending
 import ./src/variants { check_variants }
+import ./src/watching { WatchedSearch }
 
 pub type Record = records.Record
 pub type Id = records.Id
@@ -102,19 +101,12 @@ NameTaken is Shown {
   fn text(self) -> Text { "a search named {@name} is already being watched" }
 }
 
-pub type Watcher { entries: List<Entry> }
-
-type Entry {
-  watch: Watch,
-  history: History,
-  last_run: Moment?,
-  finished: Run? = none,  // This is where a task leaves its result for `run_due`.
-}
+pub type Watcher { searches: List<WatchedSearch> }
 
 // Calls `body` with an empty watcher. The actions that are added to it last until `body` returns.
 pub fn with_watcher<R: Owned, E>(body: scope fn(edit Watcher) -> R fails E) -> R fails E {
   runs.keeping(() => {
-    var watcher = Watcher { entries: [] }
+    var watcher = Watcher { searches: [] }
     body(edit watcher)
   })
 }
@@ -125,36 +117,25 @@ pub fn Watcher.add(edit self, take watch: Watch, take history: History)
     fails NameTaken | BadVariant {
   if @position(watch.search.name) is not none { fail NameTaken { name: watch.search.name } }
   check_variants(watch.search.name, watch.search.variants)
-  last_run = history.answered_at
-  @entries.push(Entry { watch, history, last_run })
+  @searches.push(WatchedSearch(watch, history))
 }
 
 // Stops watching a search, and returns its history. To edit a search, add it again with that.
 pub fn Watcher.remove(edit self, name: Str) -> History? {
-  @entries.remove(try @position(name)).history
+  @searches.remove(try @position(name)).history
 }
 
-pub fn Watcher.history(self, name: Str) -> read History? { @entries[try @position(name)].history }
+pub fn Watcher.history(self, name: Str) -> read History? { @searches[try @position(name)].history }
 
 // Overrules a guess in a search's `likely_copies`, so that the next run that finds the record
 // reports it. This saves the history, and changes nothing if it fails.
 pub fn Watcher.release(edit self, name: Str, archive: Str, id: Str) fails ReleaseError
     uses Clock, tasks {
-  edit entry = @entries[@position(name) else fail :unknown_search]
-
-  // A stop mustn't prevent the save that undoes one whose fate isn't known.
-  as_cleanup(
-    () => release_copy(
-      edit entry.history,
-      :id(archive, id),
-      Clock.now(),
-      history => act(entry.watch.timeout, () => entry.watch.save(history)),
-    )
-  )
+  @searches[@position(name) else fail :unknown_search].release(archive, id)
 }
 
 fn Watcher.position(self, name: Str) -> Int? {
-  @entries.find_where(entry => entry.watch.search.name == name)
+  @searches.find_where(watched => watched.watch.search.name == name)
 }
 
 // Runs each search that's due, and returns once they've all ended. `max_at_once` keeps a large
@@ -165,13 +146,13 @@ pub fn Watcher.run_due(edit self, max_at_once: Int = 8) -> List<Run> uses Clock,
   require max_at_once >= 1
 
   now = Clock.now()
-  tasks.each(edit @entries, max_at_once, (_, edit entry) => {
-    if entry.time_until_due(now) == 0s { entry.finished = entry.run() }
+  tasks.each(edit @searches, max_at_once, (_, edit watched) => {
+    if watched.time_until_due(now) == 0s { watched.finished = watched.run() }
   })
 
   var finished = List<Run>()
-  for edit entry in @entries {
-    if entry.finished.take() is some(run) { finished.push(run) }
+  for edit watched in @searches {
+    if watched.finished.take() is some(run) { finished.push(run) }
   }
 
   finished
@@ -190,113 +171,9 @@ pub fn Watcher.run<E>(edit self, max_at_once: Int = 8, on_run: fn(Run) fails E) 
     // short.
     now = Clock.now()
     var pause = 1m
-    for entry in @entries { pause = min(pause, entry.time_until_due(now)) }
+    for watched in @searches { pause = min(pause, watched.time_until_due(now)) }
     if tasks.sleep(pause) is not :woke { return }
   }
-}
-
-fn Entry.time_until_due(self, now: Moment) -> Duration {
-  time_until_due(@last_run, @watch.interval, now)
-}
-
-// Returns none if it's canceled before the queries have ended.
-fn Entry.run(edit self) -> Run? {
-  claim before ask(_, search, timeout) {
-    search == old @watch.search and timeout == old @watch.timeout
-  }
-
-  claim before report_news(history, search, answers, _, limit, _, _, _) {
-    identical(history, old @history)
-      and search == old @watch.search
-      and limit == old @watch.notice_limit
-      and answers.size == old @watch.queries.size
-  }
-
-  claim if report_news never called { identical(@history, old @history) and result is none }
-
-  now = Clock.now()
-  answers = tasks.map(@watch.queries, query => ask(query, @watch.search, @watch.timeout))
-  if tasks.is_canceled() { return none }
-
-  logged = @history.reports.size
-  was_listed = Set.of(@history.likely_copies.map(held => id_mark(held.record)))
-
-  // A shutdown between saving a notice and sending it would lose it, so these get time to finish.
-  @last_run = now
-  outcome = as_cleanup(
-    () => report_news(
-      edit @history,
-      @watch.search,
-      answers,
-      now,
-      @watch.notice_limit,
-      history => act(@watch.timeout, () => @watch.save(history)),
-      notice => tasks.cancel_when(
-        () => act(@watch.timeout, () => @watch.notify(notice)),
-        wait_for_last_second,
-      ),
-      is_past_stop,
-    )
-  )
-
-  var failed_queries = List<(Size, QueryFailure)>()
-  for at, answer in answers {
-    if answer is :lost(failure) { failed_queries.push((at, failure)) }
-  }
-
-  new_likely_copies = @history.likely_copies.count(held => not was_listed.has(id_mark(held.record)))
-  delivered = @history.reports[logged..].count(report => report.is_confirmed)
-  Run {
-    name: @watch.search.name,
-    outcome,
-    failed_queries,
-    new_likely_copies,
-    reported_before_failure: if outcome is :reported(_) { 0 } else { delivered },
-  }
-}
-
-// Calls a store or a notifier, which may compute for a while and never wait.
-fn act<R>(timeout: Duration, action: fn() -> R) -> R {
-  answer = tasks.limit_waits(timeout, action)
-  give_way_now()
-  answer
-}
-
-// A cleanup doesn't count as canceled, but it only has five seconds left once its task is stopped.
-fn is_past_stop() -> Bool {
-  give_way_now()  // A stop from another task only arrives at a wait.
-  tasks.deadline_left() <= 5s
-}
-
-// Cleanups only last five seconds past a stop. The notifier mustn't use them all, since the save
-// that follows is what has an undelivered notice tried again after a restart.
-fn wait_for_last_second() {
-  // A stop can come at any time, and doesn't wake a sleep in a cleanup.
-  while tasks.deadline_left() > 1s {
-    if tasks.sleep(min(tasks.deadline_left() - 1s, 1s)) is not :woke { return }
-  }
-}
-
-fn ask(query: Query, search: Search, timeout: Duration) -> Answer {
-  // A query that ran out of time may return some records all the same, and those don't count.
-  claim last run_query returned ending and match ending {
-    :whole(:found(records)) => result == :found(records)
-    :whole(:failed(_) | :malformed) => result is :lost(:failed(_))
-    else => result == :lost(:timed_out)
-  }
-
-  :whole(whole) = run_query(query, search, timeout) else return :lost(:timed_out)
-  match whole {
-    :found(found) => :found(found)
-    :failed(why) => :lost(:failed(why))
-    :malformed => :lost(:failed("the archive's answer was malformed"))
-    :timed_out | :canceled => :lost(:timed_out)
-  }
-}
-
-// A claim can't name the calls of `tasks.within`, so they go through this.
-fn run_query(query: Query, search: Search, timeout: Duration) -> tasks.Within<Archive.search> {
-  tasks.within(timeout, () => query(search))
 }
 
 // Returns the decade that `year` is in, such as 1840 to 1849.

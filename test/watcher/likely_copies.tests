@@ -8,7 +8,7 @@ import ./helpers {
   FakeMail, FakeShelf, Mail, Shelf, county, daily, from_parish, parish, restart, run_for,
   seconds_since, with_slow_store,
 }
-import /src/sample_records as sample { index, register, transcript }
+import ../../src/sample_records as sample { index, register, transcript }
 
 with genwatch, Mail = FakeMail {}, Shelf = FakeShelf {}
 
