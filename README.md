@@ -1,27 +1,56 @@
 # genwatch
 A Stet package that reruns saved searches of genealogy archives on a schedule, and tells the user only about records that are new. When an archive corrects a spelling or renumbers a record, or another archive has a copy of it, the record is recognized and isn't reported again. It can also hold back copies that archives word differently.
 
-## Using it
-Add the package with `stet add PATH/TO/THIS/FOLDER family/genwatch`, and put `may use Clock, tasks` below its entry in package.stet. It reaches no host or file by itself.
+## A first app
+Make a project, add this folder to it as a package, and let the package use the clock and tasks. It reaches no host or file by itself.
+
+```sh
+stet new hales tool empty
+cd hales
+stet add PATH/TO/THIS/FOLDER family/genwatch
+echo "  may use Clock, tasks" >> package.stet
+```
+
+Replace src/main.stet with this program, which looks for Hales who were born in the 1840s.
 
 ```stet
-import family/genwatch { Archive, History, Notice, Search, Watch }
+import family/genwatch { Archive, Date, History, Notice, Record, Search, Watch }
 import io
+import net { Host }
+
+fn main() {
+  with Archive = Parish {} { watch_hales() }
+}
 
 fn watch_hales() {
+  search = Search { name: "Hales", surnames: ["Hale"], born: genwatch.decade(1840) }
   genwatch.with_watcher(watcher => {
     watch = Watch {
-      search: Search { name: "Hales", surnames: ["Hale"], born: genwatch.decade(1840), places: ["Whitby"] },
+      search,
       interval: 24h,
-      queries: [search => Archive.search("parish.example", search)],
+      queries: [wanted => Archive.search("parish.example", wanted)],
       notify: print_notice,
       save: save_history,
       notice_limit: 50,  // Leave this out to get all of a run's reports in one notice.
     }
 
     watcher.add(watch, load_history())
-    watcher.run(on_run: run => Log.line("{run}"))  // This goes on until its task is canceled.
+    for run in watcher.run_due() { Log.line("{run}") }
   })
+}
+
+// This stands in for an archive. A real provider would send the search to the host.
+shared type Parish {}
+
+Parish is Archive {
+  fn search(self, _host: Host, _search: Search) -> Archive.search {
+    :found([baptism("1", "Ann", "Hale"), baptism("2", "Tom", "Hale"), baptism("3", "ANN", "HALE")])
+  }
+}
+
+fn baptism(id: genwatch.Id, given_names: Str, surname: Str) -> Record {
+  date = Date { year: 1843, month: 3, day: 12 }
+  Record { archive: "parish", id, event: :baptism, given_names, surname, date, place: "Whitby" }
 }
 
 // Don't use `Console.print` here, since it doesn't say if the output was lost.
@@ -45,8 +74,28 @@ fn load_history() -> History {
   History.from_json(saved)
 }
 ```
-Your app provides the `Archive` port, which asks a host for all the records that may match a search. demo/ is a whole app with such a provider, which you can run with `stet run demo/main.stet`.
 
+Let the app use its history file, and run it.
+
+```sh
+stet needs src/main.stet --fix
+stet run
+```
+
+It prints one notice, and then logs how the run went. The third record is Ann's again, so it isn't reported.
+
+```text
+Hales, 1 of 1
+Ann Hale, baptism, 1843-03-12, Whitby (parish 1): not seen before, surname matches Hale, born 1840 to 1849
+Tom Hale, baptism, 1843-03-12, Whitby (parish 2): not seen before, surname matches Hale, born 1840 to 1849
+"Hales: reported 2 records"
+```
+
+If you run it again, it prints nothing until the search is due a day later, and then it logs "Hales: nothing new". To ship the app, run `stet release`. That writes out/main, and takes a couple of minutes the first time.
+
+demo/ is a second app, which keeps watching two archives as they change. Run it from this folder with `stet run demo/main.stet`.
+
+## Going further
 | To | Use |
 |-|-|
 | Search several archives | One query for each. They run together and share their notices, and one that fails doesn't hold back the others' news |

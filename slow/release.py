@@ -10,7 +10,7 @@ import tempfile
 from pathlib import Path
 
 sys.path.insert(0, str(Path(__file__).resolve().parent.parent / "test"))
-from apps import new_app, readme_app, readme_samples, stet
+from apps import new_app, readme_blocks, stet
 
 ONE_SEARCH = """\
 import family/genwatch { History, Search, Watch }
@@ -49,20 +49,18 @@ fn use_everything() {
     for report in history.reports {
       Log.line("{genwatch.name_key(report.record.surname)} {history.has_seen(report.record)}")
     }
+
+    watcher.run(on_run: run => Log.line("{run}"))
   })
 
   watch_hales()
 }
 """
 
-samples = readme_samples()
-apps = [
-    ONE_SEARCH,
-    readme_app(samples[0], "watch_hales"),
-    readme_app("\n".join(samples) + EVERYTHING_ELSE, "use_everything"),
-]
+samples = readme_blocks("stet")
+everything = "\n".join(samples).replace("{ watch_hales() }", "{ use_everything() }")
+assert "use_everything" in everything
 
-for main in apps:
+for main in [ONE_SEARCH, samples[0], everything + EVERYTHING_ELSE]:
     with tempfile.TemporaryDirectory() as folder:
-        new_app(folder, main)
-        stet(folder, "release")
+        stet(new_app(folder, main), "release")

@@ -7,7 +7,7 @@ import subprocess
 import tempfile
 from pathlib import Path
 
-from apps import PACKAGE, new_app, readme_app, readme_samples, stet
+from apps import PACKAGE, new_app, readme_blocks, stet
 
 
 def check(program, history_file, count):
@@ -33,10 +33,12 @@ def check(program, history_file, count):
         assert len(set(unconfirmed + printed)) == len(unconfirmed + printed) == count
 
 
-with tempfile.TemporaryDirectory() as app:
-    stet(PACKAGE, "build", "demo/main.stet", "-o", f"{app}/demo")
-    check(f"{app}/demo", "tmp/mullers.json", 2)
+with tempfile.TemporaryDirectory() as folder:
+    stet(PACKAGE, "build", "demo/main.stet", "-o", f"{folder}/demo")
+    check(f"{folder}/demo", "tmp/mullers.json", 2)
 
-    new_app(app, readme_app(readme_samples()[0], "watch_hales"))
+    # The sample's archive is given enough Hales for three notices.
+    many = ':found(List.filled_by(120, at => baptism("{at}", "Child {at}", "Hale")))'
+    app = new_app(folder, re.sub(r":found\(.*", many, readme_blocks("stet")[0]))
     stet(app, "build", "-o", "sample")
-    check(f"{app}/sample", "hales.json", 120)
+    check(app / "sample", "hales.json", 120)
