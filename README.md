@@ -1,5 +1,12 @@
 # genwatch
-A Stet package that reruns saved searches of genealogy archives on a schedule, and tells the user only about records that are new. When an archive corrects a spelling or renumbers a record, or another archive has a copy of it, the record is recognized and isn't reported again. It can also hold back copies that archives word differently.
+Family historians save searches for their ancestors, and want to hear when an archive has something new. This Stet package reruns those searches on a schedule. Your app says how to ask each archive, how to tell the user and where to keep each search's history, and the package works out what's new.
+
+It makes the user these promises, within the [limits](#limits) below:
+- **You aren't told twice.** A record is recognized when an archive corrects its spelling or renumbers it, or when another archive has a copy.
+- **You only hear what you asked for.** Every record that you're told about passes every filter of your search.
+- **You don't miss a match.** A notice that surely didn't reach you is sent again.
+- **An archive that's down does no harm.** A failed query changes nothing, and doesn't hold back the other archives' news.
+- **You can look back.** A log has everything that you've been told, and why.
 
 ## A first app
 Make a project, add this folder to it as a package, and let the package use the clock and tasks. It reaches no host or file by itself.
@@ -96,34 +103,30 @@ If you run it again, it prints nothing until the search is due a day later, and 
 demo/ is a second app, which keeps watching two archives as they change. Run it from this folder with `stet run demo/main.stet`.
 
 ## Going further
-| To | Use |
+| To | Do this |
 |-|-|
-| Search several archives | One query for each. They run together and share their notices, and one that fails doesn't hold back the others' news |
-| Filter | `surnames`, `given_names`, `born`, `places` and `events`. A record has to pass all that are set, and passes a list by matching any item. A given name or a place may leave out some of the record's parts, so "Mary Ann" finds Mary Jane Ann, and "Whitby, Yorkshire" finds "St Mary, Whitby, Yorkshire". |
-| Match other spellings | `variants`, such as `[["Müller", "Mueller"]]`. See below |
-| Hear only of copies that say more | `holds_back_copies`, and `watcher.release` to overrule it. See below |
-| Keep each notice short | `notice_limit`. See below |
-| Run from your own loop or from cron | `watcher.run_due()`. Searches can be added and removed between calls. Make the interval a little shorter than cron's, or a call that comes a moment early skips a run |
-| Edit a search | `watcher.remove(name)`, and add it again with the history that's returned |
-| See what was reported and why | `watcher.history(name)`. Its `reports` are the log, and its `repeats` are the new spellings, ids and years of birth that were held back |
-| Test your app | `with genwatch`, and then `Archive.script(host, [:records([ann]), :hang, :records([respelled(ann, "Hail")])])`. See genwatch.fakes and demo/main.tests |
+| Keep watching | Call `watcher.run(on_run: run => Log.line("{run}"))`, which goes on until its task is canceled. |
+| Run from cron | Call `watcher.run_due()`, as above. Make the interval a little shorter than cron's, or a call that comes a moment early skips a run. |
+| Search several archives | Give the watch a query for each. They run together and share their notices. |
+| Filter | Set `surnames`, `given_names`, `born`, `places` or `events`. A record has to pass all that are set, and passes a list by matching any item. "Mary Ann" finds Mary Jane Ann, and "Whitby, Yorkshire" finds "St Mary, Whitby, Yorkshire". |
+| Edit a search | Call `watcher.remove(name)` between runs, and add the search again with the history that's returned. |
+| See what was reported | Call `watcher.history(name)`. Its `reports` are the log. |
+| Test your app | Write `with genwatch`, and give the fake archives a script. See genwatch.fakes and demo/main.tests. |
 
-**The same record** is one with the same archive and id, or the same event, date, place and name, ignoring case, accents, spacing and punctuation. But namesakes are different people if their years of birth are more than one apart, so set `birth_year` wherever a record gives one or an age. Once a record has been reported, each correction is remembered, so it can be followed through many. NOTES.md has the exact rules. They have these limits:
-- Namesakes with close or missing years of birth count as one. The second is listed among the repeats.
-- A copy with another id and a badly misread age is told again.
-- A record whose id and letters change at once, as from Smith to Smyth, is told again unless some answer ties the two together. Matching by sound would hide twins such as John and Joan.
-- A copy with no year of birth may repeat a father, and later be given his son's year under its id. That year then counts as the father's, so a son who hasn't been reported yet is hidden.
-- A record isn't followed while it's outside the search and unreported. If two copies of it are then corrected differently, both are told.
-- An id that an archive gives to someone else is taken for a correction, so the newcomer is held back. To avoid that, change the archive's name in your records when it renumbers them.
+### Repeats
+Two records are the same if they have the same archive and id. They're also the same if they have the same *details*, which are the event, date, place and name, ignoring case, accents, spacing and punctuation. But namesakes are different people if their years of birth are more than one apart, so set `birth_year` wherever a record gives one or an age.
 
-**A notice is sent at most once.** Its reports are saved before it's sent. If that save fails or the notifier returns `:not_delivered`, they're withdrawn, and found again at the next run. If the notifier returns `:unknown`, or the app crashes, they stay in the log with `is_confirmed` false, so show those to the user somewhere. Let only one watcher use a history at a time.
+When a reported record comes back with a new id, spelling or year of birth, that form is kept among the history's `repeats`. So a record can be followed through many corrections. NOTES.md has the exact rules, here and below.
 
-**A long notice is sent in parts** if the watch has a `notice_limit`, which is a whole number from 1 up. With 50, a run that has 120 new reports sends notices of 50, 50 and 20, one after another and in the order that one notice would have had. Each has its `number` and the run's `total`, and gets the watch's whole time limit. Repeats and likely copies take no room. The run has one result, "reported 120 records". The limit isn't kept in the history, so you can change it when you add the search again.
+### Notices
+With a `notice_limit` of 50, a run that has 120 new reports sends notices of 50, 50 and 20, one after another. Each call of a query, the store or the notifier gets the watch's whole `timeout`, which is a minute by default.
 
-Each notice is saved just before it's sent. The first that isn't saved and delivered ends the run, with that failure as its result, and a stop ends it before any notice that hasn't begun to be saved, even the first. The result then counts what was delivered, in `run.reported_before_failure`, and reads like "the notice wasn't delivered: down; reported 100 records before that". The earlier notices stay in the log, and the later ones' records are reported by the next run that finds them. So a crash leaves at most one notice unconfirmed.
+Each notice is saved just before it's sent. If that save fails or the notifier returns `:not_delivered`, its reports are withdrawn from the log, and the next run that finds them tries again. If the notifier returns `:unknown`, or the app crashes, they stay in the log with `is_confirmed` false and are never sent again, so show those to the user somewhere.
 
-## Variants and likely copies
-One baptism may come three times:
+The first notice that fails ends the run, and so does stopping the watcher. The later records wait for the next run. The result then reads like "the notice wasn't delivered: down; reported 100 records before that", and that number is `run.reported_before_failure`.
+
+### Variants and likely copies
+Archives word things differently, so one baptism may come three times:
 
 | Archive and id | Name | Date | Place |
 |-|-|-|-|
@@ -155,97 +158,75 @@ fn review_hales(edit watcher: genwatch.Watcher) {
 }
 ```
 
-**Variants** are compared by their keys. In filters, a record's surname, or one or more neighbouring parts of its given names or place, may stand for any name in its group, and the reason still quotes the filter's item. So with `["Polly", "Mary Ann"]`, "Polly" finds Sarah Mary Ann, but not Mary Jane Ann. `watcher.add` fails with a `BadVariant` that names the variant if a key is in two groups or a variant has no letters or digits. Other searches carry on.
+**Variants** are groups of names or places that stand for each other. With `["Polly", "Mary Ann"]`, the filter "Polly" finds Sarah Mary Ann, but not Mary Jane Ann.
 
-**Likely copies** are only held back if the search sets `holds_back_copies`. A match that isn't a repeat is then a likely copy of the first report whose record, or one of whose repeats, it agrees with in all of these:
-- The event is the same.
-- The full names have the same key, or else the surnames, and the given names part by part, are equal or variants.
-- Its date is that date, or just that date's month or year.
-- Its place, used as a filter, would find that place.
+**A likely copy** is a match that agrees with an earlier report, and says nothing more. If the search sets `holds_back_copies`, such a match is listed in the history and isn't reported. That's only a guess, so each run judges it afresh, and the user can overrule it with `watcher.release`.
 
-It must also have no year of birth, or one within one of a year that's known for the report. A record with no date, given name or place is never a likely copy. A run takes its new matches fullest first, and its reports have that order: by the more exact date, then more parts in the place, then having a year of birth, and then the answers' order.
+**A fuller copy** is always reported. Had the index's record come in an earlier run, the parish's report would end with the note "may be a fuller copy of William Hale, baptism, 1843, Yorkshire (index 5)".
 
-The history lists a likely copy once for its archive and id, with its report and the time when it was first held back, until it's reported, released or made a repeat. It's only a guess, so nothing is learned from it, and each run that finds it judges it afresh.
+## What's proved, and what's only tested
+The proofs are about one run of a search, from its archives' answers to its notices. They hold unless the run panics or runs out of memory, and they trust Stet's own libraries.
 
-**A fuller copy** is reported. Had the index's record come in an earlier run, the parish's would have it as its `fuller_copy_of`, and would read:
+**You aren't told twice.** It's proved that a run never reports a record with the id of an earlier report or repeat. Nor does it report one with the same details, unless a year of birth tells them apart. A chain of corrections from an earlier run's report is followed however long it is, and nothing that's been learned is forgotten, even when a notice fails or the history is saved and read back.
 
-> William Hale, baptism, 1843-03-12, St Mary, Whitby, Yorkshire (parish 1): not seen before, surname matches Hale; may be a fuller copy of William Hale, baptism, 1843, Yorkshire (index 5)
+It's also proved that retyping a name with the same letters doesn't make a new record. That case, accents and spacing don't change the letters is only tested, on every Unicode character. So is keeping different names apart.
 
-**A release** is saved at once, and that id is never again a likely copy or marked as a fuller one. If the record isn't listed or the save fails, `release` fails with a `ReleaseError`, and the list stays as it was. Like `add`, it's called between calls of `run_due`, or after `run` has been stopped.
+**You only hear what you asked for.** It's proved that every record in a notice came from an archive in that run, passes every filter, and has a true reason for each. Splitting given names and places into their parts is only tested.
 
-These guesses have limits:
-- A vague record may be someone else's. The index's William Hale of 1843 could be any in Yorkshire, so look through the list now and then.
-- An added "England" makes a place fuller, so a copy with "Whitby, Yorks, England" is reported.
-- Given names have to agree part by part, so "Wm" isn't a copy of "William Henry", and nor is Polly of Mary Ann.
+**You don't miss a match.** It's proved that once a run's notices are delivered, each match is in the log, is the same record as a report or a repeat, or is listed as a likely copy. A run only makes a record a repeat by its id, or by its details and a year of birth that fits. The records of a notice that wasn't delivered or wasn't begun are left unseen, so they can be tried again. A run checks for a stop before it begins each notice, but that the check notices a stop in time is only tested.
 
-## What's proved
-Most of these are about the step that turns one run's answers into its notices. They hold for runs that don't panic or run out of memory, and take the claims of Stet's own libraries as given.
+**An archive that's down does no harm.** It's proved that a query which fails or is cut short adds nothing to the history. If every query fails, nothing is changed, saved or sent.
 
-The rules compare names and places by their *keys*, which leave out case, accents, spacing and punctuation. That different names get different keys is only tested, and so is splitting names and places into parts. A record's *details* are its event, its date and the keys of its full name and place.
+**You can look back.** It's proved that a notice is only sent once it's been saved. The log gains just the reports that you may have been told of, and loses none from earlier runs.
 
-**No repeats**
-- A record is never reported if it has the archive and id of an earlier report or repeat, even one from the same run. Those are compared exactly.
-- Nor is it reported if it has the details of one, unless it's a namesake: it has a year of birth, at least one is known for that report, and each of those is more than a year from its own.
-- Nor is it reported if a chain of records leads to it from an earlier run's report or repeat. The chain may be of any length, and use this run's answers and the records of failed notices. Each link has the id of the one before it, or has its details and either no year of birth or one that's at most a year from that one's.
-- When a known record comes back with a new id, spelling or year of birth, that's learned, even if the notice fails. A new match whose notice fails has its id, spelling and year remembered too, unless it was taken for a likely copy. No run forgets these, and each repeat has the time of the run that learned it.
-- Besides reports and repeats, a history only keeps likely copies, released records, and records with the id of a report or a repeat that was left out because its notice wasn't sent.
-- A history that's written by `to_json` is read back by `from_json` with the same log, repeats, likely copies, releases and records of failed notices, and has seen the same records.
+**Notices keep to your limit.** It's proved that no notice is empty or over the limit, that they're numbered in order, that none follows a failure, and that splitting the reports loses none. That a run finds the same news with a limit as without one is only tested.
 
-**Names**
-- Retyping part of a name keeps its key if that part keeps its letters, whatever stands around it. A record keeps its details if its names and place keep their letters. Which letters each character has is only tested.
+**A guess is a fair one.** It's proved that a record is only held back as a likely copy if you asked for that, you haven't released it, and it agrees with a report in the log or with one of that report's repeats. So one guess never leads to another. A release that succeeds has been saved, and no run undoes it. A fuller copy's note names an earlier report that agrees with it. Which parts of the names are compared is only tested, and so is finding every likely or fuller copy.
 
-**Failed queries**
-- A query's records count only if it returned them without being cut short by its time limit or a stop.
-- A failed query adds nothing. Every new report is a record from that run's answers, and every new repeat is from those or from the answers of a run whose notice failed.
-- If every query failed or timed out, the history is unchanged, and nothing is saved or sent.
+The rest is only tested:
+- Generated runs are compared with plain models of the rules for filters, repeats and likely copies. That covers the order of the reports, and which form of a record is chosen.
+- The watcher's tests cover its schedules, time limits, stops and counts, and that it keeps searches apart. They include many runs in a row, with lost calls, failed saves, crashes and restarts.
+- The scripts in test/ check on the real clock that a large search lets others run. They also run the first app, both as it's shown and with its output on a full disk.
+- slow/release.py checks that apps can be released. Run it after changing a claim, since an app's release can refuse one that passes here.
 
-**Filters and the log**
-- Every record in a notice satisfies every filter of its search. It has a reason for each filter, and each reason is true. A given name or a place matches if its key is made of those of some of the record's parts, in order, where a variant may replace one part or several neighbours.
-- If a record's given names or place are spelled as a variant, it matches every name in that group.
-- The check of a search's variants fails just when a key is in two groups or is empty. Otherwise two keys are variants just when they share a group.
-- A notice is only sent after its reports were saved. The log then gains exactly those reports, unless the notice wasn't delivered, and never loses an entry.
-- Unless a save fails, a run with an answer ends with the same history that it last saved. Even if one fails, the last save that it tries has the log that it ends with, so it always tries to withdraw a notice that surely wasn't sent.
+## Limits
+### A new person can be hidden
+A record that's taken for a repeat is never reported, and a repeat can't be released. It only shows among the history's `repeats`.
+- Namesakes with the same details count as one if their years of birth are close or missing.
+- A twin who was first transcribed as John, like her brother, stays hidden when she's corrected to Joan.
+- So do people whose given names couldn't be read. "? Hale" and a Hale with no given name, baptized on one day in one place, stay one record when they're filled in as John and Mary.
+- A copy with no year of birth may repeat a father, and later be given his son's year. That year then counts as the father's, so a son who hasn't been reported yet is hidden.
+- An id that an archive gives to someone else is taken for a correction. To avoid that, change the archive's name in your records when it renumbers them.
 
-**Notices in parts**
-- No notice is empty or has more reports than the limit, and each is full except perhaps the last. With no limit, a run sends at most one, which is 1 of 1.
-- A run's notices are numbered from 1 and give the same total. None is sent after a save has failed, or after a notice that may not have been delivered. The log that's saved before a notice ends with that notice.
-- Before it saves a notice, even the first, a run checks for a stop, and only goes on if there's been none. That the check notices a stop is only tested.
-- Splitting a run's reports into notices loses nothing. If the result is "reported", the run has sent just the reports that it worked out, in order, and the result counts them all. The history has those reports, confirmed, and the repeats and likely copies that were worked out with them. That a run works out the same with a limit as without one is only tested.
+A likely copy may be someone else too. The index's William Hale of 1843 could be any in Yorkshire, so look through the list now and then.
 
-**No missed matches**
-- After a run that saved and delivered all its notices, every match in the answers is in the log, is the same record as a report or a repeat, or is a likely copy whose id is listed. That also holds if only the last notice is unconfirmed.
-- A run only makes a record a repeat if it has the id of its report or of an earlier repeat of that, or has their details and no year of birth that tells them apart. So once a report has a year, only a shared id or a close year can add another. Repeats in a history that's read from JSON are taken on trust.
-- The records of a notice that wasn't delivered, or that the run didn't get to, are left unseen, so the next run that finds them tries again. NOTES.md says how a restart can prevent that.
+### A record can be told twice
+- A record whose id and letters change at once, as from Smith to Smyth, is told again unless some answer ties the two together. Making them variants only prevents that if likely copies are on too.
+- A copy with another id and a badly misread age is told again.
+- A record isn't followed while it's outside the search and unreported. If two copies of it are then corrected differently, both are told.
+- A copy isn't held back if its place adds "England", or if its given names don't agree part by part. So "Wm" isn't a copy of "William Henry", and nor is Polly of Mary Ann.
 
-**Likely copies**
-- A record is only held back or listed as a likely copy if its search asks for that and its id hasn't been released. It's a match from the run's answers, and it agrees with a report in the log, or a repeat of that, in event, names, date, place and year of birth. That the names which are compared are the surname and all the given names is only tested, here and for the mark of a fuller copy.
-- What a run lists stays true if any of its notices are withdrawn, or if the app crashes between them. Entries that a run doesn't replace, such as those read from JSON, aren't checked again.
-- Only reports and repeats are compared with a match, so a likely copy never holds back another record.
-- A run takes a copy off the list just when its id has become that of a report or a repeat.
-- A report is only marked as a fuller copy if its search asks for likely copies and its id hasn't been released. The mark names an earlier report's record that agrees with it in event, names, date and place.
-- A release that succeeds moves one listed copy with that id to the released ones, and has saved that. It leaves the log and the repeats alone, and no run undoes it. One that fails changes only the revision. If its save failed, it then tries to save the history without the release.
+### Filters are literal
+- Only commas divide a place, so "Whitby" misses "Whitby (St Mary)" and "Whitby; Yorkshire". To find such a spelling, make it a variant of "Whitby".
+- There are no wildcards. "Sm?th" finds "Smth", and misses Smith and Smyth.
+- An initial can join up with a given name, so "Louisa" finds "Louis Henry A."
 
-## What's only tested
-- Case, accents and spacing don't change a character's letters. The tests try the cases and the decomposition of every assigned Unicode character, and every space, invisible character and control character. They also try accents, punctuation, letters such as œ and ø, and that other letters and vowel signs are kept.
-- When several forms of a new record come in one run, the first that matches is the one that's reported, and a chain of them makes one report. A record that fits several reports repeats the first, and years are learned by id and then in the answers' order. The log is compared with a plain model, also when notices fail.
-- Given names and places are split at just the characters that NOTES.md lists. Filters are compared with every selection of a record's parts.
-- That every likely copy is held back and every fuller one is marked, that each names the first report that it could, and that a mark heeds years of birth. So are the order of a notice, the list's times, that it has each id once, and a run's count. Notices and the list are compared with a plain model, through releases, limits, a failure at any notice and turning likely copies off and on.
-- A failed run's count of the reports that it delivered.
-- That after a notice fails partway through a run, the same answers bring just the rest of its reports, in the same order. Runs with a limit are also compared with the same runs without one.
-- The watcher's part: that it refuses bad variants and a limit below 1, asks each query, hands the notice and the history to your actions unchanged, and keeps each search's history apart.
-- Schedules, time limits and stopping. Only the sum that says whether a search is due is proved.
-- Many runs in a row, with bounced notices, failed saves and restarts, and a simulation of lost calls and crashes.
-- That a large search lets the others run, which is tested on the real clock with thirteen kinds of large run.
-- That the demo and the first sample above don't confirm a notice when their output is on a full disk.
-- That an app can be released. Its release proves some of the package's claims again, which takes a minute or two the first time, and can refuse one that passes here. So after a change, run slow/release.py, which releases the samples above in new projects.
-- A history is refused if it's cut short or has a field that this version doesn't know. Damage that leaves a valid history, such as a changed letter in a name, isn't noticed.
+### A notice can be late or lost
+- A record that the notifier always refuses holds up all those after it, until it's accepted.
+- A crash can leave one notice unconfirmed, and that one may never have been sent.
+- So can a stop, since a notice that's under way only gets four more seconds to be both saved and sent. A save of three seconds and a mailer of two may not fit.
+- One search's many notices delay the others' next runs, since the watcher waits for all the searches that it has started.
+- Eight searches run at once. If eight hang, and each call of `run_due` is stopped before they time out, a ninth never runs, and no result says so. Raise `max_at_once`, or shorten `timeout`.
 
-An id that's blank, an interval that isn't positive, a `notice_limit` below 1 and a watch with no query cause a panic, which ends every search. So have your provider check an archive's ids with `Id.of`. Nothing here can check that your `save` is durable, or that your notifier's result is true.
+### Large searches are slow
+- A run's time grows with its answers and its history. A million records take about ten seconds and a few gigabytes.
+- The whole history is built and saved for each notice. With a limit of 100, 2,050 records take a tenth of a second, and 40,000 take 45 seconds. With a limit of 1, 5,000 take a minute.
+- Many thousands of namesakes are slow, since each may be compared with all the others. With likely copies on, 100,000 different people with a copy of each take about three seconds, but 3,000 namesakes in one census with a copy of each take six.
+- A long list in a filter slows every run. With 600 places, 100,000 records take about 18 seconds.
+- Other searches and tasks carry on meanwhile, apart from a few steps that can't be interrupted, such as `to_json` or freeing a history. The longest takes about 0.15 seconds for 300,000 records, and can take over a second for a million, so leave room for that in a very short time limit.
+- A stop doesn't abandon a run's work, which can take over a minute for 50,000 namesakes. From five seconds after the stop, that work holds up other tasks.
 
-The time of a run grows with the size of its answers and its history. A million records take about ten seconds and a few gigabytes. Many thousands of reports that share their details are slower, since a record may be compared with each.
-
-Meanwhile the other searches and your app's own tasks carry on, apart from a few single steps, such as freeing a history or `to_json`. The longest takes about 0.15 seconds for 300,000 records, and can take over a second for a million, so leave room for that in a very short time limit. A stop waits for the work to end, and from five seconds after the stop that work holds up other tasks.
-
-With a limit, the whole history is built and saved for each notice, so the time grows with its size times the number of notices. With a limit of 100, 2,050 records take a tenth of a second, and 40,000 take 45 seconds. With a limit of 1, 5,000 take a minute.
-
-With likely copies on, 100,000 records with a copy of each take about three seconds. A match is compared with each report and repeat that has its event, its year and a name like its own, so that's quadratic too: 3,000 namesakes in one census with a copy of each take about six.
+### Some things are up to your app
+- Nothing here can check that your `save` is durable, or that your notifier's result is true. Let only one watcher use a history at a time.
+- A blank id, an interval that isn't positive, a `notice_limit` below 1 or a watch with no query causes a panic, which ends every search. So have your provider check an archive's ids with `Id.of`.
+- A saved history is refused if it's cut short or has a field that this version doesn't know. Damage that leaves it valid, such as a changed letter in a name, isn't noticed.
