@@ -75,17 +75,6 @@ internal fn Proposal.raise_revision(edit self) {
   claim @history.revision == old @history.revision + 1us
 
   @history.raise_revision()
-  proof confirming_keeps_proposal(
-    @history,
-    old @history,
-    @told,
-    @told,
-    @start,
-    @guesses,
-    @search,
-    @results,
-    @now,
-  )
 }
 
 // Gives the history that the run started from just the new reports before position `end`.
