@@ -162,14 +162,14 @@ fn review_hales(edit watcher: genwatch.Watcher) {
 
 **A likely copy** is a match that agrees with an earlier report, and says nothing more. If the search sets `holds_back_copies`, such a match is listed in the history and isn't reported. That's only a guess, so each run judges it afresh, and the user can overrule it with `watcher.release`.
 
-**A fuller copy** is always reported. Had the index's record come in an earlier run, the parish's report would end with the note "may be a fuller copy of William Hale, baptism, 1843, Yorkshire (index 5)".
+**A fuller copy** is reported. Had the index's record come in an earlier run, the parish's report would end with the note "may be a fuller copy of William Hale, baptism, 1843, Yorkshire (index 5)".
 
 ## What's proved, and what's only tested
 The proofs are about one run of a search, from its archives' answers to its notices. They hold unless the run panics or runs out of memory, and they trust Stet's own libraries.
 
-**You aren't told twice.** It's proved that a run never reports a record with the id of an earlier report or repeat. Nor does it report one with the same details, unless a year of birth tells them apart. A chain of corrections from an earlier run's report is followed however long it is, and nothing that's been learned is forgotten, even when a notice fails or the history is saved and read back.
+**You aren't told twice.** It's proved that a run never reports a record with the archive and id of an earlier report or repeat. Nor does it report one with the same details, unless a year of birth tells them apart. A chain of corrections from an earlier run's report is followed however long it is, and nothing that's been learned is forgotten, even when a notice fails or the history is saved and read back.
 
-It's also proved that retyping a name with the same letters doesn't make a new record. That case, accents and spacing don't change the letters is only tested, on every Unicode character. So is keeping different names apart.
+It's also proved that retyping a name with the same letters doesn't change a record's details. That case, accents and spacing don't change the letters is only tested, on every Unicode character. So is keeping different names apart.
 
 **You only hear what you asked for.** It's proved that every record in a notice came from an archive in that run, passes every filter, and has a true reason for each. Splitting given names and places into their parts is only tested.
 
@@ -185,7 +185,7 @@ It's also proved that retyping a name with the same letters doesn't make a new r
 
 The rest is only tested:
 - Generated runs are compared with plain models of the rules for filters, repeats and likely copies. That covers the order of the reports, and which form of a record is chosen.
-- The watcher's tests cover its schedules, time limits, stops and counts, and that it keeps searches apart. They include many runs in a row, with lost calls, failed saves, crashes and restarts.
+- The watcher's tests cover its schedules, time limits, stops and counts. They check that it keeps searches apart, and passes answers, notices and histories on unchanged. They include many runs in a row, with lost calls, failed saves, crashes and restarts.
 - The scripts in test/ check on the real clock that a large search lets others run. They also run the first app, both as it's shown and with its output on a full disk.
 - slow/release.py checks that apps can be released. Run it after changing a claim, since an app's release can refuse one that passes here.
 
@@ -213,8 +213,8 @@ A likely copy may be someone else too. The index's William Hale of 1843 could be
 
 ### A notice can be late or lost
 - A record that the notifier always refuses holds up all those after it, until it's accepted.
-- A crash can leave one notice unconfirmed, and that one may never have been sent.
-- So can a stop, since a notice that's under way only gets four more seconds to be both saved and sent. A save of three seconds and a mailer of two may not fit.
+- A crash can leave one notice unconfirmed, and that one may never have been sent. A restart does the same to a failed notice whose withdrawal couldn't be saved.
+- A stop can leave a notice unconfirmed too, since one that's under way only gets four more seconds to be both saved and sent. A save of three seconds and a mailer of two may not fit.
 - One search's many notices delay the others' next runs, since the watcher waits for all the searches that it has started.
 - Eight searches run at once. If eight hang, and each call of `run_due` is stopped before they time out, a ninth never runs, and no result says so. Raise `max_at_once`, or shorten `timeout`.
 
