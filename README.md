@@ -222,7 +222,7 @@ A likely copy may be someone else too. The index's William Hale of 1843 could be
 - A run's time grows with its answers and its history. A million records take about ten seconds and a few gigabytes.
 - The whole history is built and saved for each notice. With a limit of 100, 2,050 records take a tenth of a second, and 40,000 take 45 seconds. With a limit of 1, 5,000 take a minute.
 - Many thousands of namesakes are slow, since each may be compared with all the others. With likely copies on, 100,000 different people with a copy of each take about three seconds, but 3,000 namesakes in one census with a copy of each take six.
-- A long list in a filter slows every run. With 600 places, 100,000 records take about 18 seconds.
+- A long list in a filter slows every run. With 600 places, 100,000 records take about half a minute.
 - Other searches and tasks carry on meanwhile, apart from a few steps that can't be interrupted, such as `to_json` or freeing a history. The longest takes about 0.15 seconds for 300,000 records, and can take over a second for a million, so leave room for that in a very short time limit.
 - A stop doesn't abandon a run's work, which can take over a minute for 50,000 namesakes. From five seconds after the stop, that work holds up other tasks.
 
